@@ -1,0 +1,61 @@
+// What the page knows about English words. These are rules of thumb, and not a grammar.
+import unicode
+
+const titles = "Mr Mrs Ms Dr Prof St Mt Sgt Lt Capt Col Gen Det Insp Rev Sen Gov Vol vs"
+const suffixes = "Jr Sr Inc Ltd Co Bros etc"
+const determiners = "a an the his her its their our my your this these those every each one two"
+const pronouns = "i you he she it we they there everyone everything nobody nothing someone"
+
+const prepositions =
+  "of in on at to for from with by into about across through under over between against without"
+
+const subordinators =
+  "when while after before as if once until since because although though despite during"
+
+const relatives = "who whom whose which where"
+const conjunctions = "and or but yet so nor"
+
+fn is_among(list: Str, word: Str) -> Bool { list.words().any(other => other == word) }
+
+// A title such as "Dr" takes a period that never ends a sentence.
+pub fn is_title(word: Str) -> Bool { is_among(titles, word) }
+
+// An abbreviation such as "U.S" or "Jr" takes a period that may end the sentence too.
+pub fn is_abbreviation(word: Str) -> Bool {
+  is_among(suffixes, word)
+    or (word.has('.') and word.split('.').all(part => part.size == 1 and not part[0].is_digit()))
+}
+
+pub fn is_initial(word: Str) -> Bool { word.size == 1 and is_capitalized(word) }
+
+pub fn is_determiner(word: Str) -> Bool { is_among(determiners, word.lower_ascii()) }
+
+pub fn is_pronoun(word: Str) -> Bool { is_among(pronouns, word.lower_ascii()) }
+
+pub fn is_relative(word: Str) -> Bool { is_among(relatives, word.lower_ascii()) }
+
+pub fn is_conjunction(word: Str) -> Bool { is_among(conjunctions, word.lower_ascii()) }
+
+// Whether a sentence that begins with this word has an introduction, as in "After the war, …".
+pub fn begins_introduction(word: Str) -> Bool {
+  is_among(subordinators, word.lower_ascii()) or is_among(prepositions, word.lower_ascii())
+}
+
+// Whether this word leans on the next one, so that a comma can't follow it.
+pub fn leans_forward(word: Str) -> Bool {
+  begins_introduction(word)
+    or is_conjunction(word)
+    or is_among("a an the his its their our my your who that is are", word.lower_ascii())
+}
+
+// Whether this is one of the small words that hold a sentence together.
+pub fn is_function_word(word: Str) -> Bool {
+  is_determiner(word) or is_pronoun(word) or is_relative(word) or leans_forward(word)
+}
+
+pub fn is_capitalized(word: Str) -> Bool { word.first_chars(1).char_list().any(unicode.is_upper) }
+
+pub fn is_lowercase(word: Str) -> Bool {
+  letters = word.char_list()
+  letters.first() is some(first) and unicode.is_lower(first) and not letters.any(unicode.is_upper)
+}

@@ -1,0 +1,45 @@
+// Finds the brackets and quotation marks that belong together.
+import unicode
+
+// The positions are the bytes at which the two marks begin.
+pub data Pair { opener: Char, closer: Char, opens_at: Int, closes_at: Int }
+
+table closer_for(opener: Char) -> Char? {
+  '('  => ')'
+  '['  => ']'
+  '“'  => '”'
+  '‘'  => '’'
+  '«'  => '»'
+  '"'  => '"'
+  '\'' => '\''
+  else => none
+}
+
+// Returns the pairs in the order that they open. A mark with no partner isn't listed.
+pub fn find_pairs(text: Str) -> List<Pair> {
+  var pairs = List<Pair>(), waiting = List<Pair>()
+  for (at, char) in unicode.char_indices(text) {
+    partner = waiting.find_last_where(pair => pair.closer == char)
+    if partner is some(depth) and can_close(char, text[at + char.utf8_size()..]) {
+      pairs.push(Pair { ..waiting[depth], closes_at: at })
+      waiting.truncate(depth)
+    } else if closer_for(char) is some(closer) and can_open(char, text[..at], text[at..]) {
+      waiting.push(Pair { opener: char, closer, opens_at: at, closes_at: at })
+    }
+  }
+
+  pairs.sorted_by(pair => pair.opens_at)
+}
+
+// The apostrophe in "she's" closes nothing.
+fn can_close(char: Char, after: Str) -> Bool {
+  char is not '\'' | '’' or not has_word_char(after.first_chars(1))
+}
+
+// The apostrophes in "dogs'" and "'80s" open nothing, and nor does the bracket in "friend(s)".
+fn can_open(char: Char, before: Str, rest: Str) -> Bool {
+  is_decade = char == '\'' and rest.get(1) is some(next) and next.is_digit()
+  not is_decade and not has_word_char(unicode.split_suffix_where(before, unicode.is_word_char).1)
+}
+
+fn has_word_char(text: Str) -> Bool { text.char_list().any(unicode.is_word_char) }

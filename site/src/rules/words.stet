@@ -1,0 +1,133 @@
+// Splits a text into whole words, and sorts out the punctuation between them.
+import unicode
+import ./english
+import ./pairs { Pair, find_pairs }
+
+// The break that follows a word, from the weakest to the strongest.
+pub type Pause = unbroken | comma | dash | colon | semicolon | stop
+
+pub data Word {
+  letters: Text,
+  // The bytes of the text that hold the letters.
+  start: Int,
+  end: Int,
+  // The punctuation on each side, as it was typed.
+  before: Text,
+  after: Text,
+  // False for a word that runs on to the next, as in "gone—forever".
+  is_spaced: Bool,
+  pause: Pause,
+  // The punctuation of the pause, without any brackets or quotation marks.
+  mark: Text,
+  // The brackets and quotations that the word is in, from the outermost.
+  pairs: List<Pair>,
+}
+
+// What lies between two words, divided between the first and the second.
+data Gap { closing: Text = "", is_spaced: Bool = true, opening: Text = "" }
+
+pub fn split(text: Str) -> List<Word> {
+  pairs = find_pairs(text)
+  places = find_letters(text, pairs)
+  (first_start, _) = places.first() else return []
+  var words = List<Word>(), before = with_single_spaces(text[..first_start].trim_start())
+  for index, (start, end) in places {
+    (next_start, next_end) = places.get(index + 1) else (text.size, text.size)
+    next = text[next_start..next_end]
+    gap = divide(text[end..next_start], is_last: next.is_empty())
+    mark = without_enclosers(gap.closing)
+    var word = Word {
+      letters: text[start..end],
+      start,
+      end,
+      before,
+      after: gap.closing,
+      is_spaced: gap.is_spaced,
+      pause: pause_of(mark, next),
+      mark,
+      pairs: pairs.filter(pair => pair.opens_at < start and end <= pair.closes_at),
+    }
+
+    word.reclaim_period(next)
+    words.push(word)
+    before = gap.opening
+  }
+
+  words
+}
+
+// Returns the start and the end of each word's letters.
+fn find_letters(text: Str, pairs: [Pair]) -> List<(Int, Int)> {
+  enclosers = Set.of(pairs.flat_map(pair => [pair.opens_at, pair.closes_at]))
+  var places = List<(Int, Int)>(), is_in_word = false
+  for (at, char) in unicode.char_indices(text) {
+    if is_space(char) or char is '—' | '…' or is_double_hyphen(text, at) {
+      is_in_word = false
+    } else if char is not ',' | ';' | ':' | '.' | '!' | '?' and not enclosers.has(at) {
+      if not is_in_word { places.push((at, at)) }
+      places[places.size - 1].1 = at + char.utf8_size()
+      is_in_word = true
+    }
+  }
+
+  places.filter(((start, end)) => text[start..end] is not "-" | "–")
+}
+
+// A no-break space isn't one of these, since it's typed to hold two words together.
+fn is_space(char: Char) -> Bool { char is ' ' | '\t' | '\n' | '\r' | '\u{2009}' | '\u{3000}' }
+
+fn is_double_hyphen(text: Str, at: Int) -> Bool {
+  text[at] == '-' and (text[at..].starts_with("--") or text[..at].ends_with("-"))
+}
+
+// The second word gets whatever touches it, back to the last space or dash.
+fn divide(gap: Str, is_last: Bool) -> Gap {
+  (rest, opening) = if is_last {
+    (gap, "")
+  } else {
+    unicode.split_suffix_where(gap, char => not is_space(char) and char is not '—' | '…' | '-')
+  }
+
+  (closing, spaces) = unicode.split_suffix_where(rest, is_space)
+  Gap { closing: with_single_spaces(closing), is_spaced: is_last or spaces != "", opening }
+}
+
+fn with_single_spaces(text: Str) -> Text {
+  var tidy = ""
+  for char in text.chars {
+    if not is_space(char) { tidy.push_char(char) } else if not tidy.ends_with(" ") { tidy.add(" ") }
+  }
+
+  tidy
+}
+
+fn without_enclosers(punctuation: Str) -> Text {
+  unicode.split_where(punctuation, char => "()[]“”‘’«»\"'".contains("{char}")).join("")
+}
+
+fn pause_of(mark: Str, next: Str) -> Pause {
+  // The mark in "a Jeopardy! champion" doesn't end the sentence.
+  may_stop = mark.has('.') or mark.has('!') or mark.has('?') or mark.contains("…")
+  if mark.has(';') { return :semicolon }
+  if mark.has(':') { return :colon }
+  if mark.has(',') { return :comma }
+  if mark.has('-') or mark.contains("—") or mark.contains("–") { return :dash }
+  if may_stop and (mark == "." or not english.is_lowercase(next)) { :stop } else { :unbroken }
+}
+
+// Gives an abbreviation its own period, so that mending never takes it away.
+fn Word.reclaim_period(edit self, next: Str) {
+  if not @after.starts_with(".") or @after.starts_with("..") { return }
+  is_title = english.is_title(@letters) and next != ""
+  ends_sentence = not is_title
+    and (next == "" or (english.is_capitalized(next) and english.is_function_word(next)))
+  is_initial = english.is_initial(@letters) and not ends_sentence
+  if not (is_title or is_initial or english.is_abbreviation(@letters)) { return }
+
+  @letters.add(".")
+  @end += 1
+  @after = @after[1..]
+  if ends_sentence and @pause == :stop { return }
+  @mark = @mark[1..]
+  @pause = pause_of(@mark, next)
+}
