@@ -93,9 +93,10 @@ fn divide(gap: Str, is_last: Bool) -> Gap {
 }
 
 fn with_single_spaces(text: Str) -> Text {
-  var tidy = ""
+  var tidy = "", was_space = false
   for char in text.chars {
-    if not is_space(char) { tidy.push_char(char) } else if not tidy.ends_with(" ") { tidy.add(" ") }
+    if not is_space(char) { tidy.push_char(char) } else if not was_space { tidy.add(" ") }
+    was_space = is_space(char)
   }
 
   tidy
@@ -126,8 +127,8 @@ fn Word.reclaim_period(edit self, next: Str) {
 
   @letters.add(".")
   @end += 1
-  @after = @after[1..]
+  @after = copy @after[1..]
   if ends_sentence and @pause == :stop { return }
-  @mark = @mark[1..]
+  @mark = copy @mark[1..]
   @pause = pause_of(@mark, next)
 }

@@ -1,0 +1,67 @@
+// A description, with the phrases that its writer has marked.
+import ./phrase { Choice, Phrase, Span }
+import ./words { Word }
+
+pub type Blurb {
+  pub readonly text: Text,
+  pub readonly words: List<Word>,
+  // These are in reading order, with a phrase ahead of those inside it.
+  pub readonly phrases: List<Phrase>,
+}
+  claim every phrase in @phrases { phrase.span.to <= @words.size }
+  // Two phrases share words only if one is nested in the other.
+  claim every later in 0..@phrases.size {
+    every earlier in 0..later {
+      are_nested_or_apart(@phrases[earlier].span, @phrases[later].span)
+    }
+  }
+
+spec fn are_nested_or_apart(a: Span, b: Span) -> Bool {
+  a.surrounds(b) or b.surrounds(a) or a.to <= b.from or b.to <= a.from
+}
+
+// Leaves out any phrase that `mark` refuses.
+pub fn Blurb.new(text: Str, phrases: [Phrase] = []) -> Blurb {
+  var blurb = Blurb { text, words: words.split(text), phrases: [] }
+  for phrase in phrases { _ = blurb.mark(phrase) }
+  blurb
+}
+
+pub fn Blurb.can_mark(self, span: Span) -> Bool {
+  span.to <= @words.size
+    and @phrases.all(other => other.span != span and not other.span.crosses(span))
+}
+
+// Returns false if the phrase is there already, crosses another, or runs past the last word.
+pub fn Blurb.mark(edit self, phrase: Phrase) -> Bool {
+  claim result == (old self).can_mark(phrase.span)
+  claim if result { @phrases.has(phrase) } else { identical(self, old self) }
+
+  span = phrase.span
+  if not @can_mark(span) { return false }
+  next = @phrases.find_where(other => span.from < other.span.from or span.contains(other.span))
+  @phrases.insert(next else @phrases.size, phrase)
+  true
+}
+
+pub fn Blurb.phrase_at(self, span: Span) -> Phrase? { @phrases.first_where(it => it.span == span) }
+
+// The span's words as they were typed, without the punctuation around them.
+pub fn Blurb.quote(self, span: Span) -> Text {
+  @text[@words[span.from].start..@words[span.to - 1].end]
+}
+
+// A shorter wording earns half of its phrase's points, and a share of the rest by its length.
+pub fn Blurb.points(self, phrase: Phrase, choice: Choice) -> Int {
+  full = Int(phrase.importance.points)
+  match choice {
+    :keep => full
+    :shorten(index) => {
+      length = phrase.wordings[index].trim().char_count()
+      min(full / 2 + full / 2 * length / @quote(phrase.span).char_count(), full - 1)
+    }
+    :drop => 0
+  }
+}
+
+pub fn Blurb.full_points(self) -> Int { @phrases.sum(phrase => Int(phrase.importance.points)) }

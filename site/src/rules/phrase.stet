@@ -1,0 +1,66 @@
+// A phrase is a run of whole words that a version may leave out, or say more briefly.
+import json { Json }
+import ./words
+
+// The words from `from` up to, but not including, `to`.
+pub data Span { from: Size, to: Size } where from < to
+
+pub fn Span.has(self, place: Int) -> Bool { @from <= place < @to }
+
+pub fn Span.contains(self, other: Span) -> Bool { @from <= other.from and other.to <= @to }
+
+pub fn Span.surrounds(self, other: Span) -> Bool { @contains(other) and self != other }
+
+// Whether the two share some words, though neither contains the other.
+pub fn Span.crosses(self, other: Span) -> Bool {
+  @from < other.from < @to < other.to or other.from < @from < other.to < @to
+}
+
+pub fn Span.word_count(self) -> Int { @to - @from }
+
+// Each star doubles a phrase's worth, so that a few trifles can't crowd out what matters.
+pub table Importance | stars: Int | points: u8 | label: Str {
+  flourish           | 1          | 10         | "A flourish"
+  minor              | 2          | 20         | "Nice to have"
+  useful             | 3          | 40         | "Useful"
+  major              | 4          | 80         | "Important"
+  vital              | 5          | 160        | "Vital"
+}
+
+// Whether a comma stands where the phrase has been dropped, or after its shorter wording.
+pub table Comma | label: Str {
+  automatic     | "Automatic"
+  present       | "Comma"
+  absent        | "No comma"
+}
+
+pub data Phrase {
+  span: Span,
+  is_optional: Bool = true,
+  wordings: List<Text> = [],
+  importance: Importance = :useful,
+  comma: Comma = :automatic,
+}
+
+pub Phrase is Json
+
+// What one version does with one phrase. `shorten` holds the index of a wording.
+pub type Choice = keep | shorten(Size) | drop
+
+pub fn Phrase.allows(self, choice: Choice) -> Bool {
+  match choice {
+    :keep => true
+    :shorten(index) => index < @wordings.size and has_words(@wordings[index])
+    :drop => @is_optional
+  }
+}
+
+// A wording that's still blank isn't offered, or it would drop a phrase that isn't optional.
+pub fn has_words(wording: Str) -> Bool { not words.split(wording).is_empty() }
+
+pub fn Phrase.choices(self) -> List<Choice> {
+  var choices: List<Choice> = [:keep]
+  for index in 0..@wordings.size { choices.push(:shorten(index)) }
+  choices.push(:drop)
+  choices.filter(choice => @allows(choice))
+}
