@@ -1,0 +1,125 @@
+// Turns a choice for each phrase into the words that a version shows.
+import ./blurb { Blurb }
+import ./phrase { Choice, Phrase, Span }
+import ./words { Word }
+
+// A word of a version. `span` is what it stands for in the description, which is the word itself
+// if it's original, and the whole phrase if it's from a shorter wording.
+pub data Token { word: Word, span: Span, is_original: Bool }
+
+// A required word is one that no choice can take away.
+pub spec fn is_required(blurb: Blurb, place: Int) -> Bool {
+  every phrase in blurb.phrases {
+    if phrase.span.has(place) { not phrase.is_optional and phrase.wordings.is_empty() }
+  }
+}
+
+pub spec fn shows_word(blurb: Blurb, tokens: [Token], place: Int) -> Bool {
+  0 <= place < blurb.words.size and any token in tokens {
+    token.is_original and token.span.from == place and token.word == blurb.words[place]
+  }
+}
+
+pub spec fn has_required_words(blurb: Blurb, tokens: [Token]) -> Bool {
+  every place in 0..blurb.words.size {
+    if is_required(blurb, place) { shows_word(blurb, tokens, place) }
+  }
+}
+
+// The description's own words come in their original order, and none comes twice.
+pub spec fn is_in_order(tokens: [Token]) -> Bool {
+  every later in 0..tokens.size {
+    every earlier in 0..later {
+      if tokens[earlier].is_original and tokens[later].is_original {
+        tokens[earlier].span.from < tokens[later].span.from
+      }
+    }
+  }
+}
+
+// Nothing inside a dropped phrase is shown, not even a nested phrase's shorter wording.
+pub spec fn honors_drops(blurb: Blurb, choices: [Choice], tokens: [Token]) -> Bool {
+  choices.size == blurb.phrases.size and every index in 0..choices.size {
+    if choices[index] == :drop {
+      every token in tokens { not blurb.phrases[index].span.contains(token.span) }
+    }
+  }
+}
+
+pub fn are_allowed(blurb: Blurb, choices: [Choice]) -> Bool {
+  claim result
+    == (choices.size == blurb.phrases.size
+      and every index in 0..choices.size { blurb.phrases[index].allows(choices[index]) })
+
+  if choices.size != blurb.phrases.size { return false }
+  for index, phrase in blurb.phrases {
+    if not phrase.allows(choices[index]) { return false }
+  }
+
+  true
+}
+
+pub fn choose(blurb: Blurb, choices: [Choice]) -> List<Token> {
+  require are_allowed(blurb, choices)
+  claim has_required_words(blurb, result)
+  claim is_in_order(result)
+  claim honors_drops(blurb, choices, result)
+
+  var tokens = List<Token>()
+  for place in 0..blurb.words.size {
+    match outermost_cut(blurb, choices, place) {
+      none => tokens.push(original(blurb, place))
+      some(index) => if choices[index] is :shorten(wording) {
+        phrase = blurb.phrases[index]
+        if phrase.span.from == place { tokens.extend(reworded(blurb, phrase, wording)) }
+      }
+    }
+  }
+
+  tokens
+}
+
+// Of the phrases round a word that aren't kept, the outermost decides what becomes of it.
+fn outermost_cut(blurb: Blurb, choices: [Choice], place: Size) -> Size? {
+  require choices.size == blurb.phrases.size
+  claim if result is some(index) {
+    index < choices.size and choices[index] != :keep and blurb.phrases[index].span.has(place)
+  }
+
+  claim every other in 0..choices.size {
+    if choices[other] != :keep and blurb.phrases[other].span.has(place) {
+      result is some(index) and blurb.phrases[index].span.contains(blurb.phrases[other].span)
+    }
+  }
+
+  var outermost: Size? = none
+  for index, phrase in blurb.phrases {
+    if choices[index] == :keep or not phrase.span.has(place) { continue }
+    if outermost is some(other) and blurb.phrases[other].span.contains(phrase.span) { continue }
+    outermost = index
+  }
+
+  outermost
+}
+
+pub fn original(blurb: Blurb, place: Size) -> Token {
+  Token { word: blurb.words[place], span: Span { from: place, to: place + 1 }, is_original: true }
+}
+
+// A shorter wording takes over the brackets round its phrase, and the pause that follows it.
+pub fn reworded(blurb: Blurb, phrase: Phrase, wording: Size) -> List<Token> {
+  claim every token in result { token.span == phrase.span and not token.is_original }
+
+  (first, last) = (blurb.words[phrase.span.from], blurb.words[phrase.span.to - 1])
+  around = first.pairs.filter(pair => last.pairs.has(pair))
+  var substitutes = words.split(phrase.wordings[wording])
+  for edit word in substitutes { word.pairs = around + word.pairs }
+  edit ending = substitutes[substitutes.size - 1]
+  if Int(ending.pause) < Int(last.pause) {
+    ending.pause = last.pause
+    ending.mark = last.mark
+    ending.after = last.after
+  }
+
+  substitutes.map(word => Token { word, span: phrase.span, is_original: false })
+}
