@@ -119,6 +119,7 @@ pub fn reworded(blurb: Blurb, phrase: Phrase, wording: Size) -> List<Token> {
     ending.pause = last.pause
     ending.mark = last.mark
     ending.after = last.after
+    ending.is_spaced = last.is_spaced
   }
 
   substitutes.map(word => Token { word, span: phrase.span, is_original: false })

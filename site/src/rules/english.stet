@@ -59,3 +59,30 @@ pub fn is_lowercase(word: Str) -> Bool {
   letters = word.char_list()
   letters.first() is some(first) and unicode.is_lower(first) and not letters.any(unicode.is_upper)
 }
+
+// Leaves alone a word such as "iPhone", whose capitals are its own business.
+pub fn capitalized(word: Str) -> Text {
+  claim result.ends_with(word[word.first_chars(1).size..])
+
+  initial = word.first_chars(1)
+  if is_lowercase(word) { unicode.upper(initial) + word[initial.size..] } else { word }
+}
+
+pub fn is_article(word: Str) -> Bool { word is "a" | "an" | "A" | "An" }
+
+// Whether "an" goes before this word, which depends on its sound.
+pub fn takes_an(word: Str) -> Bool {
+  lower = word.lower_ascii()
+  head = word.cut_in(ascii_set("-.,")).0
+  is_spelled_out = head.size <= 3 and is_capitalized(head) and head == head.upper_ascii()
+  if is_spelled_out { return starts_with_any(lower, "a e f h i l m n o r s x") }
+  if starts_with_any(lower, "hour honest honor honour heir 8 unim unin unid") { return true }
+  if head is "11" | "18" or starts_with_any(lower, "11th 18th") { return true }
+  if head.lower_ascii() is "one" | "once" { return false }
+  starts_with_any(lower, "a e i o u é")
+    and not starts_with_any(lower, "eu uni use usu uto uti ukr ura")
+}
+
+fn starts_with_any(word: Str, beginnings: Str) -> Bool {
+  beginnings.words().any(beginning => word.starts_with(beginning))
+}

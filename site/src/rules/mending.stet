@@ -1,0 +1,117 @@
+// Joins a version's words, and mends the punctuation and the capitals where some are missing.
+import ./blurb { Blurb }
+import ./choosing { Token }
+import ./english
+import ./pairs { Pair }
+import ./pauses { surviving_pause }
+
+pub data Opening { marks: Text = "", needs_capital: Bool = false }
+
+// `takes_an` is set if the word is an article that has a new word after it.
+pub data Closing { marks: Text = "", is_spaced: Bool = true, takes_an: Bool? = none }
+
+// A word as it's shown, with its punctuation. A line can only break between two pieces.
+pub data Piece { opening: Opening, token: Token, closing: Closing }
+
+pub fn Piece.text(self) -> Text {
+  claim result == @opening.marks + @letters() + @closing.marks
+
+  "{@opening.marks}{@letters()}{@closing.marks}"
+}
+
+fn Piece.letters(self) -> Text {
+  // Only a word's first letter can change, unless the word is "a" or "an".
+  spec typed = @token.word.letters
+  claim english.is_article(typed) or result.ends_with(typed[typed.first_chars(1).size..])
+
+  var letters = @token.word.letters
+  if @closing.takes_an is some(takes_an) and english.is_article(letters) {
+    letters = letters[..1] + if takes_an { "n" } else { "" }
+  }
+
+  if @opening.needs_capital { english.capitalized(letters) } else { letters }
+}
+
+pub fn Piece.is_mended(self) -> Bool {
+  word = @token.word
+  @token.is_original and @text() != word.before + word.letters + word.after
+}
+
+pub fn mend(blurb: Blurb, tokens: [Token]) -> List<Piece> {
+  claim result.map(piece => piece.token) == tokens
+
+  var pieces = List<Piece>()
+  for index, token in tokens {
+    pieces.push(Piece {
+      opening: opening_of(blurb, tokens.get(index - 1), token),
+      token,
+      closing: closing_of(blurb, token, tokens.get(index + 1)),
+    })
+  }
+
+  pieces
+}
+
+pub fn text_of(pieces: [Piece]) -> Text {
+  pieces.map(it => it.text() + if it.closing.is_spaced { " " } else { "" }).join("").trim_end()
+}
+
+pub fn opening_of(blurb: Blurb, left: read Token?, token: Token) -> Opening {
+  if is_intact(blurb, left, token) { return Opening { marks: token.word.before } }
+  begins_sentence = match left {
+    some(previous) => surviving_pause(blurb, previous, token)?.pause == :stop
+    none => true
+  }
+
+  Opening {
+    marks: pairs_only_of(token, left).map(pair => "{pair.opener}").join(""),
+    // A description that's typed all in lower case stays that way.
+    needs_capital: begins_sentence and not english.is_lowercase(blurb.words[0].letters),
+  }
+}
+
+pub fn closing_of(blurb: Blurb, token: Token, right: read Token?) -> Closing {
+  word = token.word
+  if is_intact(blurb, token, right) {
+    return Closing { marks: word.after, is_spaced: word.is_spaced }
+  }
+
+  closers = pairs_only_of(token, right).reversed().map(pair => "{pair.closer}").join("")
+
+  // A mark that makes no pause is part of the word, as in "Jeopardy!".
+  own_mark = if word.pause == :unbroken { word.mark } else { "" }
+  donor = surviving_pause(blurb, token, right)
+    else return Closing { marks: own_mark + closers, takes_an: article_before(blurb, token, right) }
+
+  marks = if donor.mark == "." and (own_mark != "" or word.letters.ends_with(".")) {
+    closers
+  } else if donor.after == donor.mark + closers {
+    donor.after
+  } else {
+    closers + donor.mark
+  }
+
+  Closing { marks: own_mark + marks, is_spaced: donor.is_spaced or donor.pause != :dash }
+}
+
+// Whether the two were neighbors as they were typed. None stands for an end of the description.
+fn is_intact(blurb: Blurb, left: read Token?, right: read Token?) -> Bool {
+  if left?.span == right?.span { return true }
+  (left?.is_original else true)
+    and (right?.is_original else true)
+    and (left?.span.to else 0) == (right?.span.from else blurb.words.size)
+}
+
+// The brackets and quotations that have to open or close between a token and its neighbor.
+fn pairs_only_of(token: Token, neighbor: read Token?) -> List<Pair> {
+  token.word.pairs.filter(pair => not (neighbor is some(other) and other.word.pairs.has(pair)))
+}
+
+fn article_before(blurb: Blurb, token: Token, right: read Token?) -> Bool? {
+  if not english.is_article(token.word.letters) { return none }
+
+  // In the middle of a sentence, "A" is a name, as in "plan A".
+  is_midsentence = blurb.words.get(token.span.from - 1) is some(word) and word.pause != :stop
+  if token.word.letters == "A" and is_midsentence { return none }
+  english.takes_an((try right).word.letters)
+}

@@ -1,0 +1,90 @@
+import ./notation { parse }
+import ./phrase { Choice }
+
+// Shortens every phrase that has a wording, and drops the rest.
+fn cut(marked: Str) -> Text {
+  blurb = parse(marked.replace("[", "[3 "))
+  choices =
+    blurb.phrases.map(it => if it.wordings.is_empty() { Choice.drop } else { Choice.shorten(0) })
+  text_of(mend(blurb, choosing.choose(blurb, choices)))
+}
+
+test "an aside takes its commas, dashes or brackets with it" {
+  expect cut("Mara, [a detective], returns.") == "Mara returns."
+  expect cut("Mara—[now sixty]—returns.") == "Mara returns."
+  expect cut("Mara – [now sixty] – returns.") == "Mara returns."
+  expect cut("Mara ([Ann Lee]) returns.") == "Mara returns."
+  expect cut("Mara [Voss], [a detective], [aged sixty], returns.") == "Mara returns."
+  expect cut("But, [in the end], she stays.") == "But she stays."
+}
+
+test "a comma stays where the sentence still needs it" {
+  expect cut("When Tom vanishes, [without warning], Mara returns.")
+    == "When Tom vanishes, Mara returns."
+  expect cut("When Tom vanishes [at sea], she returns.") == "When Tom vanishes, she returns."
+  expect cut("She visits Skerra, [an island], where he died.")
+    == "She visits Skerra, where he died."
+  expect cut("After a storm, [three] sisters meet.") == "After a storm, sisters meet."
+  expect cut("Mara ([Ann Lee]), a spy, [finally] returns.") == "Mara, a spy, returns."
+}
+
+test "a list closes up round a missing item" {
+  expect cut("A tale of [love], loss and hope.") == "A tale of loss and hope."
+  expect cut("A tale of love, [loss] and hope.") == "A tale of love and hope."
+  expect cut("A tale of love, [loss], and hope.") == "A tale of love and hope."
+  expect cut("A tale of love, [war], loss and hope.") == "A tale of love, loss and hope."
+  expect cut("A tale of love, war, [loss], and hope.") == "A tale of love, war, and hope."
+  expect cut("It stars [Ann Lee], Bo Kim and Cy Ray.") == "It stars Bo Kim and Cy Ray."
+  expect cut("A [dark], funny tale.") == "A funny tale."
+  expect cut("A dark, [funny] tale.") == "A dark tale."
+}
+
+test "every sentence still ends, and begins with a capital" {
+  expect cut("[After the war], émigrés return, [for good].") == "Émigrés return."
+  expect cut("She runs. [He hides!] [Soon], they meet [again]?") == "She runs. They meet?"
+  expect cut("[Sadly], iPhones win. [Then more]") == "iPhones win."
+  expect cut("she runs. [soon], they meet, [at last]") == "she runs. they meet"
+  expect cut("She returns [home. She is there] to fight.") == "She returns to fight."
+}
+
+test "the stronger of two pauses is left" {
+  expect cut("One rule, [above all]: never look.") == "One rule: never look."
+  expect cut("He lies; [however], she knows.") == "He lies; she knows."
+  expect cut("Mara—[tired], angry—returns.") == "Mara—angry—returns."
+}
+
+test "quotations and brackets stay in pairs" {
+  expect cut("They call it “[the] Deep [One].” Run.") == "They call it “Deep.” Run."
+  expect cut("They fear it, [the “Deep One].” Run.") == "They fear it. Run."
+  expect cut("Mara ([played by] Ann [Lee]), a spy, runs.") == "Mara (Ann), a spy, runs."
+}
+
+test "an abbreviation's period is neither lost nor doubled" {
+  expect cut("She meets Dr. [Ann] Lee.") == "She meets Dr. Lee."
+  expect cut("She flees the U.S. [for good].") == "She flees the U.S."
+  expect cut("She lands [in the U.S.] The hunt begins.") == "She lands. The hunt begins."
+}
+
+test "an article agrees with its new neighbor" {
+  expect cut("A [retired] astronaut has an [odd] dream.") == "An astronaut has a dream."
+  expect cut("It's a [very] honest, an [utterly] unique tale.") == "It's an honest, a unique tale."
+  expect cut("[Now] a [young] FBI agent tries plan A [once] again.")
+    == "An FBI agent tries plan A again."
+}
+
+test "a shorter wording is fitted into the sentence" {
+  expect cut("[A former police officer|an ex-cop] returns.") == "An ex-cop returns."
+  expect cut("He meets a [former officer|ex-cop]—and runs.") == "He meets an ex-cop—and runs."
+  expect cut("Mara ([played by Ann Lee|Ann Lee]) runs.") == "Mara (Ann Lee) runs."
+  expect cut("[She has to fight to live|Will she live?]. Watch.") == "Will she live? Watch."
+}
+
+test "the writer can overrule the comma" {
+  marked = parse("When Mara, [3 a spy], Tom and I [3 all] meet.")
+  blurb = Blurb(marked.text, [
+    phrase.Phrase { ..marked.phrases[0], comma: :absent },
+    phrase.Phrase { ..marked.phrases[1], comma: :present },
+  ])
+  expect text_of(mend(blurb, choosing.choose(blurb, [:drop, :drop])))
+    == "When Mara Tom and I, meet."
+}

@@ -1,0 +1,117 @@
+// Decides which punctuation is left standing where phrases have been taken out.
+import ./blurb { Blurb }
+import ./choosing { Token }
+import ./english
+import ./phrase { Comma, Phrase }
+import ./words { Pause, Word }
+
+// Returns the word whose punctuation goes after `left`, or none if the text just runs on.
+pub fn surviving_pause(blurb: Blurb, left: Token, right: read Token?) -> Word? {
+  dropped = phrases_between(blurb, left.span.to, right?.span.from else blurb.words.size)
+
+  // Punctuation inside a phrase goes with it, so only what follows each one is in question.
+  candidates = [left.word] + dropped.map(phrase => blurb.words[phrase.span.to - 1])
+  if candidates.first_where(word => word.pause == :stop) is some(ending) { return ending }
+  next = try right
+
+  match writers_comma(blurb, left, dropped) {
+    :present => Word { ..left.word, after: ",", mark: ",", pause: :comma }
+    :absent => strongest(candidates.filter(word => word.pause != :comma))
+    :automatic => {
+      word = try strongest(candidates)
+      if word.pause != :comma or keeps_comma(blurb, left, next, candidates) { word } else { none }
+    }
+  }
+}
+
+// If the phrases at a join disagree, the last one decides.
+fn writers_comma(blurb: Blurb, left: Token, dropped: [Phrase]) -> Comma {
+  if dropped.last_where(it => it.comma != :automatic) is some(phrase) { return phrase.comma }
+  if left.is_original { :automatic } else { blurb.phrase_at(left.span)?.comma else :automatic }
+}
+
+// The outermost phrases that make up an omission.
+fn phrases_between(blurb: Blurb, from: Size, to: Size) -> List<Phrase> {
+  var found = List<Phrase>(), place = from
+  for phrase in blurb.phrases {
+    if phrase.span.from == place and phrase.span.to <= to {
+      found.push(phrase)
+      place = phrase.span.to
+    }
+  }
+
+  found
+}
+
+// Two dashes enclose an aside, and both go with it.
+fn strongest(candidates: [Word]) -> Word? {
+  has_dash_pair = count_of(candidates, :dash) >= 2
+  pauses = candidates.filter(
+    word => word.pause != :unbroken and not (has_dash_pair and word.pause == :dash)
+  )
+  pauses.max_by(word => Int(word.pause))
+}
+
+fn count_of(candidates: [Word], pause: Pause) -> Int { candidates.count(it => it.pause == pause) }
+
+fn keeps_comma(blurb: Blurb, left: Token, right: Token, candidates: [Word]) -> Bool {
+  if candidates.size == 1 { return true }
+  before = sentence_through(blurb.words, left.span.to - 1)
+  omitted = blurb.words[left.span.to..right.span.from]
+  after = [right.word] + blurb.words[right.span.to..min(right.span.to + 3, blurb.words.size)]
+
+  if left.word.pause != :comma and english.leans_forward(left.word.letters) { return false }
+  if count_of(candidates, :comma) >= 2 { return keeps_one_of_a_pair(before, omitted, after) }
+  if left.word.pause == :comma { return keeps_comma_before(before, omitted, after) }
+
+  // In "starring [Ann], Bob and Cy", the comma goes with the first item.
+  not continues_list(omitted, after)
+}
+
+// Both commas go with an aside, unless the sentence needs one there anyway.
+fn keeps_one_of_a_pair(before: [Word], omitted: [Word], after: [Word]) -> Bool {
+  next = after[0].letters
+  if english.leans_forward(before[before.size - 1].letters) { return false }
+  if next is "and" | "or" { return count_of(before, :comma) >= 2 }
+  english.is_conjunction(next)
+    or english.is_relative(next)
+    or begins_subject(next)
+    or next.ends_with("ing")
+    or continues_list(omitted, after)
+}
+
+// The comma stays in "At dawn, [young] Mara", and goes in "love, [loss] and hope" and in
+// "a dark, [funny] tale".
+fn keeps_comma_before(before: [Word], omitted: [Word], after: [Word]) -> Bool {
+  next = after[0].letters
+  ends_introduction =
+    english.begins_introduction(before[0].letters) and count_of(before, :comma) == 1
+  parts_adjectives = before.size >= 2
+    and english.is_determiner(before[before.size - 2].letters)
+    and count_of(before, :comma) == 1
+    and not english.is_function_word(omitted[0].letters)
+    and not begins_subject(next)
+  next is not "and" | "or" and (ends_introduction or not parts_adjectives)
+}
+
+fn begins_subject(word: Str) -> Bool {
+  english.is_capitalized(word) or english.is_pronoun(word) or english.is_determiner(word)
+}
+
+// Whether a short item has been dropped, and another comes next with more to follow.
+fn continues_list(omitted: [Word], after: [Word]) -> Bool {
+  if omitted.size > 2 or english.is_function_word(omitted[0].letters) { return false }
+  if english.is_function_word(after[0].letters) { return false }
+  for index in 1..min(3, after.size) {
+    if after[index - 1].pause != :unbroken { return after[index - 1].pause == :comma }
+    if after[index].letters is "and" | "or" { return true }
+  }
+
+  false
+}
+
+// The words from the start of a sentence through the one at `place`.
+fn sentence_through(all_words: [Word], place: Int) -> [Word] {
+  last_stop = all_words[..place].find_last_where(word => word.pause == :stop)
+  all_words[(last_stop.map(stop => stop + 1) else 0)..place + 1]
+}
