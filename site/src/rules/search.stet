@@ -1,0 +1,207 @@
+// Finds the most valuable route through a graph of versions whose words fit in a box.
+//
+// There are exponentially many routes. But of those that reach the same junction, it only has to
+// remember the ones that no other beats on both length and worth, and there are few of those.
+import ./wrapping { Cursor, Extent, Room, flowed }
+
+// A way from one junction to another, which adds some words and earns some points.
+pub data Step { from: Size, to: Size, words: List<Extent>, points: u8 }
+
+// A route is a list of indexes of steps, which begins at junction 0.
+pub spec fn is_route(steps: [Step], route: [Size], end: Int) -> Bool {
+  last = route.last() else return end == 0
+  last < steps.size
+    and steps[last].to == end
+    and is_route(steps, route[..route.size - 1], steps[last].from)
+}
+
+pub spec fn points_of(steps: [Step], route: [Size]) -> Int {
+  last = route.last() else return 0
+  step = steps.get(last) else return 0
+  points_of(steps, route[..route.size - 1]) + step.points
+}
+
+pub spec fn cursor_after(room: Room, steps: [Step], route: [Size]) -> Cursor {
+  last = route.last() else return Cursor {}
+  step = steps.get(last) else return Cursor {}
+  flowed(room, cursor_after(room, steps, route[..route.size - 1]), step.words)
+}
+
+pub spec fn is_fitting_route(room: Room, steps: [Step], route: [Size], end: Int) -> Bool {
+  is_route(steps, route, end) and room.holds(cursor_after(room, steps, route))
+}
+
+// Steps go forward, and are listed by the junction that they leave.
+pub fn is_sorted(steps: [Step]) -> Bool {
+  claim if result {
+    every later in 0..steps.size {
+      every earlier in 0..=later { steps[earlier].from <= steps[later].from < steps[later].to }
+    }
+  }
+
+  for index, step in steps {
+    if step.to <= step.from or (index > 0 and step.from < steps[index - 1].from) { return false }
+  }
+
+  true
+}
+
+data Arrival { route: List<Size> = [], cursor: Cursor = Cursor {}, points: Size = 0 }
+
+pub fn best_route(room: Room, steps: [Step], goal: Size) -> List<Size>? {
+  require is_sorted(steps) and steps.all(step => step.to <= goal)
+  claim if result is some(best) { is_fitting_route(room, steps, best, goal) }
+  claim every route: List<Size> {
+    if is_fitting_route(room, steps, route, goal) {
+      result is some(best) and points_of(steps, route) <= points_of(steps, best)
+    }
+  }
+
+  var arrivals = List.filled(goal + 1, List<Arrival>())
+  arrivals[0].push(Arrival {})
+  for index, step in steps {
+    invariant arrivals.size == goal + 1
+    invariant every junction in 0..=goal { are_real(room, steps, arrivals[junction], junction) }
+    invariant matches_routes_before(room, steps, arrivals, index)
+
+    spec before = arrivals
+    onward = take_step(room, steps, index, arrivals[step.from])
+    arrivals[step.to] = unbeaten(arrivals[step.to], onward)
+    prove every route: List<Size> { matches_route(room, steps, arrivals, index + 1, route) } by {
+      step_keeps_match(room, steps, index, before, onward, arrivals, route)
+    }
+  }
+
+  (try arrivals[goal].max_by(arrival => arrival.points)).route
+}
+
+spec fn are_real(room: Room, steps: [Step], arrivals: [Arrival], junction: Int) -> Bool {
+  every arrival in arrivals {
+    is_fitting_route(room, steps, arrival.route, junction)
+      and arrival.cursor == cursor_after(room, steps, arrival.route)
+      and arrival.points == points_of(steps, arrival.route)
+  }
+}
+
+// Some arrival is at least this short and at least this valuable.
+spec fn matches(arrivals: [Arrival], cursor: Cursor, points: Int) -> Bool {
+  any arrival in arrivals {
+    arrival.cursor.is_no_later_than(cursor) and arrival.points >= points
+  }
+}
+
+spec fn matches_all(kept: [Arrival], all: [Arrival]) -> Bool {
+  every arrival in all { matches(kept, arrival.cursor, arrival.points) }
+}
+
+// If the route fits, and its last step is before `limit`, it's matched at the junction it reaches.
+spec fn matches_route(
+  room: Room,
+  steps: [Step],
+  arrivals: [List<Arrival>],
+  limit: Int,
+  route: [Size],
+) -> Bool {
+  every end in 0..arrivals.size {
+    if is_fitting_route(room, steps, route, end)
+        and (route.is_empty() or route[route.size - 1] < limit) {
+      matches(arrivals[end], cursor_after(room, steps, route), points_of(steps, route))
+    }
+  }
+}
+
+spec fn matches_routes_before(
+  room: Room,
+  steps: [Step],
+  arrivals: [List<Arrival>],
+  limit: Int,
+) -> Bool {
+  every route: List<Size> { matches_route(room, steps, arrivals, limit, route) }
+}
+
+spec fn matches_onward(room: Room, step: Step, starts: [Arrival], onward: [Arrival]) -> Bool {
+  every start in starts {
+    if room.holds(flowed(room, start.cursor, step.words)) {
+      matches(onward, flowed(room, start.cursor, step.words), start.points + step.points)
+    }
+  }
+}
+
+fn take_step(room: Room, steps: [Step], index: Size, starts: [Arrival]) -> List<Arrival> {
+  proved require index < steps.size and are_real(room, steps, starts, steps[index].from)
+  claim are_real(room, steps, result, steps[index].to)
+  claim matches_onward(room, steps[index], starts, result)
+
+  step = steps[index]
+  var onward = List<Arrival>()
+  for at, start in starts {
+    invariant are_real(room, steps, onward, step.to)
+    invariant matches_onward(room, step, starts[..at], onward)
+
+    cursor = room.flow(start.cursor, step.words)
+    if room.holds(cursor) {
+      onward.push(Arrival {
+        route: start.route + [index],
+        cursor,
+        points: start.points + step.points,
+      })
+    }
+  }
+
+  onward
+}
+
+// Going from the most valuable to the least, an arrival is only worth keeping if it's shorter.
+fn unbeaten(known: [Arrival], fresh: [Arrival]) -> List<Arrival> {
+  claim every arrival in result { known.has(arrival) or fresh.has(arrival) }
+  claim matches_all(result, known) and matches_all(result, fresh)
+
+  ranked = (known + fresh).sorted_by(it => (-it.points, it.cursor.line, it.cursor.x))
+  var kept = List<Arrival>()
+  for at, arrival in ranked {
+    invariant every other in kept { ranked[..at].has(other) }
+    invariant matches_all(kept, ranked[..at])
+
+    if kept.last() is some(last) and last.cursor.is_no_later_than(arrival.cursor) { continue }
+    kept.push(arrival)
+  }
+
+  kept
+}
+
+proof fn step_keeps_match(
+  room: Room,
+  steps: [Step],
+  index: Size,
+  before: [List<Arrival>],
+  onward: [Arrival],
+  after: [List<Arrival>],
+  route: List<Size>,
+) {
+  require is_sorted(steps) and index < steps.size and steps[index].to < before.size
+  require after.size == before.size and matches_routes_before(room, steps, before, index)
+  require matches_onward(room, steps[index], before[steps[index].from], onward)
+  require matches_all(after[steps[index].to], onward)
+  require every junction in 0..before.size { matches_all(after[junction], before[junction]) }
+  claim matches_route(room, steps, after, index + 1, route)
+
+  step = steps[index]
+  if route.last() == index and is_fitting_route(room, steps, route, step.to) {
+    earlier = route[..route.size - 1]
+    cursor = cursor_after(room, steps, earlier)
+    wrapping.overflow_is_final(room, cursor, step.words)
+    prove matches_route(room, steps, before, index, earlier)
+    prove matches(before[step.from], cursor, points_of(steps, earlier))
+    prove every start in before[step.from] {
+      if start.cursor.is_no_later_than(cursor) {
+        flowed(room, start.cursor, step.words).is_no_later_than(flowed(room, cursor, step.words))
+      }
+    } by {
+      wrapping.head_start_is_kept(room, start.cursor, cursor, step.words)
+    }
+
+    prove matches(onward, cursor_after(room, steps, route), points_of(steps, route))
+  } else {
+    prove matches_route(room, steps, before, index, route)
+  }
+}
