@@ -47,16 +47,26 @@ pub spec fn honors_drops(blurb: Blurb, choices: [Choice], tokens: [Token]) -> Bo
 }
 
 pub fn are_allowed(blurb: Blurb, choices: [Choice]) -> Bool {
-  claim result
-    == (choices.size == blurb.phrases.size
-      and every index in 0..choices.size { blurb.phrases[index].allows(choices[index]) })
+  claim if result {
+    choices.size == blurb.phrases.size
+      and every index in 0..choices.size { is_allowed(blurb, choices, index) }
+  }
 
   if choices.size != blurb.phrases.size { return false }
-  for index, phrase in blurb.phrases {
-    if not phrase.allows(choices[index]) { return false }
+  for index in 0..choices.size {
+    if not is_allowed(blurb, choices, index) { return false }
   }
 
   true
+}
+
+// Even a phrase that isn't optional is dropped when the one round it is dropped or reworded.
+fn is_allowed(blurb: Blurb, choices: [Choice], index: Size) -> Bool {
+  require index < choices.size and choices.size == blurb.phrases.size
+
+  phrase = blurb.phrases[index]
+  if phrase.allows(choices[index]) { return true }
+  choices[index] == :drop and outermost_cut(blurb, choices, phrase.span.from) != index
 }
 
 pub fn choose(blurb: Blurb, choices: [Choice]) -> List<Token> {

@@ -1,0 +1,126 @@
+import ./notation { parse }
+import ./phrase { Comma, Importance, Phrase, Span }
+
+// Every character is one unit wide.
+fn typed(blurb: Blurb) -> Galley {
+  Galley(blurb, texts => texts.map(it => u32(it.char_count())))
+}
+
+fn fitted(marked: Str, width: u32, lines: u32 = 1) -> Text? {
+  version = try typed(parse(marked)).fit(Room { width, lines })
+  version.lines.map(line => mending.text_of(version.pieces[line.from..line.to])).join("/")
+}
+
+const story = "Mara, [4 a [1 retired] detective|a cop], returns [2 at last]."
+
+test "the version grows with the box" {
+  expect fitted(story, 12) is none
+  expect fitted(story, 13) == "Mara returns."
+  expect fitted(story, 21) == "Mara, a cop, returns."
+  expect fitted(story, 27) == "Mara, a detective, returns."
+  expect fitted(story, 42) == "Mara, a detective, returns at last."
+  expect fitted(story, 43) == "Mara, a retired detective, returns at last."
+  expect fitted(story, 9, lines: 4) == "Mara, a/cop,/returns/at last."
+}
+
+test "a phrase isn't counted as kept when none of its words are" {
+  version = typed(parse("Go [5 [1 far] [1 away]].")).fit(Room { width: 3, lines: 1 })
+  expect version?.points == 0
+  expect fitted("Go [5! [1 far] [1 away]].", 3) is none
+}
+
+test "a phrase that isn't optional still goes with the one round it" {
+  expect fitted("Go [3 very [5! far away|far]].", 11) == "Go."
+}
+
+test "a description with no words, or none that are required, fits anywhere" {
+  expect fitted("", 0) == "" and fitted("[3 Everything].", 4) == ""
+}
+
+const vocabulary: List<Text> = [
+  "a", "Mara,", "old", "returns.", "(so", "far)", "and", "“it", "ends,”", "Dr.", "now—", "U.S.",
+  "The", "why?", "one;",
+]
+
+data Marking {
+  from: u8,
+  length: u8,
+  is_optional: Bool,
+  wording: u8?,
+  importance: Importance,
+  comma: Comma,
+}
+
+fn generated(picks: [u8; 12], markings: [Marking; 6]) -> Blurb {
+  phrases = markings.map(it => Phrase {
+    span: Span { from: it.from % 12, to: it.from % 12 + it.length % 5 + 1 },
+    is_optional: it.is_optional,
+    wordings: if it.wording is some(pick) { [vocabulary[pick % vocabulary.size]] } else { [] },
+    importance: it.importance,
+    comma: it.comma,
+  })
+
+  Blurb(picks.map(pick => vocabulary[pick % vocabulary.size]).join(" "), phrases)
+}
+
+fn all_combinations(phrases: [Phrase]) -> List<List<Choice>> {
+  first = phrases.first() else return [[]]
+  all_combinations(phrases[1..]).flat_map(rest => first.choices().map(choice => [choice] + rest))
+}
+
+// A slow model, with no graph and no search. It scores a phrase by the words that are shown.
+fn points_if_it_fits(blurb: Blurb, choices: [Choice], room: Room) -> Int? {
+  tokens = choosing.choose(blurb, choices)
+  var line = "", lines = 1
+  for piece in mending.mend(blurb, tokens) {
+    if (line + piece.text()).char_count() > room.width { (line, lines) = ("", lines + 1) }
+    if piece.text().char_count() > room.width or lines > room.lines { return none }
+    line += piece.text() + if piece.closing.is_spaced { " " } else { "" }
+  }
+
+  var points = 0
+  for index, phrase in blurb.phrases {
+    is_shown = tokens.any(token => phrase.span.contains(token.span))
+    is_cut_away = choices[index] == :drop
+      or blurb.phrases.any(
+        outer => outer.span.surrounds(phrase.span)
+          and choices[blurb.phrases.find(outer) else 0] != :keep
+      )
+    if is_shown {
+      points += blurb.points(phrase, choices[index])
+    } else if not is_cut_away {
+      return none
+    }
+  }
+
+  points
+}
+
+test "no combination that fits is worth more" (
+  picks: [u8; 12],
+  markings: [Marking; 6],
+  width: u8,
+  lines: u8,
+) {
+  blurb = generated(picks, markings)
+  room = Room { width: 6 + width % 30, lines: 1 + lines % 4 }
+  best = all_combinations(blurb.phrases).filter_map(it => points_if_it_fits(blurb, it, room)).max()
+  version = typed(blurb).fit(room)
+  expect version?.points == best
+  found = version else return
+  expect points_if_it_fits(blurb, found.choices, room) == best
+
+  // The underlines are drawn from the choices, so those have to agree with the words.
+  for index, phrase in blurb.phrases {
+    is_shown = found.pieces.any(piece => phrase.span.contains(piece.token.span))
+    expect is_shown == (found.choices[index] != :drop)
+  }
+}
+
+test "with room for everything, the text is as it was typed" (
+  picks: [u8; 12],
+  markings: [Marking; 6],
+) {
+  blurb = generated(picks, markings)
+  expect typed(blurb).fit(Room { width: 500, lines: 1 })?.text() == blurb.text
+}
