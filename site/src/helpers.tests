@@ -1,0 +1,17 @@
+import test_tabs { BrowserTab, css }
+import ./rules/screen { Typeface }
+import ./state/ruler { Ruler }
+
+// Every character is half as wide as the type's size, or all of it in the wide typeface. So a line
+// of the tile holds 28 characters, one of the banner 70, and one of the details 55.
+pub data EvenRuler {}
+
+pub EvenRuler is Ruler {
+  fn measure(self, texts: [Text], typeface: Typeface) -> List<u32> {
+    texts.map(text => u32(text.char_count() * if typeface == :wide { 1000 } else { 500 }))
+  }
+}
+
+pub fn lines_on(tab: BrowserTab, screen: Str) -> List<Text> {
+  tab.texts(css("article[aria-label='{screen}'] .line"))
+}

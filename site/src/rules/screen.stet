@@ -1,0 +1,54 @@
+// A place on a television where the description is shown. Sizes are pixels of a 1920 × 1080
+// picture.
+import ./wrapping { Room }
+
+pub const least_width = 80
+pub const most_width = 1800
+pub const most_lines = 16
+pub const least_type_size = 16
+pub const most_type_size = 48
+
+pub type Width = Int where least_width <= it <= most_width
+pub type Lines = Int where 1 <= it <= most_lines
+pub type TypeSize = Int where least_type_size <= it <= most_type_size
+
+// Each screen has a color of its own, which also serves to tell screens apart in the code.
+pub type Color = amber | rose | aqua | lime | violet | coral
+
+// The scenery that's drawn round the box. It's at least `scene_width` wide, and has `margin` to
+// spare.
+pub table Layout | label: Str | scene_width: Int | margin: Int {
+  tile           | "Tile"     | 500              | 100
+  banner         | "Banner"   | 1100             | 120
+  details        | "Details"  | 1100             | 120
+}
+
+pub data Screen {
+  key color: Color,
+  name: Text,
+  layout: Layout,
+  width: Width,
+  lines: Lines,
+  type_size: TypeSize,
+}
+
+// The width is rounded down, so that what fits the room fits the box.
+pub fn Screen.room(self) -> Room {
+  claim result.width * @type_size <= @width * 1000 < (result.width + 1) * @type_size
+  claim result.lines == @lines
+
+  Room { width: u32(@width * 1000 / @type_size), lines: u32(@lines) }
+}
+
+pub fn Screen.label(self) -> Text {
+  if @name.is_blank() { "Unnamed screen" } else { @name.trim() }
+}
+
+pub fn Screen.scene_width(self) -> Int { max(@layout.scene_width, @width + @layout.margin) }
+
+pub table Typeface | label: Str   | families: Literal {
+  sans             | "Sans serif" | "Helvetica, Arial, Liberation Sans, sans-serif"
+  narrow           | "Condensed"  | "Arial Narrow, Liberation Sans Narrow, sans-serif-condensed, sans-serif"
+  wide             | "Wide"       | "Verdana, DejaVu Sans, sans-serif"
+  serif            | "Serif"      | "Georgia, Liberation Serif, serif"
+}

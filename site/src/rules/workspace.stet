@@ -1,0 +1,48 @@
+// Everything that a writer has made, in the form that's saved.
+import json { Json }
+import ./blurb { Blurb }
+import ./phrase { Phrase }
+import ./screen { Screen, Typeface }
+
+pub type Artwork = lighthouse | orbit | dunes | curtain
+
+pub data Program {
+  title: Text = "",
+  artwork: Artwork = :curtain,
+  text: Text = "",
+  phrases: List<Phrase> = [],
+}
+
+pub fn Program.label(self) -> Text {
+  if @title.is_blank() { "Untitled" } else { @title.trim() }
+}
+
+pub fn Program.blurb(self) -> Blurb { Blurb(@text, @phrases) }
+
+// The screens and the typeface are shared by all the programs. `open` is the one being edited.
+pub type Workspace {
+  pub readonly programs: List<Program>,
+  pub readonly open: Size = 0,
+  pub readonly screens: List<Screen>,
+  pub typeface: Typeface = :sans,
+}
+  claim @open < @programs.size and @screens.size >= 1
+  // allow(slow-guard): There are six colors, so it fails by the seventh screen.
+  claim every later in 0..@screens.size {
+    every earlier in 0..later { @screens[earlier].color != @screens[later].color }
+  }
+
+pub Workspace is Json
+
+pub fn Workspace.new(programs: [Program]) -> Workspace {
+  require not programs.is_empty()
+
+  screens: List<Screen> = [
+    Screen { color: :amber, name: "Tile", layout: :tile, width: 400, lines: 3, type_size: 28 },
+    Screen { color: :rose, name: "Banner", layout: :banner, width: 980, lines: 2, type_size: 28 },
+    Screen { color: :aqua, name: "Details", layout: :details, width: 780, lines: 6, type_size: 28 },
+  ]
+  Workspace { programs, screens }
+}
+
+pub fn Workspace.program(self) -> read Program { @programs[@open] }

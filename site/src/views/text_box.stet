@@ -1,0 +1,33 @@
+// A screen's box, with its version broken into just the lines that were worked out for it.
+import ../rules/mending { Piece }
+import ../state/desk
+import ../state/previews { Preview }
+
+pub view TextBox(preview: Preview) {
+  screen = preview.screen
+
+  <div
+    class="box"
+    class.too-small={preview.version is none}
+    style.--width={screen.width}
+    style.--lines={screen.lines}
+    style.--type-size={screen.type_size}
+    style.font-family={desk.typeface.families}
+  >
+    match preview.version {
+      some(version) => for number, line in version.lines key number {
+        <div class="line"><Words pieces={version.pieces[line.from..line.to]}/></div>
+      }
+      none => <p class="report" role="alert">"The required text doesn't fit."</p>
+    }
+  </div>
+}
+
+view Words(pieces: [Piece]) {
+  for index, piece in pieces key index {
+    <span class.reworded={not piece.token.is_original} class.mended={piece.is_mended()}>
+      {piece.text()}
+    </span>
+    if piece.closing.is_spaced and index + 1 < pieces.size { " " }
+  }
+}

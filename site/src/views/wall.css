@@ -1,0 +1,41 @@
+.wall {
+  display: flex;
+  justify-content: safe center;
+  gap: 20px;
+  padding: 6px var(--gutter) 14px;
+  overflow-x: auto;
+  scrollbar-width: thin;
+}
+
+/* --px is one of the television's pixels. Screens share a scale, unless one would outgrow the window. */
+.monitor {
+  --shared-px: clamp(0.4px, (100vw - 112px) / 2700, 0.62px);
+  --px: min(var(--shared-px), (100vw - 2 * var(--gutter) - 20px) / var(--scene));
+  flex: none;
+  display: grid;
+  grid-template: 40px 1fr auto / minmax(0, 1fr);
+  width: calc(var(--scene) * var(--px));
+}
+
+header { display: flex; align-items: center; white-space: nowrap; }
+
+h2 {
+  margin: 0 8px 0 0;
+  font: 700 0.95rem var(--font-sans);
+  color: var(--ink);
+  overflow: hidden;
+  text-overflow: ellipsis;
+}
+
+.size, .score { font-size: 0.78rem; color: var(--muted-foreground); font-variant-numeric: tabular-nums; }
+.size { margin-inline-end: auto; }
+.score { display: flex; justify-content: space-between; margin: 5px 0 0; }
+
+footer { min-height: 38px; padding-top: 10px; }
+
+.meter { height: 4px; border-radius: 2px; background: var(--border); }
+.meter > div { height: 100%; border-radius: inherit; background: var(--ink); transition: width 0.25s; }
+
+@media (max-width: 700px) {
+  .monitor { --shared-px: 0.52px; }
+}
