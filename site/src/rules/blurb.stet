@@ -65,3 +65,10 @@ pub fn Blurb.points(self, phrase: Phrase, choice: Choice) -> Int {
 }
 
 pub fn Blurb.full_points(self) -> Int { @phrases.sum(phrase => Int(phrase.importance.points)) }
+
+// The whole words that some bytes of the text touch.
+pub fn Blurb.span_over(self, start: Int, end: Int) -> Span? {
+  from = @words.count(word => word.end <= start)
+  to = @words.count(word => word.start < end)
+  if start < end and from < to { Span { from, to } } else { none }
+}

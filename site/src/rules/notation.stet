@@ -4,7 +4,6 @@
 // wording. A phrase that begins "[4! " has to be said in one of its wordings.
 import ./blurb { Blurb }
 import ./phrase { Importance, Phrase, Span }
-import ./words
 
 // A phrase whose place is still counted in bytes.
 data Draft {
@@ -18,18 +17,15 @@ data Draft {
 // Panics if the notation is wrong, since only the source code has any.
 pub fn parse(notation: Str) -> Blurb {
   (text, drafts) = separate(notation)
-  all_words = words.split(text)
-  phrases = drafts.map(draft => Phrase {
-    span: Span {
-      from: all_words.count(word => word.end <= draft.start),
-      to: all_words.count(word => word.start < draft.end),
-    },
-    is_optional: draft.is_optional,
-    wordings: draft.wordings,
-    importance: draft.importance,
-  })
+  var blurb = Blurb(text)
+  for Draft { start, end, importance, is_optional, wordings } in drafts {
+    span = blurb.span_over(start, end) else panic("a phrase has words")
+    if not blurb.mark(Phrase { span, is_optional, wordings, importance }) {
+      panic("a phrase is marked once")
+    }
+  }
 
-  Blurb(text, phrases)
+  blurb
 }
 
 fn separate(notation: Str) -> (Text, List<Draft>) {

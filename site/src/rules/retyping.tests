@@ -1,0 +1,50 @@
+import ./notation { parse }
+
+fn quotes(blurb: Blurb) -> List<Text> { blurb.phrases.map(phrase => blurb.quote(phrase.span)) }
+
+// Makes each edit in turn. A "^" shows where it leaves the caret.
+fn after_edits(marked: Str, edits: [Str]) -> List<Text> {
+  var blurb = parse(marked)
+  for text in edits {
+    blurb = retype(blurb, text.replace("^", ""), text.cut('^').0.size)
+  }
+
+  quotes(blurb)
+}
+
+const story = "Mara, [3 an [1 old] spy], returns."
+
+test "phrases move with their words, and grow with what's typed inside them" {
+  expect after_edits(story, ["Zoë^, an old spy, returns."]) == ["an old spy", "old"]
+  expect after_edits(story, ["Mara, an old Swiss^ spy, returns."]) == ["an old Swiss spy", "old"]
+  expect after_edits(story, ["Mara, an older^ spy, returns."]) == ["an older spy", "older"]
+  expect after_edits(story, ["Mara, an é^ spy, returns."]) == ["an é spy", "é"]
+}
+
+test "a word that's typed beside a phrase stays required" {
+  expect after_edits("A [3 spy] runs.", ["A s^spy runs.", "A sad^spy runs.", "A sad ^spy runs."])
+    == ["spy"]
+  expect after_edits("A [3 spy] runs.", ["A spy ^ runs.", "A spy x^ runs."]) == ["spy"]
+}
+
+test "the caret tells which of two like words was deleted" {
+  expect after_edits("A [3 very] very old spy", ["A ^very old spy"]) == []
+  expect after_edits("A [3 very] very old spy", ["A very ^old spy"]) == ["very"]
+}
+
+test "a phrase shrinks or goes when its words are deleted" {
+  expect after_edits(story, ["Mara, an ^spy, returns."]) == ["an spy"]
+  expect after_edits(story, ["Mara, an old^."]) == ["an old", "old"]
+  expect after_edits("[3 When it rains], she runs.", [each("W^", "^", "Why not.^")]) == []
+}
+
+test "pasting a corrected copy over the whole text keeps the phrases" {
+  expect after_edits(story, ["Nora, an old spy, returns.^"]) == ["an old spy", "old"]
+}
+
+test "any edit gives just the text that was typed" (text: Text, at: u8, length: u8, caret: u8) {
+  blurb = parse(story)
+  start = at % blurb.text.size
+  typed = blurb.text[..start] + text + blurb.text[min(start + length % 9, blurb.text.size)..]
+  expect retype(blurb, typed, caret).text == typed
+}
