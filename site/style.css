@@ -19,3 +19,19 @@
 .art-orbit { --art: url(./art/orbit.svg); }
 .art-dunes { --art: url(./art/dunes.svg); }
 .art-curtain { --art: url(./art/curtain.svg); }
+
+/* A stroke says what a screen does with a phrase, in the text, its key and the table. */
+.fate-kept { --stroke: solid; --stroke-color: var(--ink); }
+.fate-shortened { --stroke: dotted; --stroke-color: var(--ink); }
+.fate-dropped, .fate-unfit { --stroke: solid; --stroke-color: #ffffff14; }
+
+.swatch::before {
+  content: "";
+  display: inline-block;
+  width: 18px;
+  margin-inline-end: 7px;
+  vertical-align: middle;
+  border-bottom: 3px var(--stroke) var(--stroke-color);
+}
+
+.panel { min-width: 0; border: 1px solid var(--border); border-radius: 12px; background: var(--card); }

@@ -1,5 +1,6 @@
 import site
 import ./state/ruler { CanvasRuler, Ruler }
+import ./views/editor { Editor }
 import ./views/wall { Wall }
 
 const config = site.Config { base: "./" }
@@ -8,6 +9,11 @@ with Ruler = CanvasRuler {}
 
 view Page() {
   <div class="dark">
-    <main><Wall/></main>
+    <main>
+      <Wall/>
+      <div class="desk">
+        <Editor/>
+      </div>
+    </main>
   </div>
 }

@@ -1,11 +1,44 @@
 import test_tabs { css, open_tab }
-import ./helpers { EvenRuler, lines_on }
+import ./helpers { EvenRuler, lines_on, underlined }
 
-test "each screen shows its own version of the sample" with test_tabs, Ruler = EvenRuler {} {
+with test_tabs, Ruler = EvenRuler {}
+
+test "each screen shows its own version of the sample" {
   tab = open_tab("/")
   expect lines_on(tab, "Tile")
     == ["When her brother vanishes,", "Mara, an ex-cop, goes home.", "She finds a town of liars."]
 
   // That's 48 for "an ex-cop", 24 for "goes home", 80 for the second sentence and 24 for its end.
   expect tab.texts(css(".ink-amber .score span")) == ["176 of 380 points", "81 characters"]
+}
+
+test "the underlines say what the tile does with each phrase" {
+  tab = open_tab("/")
+  expect underlined(tab, "amber", "kept") == [", she finds"]
+  expect underlined(tab, "amber", "shortened") == [
+    "a",
+    "detective",
+    "returns to the island she swore to forget",
+    "a town",
+    "where everyone tells the same lie",
+  ]
+  expect underlined(tab, "amber", "dropped")[..3]
+    == ["estranged", "from a North Sea lighthouse", "Voss"]
+  expect underlined(tab, "aqua", "dropped") == []
+}
+
+test "typing changes every screen, and the phrases stay on their words" {
+  tab = open_tab("/")
+  tab.press_in("Description", "ctrl+home")
+  for key in ["delete", "delete", "delete", "delete", "A", "s"] { tab.press(key) }
+  expect lines_on(tab, "Details")[0] == "As her estranged brother vanishes from a North Sea"
+  expect underlined(tab, "aqua", "kept")[0] == "estranged"
+}
+
+test "a box that can't hold the required text is reported, and shows none of it" {
+  tab = open_tab("/")
+  tab.type("Description", "Supercalifragilisticexpialidocious.")
+  expect lines_on(tab, "Tile") == []
+  expect tab.texts(css(".report")) == ["The required text doesn't fit."]
+  expect lines_on(tab, "Banner") == ["Supercalifragilisticexpialidocious."]
 }

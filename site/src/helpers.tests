@@ -15,3 +15,8 @@ pub EvenRuler is Ruler {
 pub fn lines_on(tab: BrowserTab, screen: Str) -> List<Text> {
   tab.texts(css("article[aria-label='{screen}'] .line"))
 }
+
+// The stretches of the description that have one kind of underline in one color.
+pub fn underlined(tab: BrowserTab, color: Str, fate: Str) -> List<Text> {
+  tab.texts(css(".underline.ink-{color}.fate-{fate}"))
+}

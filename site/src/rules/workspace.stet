@@ -46,3 +46,8 @@ pub fn Workspace.new(programs: [Program]) -> Workspace {
 }
 
 pub fn Workspace.program(self) -> read Program { @programs[@open] }
+
+pub fn Workspace.set_blurb(edit self, blurb: Blurb) {
+  @programs[@open].text = blurb.text
+  @programs[@open].phrases = blurb.phrases
+}

@@ -1,4 +1,5 @@
 // The writer's work.
+import ../rules/retyping
 import ../rules/samples
 
 pub var workspace = samples.first_workspace()
@@ -6,3 +7,5 @@ pub live program = @workspace.program()
 pub live blurb = @program.blurb()
 pub live screens = @workspace.screens
 pub live typeface = @workspace.typeface
+
+pub fn retype(text: Str, caret: Int) { @workspace.set_blurb(retyping.retype(@blurb, text, caret)) }

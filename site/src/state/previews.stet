@@ -1,15 +1,22 @@
 // What each screen shows of the open program.
 import ../rules/blurb { Blurb }
 import ../rules/fitting { Galley, Version }
+import ../rules/phrase { Choice, Span }
 import ../rules/screen { Screen }
 import ./desk
 import ./ruler { Ruler }
 
-// `version` is none if the screen's box can't hold the required text.
-pub data Preview { screen: Screen, version: Version? }
+// `version` is none if the screen's box can't hold the required text. `spans` says which phrase
+// each of its choices is for.
+pub data Preview { screen: Screen, version: Version?, spans: List<Span> }
 
 pub var galley = measure(desk.blurb)
-pub live all = desk.screens.map(screen => Preview { screen, version: @galley.fit(screen.room()) })
+
+pub live all = desk.screens.map(screen => Preview {
+  screen,
+  version: @galley.fit(screen.room()),
+  spans: @galley.blurb.phrases.map(phrase => phrase.span),
+})
 
 // A live value can't use a port, so this keeps the measurements up to date.
 task remeasure {
@@ -21,4 +28,25 @@ task remeasure {
 pub fn measure(blurb: Blurb) -> Galley {
   typeface = desk.typeface
   Galley(blurb, texts => Ruler.measure(texts, typeface))
+}
+
+pub table Fate | label: Str {
+  kept         | "Kept"
+  shortened    | "Shortened"
+  dropped      | "Dropped"
+  unfit        | "No version fits"
+}
+
+pub fn Preview.choice_for(self, span: Span) -> Choice? {
+  index = try @spans.find(span)
+  (try @version).choices[index]
+}
+
+pub fn Preview.fate_of(self, span: Span) -> Fate {
+  match @choice_for(span) {
+    some(:keep) => :kept
+    some(:shorten(_)) => :shortened
+    some(:drop) => :dropped
+    none => :unfit
+  }
 }

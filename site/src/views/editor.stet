@@ -1,0 +1,26 @@
+// The sheet that holds the description, with its tools and the key to its underlines.
+import ../state/desk
+import ./manuscript { Manuscript }
+
+pub view Editor() {
+  <section class="panel editor" aria-label="Editor">
+    <Manuscript/>
+    <Key/>
+  </section>
+}
+
+view Key() {
+  <footer>
+    <ul aria-label="Underline colors">
+      for screen in desk.screens {
+        <li class="swatch ink-{screen.color.name} fate-kept">{screen.label()}</li>
+      }
+    </ul>
+    <ul class="strokes" aria-label="Underline styles">
+      <li class="swatch fate-kept">"kept"</li>
+      <li class="swatch fate-shortened">"shortened"</li>
+      <li class="swatch fate-dropped">"dropped"</li>
+      <li>"Unmarked words are required"</li>
+    </ul>
+  </footer>
+}

@@ -1,0 +1,44 @@
+// The field that the description is typed in.
+//
+// A textarea can't underline some of its words. So its own text is invisible, and it lies exactly
+// over a copy that has the underlines. Typing, selecting and spelling stay the browser's.
+import ../rules/phrase { Span }
+import ../rules/runs { runs_of }
+import ../state/desk
+import ../state/previews
+
+pub view Manuscript() {
+  <div class="manuscript" style.--screens={desk.screens.size}>
+    <div class="copy" aria-hidden="true">
+      for index, run in runs_of(desk.blurb) key index {
+        match run.phrase {
+          some(span) => <span class="run" style.--depth={min(run.depth, 3)}>
+            <Underlined text={run.text} span={span} count={previews.all.size}/>
+          </span>
+          none => <span>{run.text}</span>
+        }
+      }
+    </div>
+    <textarea
+      id="description"
+      aria-label="Description"
+      placeholder="Write the fullest version here."
+      value={desk.blurb.text}
+      on.input={desk.retype(value, event.selection?.1 else value.size)}
+    ></textarea>
+  </div>
+}
+
+// Draws the underlines of the first `count` screens, each on a span round the one before.
+view Underlined(text: Str, span: Span, count: Int) {
+  if previews.all.get(count - 1) is some(preview) {
+    <span
+      class="underline ink-{preview.screen.color.name} fate-{preview.fate_of(span).name}"
+      style.--row={count}
+    >
+      <Underlined text={text} span={span} count={count - 1}/>
+    </span>
+  } else {
+    {text}
+  }
+}
