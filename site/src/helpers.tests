@@ -1,4 +1,4 @@
-import test_tabs { BrowserTab, css }
+import test_tabs { BrowserTab, css, open_tab }
 import ./rules/screen { Typeface }
 import ./state/ruler { Ruler }
 
@@ -19,4 +19,20 @@ pub fn lines_on(tab: BrowserTab, screen: Str) -> List<Text> {
 // The stretches of the description that have one kind of underline in one color.
 pub fn underlined(tab: BrowserTab, color: Str, fate: Str) -> List<Text> {
   tab.texts(css(".underline.ink-{color}.fate-{fate}"))
+}
+
+// Opens the page, and replaces the sample with a text that has no phrases.
+pub fn start_with(text: Str) -> BrowserTab {
+  tab = open_tab("/")
+  tab.type("Description", "")
+  tab.paste("Description", text)
+  tab
+}
+
+// Selects part of the description with the keyboard.
+pub fn select(tab: BrowserTab, part: Str) {
+  (before, some(_)) = tab.value("Description").cut_text(part) else panic("the text has that part")
+  tab.press_in("Description", "ctrl+home")
+  for _ in before.chars { tab.press("right") }
+  for _ in part.chars { tab.press("shift+right") }
 }

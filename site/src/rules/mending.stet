@@ -32,11 +32,6 @@ fn Piece.letters(self) -> Text {
   if @opening.needs_capital { english.capitalized(letters) } else { letters }
 }
 
-pub fn Piece.is_mended(self) -> Bool {
-  word = @token.word
-  @token.is_original and @text() != word.before + word.letters + word.after
-}
-
 pub fn mend(blurb: Blurb, tokens: [Token]) -> List<Piece> {
   claim result.map(piece => piece.token) == tokens
 

@@ -1,9 +1,11 @@
 // The sheet that holds the description, with its tools and the key to its underlines.
 import ../state/desk
 import ./manuscript { Manuscript }
+import ./tools { Tools }
 
 pub view Editor() {
   <section class="panel editor" aria-label="Editor">
+    <Tools/>
     <Manuscript/>
     <Key/>
   </section>

@@ -42,6 +42,8 @@ textarea::selection { color: transparent; background: #8b93ff59; }
   background: rgb(255 255 255 / calc(var(--depth) * 0.055));
 }
 
+.run.current { color: #fff; background: rgb(139 147 255 / calc(0.16 + var(--depth) * 0.1)); }
+
 .underline {
   padding-bottom: calc(var(--row) * 4px - 3px);
   border-bottom: 2px var(--stroke) var(--stroke-color);

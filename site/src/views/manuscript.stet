@@ -2,9 +2,11 @@
 //
 // A textarea can't underline some of its words. So its own text is invisible, and it lies exactly
 // over a copy that has the underlines. Typing, selecting and spelling stay the browser's.
+import browser
 import ../rules/phrase { Span }
 import ../rules/runs { runs_of }
 import ../state/desk
+import ../state/marking
 import ../state/previews
 
 pub view Manuscript() {
@@ -12,7 +14,11 @@ pub view Manuscript() {
     <div class="copy" aria-hidden="true">
       for index, run in runs_of(desk.blurb) key index {
         match run.phrase {
-          some(span) => <span class="run" style.--depth={min(run.depth, 3)}>
+          some(span) => <span
+            class="run"
+            class.current={marking.is_in_current(span)}
+            style.--depth={min(run.depth, 3)}
+          >
             <Underlined text={run.text} span={span} count={previews.all.size}/>
           </span>
           none => <span>{run.text}</span>
@@ -24,9 +30,25 @@ pub view Manuscript() {
       aria-label="Description"
       placeholder="Write the fullest version here."
       value={desk.blurb.text}
-      on.input={desk.retype(value, event.selection?.1 else value.size)}
+      on.input={marking.retype(value, event.selection?.1 else value.size)}
+      on.mount={watch_selection(element)}
     ></textarea>
   </div>
+}
+
+fn watch_selection(field: HTMLTextAreaElement) {
+  document.on_selectionchange(_ => if field.matches(":focus") { report_selection(field) })
+
+  // A click that leaves the caret where it was changes no selection, but still picks a phrase.
+  field.on_click(_ => report_selection(field))
+}
+
+fn report_selection(field: HTMLTextAreaElement) {
+  text = field.value
+  marking.select(
+    String.slice(text, 0, field.selection_start).size,
+    String.slice(text, 0, field.selection_end).size,
+  )
 }
 
 // Draws the underlines of the first `count` screens, each on a span round the one before.

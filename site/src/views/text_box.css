@@ -15,6 +15,8 @@
 
 .line { width: max-content; white-space: pre; }
 
+.current { background: color-mix(in srgb, var(--ink) 38%, transparent); }
+
 .too-small { outline: 1px solid var(--destructive); background: #40101499; }
 
 .report {

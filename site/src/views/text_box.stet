@@ -1,6 +1,7 @@
 // A screen's box, with its version broken into just the lines that were worked out for it.
 import ../rules/mending { Piece }
 import ../state/desk
+import ../state/marking
 import ../state/previews { Preview }
 
 pub view TextBox(preview: Preview) {
@@ -25,9 +26,7 @@ pub view TextBox(preview: Preview) {
 
 view Words(pieces: [Piece]) {
   for index, piece in pieces key index {
-    <span class.reworded={not piece.token.is_original} class.mended={piece.is_mended()}>
-      {piece.text()}
-    </span>
-    if piece.closing.is_spaced and index + 1 < pieces.size { " " }
+    space = if piece.closing.is_spaced and index + 1 < pieces.size { " " } else { "" }
+    <span class.current={marking.is_in_current(piece.token.span)}>"{piece.text()}{space}"</span>
   }
 }

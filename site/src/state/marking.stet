@@ -1,0 +1,49 @@
+// What's selected in the description, and which phrase is being worked on.
+import ../rules/phrase { Phrase, Span }
+import ./desk
+
+var selection: Span? = none
+var current_span: Span? = none
+
+pub live current = if @current_span is some(span) { desk.blurb.phrase_at(span) } else { none }
+pub live can_mark = @selection is some(span) and desk.blurb.can_mark(span)
+
+// A phrase that the selection covers only part of, and runs out of.
+pub live crossed =
+  desk.blurb.phrases.first_where(it => @selection is some(span) and it.span.crosses(span))
+
+// Takes the bytes that are selected, which are the same if there's only a caret.
+pub fn select(start: Int, end: Int) {
+  @selection = desk.blurb.span_over(start, end)
+  touched = if start == end { desk.blurb.span_over(start - 1, end + 1) } else { @selection }
+  @current_span =
+    desk.blurb.phrases.last_where(it => touched is some(span) and it.span.contains(span))?.span
+}
+
+pub fn retype(text: Str, caret: Int) {
+  desk.retype(text, caret)
+  select(caret, caret)
+}
+
+pub fn is_in_current(span: Span) -> Bool { @current is some(phrase) and phrase.span.contains(span) }
+
+pub fn work_on(span: Span?) {
+  @selection = none
+  @current_span = span
+}
+
+pub fn make_optional() {
+  if @can_mark and @selection is some(span) { mark(Phrase { span }) }
+}
+
+pub fn make_shortenable() {
+  if @can_mark and @selection is some(span) {
+    mark(Phrase { span, is_optional: false, wordings: [""] })
+    Window.focus("wording-0")
+  }
+}
+
+fn mark(phrase: Phrase) {
+  desk.change_blurb(it => _ = it.mark(phrase))
+  work_on(phrase.span)
+}

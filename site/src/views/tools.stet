@@ -1,0 +1,26 @@
+// The buttons that turn a selection into a phrase.
+import icons { Icon }
+import ../state/desk
+import ../state/marking
+
+pub view Tools() {
+  <header>
+    <button
+      class="small primary"
+      disabled={not marking.can_mark}
+      on.click={marking.make_optional()}
+    >
+      <Icon name={icons.brackets}/>"Make optional"
+    </button>
+    <button class="small" disabled={not marking.can_mark} on.click={marking.make_shortenable()}>
+      <Icon name={icons.fold_horizontal}/>"Give a shorter wording"
+    </button>
+    <p class="hint" class.warning={marking.crossed is not none} role="status">
+      if marking.crossed is some(phrase) {
+        "Select all or none of “{desk.blurb.quote(phrase.span)}”."
+      } else if not marking.can_mark {
+        "Select some words to mark them."
+      }
+    </p>
+  </header>
+}
