@@ -1,6 +1,7 @@
 import site
 import ./state/ruler { CanvasRuler, Ruler }
 import ./views/editor { Editor }
+import ./views/inspector { Inspector }
 import ./views/wall { Wall }
 
 const config = site.Config { base: "./" }
@@ -13,6 +14,7 @@ view Page() {
       <Wall/>
       <div class="desk">
         <Editor/>
+        <Inspector/>
       </div>
     </main>
   </div>

@@ -41,3 +41,65 @@ test "punctuation alone can't be marked" {
   select(tab, ", ")
   expect tab.is_disabled("Make optional")
 }
+
+test "the stars decide which of two phrases the tile keeps" {
+  tab = start_with(story)
+  select(tab, "a retired café detective")
+  tab.click("Make optional")
+  select(tab, "that she once swore to forget")
+  tab.click("Make optional")
+
+  tab.click("4 stars")
+  expect tab.is_visible("Important · 80 points")
+  expect lines_on(tab, "Tile")[0] == "Mara returns to the island"
+  expect tab.texts(css(".ink-amber .score span"))[0] == "80 of 120 points"
+
+  tab.click("2 stars")
+  expect lines_on(tab, "Tile") == ["Mara, a retired café", "detective, returns to the", "island."]
+  expect tab.texts(css(".fates li")) == ["Tile: dropped", "Banner: kept", "Details: kept"]
+}
+
+test "a shorter wording is used once it has words, and only where it's needed" {
+  tab = start_with(story)
+  select(tab, "returns to the island that she once swore to forget")
+  tab.click("Give a shorter wording")
+  expect tab.is_focused("Wording 1") and not tab.is_checked("May be dropped")
+  expect lines_on(tab, "Tile") == []
+
+  tab.type("Wording 1", "goes home")
+  expect lines_on(tab, "Tile") == ["Mara, a retired café", "detective, goes home."]
+  expect lines_on(tab, "Banner").join(" ") == story
+
+  tab.click("Add a shorter wording")
+  tab.type("Wording 2", "returns to her island")
+  expect tab.texts(css(".worth")) == ["23 points", "28 points"]
+  expect lines_on(tab, "Tile")[1..] == ["detective, returns to her", "island."]
+
+  tab.click("Remove wording 1")
+  expect tab.value("Wording 1") == "returns to her island"
+  tab.click("Remove wording 1")
+  expect lines_on(tab, "Tile") == []
+}
+
+test "the caret picks the innermost phrase, and unmarking the outer one leaves it" {
+  tab = test_tabs.open_tab("/")
+  select(tab, "retired")
+  tab.press("left")
+  expect tab.texts(css(".quote")) == ["“retired”"]
+  tab.click("Inside “a retired detective with a failing memory”")
+  expect tab.value("Wording 1") == "an ex-cop"
+  tab.click("Unmark")
+  expect tab.texts(css(".quote")) == []
+  expect tab.texts(css(".run"))[2..5] == ["Voss", "retired", "with a failing memory"]
+}
+
+test "the writer sees the mended join, and can overrule its comma" {
+  tab = start_with("Tom, a spy, runs far from home.")
+  select(tab, "a spy")
+  tab.click("Make optional")
+  expect tab.texts(css(".excerpt")) == ["Tom runs far from …"]
+  tab.click("Comma")
+  expect tab.texts(css(".excerpt")) == ["Tom, runs far from …"]
+  tab.click("May be dropped")
+  expect tab.is_visible("It's required until it has a shorter wording, or may be dropped.")
+}

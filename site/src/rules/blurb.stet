@@ -44,6 +44,16 @@ pub fn Blurb.mark(edit self, phrase: Phrase) -> Bool {
   true
 }
 
+// The phrases inside it stay marked.
+pub fn Blurb.unmark(edit self, span: Span) {
+  if @phrases.find_where(it => it.span == span) is some(index) { _ = @phrases.remove(index) }
+}
+
+// Replaces the phrase that has the same words.
+pub fn Blurb.revise(edit self, phrase: Phrase) {
+  if @phrases.find_where(it => it.span == phrase.span) is some(index) { @phrases[index] = phrase }
+}
+
 pub fn Blurb.phrase_at(self, span: Span) -> Phrase? { @phrases.first_where(it => it.span == span) }
 
 // The span's words as they were typed, without the punctuation around them.

@@ -14,7 +14,7 @@ pub fn retype(blurb: Blurb, text: Str, caret: Int) -> Blurb {
     span = retyped.span_over(start, end) else continue
 
     // If joining two words has made their phrases cross, the later phrase is given up.
-    _ = retyped.mark(Phrase { ..phrase, span })
+    _ = retyped.mark(Phrase { ..copy phrase, span })
   }
 
   retyped

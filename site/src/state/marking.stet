@@ -47,3 +47,22 @@ fn mark(phrase: Phrase) {
   desk.change_blurb(it => _ = it.mark(phrase))
   work_on(phrase.span)
 }
+
+pub fn unmark() {
+  phrase = @current else return
+  desk.change_blurb(it => it.unmark(phrase.span))
+}
+
+pub fn revise(make_change: fn(edit Phrase)) {
+  var phrase = copy @current else return
+  make_change(edit phrase)
+  desk.change_blurb(it => it.revise(phrase))
+}
+
+pub fn add_wording() {
+  count = @current?.wordings.size else return
+  revise(it => it.wordings.push(""))
+  Window.focus("wording-{count}")
+}
+
+pub fn reword(index: Size, wording: Str) { revise(it => it.wordings[index] = wording) }

@@ -4,7 +4,7 @@
 .copy, textarea {
   padding: 6px 22px 22px;
   border: 0;
-  font: 1.3rem / calc(1.65em + var(--screens) * 4px) var(--font-heading);
+  font: clamp(1.15rem, 1.7vw, 1.7rem) / calc(1.65em + var(--screens) * 5px) var(--font-heading);
   font-kerning: none;
   font-variant-ligatures: none;
   letter-spacing: 0;
@@ -45,10 +45,10 @@ textarea::selection { color: transparent; background: #8b93ff59; }
 .run.current { color: #fff; background: rgb(139 147 255 / calc(0.16 + var(--depth) * 0.1)); }
 
 .underline {
-  padding-bottom: calc(var(--row) * 4px - 3px);
-  border-bottom: 2px var(--stroke) var(--stroke-color);
+  padding-bottom: calc(var(--row) * 5px - 3px);
+  border-bottom: 3px var(--stroke) var(--stroke-color);
 }
 
 @media (max-width: 700px) {
-  .copy, textarea { padding-inline: 14px; font-size: 1.1rem; }
+  .copy, textarea { padding-inline: 14px; }
 }
