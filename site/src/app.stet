@@ -1,7 +1,10 @@
 import site
+import widgets/tooltips
+import ./state/keys
 import ./state/ruler { CanvasRuler, Ruler }
 import ./views/editor { Editor }
 import ./views/inspector { Inspector }
+import ./views/top_bar { TopBar }
 import ./views/wall { Wall }
 
 const config = site.Config { base: "./" }
@@ -9,7 +12,8 @@ const config = site.Config { base: "./" }
 with Ruler = CanvasRuler {}
 
 view Page() {
-  <div class="dark">
+  <div class="dark" on.keydown={keys.press(event)}>
+    <TopBar/>
     <main>
       <Wall/>
       <div class="desk">
@@ -17,5 +21,6 @@ view Page() {
         <Inspector/>
       </div>
     </main>
+    <tooltips.Tooltips/>
   </div>
 }

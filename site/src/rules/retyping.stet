@@ -20,6 +20,12 @@ pub fn retype(blurb: Blurb, text: Str, caret: Int) -> Blurb {
   retyped
 }
 
+// Where the caret would be if someone had just typed the difference.
+pub fn caret_after(before: Str, after: Str) -> Int {
+  change = find_edit(before, after, after.size)
+  change.end + change.growth
+}
+
 fn find_edit(before: Str, after: Str, caret: Int) -> Edit {
   growth = after.size - before.size
   start = before.common_prefix(after).first_bytes(max(caret - max(growth, 0), 0)).size

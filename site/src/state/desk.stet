@@ -1,18 +1,64 @@
-// The writer's work.
+// The writer's work. Every change comes through here, to be saved and to be undoable.
+import storage
+import extra/undo
 import ../rules/blurb { Blurb }
-import ../rules/retyping
 import ../rules/samples
+import ../rules/workspace { Workspace }
 
-pub var workspace = samples.first_workspace()
+// Changes of one of these kinds that come close together are undone as one.
+pub type Burst = description | wording
+
+const longest_pause = 1500ms
+
+live saved =
+  storage.slot("workspace", samples.first_workspace(), on.outside_change: forget_history())
+
+var history = undo.History<Workspace>.new(max_steps: 200)
+var last_change: (Burst, Moment)? = none
+
+pub live workspace = @saved.value
 pub live program = @workspace.program()
 pub live blurb = @program.blurb()
 pub live screens = @workspace.screens
 pub live typeface = @workspace.typeface
+pub live can_undo = @history.can_undo()
+pub live can_redo = @history.can_redo()
 
-pub fn retype(text: Str, caret: Int) { @workspace.set_blurb(retyping.retype(@blurb, text, caret)) }
+pub fn change(make_change: fn(edit Workspace), burst: Burst? = none) {
+  var changed = copy @workspace
+  make_change(edit changed)
+  if changed == @workspace { return }
+  now = Clock.now()
+  if not continues_burst(burst, now) { @history.record(@workspace) }
+  @last_change = burst.map(kind => (kind, now))
+  @saved.set(changed)
+}
 
-pub fn change_blurb(make_change: fn(edit Blurb)) {
+fn continues_burst(burst: Burst?, now: Moment) -> Bool {
+  @last_change is some((kind, time)) and burst == kind and now - time < longest_pause
+}
+
+pub fn change_blurb(make_change: fn(edit Blurb), burst: Burst? = none) {
   var changed = copy @blurb
   make_change(edit changed)
-  @workspace.set_blurb(changed)
+  change(it => it.set_blurb(changed), burst)
+}
+
+pub type Direction = back | forward
+
+pub fn travel(direction: Direction) {
+  var restored = copy @workspace
+  has_moved = match direction {
+    :back => @history.undo(edit restored)
+    :forward => @history.redo(edit restored)
+  }
+
+  @last_change = none
+  if has_moved { @saved.set(restored) }
+}
+
+// Undo would otherwise erase what another tab has done.
+fn forget_history() {
+  @history.clear()
+  @last_change = none
 }

@@ -1,6 +1,7 @@
 // What's selected in the description, and which phrase is being worked on.
 import ../rules/phrase { Phrase, Span }
-import ./desk
+import ../rules/retyping
+import ./desk { Burst }
 
 var selection: Span? = none
 var current_span: Span? = none
@@ -12,6 +13,13 @@ pub live can_mark = @selection is some(span) and desk.blurb.can_mark(span)
 pub live crossed =
   desk.blurb.phrases.first_where(it => @selection is some(span) and it.span.crosses(span))
 
+// A field loses its selection when it's given another text, as by Undo.
+task forget_selection {
+  restart on desk.blurb.text
+
+  @selection = none
+}
+
 // Takes the bytes that are selected, which are the same if there's only a caret.
 pub fn select(start: Int, end: Int) {
   @selection = desk.blurb.span_over(start, end)
@@ -21,7 +29,7 @@ pub fn select(start: Int, end: Int) {
 }
 
 pub fn retype(text: Str, caret: Int) {
-  desk.retype(text, caret)
+  desk.change_blurb(it => it = retyping.retype(it, text, caret), burst: :description)
   select(caret, caret)
 }
 
@@ -53,10 +61,10 @@ pub fn unmark() {
   desk.change_blurb(it => it.unmark(phrase.span))
 }
 
-pub fn revise(make_change: fn(edit Phrase)) {
+pub fn revise(make_change: fn(edit Phrase), burst: Burst? = none) {
   var phrase = copy @current else return
   make_change(edit phrase)
-  desk.change_blurb(it => it.revise(phrase))
+  desk.change_blurb(it => it.revise(phrase), burst)
 }
 
 pub fn add_wording() {
@@ -65,4 +73,6 @@ pub fn add_wording() {
   Window.focus("wording-{count}")
 }
 
-pub fn reword(index: Size, wording: Str) { revise(it => it.wordings[index] = wording) }
+pub fn reword(index: Size, wording: Str) {
+  revise(it => it.wordings[index] = wording, burst: :wording)
+}

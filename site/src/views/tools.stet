@@ -7,12 +7,20 @@ pub view Tools() {
   <header>
     <button
       class="small primary"
+      data-tip="Let a screen drop these words"
+      data-tip-keys="Ctrl+Enter"
       disabled={not marking.can_mark}
       on.click={marking.make_optional()}
     >
       <Icon name={icons.brackets}/>"Make optional"
     </button>
-    <button class="small" disabled={not marking.can_mark} on.click={marking.make_shortenable()}>
+    <button
+      class="small"
+      data-tip="Let a screen reword them"
+      data-tip-keys="Ctrl+Shift+Enter"
+      disabled={not marking.can_mark}
+      on.click={marking.make_shortenable()}
+    >
       <Icon name={icons.fold_horizontal}/>"Give a shorter wording"
     </button>
     <p class="hint" class.warning={marking.crossed is not none} role="status">

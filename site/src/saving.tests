@@ -1,0 +1,66 @@
+import test_tabs { css, open_blank_tab, open_tab, wait }
+import ./helpers { EvenRuler, lines_on, select, start_with }
+import ./state/ruler { Ruler }
+
+with test_tabs, Ruler = EvenRuler {}
+
+test "the work is still there after a reload" {
+  tab = start_with("Tom, a spy, runs.")
+  select(tab, "a spy")
+  tab.press("ctrl+enter")
+  tab.reload()
+  expect tab.value("Description") == "Tom, a spy, runs."
+  expect tab.texts(css(".run")) == ["a spy"]
+}
+
+test "Undo in the description brings back deleted words with their phrases" {
+  tab = open_tab("/")
+  marked = tab.texts(css(".run"))
+  select(tab, "her estranged ")
+  tab.press("delete")
+  expect tab.texts(css(".run")) == marked[1..]
+  tab.press("ctrl+z")
+  expect tab.texts(css(".run")) == marked and tab.is_disabled("Undo")
+
+  // The caret is left where the words came back.
+  tab.press("x")
+  expect tab.value("Description").starts_with("When her estranged xbrother")
+}
+
+test "a pause in the typing begins a new step" {
+  tab = start_with("One")
+  wait(2s)
+  tab.type("Description", "Two words")
+  tab.click("Undo")
+  expect tab.value("Description") == "One"
+  tab.click("Redo")
+  expect lines_on(tab, "Tile") == ["Two words"]
+}
+
+test "a selection doesn't outlive the text that it was in" {
+  tab = start_with("Tom, a spy, runs.")
+  select(tab, "Tom")
+  tab.click("Undo")
+  expect tab.is_disabled("Make optional")
+}
+
+test "another tab's change shows here, and can't be undone from here" {
+  first = start_with("From the first tab.")
+  open_tab("/").type("Description", "Second.")
+  wait(1s)
+  expect lines_on(first, "Tile") == ["Second."] and first.is_disabled("Undo")
+}
+
+test "a damaged save gives the samples" {
+  tab = open_blank_tab()
+  tab.store(:local, "workspace", `{"programs":[],"screens":[]}`)
+  tab.visit("/")
+  expect lines_on(tab, "Tile")[0] == "When her brother vanishes,"
+}
+
+test "the editor still works when nothing can be saved" {
+  tab = open_tab("/")
+  tab.set_storage_full(true)
+  tab.type("Description", "Unsaved.")
+  expect lines_on(tab, "Tile") == ["Unsaved."]
+}
