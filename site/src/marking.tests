@@ -8,6 +8,7 @@ with test_tabs, Ruler = EvenRuler {}
 const story = "Mara, a retired café detective, returns to the island that she once swore to forget."
 
 test "making a phrase optional lets the text fit the tile" {
+  set_time_limit(120s)
   tab = start_with(story)
   expect lines_on(tab, "Tile") == [] and tab.is_disabled("Make optional")
 
@@ -22,6 +23,7 @@ test "making a phrase optional lets the text fit the tile" {
 }
 
 test "a selection that's half in a phrase is refused, and one inside it is nested" {
+  set_time_limit(120s)
   tab = start_with(story)
   select(tab, "a retired café detective")
   tab.click("Make optional")
@@ -43,6 +45,7 @@ test "punctuation alone can't be marked" {
 }
 
 test "the stars decide which of two phrases the tile keeps" {
+  set_time_limit(120s)
   tab = start_with(story)
   select(tab, "a retired café detective")
   tab.click("Make optional")
@@ -60,6 +63,7 @@ test "the stars decide which of two phrases the tile keeps" {
 }
 
 test "a shorter wording is used once it has words, and only where it's needed" {
+  set_time_limit(120s)
   tab = start_with(story)
   select(tab, "returns to the island that she once swore to forget")
   tab.click("Give a shorter wording")

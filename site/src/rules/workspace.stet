@@ -51,3 +51,8 @@ pub fn Workspace.set_blurb(edit self, blurb: Blurb) {
   @programs[@open].text = blurb.text
   @programs[@open].phrases = blurb.phrases
 }
+
+// Replaces the screen that has the same color.
+pub fn Workspace.set_screen(edit self, screen: Screen) {
+  if @screens.find_where(it => it.color == screen.color) is some(index) { @screens[index] = screen }
+}

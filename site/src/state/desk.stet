@@ -3,6 +3,7 @@ import storage
 import extra/undo
 import ../rules/blurb { Blurb }
 import ../rules/samples
+import ../rules/screen { Screen }
 import ../rules/workspace { Workspace }
 
 // Changes of one of these kinds that come close together are undone as one.
@@ -42,6 +43,10 @@ pub fn change_blurb(make_change: fn(edit Blurb), burst: Burst? = none) {
   var changed = copy @blurb
   make_change(edit changed)
   change(it => it.set_blurb(changed), burst)
+}
+
+pub fn set_screen(screen: Screen, burst: Burst? = none) {
+  change(it => it.set_screen(screen), burst)
 }
 
 pub type Direction = back | forward

@@ -16,6 +16,12 @@ pub view TextBox(preview: Preview) {
     style.font-family={desk.typeface.families}
   >
     match preview.version {
+      some(version) if version.pieces.is_empty() and not preview.spans.is_empty() => <p
+        class="report"
+        role="alert"
+      >
+        "Nothing fits, so this is blank."
+      </p>
       some(version) => for number, line in version.lines key number {
         <div class="line"><Words pieces={version.pieces[line.from..line.to]}/></div>
       }

@@ -27,14 +27,7 @@ h2 {
   text-overflow: ellipsis;
 }
 
-.size, .score { font-size: 0.78rem; color: var(--muted-foreground); font-variant-numeric: tabular-nums; }
-.size { margin-inline-end: auto; }
-.score { display: flex; justify-content: space-between; margin: 5px 0 0; }
-
-footer { min-height: 38px; padding-top: 10px; }
-
-.meter { height: 4px; border-radius: 2px; background: var(--border); }
-.meter > div { height: 100%; border-radius: inherit; background: var(--ink); transition: width 0.25s; }
+.size { margin-inline-end: auto; font-size: 0.78rem; font-variant-numeric: tabular-nums; color: var(--muted-foreground); }
 
 @media (max-width: 700px) {
   .monitor { --shared-px: 0.52px; }

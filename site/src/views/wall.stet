@@ -2,6 +2,7 @@
 import ../state/previews { Preview }
 import ./scene { Scene }
 import ./text_box { TextBox }
+import ./verdict { Verdict }
 
 pub view Wall() {
   <section class="wall" aria-label="Screens">
@@ -22,21 +23,6 @@ view Monitor(preview: Preview) {
       <span class="size">"{screen.width} px × {screen.lines.with_noun("line", "lines")}"</span>
     </header>
     <Scene layout={screen.layout}><TextBox preview={preview}/></Scene>
-    <footer><Score preview={preview}/></footer>
+    <Verdict preview={preview}/>
   </article>
-}
-
-view Score(preview: Preview) {
-  version = preview.version else return
-  full = previews.galley.blurb.full_points()
-
-  <div class="meter">
-    <div style.width="{if full == 0 { 100 } else { 100 * version.points / full }}%"></div>
-  </div>
-  <p class="score">
-    <span>
-      if full == 0 { "Nothing is optional" } else { "{version.points} of {full} points" }
-    </span>
-    <span>{version.text().char_count().with_noun("character", "characters")}</span>
-  </p>
 }

@@ -1,0 +1,56 @@
+// The line under a screen, which scores its version or says how to make room for one.
+import ../rules/fitting { Version }
+import ../rules/remedies
+import ../rules/screen { Screen }
+import ../state/desk
+import ../state/previews { Preview }
+
+pub view Verdict(preview: Preview) {
+  <footer>
+    match preview.version {
+      some(version) => <Score version={version}/>
+      none => <Remedies screen={preview.screen}/>
+    }
+  </footer>
+}
+
+view Score(version: Version) {
+  full = previews.galley.blurb.full_points()
+  percent = if full == 0 { 100 } else { 100 * version.points / full }
+
+  <div class="meter"><div style.width="{percent}%"></div></div>
+  <p class="score">
+    <span>
+      if full == 0 { "No phrases yet" } else { "{version.points} of {full} points" }
+    </span>
+    <span>{version.text().char_count().with_noun("character", "characters")}</span>
+  </p>
+}
+
+view Remedies(screen: Screen) {
+  live lines = remedies.lines_needed(previews.galley, screen)
+  live width = remedies.width_needed(previews.galley, screen)
+
+  <p class="remedies">
+    if @lines is none and @width is none { "Mark more of it as optional." } else { "It needs" }
+    if @lines is some(lines) {
+      <button
+        class="small"
+        aria-label="Give {screen.label()} {lines} lines"
+        on.click={desk.set_screen(Screen { ..screen, lines })}
+      >
+        "{lines} lines"
+      </button>
+    }
+    if @lines is not none and @width is not none { "or" }
+    if @width is some(width) {
+      <button
+        class="small"
+        aria-label="Widen {screen.label()} to {width} px"
+        on.click={desk.set_screen(Screen { ..screen, width })}
+      >
+        "{width} px"
+      </button>
+    }
+  </p>
+}
