@@ -32,3 +32,40 @@ test "a screen that's left with no words says so" {
   tab.click("Make optional")
   expect tab.texts(css(".report")) == ["Nothing fits, so this is blank."]
 }
+
+test "dragging a box's edge refits its text, and is one step however slow it is" {
+  tab = open_tab("/")
+  box = css("#box-rose")
+  half = tab.bounding_box(box).width / 2.0
+  tab.hover("Width of Banner")
+  tab.pointer_down()
+  tab.point_at(box, 1.5 * half, 10.0)
+  test_tabs.wait(5s)
+  tab.point_at(box, half + 5.0, 10.0)
+  tab.pointer_up()
+  expect tab.texts(css(".ink-rose .size")) == ["490 px × 2 lines"]
+  expect lines_on(tab, "Banner")
+    == ["When her brother vanishes at sea,", "Mara Voss, a detective, goes home."]
+
+  tab.click("Undo")
+  expect tab.texts(css(".ink-rose .size")) == ["980 px × 2 lines"] and tab.is_disabled("Undo")
+}
+
+test "a drag stops at the least width, and Escape puts the edge back" {
+  tab = open_tab("/")
+  tab.hover("Width of Banner")
+  tab.pointer_down()
+  tab.point_at(css("#box-rose"), -50.0, 10.0)
+  expect tab.texts(css(".ink-rose .size")) == ["80 px × 2 lines"]
+  tab.press("escape")
+  tab.pointer_up()
+  expect tab.texts(css(".ink-rose .size")) == ["980 px × 2 lines"]
+}
+
+test "the arrow keys change a box by a line" {
+  tab = open_tab("/")
+  tab.press_in("Lines of Tile", "down")
+  expect tab.texts(css(".ink-amber .size")) == ["400 px × 4 lines"]
+  for _ in 0..5 { tab.press("up") }
+  expect tab.texts(css(".ink-amber .size")) == ["400 px × 1 line"]
+}

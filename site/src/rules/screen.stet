@@ -8,6 +8,9 @@ pub const most_lines = 16
 pub const least_type_size = 16
 pub const most_type_size = 48
 
+// This is a multiple of the type's size.
+pub const line_height = 1.4
+
 pub type Width = Int where least_width <= it <= most_width
 pub type Lines = Int where 1 <= it <= most_lines
 pub type TypeSize = Int where least_type_size <= it <= most_type_size
@@ -38,6 +41,15 @@ pub fn Screen.room(self) -> Room {
   claim result.lines == @lines
 
   Room { width: u32(@width * 1000 / @type_size), lines: u32(@lines) }
+}
+
+pub fn Screen.wider_by(self, pixels: F64) -> Screen {
+  Screen { ..self, width: (F64(@width) + pixels).round().to_int_clamped(least_width, most_width) }
+}
+
+pub fn Screen.taller_by(self, pixels: F64) -> Screen {
+  lines = F64(@lines) + pixels / (F64(@type_size) * line_height)
+  Screen { ..self, lines: lines.round().to_int_clamped(1, most_lines) }
 }
 
 pub fn Screen.label(self) -> Text {

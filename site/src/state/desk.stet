@@ -7,7 +7,7 @@ import ../rules/screen { Screen }
 import ../rules/workspace { Workspace }
 
 // Changes of one of these kinds that come close together are undone as one.
-pub type Burst = description | wording
+pub type Burst = description | wording | drag
 
 const longest_pause = 1500ms
 
@@ -36,8 +36,13 @@ pub fn change(make_change: fn(edit Workspace), burst: Burst? = none) {
 }
 
 fn continues_burst(burst: Burst?, now: Moment) -> Bool {
-  @last_change is some((kind, time)) and burst == kind and now - time < longest_pause
+  @last_change is some((kind, time))
+    and burst == kind
+    and (kind == :drag or now - time < longest_pause)
 }
+
+// A drag is one step however slow it is, so each one has to say when it begins.
+pub fn end_burst() { @last_change = none }
 
 pub fn change_blurb(make_change: fn(edit Blurb), burst: Burst? = none) {
   var changed = copy @blurb
@@ -58,12 +63,12 @@ pub fn travel(direction: Direction) {
     :forward => @history.redo(edit restored)
   }
 
-  @last_change = none
+  end_burst()
   if has_moved { @saved.set(restored) }
 }
 
 // Undo would otherwise erase what another tab has done.
 fn forget_history() {
   @history.clear()
-  @last_change = none
+  end_burst()
 }

@@ -2,9 +2,8 @@
   position: relative;
   flex: none;
   width: calc(var(--width) * var(--px));
-  height: calc(var(--lines) * 1.4em);
+  height: calc(var(--lines) * 1lh);
   font-size: calc(var(--type-size) * var(--px));
-  line-height: 1.4;
   outline: 1px dashed color-mix(in srgb, var(--ink) 50%, transparent);
   outline-offset: 4px;
 

@@ -1,18 +1,22 @@
 // A screen's box, with its version broken into just the lines that were worked out for it.
 import ../rules/mending { Piece }
+import ../rules/screen { line_height }
 import ../state/desk
 import ../state/marking
 import ../state/previews { Preview }
+import ./handles { Handles }
 
 pub view TextBox(preview: Preview) {
   screen = preview.screen
 
   <div
+    id="box-{screen.color.name}"
     class="box"
     class.too-small={preview.version is none}
     style.--width={screen.width}
     style.--lines={screen.lines}
     style.--type-size={screen.type_size}
+    style.line-height={line_height}
     style.font-family={desk.typeface.families}
   >
     match preview.version {
@@ -27,6 +31,7 @@ pub view TextBox(preview: Preview) {
       }
       none => <p class="report" role="alert">"The required text doesn't fit."</p>
     }
+    <Handles screen={screen}/>
   </div>
 }
 
