@@ -69,3 +69,45 @@ test "the arrow keys change a box by a line" {
   for _ in 0..5 { tab.press("up") }
   expect tab.texts(css(".ink-amber .size")) == ["400 px × 1 line"]
 }
+
+test "a new screen gets its own version, size and underline" {
+  tab = open_tab("/")
+  tab.click("Add a screen")
+  tab.type("Name", "Ticker")
+  for (field, value) in [("Type (px)", "20"), ("Width (px)", "420"), ("Lines", "1")] {
+    tab.type(field, value)
+    tab.press("enter")
+  }
+
+  expect lines_on(tab, "Ticker") == ["When her brother vanishes, Mara goes home."]
+  expect helpers.underlined(tab, "lime", "shortened")
+    == ["returns to the island she swore to forget"]
+}
+
+test "a size that's blank or out of range changes nothing" {
+  tab = open_tab("/")
+  tab.click("Set up Tile")
+  tab.type("Width (px)", each("", "5", "99999"))
+  tab.press("enter")
+  expect tab.texts(css(".ink-amber .size")) == ["400 px × 3 lines"] and tab.is_disabled("Undo")
+}
+
+test "there's always a screen, and never more of them than colors" {
+  tab = open_tab("/")
+  for name in ["Tile", "Details"] {
+    tab.click("Set up {name}")
+    tab.click("Remove this screen")
+  }
+
+  expect tab.texts(css(".monitor h2")) == ["Banner"]
+  tab.click("Set up Banner")
+  expect tab.is_disabled("Remove this screen")
+  for _ in 0..5 { tab.click("Add a screen") }
+  expect tab.count(css(".monitor")) == 6 and tab.is_disabled("Add a screen")
+}
+
+test "another typeface is measured afresh" {
+  tab = start_with("Mara returns to the island.")
+  tab.type("Typeface", "Wide")
+  expect lines_on(tab, "Tile") == ["Mara returns", "to the island."]
+}

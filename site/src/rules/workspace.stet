@@ -2,7 +2,7 @@
 import json { Json }
 import ./blurb { Blurb }
 import ./phrase { Phrase }
-import ./screen { Screen, Typeface }
+import ./screen { Color, Screen, Typeface }
 
 pub type Artwork = lighthouse | orbit | dunes | curtain
 
@@ -55,4 +55,19 @@ pub fn Workspace.set_blurb(edit self, blurb: Blurb) {
 // Replaces the screen that has the same color.
 pub fn Workspace.set_screen(edit self, screen: Screen) {
   if @screens.find_where(it => it.color == screen.color) is some(index) { @screens[index] = screen }
+}
+
+pub fn Workspace.free_color(self) -> Color? {
+  Color.all.first_where(color => @screens.all(screen => screen.color != color))
+}
+
+pub fn Workspace.add_screen(edit self) {
+  color = @free_color() else return
+  name = "Screen {Int(color) + 1}"
+  @screens.push(Screen { color, name, layout: :tile, width: 560, lines: 3, type_size: 28 })
+}
+
+pub fn Workspace.remove_screen(edit self, color: Color) {
+  index = @screens.find_where(screen => screen.color == color) else return
+  if @screens.size > 1 { _ = @screens.remove(index) }
 }

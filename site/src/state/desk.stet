@@ -7,7 +7,7 @@ import ../rules/screen { Screen }
 import ../rules/workspace { Workspace }
 
 // Changes of one of these kinds that come close together are undone as one.
-pub type Burst = description | wording | drag
+pub type Burst = description | wording | screen_name | drag
 
 const longest_pause = 1500ms
 

@@ -1,5 +1,7 @@
 // The page's name, and the commands that are about all of the work.
 import icons { Icon }
+import widgets/menus
+import ../rules/screen { Typeface }
 import ../state/desk
 
 pub view TopBar() {
@@ -24,6 +26,29 @@ pub view TopBar() {
       >
         <Icon name={icons.redo_2}/>
       </button>
+      <select
+        aria-label="Typeface"
+        data-tip="The screens' typeface"
+        value={desk.typeface}
+        on.change={desk.change(it => it.typeface = value)}
+      >
+        for typeface in Typeface.all { <option value={typeface.name}>{typeface.label}</option> }
+      </select>
+      <button
+        aria-label="Add a screen"
+        disabled={desk.workspace.free_color() is none}
+        on.click={await add_screen()}
+      >
+        <Icon name={icons.tv_minimal}/><span class="wide-only">"Add a screen"</span>
+      </button>
     </div>
   </header>
+}
+
+fn add_screen() {
+  color = desk.workspace.free_color() else return
+  desk.change(it => it.add_screen())
+  await next_draw()
+  Window.scroll_into_view("settings-{color.name}")
+  menus.open_menu("settings-{color.name}")
 }

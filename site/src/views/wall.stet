@@ -1,6 +1,7 @@
 // The row of screens along the top of the page.
 import ../state/previews { Preview }
 import ./scene { Scene }
+import ./screen_settings { ScreenSettings }
 import ./text_box { TextBox }
 import ./verdict { Verdict }
 
@@ -21,6 +22,7 @@ view Monitor(preview: Preview) {
     <header>
       <h2>{screen.label()}</h2>
       <span class="size">"{screen.width} px × {screen.lines.with_noun("line", "lines")}"</span>
+      <ScreenSettings screen={screen}/>
     </header>
     <Scene layout={screen.layout}><TextBox preview={preview}/></Scene>
     <Verdict preview={preview}/>
