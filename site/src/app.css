@@ -1,3 +1,5 @@
+.program { margin: 0; padding: 0; }
+
 .desk {
   display: grid;
   grid-template-columns: minmax(0, 1fr) 23rem;

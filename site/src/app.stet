@@ -1,4 +1,6 @@
 import site
+import widgets/tabs
+import widgets/toasts
 import widgets/tooltips
 import ./state/keys
 import ./state/ruler { CanvasRuler, Ruler }
@@ -15,12 +17,15 @@ view Page() {
   <div class="dark" on.keydown={keys.press(event)}>
     <TopBar/>
     <main>
-      <Wall/>
-      <div class="desk">
-        <Editor/>
-        <Inspector/>
-      </div>
+      <tabs.Panel id="programs" class="program">
+        <Wall/>
+        <div class="desk">
+          <Editor/>
+          <Inspector/>
+        </div>
+      </tabs.Panel>
     </main>
+    <toasts.ToastList/>
     <tooltips.Tooltips/>
   </div>
 }

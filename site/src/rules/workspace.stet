@@ -47,6 +47,26 @@ pub fn Workspace.new(programs: [Program]) -> Workspace {
 
 pub fn Workspace.program(self) -> read Program { @programs[@open] }
 
+pub fn Workspace.open_program(edit self, index: Size) {
+  if index < @programs.size { @open = index }
+}
+
+pub fn Workspace.add_program(edit self) {
+  @programs.push(Program {})
+  @open = @programs.size - 1
+}
+
+// Removes the open program. If it's the only one, a blank one takes its place.
+pub fn Workspace.remove_program(edit self) {
+  _ = @programs.remove(@open)
+  if @programs.is_empty() { @programs.push(Program {}) }
+  @open = min(@open, @programs.size - 1)
+}
+
+pub fn Workspace.set_title(edit self, title: Str) { @programs[@open].title = title }
+
+pub fn Workspace.set_artwork(edit self, artwork: Artwork) { @programs[@open].artwork = artwork }
+
 pub fn Workspace.set_blurb(edit self, blurb: Blurb) {
   @programs[@open].text = blurb.text
   @programs[@open].phrases = blurb.phrases

@@ -7,7 +7,7 @@ import ../rules/screen { Screen }
 import ../rules/workspace { Workspace }
 
 // Changes of one of these kinds that come close together are undone as one.
-pub type Burst = description | wording | screen_name | drag
+pub type Burst = title | description | wording | screen_name | drag
 
 const longest_pause = 1500ms
 
@@ -52,6 +52,12 @@ pub fn change_blurb(make_change: fn(edit Blurb), burst: Burst? = none) {
 
 pub fn set_screen(screen: Screen, burst: Burst? = none) {
   change(it => it.set_screen(screen), burst)
+}
+
+// This is remembered, but it isn't a step to undo.
+pub fn open_program(index: Size) {
+  end_burst()
+  @saved.change(it => it.open_program(index))
 }
 
 pub type Direction = back | forward

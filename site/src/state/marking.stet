@@ -20,6 +20,12 @@ task forget_selection {
   @selection = none
 }
 
+task leave_phrase {
+  restart on desk.workspace.open, desk.workspace.programs.size
+
+  work_on(none)
+}
+
 // Takes the bytes that are selected, which are the same if there's only a caret.
 pub fn select(start: Int, end: Int) {
   @selection = desk.blurb.span_over(start, end)

@@ -1,11 +1,13 @@
 // The sheet that holds the description, with its tools and the key to its underlines.
 import ../state/desk
 import ./manuscript { Manuscript }
+import ./program_tabs { ProgramHeading }
 import ./tools { Tools }
 
 pub view Editor() {
   <section class="panel editor" aria-label="Editor">
     <Tools/>
+    <ProgramHeading/>
     <Manuscript/>
     <Key/>
   </section>

@@ -3,10 +3,12 @@ import icons { Icon }
 import widgets/menus
 import ../rules/screen { Typeface }
 import ../state/desk
+import ./program_tabs { ProgramTabs }
 
 pub view TopBar() {
   <header>
     <h1>"One Blurb, "<span>"Many Screens"</span></h1>
+    <ProgramTabs/>
     <div class="commands">
       <button
         class="icon ghost"

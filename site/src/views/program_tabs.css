@@ -1,0 +1,21 @@
+.programs { flex: 1 1 16rem; display: flex; align-items: center; gap: 8px; min-width: 0; }
+.strip { min-width: 0; margin: 0; overflow-x: auto; border: 0; box-shadow: none; white-space: nowrap; }
+
+.heading { display: flex; align-items: center; gap: 8px; padding: 10px 14px 0; }
+
+input {
+  flex: 1;
+  min-width: 0;
+  padding-inline: 7px;
+  border-color: transparent;
+  font: 700 1.05rem var(--font-sans);
+  color: var(--primary-text);
+  background: none;
+  box-shadow: none;
+}
+
+input:hover { border-color: var(--border); }
+
+@media (max-width: 1100px) {
+  .programs { order: 1; flex-basis: 100%; }
+}
