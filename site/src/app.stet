@@ -6,6 +6,7 @@ import ./state/keys
 import ./state/ruler { CanvasRuler, Ruler }
 import ./views/editor { Editor }
 import ./views/inspector { Inspector }
+import ./views/ledger { Ledger }
 import ./views/top_bar { TopBar }
 import ./views/wall { Wall }
 
@@ -22,6 +23,7 @@ view Page() {
         <div class="desk">
           <Editor/>
           <Inspector/>
+          <Ledger/>
         </div>
       </tabs.Panel>
     </main>

@@ -42,3 +42,14 @@ test "a box that can't hold the required text is reported, and shows none of it"
   expect tab.texts(css(".report")) == ["The required text doesn't fit."]
   expect lines_on(tab, "Banner") == ["Supercalifragilisticexpialidocious."]
 }
+
+test "the table accounts for each of the tile's points, and opens a phrase" {
+  tab = open_tab("/")
+  expect tab.count(css(".ledger .phrase")) == 13
+  expect tab.texts(css(".outcome.ink-amber")).filter(it => it != "Dropped")
+    == ["“an ex-cop” +48", "“goes home” +24", "Kept +80", "“a town of liars” +24"]
+  expect tab.texts(css(".ledger tr", showing: "North Sea"))
+    == ["from a North Sea lighthouse ★★ Dropped “at sea” +12 Kept +20"]
+  tab.click("from a North Sea lighthouse")
+  expect tab.value("Wording 1") == "at sea"
+}
