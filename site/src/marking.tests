@@ -107,3 +107,14 @@ test "the writer sees the mended join, and can overrule its comma" {
   tab.click("May be dropped")
   expect tab.is_visible("It's required until it has a shorter wording, or may be dropped.")
 }
+
+test "suggestions are marked in one step, and asking twice adds nothing" {
+  tab = start_with("Mara, a spy, finally quits.")
+  tab.click("Suggest phrases")
+  expect tab.is_visible("Marked 2 phrases. Check that each screen still reads well.")
+  tab.click("Suggest phrases")
+  expect tab.is_visible("Nothing more stands out as optional.")
+  expect tab.texts(css(".run")) == ["a spy", "finally"]
+  tab.click("Undo")
+  expect tab.texts(css(".run")) == [] and lines_on(tab, "Tile") == ["Mara, a spy, finally quits."]
+}

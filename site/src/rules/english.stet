@@ -13,6 +13,7 @@ const subordinators =
   "when while after before as if once until since because although though despite during"
 
 const relatives = "who whom whose which where"
+const fillers = "very really truly deeply utterly suddenly finally eventually quickly increasingly"
 const conjunctions = "and or but yet so nor"
 
 fn is_among(list: Str, word: Str) -> Bool { list.words().any(other => other == word) }
@@ -32,13 +33,17 @@ pub fn is_determiner(word: Str) -> Bool { is_among(determiners, word.lower_ascii
 
 pub fn is_pronoun(word: Str) -> Bool { is_among(pronouns, word.lower_ascii()) }
 
+pub fn is_preposition(word: Str) -> Bool { is_among(prepositions, word.lower_ascii()) }
+
+pub fn is_filler(word: Str) -> Bool { is_among(fillers, word.lower_ascii()) }
+
 pub fn is_relative(word: Str) -> Bool { is_among(relatives, word.lower_ascii()) }
 
 pub fn is_conjunction(word: Str) -> Bool { is_among(conjunctions, word.lower_ascii()) }
 
 // Whether a sentence that begins with this word has an introduction, as in "After the war, …".
 pub fn begins_introduction(word: Str) -> Bool {
-  is_among(subordinators, word.lower_ascii()) or is_among(prepositions, word.lower_ascii())
+  is_among(subordinators, word.lower_ascii()) or is_preposition(word)
 }
 
 // Whether this word leans on the next one, so that a comma can't follow it.

@@ -1,5 +1,7 @@
 // The buttons that turn a selection into a phrase.
 import icons { Icon }
+import widgets/toasts
+import ../rules/suggestions { with_suggestions }
 import ../state/desk
 import ../state/marking
 
@@ -30,5 +32,18 @@ pub view Tools() {
         "Select some words to mark them."
       }
     </p>
+    <button class="small ghost" on.click={suggest()}>
+      <Icon name={icons.wand_sparkles}/>"Suggest phrases"
+    </button>
   </header>
+}
+
+fn suggest() {
+  count_before = desk.blurb.phrases.size
+  desk.change_blurb(it => it = with_suggestions(it))
+  added = desk.blurb.phrases.size - count_before
+  if added == 0 { return toasts.show("Nothing more stands out as optional.") }
+  toasts.show(
+    "Marked {added.with_noun("phrase", "phrases")}. Check that each screen still reads well."
+  )
 }
