@@ -3,6 +3,7 @@ import icons { Icon }
 import widgets/menus
 import ../rules/screen { Typeface }
 import ../state/desk
+import ./export_menu { ExportMenu }
 import ./program_tabs { ProgramTabs }
 
 pub view TopBar() {
@@ -43,6 +44,7 @@ pub view TopBar() {
       >
         <Icon name={icons.tv_minimal}/><span class="wide-only">"Add a screen"</span>
       </button>
+      <ExportMenu/>
     </div>
   </header>
 }

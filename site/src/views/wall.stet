@@ -1,4 +1,6 @@
 // The row of screens along the top of the page.
+import icons { Icon }
+import ../state/handover
 import ../state/previews { Preview }
 import ./scene { Scene }
 import ./screen_settings { ScreenSettings }
@@ -22,6 +24,15 @@ view Monitor(preview: Preview) {
     <header>
       <h2>{screen.label()}</h2>
       <span class="size">"{screen.width} px × {screen.lines.with_noun("line", "lines")}"</span>
+      <button
+        class="icon ghost small"
+        aria-label="Copy the text of {screen.label()}"
+        data-tip="Copy this version"
+        disabled={preview.version is none}
+        on.click={if preview.version is some(version) { handover.copy_text(version.text()) }}
+      >
+        <Icon name={icons.clipboard}/>
+      </button>
       <ScreenSettings screen={screen}/>
     </header>
     <Scene layout={screen.layout}><TextBox preview={preview}/></Scene>

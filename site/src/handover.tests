@@ -1,0 +1,77 @@
+import csv
+import test_tabs { css, open_tab }
+import ./helpers { EvenRuler, lines_on, start_with }
+import ./state/ruler { Ruler }
+
+with test_tabs, Ruler = EvenRuler {}
+
+const tile_text =
+  "When her brother vanishes, Mara, an ex-cop, goes home. She finds a town of liars."
+
+data Row { program: Text, screen: Text, width: Int, lines: Int, fits: Text, text: Text }
+
+Row is csv.Csv {
+  program as "Program"
+  screen as "Screen"
+  width as "Width"
+  lines as "Lines"
+  fits as "Fits"
+  text as "Text"
+}
+
+test "a screen's version is copied without its line breaks" {
+  tab = open_tab("/")
+  tab.click("Copy the text of Tile")
+  expect tab.copied() == tile_text
+}
+
+test "the spreadsheet has each program on each screen, and says which don't fit" {
+  word = "x".repeat(30)
+  tab = start_with(word)
+  expect tab.is_disabled("Copy the text of Tile")
+  tab.click("Export")
+  tab.click("Download all versions")
+  rows = csv.decode<Row>(tab.downloads()[0].body.utf8_lossy(), ',')
+  expect rows.size == 9
+  expect rows[..2] == [
+    Row { program: "The Salt Line", screen: "Tile", width: 400, lines: 3, fits: "no", text: "" },
+    Row {
+      program: "The Salt Line",
+      screen: "Banner",
+      width: 980,
+      lines: 2,
+      fits: "yes",
+      text: word,
+    },
+  ]
+  tab.click(test_tabs.role(:tab, "The Long Dry"))
+  expect rows[6].text == lines_on(tab, "Tile").join(" ")
+}
+
+test "a workspace file moves the work to another browser, where opening it can be undone" {
+  home = open_tab("/")
+  home.type("Title", "Salt")
+  home.click("Export")
+  home.click("Save the workspace")
+
+  office = open_tab("/", browser: "office")
+  office.type("Description", "Mine.")
+  office.add_file("blurbs.json", "application/json", home.downloads()[0].body)
+  office.click("Export")
+  office.type(css("input[type=file]"), "blurbs.json")
+  expect office.value("Title") == "Salt" and lines_on(office, "Tile").join(" ") == tile_text
+  office.click("Undo")
+  expect lines_on(office, "Tile") == ["Mine."]
+}
+
+test "any other file is refused, and nothing is lost" {
+  tab = open_tab("/")
+  tab.add_file(
+    "other.json",
+    "application/json",
+    each("Hello", `{"programs":[],"screens":[]}`).bytes,
+  )
+  tab.click("Export")
+  tab.type(css("input[type=file]"), "other.json")
+  expect tab.is_visible("That isn't a workspace that this page saved.") and tab.is_disabled("Undo")
+}
