@@ -41,6 +41,13 @@ pub fn is_relative(word: Str) -> Bool { is_among(relatives, word.lower_ascii()) 
 
 pub fn is_conjunction(word: Str) -> Bool { is_among(conjunctions, word.lower_ascii()) }
 
+// Shorter words, such as "bring" and "king", seldom are.
+pub fn is_participle(word: Str) -> Bool { word.size > 5 and word.ends_with("ing") }
+
+pub fn begins_list(word: Str) -> Bool {
+  is_among("starring featuring including", word.lower_ascii())
+}
+
 // Whether a sentence that begins with this word has an introduction, as in "After the war, …".
 pub fn begins_introduction(word: Str) -> Bool {
   is_among(subordinators, word.lower_ascii()) or is_preposition(word)

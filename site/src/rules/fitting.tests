@@ -124,3 +124,10 @@ test "with room for everything, the text is as it was typed" (
   blurb = generated(picks, markings)
   expect typed(blurb).fit(Room { width: 500, lines: 1 })?.text() == blurb.text
 }
+
+test "sixty optional words in a row are searched without trying every combination" {
+  marked = "Go " + List.filled_by(60, index => "[{index % 5 + 1} w{index.zero_pad(2)}]").join(" ")
+
+  // There's room for the twelve words with five stars, and three with four.
+  expect typed(parse(marked)).fit(Room { width: 62, lines: 1 })?.points == 12 * 160 + 3 * 80
+}

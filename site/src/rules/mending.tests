@@ -1,5 +1,6 @@
 import ./notation { parse }
 import ./phrase { Choice }
+import ./samples
 
 // Shortens every phrase that has a wording, and drops the rest.
 fn cut(marked: Str) -> Text {
@@ -87,4 +88,34 @@ test "the writer can overrule the comma" {
   ])
   expect text_of(mend(blurb, choosing.choose(blurb, [:drop, :drop])))
     == "When Mara Tom and I, meet."
+}
+
+test "a comma that only looks like a list's is kept" {
+  expect cut("Mara [Voss], 42, returns.") == "Mara, 42, returns."
+  expect cut("She vanishes [again], leaving Tom and Ann.") == "She vanishes, leaving Tom and Ann."
+  expect cut("When he dies [again], Mara and Ann search.") == "When he dies, Mara and Ann search."
+  expect cut("Love, loss [itself], war and hope.") == "Love, loss, war and hope."
+  expect cut("Starring [Ann], Bo and Cy.") == "Starring Bo and Cy."
+  expect cut("The twins, [both of them spies], bring cake.") == "The twins bring cake."
+}
+
+test "punctuation that's part of a word stays with it" {
+  expect cut("The [very] (un)happy family.") == "The (un)happy family."
+  expect cut("The anti-“hero” [soon] wins.") == "The anti-“hero” wins."
+  expect cut("Her [old] .45 jams.") == "Her .45 jams."
+}
+
+test "no version of a sample has stray punctuation or a lost capital" (picks: [u8; 16]) {
+  for program in samples.first_workspace().programs {
+    blurb = program.blurb()
+    choices = List.filled_by(blurb.phrases.size, index => {
+      options = blurb.phrases[index].choices()
+      options[picks[index] % options.size]
+    })
+
+    text = text_of(mend(blurb, choosing.choose(blurb, choices)))
+    expect not [",,", ",.", " ,", "..", "  ", "—.", "——"].any(stray => text.contains(stray))
+    expect text.ends_with(".") and text.split_text(". ").all(english.is_capitalized)
+    expect text.count("“") == text.count("”") and text.count("—") % 2 == 0
+  }
 }

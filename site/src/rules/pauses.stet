@@ -63,9 +63,18 @@ fn keeps_comma(blurb: Blurb, left: Token, right: Token, candidates: [Word]) -> B
   if left.word.pause != :comma and english.leans_forward(left.word.letters) { return false }
   if count_of(candidates, :comma) >= 2 { return keeps_one_of_a_pair(before, omitted, after) }
   if left.word.pause == :comma { return keeps_comma_before(before, omitted, after) }
+  not is_first_item(before, omitted, after)
+}
 
-  // In "starring [Ann], Bob and Cy", the comma goes with the first item.
-  not continues_list(omitted, after)
+// The comma goes with the phrase in "starring [Ann], Bo and Cy", but not in "Mara [Voss], 42, …".
+fn is_first_item(before: [Word], omitted: [Word], after: [Word]) -> Bool {
+  left = before[before.size - 1].letters
+  if english.begins_list(left) { return true }
+  ends_name = english.is_capitalized(left) and english.is_capitalized(omitted[0].letters)
+  ends_item = before.get(before.size - 2)?.pause == :comma
+  ends_introduction =
+    english.begins_introduction(before[0].letters) and count_of(before, :comma) == 0
+  continues_list(omitted, after) and not (ends_name or ends_item or ends_introduction)
 }
 
 // Both commas go with an aside, unless the sentence needs one there anyway.
@@ -76,7 +85,7 @@ fn keeps_one_of_a_pair(before: [Word], omitted: [Word], after: [Word]) -> Bool {
   english.is_conjunction(next)
     or english.is_relative(next)
     or begins_subject(next)
-    or next.ends_with("ing")
+    or english.is_participle(next)
     or continues_list(omitted, after)
 }
 
@@ -101,7 +110,8 @@ fn begins_subject(word: Str) -> Bool {
 // Whether a short item has been dropped, and another comes next with more to follow.
 fn continues_list(omitted: [Word], after: [Word]) -> Bool {
   if omitted.size > 2 or english.is_function_word(omitted[0].letters) { return false }
-  if english.is_function_word(after[0].letters) { return false }
+  next = after[0].letters
+  if english.is_function_word(next) or english.is_participle(next) { return false }
   for index in 1..min(3, after.size) {
     if after[index - 1].pause != :unbroken { return after[index - 1].pause == :comma }
     if after[index].letters is "and" | "or" { return true }

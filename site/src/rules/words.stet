@@ -27,7 +27,7 @@ pub data Word {
 data Gap { closing: Text = "", is_spaced: Bool = true, opening: Text = "" }
 
 pub fn split(text: Str) -> List<Word> {
-  pairs = find_pairs(text)
+  pairs = find_pairs(text).filter(pair => encloses_whole_words(text, pair))
   places = find_letters(text, pairs)
   (first_start, _) = places.first() else return []
   var words = List<Word>(), before = with_single_spaces(text[..first_start].trim_start())
@@ -56,14 +56,21 @@ pub fn split(text: Str) -> List<Word> {
   words
 }
 
+// The marks in "(un)happy" and "friend(s)" are just part of those words.
+fn encloses_whole_words(text: Str, pair: Pair) -> Bool {
+  (_, ahead) = unicode.split_suffix_where(text[..pair.opens_at], char => not parts_words(char))
+  (behind, _) = unicode.split_prefix_where(text[pair.closes_at..], char => not parts_words(char))
+  not (ahead + behind).char_list().any(unicode.is_word_char)
+}
+
 // Returns the start and the end of each word's letters.
 fn find_letters(text: Str, pairs: [Pair]) -> List<(Int, Int)> {
   enclosers = Set.of(pairs.flat_map(pair => [pair.opens_at, pair.closes_at]))
   var places = List<(Int, Int)>(), is_in_word = false
   for (at, char) in unicode.char_indices(text) {
-    if is_space(char) or char is '—' | '…' or is_double_hyphen(text, at) {
+    if parts_words(char) or is_double_hyphen(text, at) {
       is_in_word = false
-    } else if char is not ',' | ';' | ':' | '.' | '!' | '?' and not enclosers.has(at) {
+    } else if not is_pause_mark(text, at) and not enclosers.has(at) {
       if not is_in_word { places.push((at, at)) }
       places[places.size - 1].1 = at + char.utf8_size()
       is_in_word = true
@@ -76,6 +83,13 @@ fn find_letters(text: Str, pairs: [Pair]) -> List<(Int, Int)> {
 // A no-break space isn't one of these, since it's typed to hold two words together.
 fn is_space(char: Char) -> Bool { char is ' ' | '\t' | '\n' | '\r' | '\u{2009}' | '\u{3000}' }
 
+fn parts_words(char: Char) -> Bool { is_space(char) or char is '—' | '…' }
+
+fn is_pause_mark(text: Str, at: Int) -> Bool {
+  is_decimal_point = text[at] == '.' and text.get(at + 1) is some(next) and next.is_digit()
+  text[at] is ',' | ';' | ':' | '.' | '!' | '?' and not is_decimal_point
+}
+
 fn is_double_hyphen(text: Str, at: Int) -> Bool {
   text[at] == '-' and (text[at..].starts_with("--") or text[..at].ends_with("-"))
 }
@@ -85,7 +99,7 @@ fn divide(gap: Str, is_last: Bool) -> Gap {
   (rest, opening) = if is_last {
     (gap, "")
   } else {
-    unicode.split_suffix_where(gap, char => not is_space(char) and char is not '—' | '…' | '-')
+    unicode.split_suffix_where(gap, char => not parts_words(char) and char != '-')
   }
 
   (closing, spaces) = unicode.split_suffix_where(rest, is_space)
