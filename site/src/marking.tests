@@ -1,4 +1,4 @@
-import test_tabs { css }
+import test_tabs { css, open_tab }
 import ./helpers { EvenRuler, lines_on, select, start_with, underlined }
 import ./state/ruler { Ruler }
 
@@ -86,7 +86,7 @@ test "a shorter wording is used once it has words, and only where it's needed" {
 }
 
 test "the caret picks the innermost phrase, and unmarking the outer one leaves it" {
-  tab = test_tabs.open_tab("/")
+  tab = open_tab("/")
   select(tab, "retired")
   tab.press("left")
   expect tab.texts(css(".quote")) == ["“retired”"]
@@ -117,4 +117,17 @@ test "suggestions are marked in one step, and asking twice adds nothing" {
   expect tab.texts(css(".run")) == ["a spy", "finally"]
   tab.click("Undo")
   expect tab.texts(css(".run")) == [] and lines_on(tab, "Tile") == ["Mara, a spy, finally quits."]
+}
+
+test "a phrase's ends move with its wordings, but not into another phrase" {
+  tab = open_tab("/")
+  tab.click("from a North Sea lighthouse")
+  tab.click("End a word later")
+  tab.click("Start a word later")
+  expect tab.texts(css(".quote")) == ["“a North Sea lighthouse, Mara”"]
+  expect tab.value("Wording 1") == "at sea" and tab.count(css(".ledger .phrase")) == 13
+
+  // It can take in the whole of "Voss", but not just the first word of the phrase after that.
+  tab.click("End a word later")
+  expect tab.is_disabled("End a word later")
 }

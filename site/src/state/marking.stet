@@ -67,6 +67,17 @@ pub fn unmark() {
   desk.change_blurb(it => it.unmark(phrase.span))
 }
 
+pub fn move_to(span: Span) {
+  phrase = @current else return
+  if not desk.blurb.can_mark(span) { return }
+  desk.change_blurb(it => {
+    it.unmark(phrase.span)
+    _ = it.mark(Phrase { ..copy phrase, span })
+  })
+
+  work_on(span)
+}
+
 pub fn revise(make_change: fn(edit Phrase), burst: Burst? = none) {
   var phrase = copy @current else return
   make_change(edit phrase)

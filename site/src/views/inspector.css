@@ -55,6 +55,8 @@ header { display: grid; grid-template-columns: minmax(0, 1fr) auto; align-items:
 .stars .lit :global(svg) { fill: currentColor; }
 .rating { margin-inline-start: auto; font-size: 0.8rem; color: var(--muted-foreground); }
 
+.extent { display: flex; flex-wrap: wrap; align-items: center; justify-content: space-between; }
+
 aside > .join {
   display: flex;
   flex-wrap: wrap;

@@ -5,6 +5,7 @@ import ../rules/phrase { Comma, Importance, Phrase, Span }
 import ../state/desk
 import ../state/marking
 import ../state/previews
+import ./ends { Ends }
 import ./wordings { Wordings }
 
 pub view Inspector() {
@@ -38,15 +39,18 @@ view PhraseForm(phrase: Phrase) {
   </header>
   <Fates span={phrase.span}/>
   <Stars importance={phrase.importance}/>
-  <label>
-    <input
-      type="checkbox"
-      role="switch"
-      checked={phrase.is_optional}
-      on.change={marking.revise(it => it.is_optional = checked)}
-    />
-    "May be dropped"
-  </label>
+  <div class="extent">
+    <label>
+      <input
+        type="checkbox"
+        role="switch"
+        checked={phrase.is_optional}
+        on.change={marking.revise(it => it.is_optional = checked)}
+      />
+      "May be dropped"
+    </label>
+    <Ends span={phrase.span}/>
+  </div>
   <Wordings phrase={phrase}/>
   <Join phrase={phrase}/>
 }
