@@ -40,6 +40,7 @@ test "a box that can't hold the required text is reported, and shows none of it"
   tab.type("Description", "Supercalifragilisticexpialidocious.")
   expect lines_on(tab, "Tile") == []
   expect tab.texts(css(".report")) == ["The required text doesn't fit."]
+  expect tab.is_visible("Tile (too small)")
   expect lines_on(tab, "Banner") == ["Supercalifragilisticexpialidocious."]
 }
 

@@ -56,9 +56,23 @@ pub fn Blurb.revise(edit self, phrase: Phrase) {
 
 pub fn Blurb.phrase_at(self, span: Span) -> Phrase? { @phrases.first_where(it => it.span == span) }
 
-// The span's words as they were typed, without the punctuation around them.
+// The bytes of a span's words, without the punctuation round them. A bracket or a quotation mark
+// is included if its partner is among the words.
+pub fn Blurb.bytes_of(self, span: Span) -> (Int, Int) {
+  (first, last) = (@words[span.from], @words[span.to - 1])
+  previous_end = @words.get(span.from - 1)?.end else 0
+  next_start = @words.get(span.to)?.start else @text.size
+  opened = first.pairs.first_where(it => previous_end <= it.opens_at and it.closes_at < last.start)
+  closed = last.pairs.first_where(it => first.start < it.opens_at and it.closes_at < next_start)
+  (
+    opened?.opens_at else first.start,
+    closed.map(it => it.closes_at + it.closer.utf8_size()) else last.end,
+  )
+}
+
 pub fn Blurb.quote(self, span: Span) -> Text {
-  @text[@words[span.from].start..@words[span.to - 1].end]
+  (start, end) = @bytes_of(span)
+  @text[start..end]
 }
 
 // A shorter wording earns half of its phrase's points, and a share of the rest by its length.

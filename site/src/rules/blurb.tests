@@ -29,3 +29,9 @@ test "the notation gives stars, wordings and nesting" {
   ]
   expect blurb.full_points() == 90
 }
+
+test "a phrase is quoted with both marks of a pair, or neither" {
+  blurb = parse("By [3 the makers of “[3 Night Shift]”], [3 (so far) unseen].")
+  expect blurb.phrases.map(it => blurb.quote(it.span))
+    == ["the makers of “Night Shift”", "Night Shift", "(so far) unseen"]
+}

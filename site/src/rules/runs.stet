@@ -6,14 +6,12 @@ import ./phrase { Span }
 pub data Run { text: Text, phrase: Span?, depth: Int }
 
 pub fn runs_of(blurb: Blurb) -> List<Run> {
-  extents = blurb.phrases.map(
-    it => (it.span, blurb.words[it.span.from].start, blurb.words[it.span.to - 1].end)
-  )
-  edges = extents.flat_map(((_, start, end)) => [start, end]) + [blurb.text.size]
+  extents = blurb.phrases.map(phrase => (phrase.span, blurb.bytes_of(phrase.span)))
+  edges = extents.flat_map(((_, (start, end))) => [start, end]) + [blurb.text.size]
   var runs = List<Run>(), from = 0
   for to in edges.sorted() {
     if to == from { continue }
-    around = extents.filter(((_, start, end)) => start <= from and to <= end)
+    around = extents.filter(((_, (start, end))) => start <= from and to <= end)
     runs.push(Run { text: blurb.text[from..to], phrase: around.last()?.0, depth: around.size })
     from = to
   }

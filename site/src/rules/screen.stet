@@ -7,6 +7,7 @@ pub const most_width = 1800
 pub const most_lines = 16
 pub const least_type_size = 16
 pub const most_type_size = 48
+const drag_step = 5.0
 
 // This is a multiple of the type's size.
 pub const line_height = 1.4
@@ -43,8 +44,10 @@ pub fn Screen.room(self) -> Room {
   Room { width: u32(@width * 1000 / @type_size), lines: u32(@lines) }
 }
 
+// A pointer can't pick out one of the television's pixels, so a dragged edge moves in round steps.
 pub fn Screen.wider_by(self, pixels: F64) -> Screen {
-  Screen { ..self, width: (F64(@width) + pixels).round().to_int_clamped(least_width, most_width) }
+  width = F64(@width) + (pixels / drag_step).round() * drag_step
+  Screen { ..self, width: width.to_int_clamped(least_width, most_width) }
 }
 
 pub fn Screen.taller_by(self, pixels: F64) -> Screen {

@@ -1,5 +1,5 @@
 // The sheet that holds the description, with its tools and the key to its underlines.
-import ../state/desk
+import ../state/previews
 import ./manuscript { Manuscript }
 import ./program_tabs { ProgramHeading }
 import ./tools { Tools }
@@ -16,8 +16,12 @@ pub view Editor() {
 view Key() {
   <footer>
     <ul aria-label="Underline colors">
-      for screen in desk.screens {
-        <li class="swatch ink-{screen.color.name} fate-kept">{screen.label()}</li>
+      for preview in previews.all key preview.screen.color {
+        <li class="swatch ink-{preview.screen.color.name} fate-kept">
+          {preview.screen.label()}
+          // The screen itself may have been scrolled out of sight.
+          if preview.version is none { <span class="danger">" (too small)"</span> }
+        </li>
       }
     </ul>
     <ul class="strokes" aria-label="Underline styles">

@@ -1,3 +1,4 @@
+// The buttons that download the work, and open it again.
 import icons { Icon }
 import uploads
 import widgets/menus
@@ -8,7 +9,7 @@ pub view ExportMenu() {
     view label() {
       <Icon name={icons.download}/><span class="wide-only">"Export"</span>
     }
-    <div class="stack" style.--gap="8px">
+    <div class="files">
       <button class="primary" on.click={handover.download_versions()}>
         "Download all versions"
       </button>

@@ -5,13 +5,13 @@ h2 { margin: 0; font: 700 1.3rem / 1.25 var(--font-heading); }
 h3 { margin: 0; font: 0.8rem var(--font-sans); color: var(--muted-foreground); }
 
 ol { display: grid; gap: 14px; padding: 8px 0; list-style: none; color: var(--muted-foreground); }
-ol li { position: relative; margin: 0; padding-inline-start: 38px; }
+ol li { position: relative; min-height: 26px; margin: 0; padding: 3px 0 0 38px; }
 ol b { color: var(--foreground); }
 
 ol li::before {
   content: counter(list-item);
   position: absolute;
-  inset-inline-start: 0;
+  inset: 0 auto auto 0;
   width: 26px;
   border-radius: 50%;
   font-weight: 700;
@@ -70,3 +70,7 @@ aside > .join {
 
 .join button { padding-inline: 8px; font-size: 0.75rem; }
 .excerpt { width: 100%; margin: 0; font: italic 1rem / 1.35 var(--font-heading); overflow-wrap: anywhere; }
+
+@media (max-width: 900px) {
+  aside { min-height: 0; }
+}

@@ -23,7 +23,7 @@ live entries = @blurb.phrases.map(phrase => Entry {
 
 pub view Ledger() {
   live columns = [
-    data_table.column("text", "Phrase", cell_class: "wrap"),
+    data_table.column("text", "Phrase", width: 420),
     data_table.column("stars", "Importance"),
   ]
     + previews.all.map(

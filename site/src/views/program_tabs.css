@@ -19,3 +19,7 @@ input:hover { border-color: var(--border); }
 @media (max-width: 1100px) {
   .programs { order: 1; flex-basis: 100%; }
 }
+
+@media (max-width: 700px) {
+  .heading { padding-inline: 6px; }
+}

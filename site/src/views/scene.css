@@ -40,9 +40,9 @@
   font-size: 0.76em;
 }
 
-.scene-banner .art { bottom: 2.3em; mask: linear-gradient(175deg, #000 25%, #0005 62%, #0000 88%); }
+.scene-banner .art { bottom: 2.3em; background-position: right 30%; mask: linear-gradient(175deg, #000 25%, #0005 62%, #0000 88%); }
 .scene-banner .title { margin-top: auto; }
-.scene-details .art { mask: linear-gradient(90deg, #0003 20%, #0007 68%, #000 88%); }
+.scene-details .art { mask: linear-gradient(90deg, #0003 20%, #0007 74%, #000 90%); }
 
 .shelf { display: flex; gap: 0.3em; margin: 0.8em 0 -1.3em; opacity: 0.5; }
 .shelf > div { flex: 1; height: 2.3em; border-radius: 0.2em; }

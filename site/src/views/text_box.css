@@ -16,15 +16,23 @@
 
 .current { background: color-mix(in srgb, var(--ink) 38%, transparent); }
 
-.too-small { outline: 1px solid var(--destructive); background: #40101499; }
+.too-small {
+  outline: 1px solid var(--destructive);
+  background: repeating-linear-gradient(135deg, #ff6b6045 0 2px, #40101480 2px 8px);
+}
 
+/* This lies across the top of the scene, since the box may be too small for it too. */
 .report {
   position: absolute;
-  inset: 0;
-  display: grid;
-  place-content: center;
-  min-width: 11rem;
+  inset: 0 0 auto;
+  display: flex;
+  align-items: center;
+  justify-content: center;
+  gap: 6px;
+  max-width: none;
   margin: 0;
+  padding: 8px;
   font: 600 0.75rem / 1.2 var(--font-sans);
-  color: #ffb9b3;
+  color: #fff;
+  background: #a3261f;
 }

@@ -1,4 +1,5 @@
 // A screen's box, with its version broken into just the lines that were worked out for it.
+import icons { Icon }
 import ../rules/mending { Piece }
 import ../rules/screen { line_height }
 import ../state/desk
@@ -19,25 +20,30 @@ pub view TextBox(preview: Preview) {
     style.line-height={line_height}
     style.font-family={desk.typeface.families}
   >
-    match preview.version {
-      some(version) if version.pieces.is_empty() and not preview.spans.is_empty() => <p
-        class="report"
-        role="alert"
-      >
-        "Nothing fits, so this is blank."
-      </p>
-      some(version) => for number, line in version.lines key number {
+    if preview.version is some(version) {
+      for number, line in version.lines key number {
         <div class="line"><Words pieces={version.pieces[line.from..line.to]}/></div>
       }
-      none => <p class="report" role="alert">"The required text doesn't fit."</p>
     }
     <Handles screen={screen}/>
   </div>
+  if problem_of(preview) is some(problem) {
+    <p class="report" role="alert"><Icon name={icons.triangle_alert}/>{problem}</p>
+  }
+}
+
+fn problem_of(preview: Preview) -> Text? {
+  version = preview.version else return "The required text doesn't fit."
+  has_lost_everything = version.pieces.is_empty() and not preview.spans.is_empty()
+  if has_lost_everything { "Nothing fits, so this is blank." } else { none }
 }
 
 view Words(pieces: [Piece]) {
   for index, piece in pieces key index {
-    space = if piece.closing.is_spaced and index + 1 < pieces.size { " " } else { "" }
-    <span class.current={marking.is_in_current(piece.token.span)}>"{piece.text()}{space}"</span>
+    is_current = marking.is_in_current(piece.token.span)
+    <span class.current={is_current}>{piece.text()}</span>
+    if piece.closing.is_spaced and pieces.get(index + 1) is some(next) {
+      <span class.current={is_current and marking.is_in_current(next.token.span)}>" "</span>
+    }
   }
 }

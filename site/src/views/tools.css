@@ -9,7 +9,7 @@ header {
 
 /* It stays one line high, or the text would move while it's being selected. */
 .hint {
-  flex: 1 1 10rem;
+  flex: 1 1 12.5rem;
   min-width: 0;
   height: 1lh;
   margin: 0 4px;
@@ -20,3 +20,7 @@ header {
 }
 
 .hint:not(.warning) { color: var(--muted-foreground); }
+
+@media (max-width: 1150px) {
+  .hint { order: 1; }
+}
