@@ -2,6 +2,7 @@ import site
 import widgets/tabs
 import widgets/toasts
 import widgets/tooltips
+import ./state/desk
 import ./state/keys
 import ./state/ruler { CanvasRuler, Ruler }
 import ./views/editor { Editor }
@@ -18,6 +19,11 @@ view Page() {
   <div class="dark" on.keydown={keys.press(event)}>
     <TopBar/>
     <main>
+      if desk.is_save_unreadable {
+        <p class="alert warning" role="alert">
+          "Your saved work couldn't be read, so these are the samples."
+        </p>
+      }
       <tabs.Panel id="programs" class="program">
         <Wall/>
         <div class="desk">

@@ -51,10 +51,11 @@ test "another tab's change shows here, and can't be undone from here" {
   expect lines_on(first, "Tile") == ["Second."] and first.is_disabled("Undo")
 }
 
-test "a damaged save gives the samples" {
+test "a damaged save gives the samples, and says so" {
   tab = open_blank_tab()
   tab.store(:local, "workspace", `{"programs":[],"screens":[]}`)
   tab.visit("/")
+  expect tab.is_visible("Your saved work couldn't be read, so these are the samples.")
   expect lines_on(tab, "Tile")[0] == "When her brother vanishes,"
 }
 

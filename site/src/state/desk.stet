@@ -22,6 +22,7 @@ pub live program = @workspace.program()
 pub live blurb = @program.blurb()
 pub live screens = @workspace.screens
 pub live typeface = @workspace.typeface
+pub live is_save_unreadable = @saved.is_unreadable
 pub live can_undo = @history.can_undo()
 pub live can_redo = @history.can_redo()
 
