@@ -75,6 +75,13 @@ pub fn choose(blurb: Blurb, choices: [Choice]) -> List<Token> {
   claim is_in_order(result)
   claim honors_drops(blurb, choices, result)
 
+  // No word is lost unless a phrase that it's in has been cut.
+  claim every place in 0..blurb.words.size {
+    shows_word(blurb, result, place) or any index in 0..choices.size {
+      choices[index] != :keep and blurb.phrases[index].span.has(place)
+    }
+  }
+
   var tokens = List<Token>()
   for place in 0..blurb.words.size {
     match outermost_cut(blurb, choices, place) {

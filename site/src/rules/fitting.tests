@@ -1,5 +1,6 @@
 import ./notation { parse }
 import ./phrase { Comma, Importance, Phrase, Span }
+import ./runs
 
 // Every character is one unit wide.
 fn typed(blurb: Blurb) -> Galley {
@@ -107,6 +108,7 @@ test "no combination that fits is worth more" (
   best = all_combinations(blurb.phrases).filter_map(it => points_if_it_fits(blurb, it, room)).max()
   version = typed(blurb).fit(room)
   expect version?.points == best
+  expect typed(blurb).can_fit(room) == (best is not none)
   found = version else return
   expect points_if_it_fits(blurb, found.choices, room) == best
 
@@ -130,4 +132,12 @@ test "sixty optional words in a row are searched without trying every combinatio
 
   // There's room for the twelve words with five stars, and three with four.
   expect typed(parse(marked)).fit(Room { width: 62, lines: 1 })?.points == 12 * 160 + 3 * 80
+}
+
+test "the underlined copy has just the text that was typed" (
+  picks: [u8; 12],
+  markings: [Marking; 6],
+) {
+  blurb = generated(picks, markings)
+  expect runs.runs_of(blurb).map(run => run.text).join("") == blurb.text
 }
