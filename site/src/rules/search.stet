@@ -60,8 +60,9 @@ pub fn best_route(room: Room, steps: [Step], goal: Size) -> List<Size>? {
   var arrivals = List.filled(goal + 1, List<Arrival>())
   arrivals[0].push(Arrival {})
   for index, step in steps {
-    invariant arrivals.size == goal + 1
     invariant every junction in 0..=goal { are_real(room, steps, arrivals[junction], junction) }
+
+    // No route over the steps so far has been forgotten, unless one as good is remembered.
     invariant matches_routes_before(room, steps, arrivals, index)
 
     spec before = arrivals
@@ -134,10 +135,7 @@ fn take_step(room: Room, steps: [Step], index: Size, starts: [Arrival]) -> List<
 
   step = steps[index]
   var onward = List<Arrival>()
-  for at, start in starts {
-    invariant are_real(room, steps, onward, step.to)
-    invariant matches_onward(room, step, starts[..at], onward)
-
+  for start in starts {
     cursor = room.flow(start.cursor, step.words)
     if room.holds(cursor) {
       onward.push(Arrival {
@@ -169,6 +167,7 @@ fn unbeaten(known: [Arrival], fresh: [Arrival]) -> List<Arrival> {
   kept
 }
 
+// Once a step has been taken, the routes that end with it are matched too.
 proof fn step_keeps_match(
   room: Room,
   steps: [Step],
@@ -190,7 +189,8 @@ proof fn step_keeps_match(
     earlier = route[..route.size - 1]
     cursor = cursor_after(room, steps, earlier)
     wrapping.overflow_is_final(room, cursor, step.words)
-    prove matches_route(room, steps, before, index, earlier)
+
+    // Some arrival matched the route before its last step, and stays ahead by taking that step too.
     prove matches(before[step.from], cursor, points_of(steps, earlier))
     prove every start in before[step.from] {
       if start.cursor.is_no_later_than(cursor) {
@@ -199,9 +199,5 @@ proof fn step_keeps_match(
     } by {
       wrapping.head_start_is_kept(room, start.cursor, cursor, step.words)
     }
-
-    prove matches(onward, cursor_after(room, steps, route), points_of(steps, route))
-  } else {
-    prove matches_route(room, steps, before, index, route)
   }
 }

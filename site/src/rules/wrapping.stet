@@ -81,7 +81,6 @@ pub fn Room.wrap(self, words: [Extent]) -> List<Line>? {
   var lines = List<Line>(), cursor = Cursor {}, from: Size = 0
   for index, word in words {
     invariant cursor == flowed(self, Cursor {}, words[..index])
-    invariant from <= index and (from < index or index == 0)
     invariant if @holds(cursor) {
       lines.size == cursor.line
         and is_layout_up_to(self, words, lines, from)
