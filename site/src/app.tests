@@ -54,3 +54,12 @@ test "the table accounts for each of the tile's points, and opens a phrase" {
   tab.click("from a North Sea lighthouse")
   expect tab.value("Wording 1") == "at sea"
 }
+
+test "a screen's meter shows its share of the points" {
+  tab = open_tab("/")
+  whole = tab.bounding_box(css(".ink-amber .meter")).width
+  filled = tab.bounding_box(css(".ink-amber .meter > div")).width
+
+  // The tile has 176 of the 380 points.
+  expect (100.0 * filled / whole).round() == 46.0
+}

@@ -51,3 +51,13 @@ test "a phrase isn't carried over to the same words of another program" {
   tab.click(role(:tab, "Low Orbit"))
   expect tab.texts(css(".quote")) == []
 }
+
+test "artwork is chosen for just the open program" {
+  tab = open_tab("/")
+  tab.click(role(:tab, "Low Orbit"))
+  tab.click("Artwork and more")
+  tab.click("Artwork: dunes")
+  expect tab.count(css(".art.art-dunes")) == 3
+  tab.click(role(:tab, "The Salt Line"))
+  expect tab.count(css(".art.art-lighthouse")) == 3
+}

@@ -65,3 +65,14 @@ test "the editor still works when nothing can be saved" {
   tab.type("Description", "Unsaved.")
   expect lines_on(tab, "Tile") == ["Unsaved."]
 }
+
+test "the keys mark a phrase for rewording, and undo and redo that from outside a field" {
+  tab = start_with("Tom runs.")
+  select(tab, "Tom")
+  tab.press("ctrl+shift+enter")
+  expect tab.is_focused("Wording 1")
+  tab.press_in("Suggest phrases", "ctrl+z")
+  expect tab.texts(css(".run")) == []
+  tab.press("ctrl+shift+z")
+  expect tab.texts(css(".run")) == ["Tom"]
+}
