@@ -80,6 +80,32 @@ test "a shorter wording is fitted into the sentence" {
   expect cut("[She has to fight to live|Will she live?]. Watch.") == "Will she live? Watch."
 }
 
+test "a wording's last mark doesn't end a sentence that went on" {
+  expect cut("Dana moves to [Los Angeles|L.A.] to find her sister.")
+    == "Dana moves to L.A. to find her sister."
+  expect cut("It's cats [versus|vs.] dogs.") == "It's cats vs. dogs."
+  expect cut("[Episode|Ep.] one begins.") == "Ep. one begins."
+  expect cut("She wins [a quiz show|Jeopardy!] and retires.") == "She wins Jeopardy! and retires."
+  expect cut("She lives on [Sunset Blvd.|the Blvd.] with Tom.")
+    == "She lives on the Blvd. with Tom."
+}
+
+test "a wording's last mark doesn't swallow what was typed after the phrase" {
+  expect cut("In [the United States|the U.S.], two spies marry.") == "In the U.S., two spies marry."
+  expect cut("Can she make it in [Los Angeles|L.A.]? Watch.") == "Can she make it in L.A.? Watch."
+  expect cut("“Why [Los Angeles|L.A.]?” he asks.") == "“Why L.A.?” he asks."
+  expect cut("Dana moves (to [Los Angeles|L.A.]). Watch.") == "Dana moves (to L.A.). Watch."
+}
+
+test "a wording's last mark isn't doubled" {
+  expect cut("Dana moves to [Los Angeles|L.A.]. [Soon], trouble follows.")
+    == "Dana moves to L.A. Trouble follows."
+  expect cut("Dana moves to [Los Angeles|L.A.] [to act].") == "Dana moves to L.A."
+  expect cut("She wins [a quiz show|Jeopardy!] [at last]!") == "She wins Jeopardy!"
+  expect cut("She wins [the quiz Jeopardy!|Jeopardy!], twice.") == "She wins Jeopardy!, twice."
+  expect cut("On [Sunset Blvd.|the Blvd.], she acts.") == "On the Blvd., she acts."
+}
+
 test "the writer can overrule the comma" {
   marked = parse("When Mara, [3 a spy], Tom and I [3 all] meet.")
   blurb = Blurb(marked.text, [
