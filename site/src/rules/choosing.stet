@@ -127,6 +127,9 @@ pub fn original(blurb: Blurb, place: Size) -> Token {
 pub fn reworded(blurb: Blurb, phrase: Phrase, wording: Size) -> List<Token> {
   claim every token in result { token.span == phrase.span and not token.is_original }
 
+  // However a wording ends, its sentence ends there only if it did after the original phrase.
+  claim (result.last()?.word.pause == :stop) == (blurb.words.get(phrase.span.to - 1)?.pause == :stop)
+
   (first, last) = (blurb.words[phrase.span.from], blurb.words[phrase.span.to - 1])
   around = first.pairs.filter(pair => last.pairs.has(pair))
   var substitutes = words.split(phrase.wordings[wording])

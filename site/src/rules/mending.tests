@@ -106,6 +106,37 @@ test "a wording's last mark isn't doubled" {
   expect cut("On [Sunset Blvd.|the Blvd.], she acts.") == "On the Blvd., she acts."
 }
 
+const plain_wordings: List<Text> = ["town", "“town”", "the (old) town"]
+
+const dotted_wordings: List<Text> = [
+  "L.A.", "vs.", "Ep.", "Jr.", "plan B.", "“L.A.”", "so…", "so...",
+]
+
+const loud_wordings: List<Text> = ["Yahoo!", "who?", "what?!", "L.A.?", "“Yahoo!”", "“love”?"]
+
+test "in a sentence that goes on, any wording just takes the place of its phrase" {
+  (opener, closer) = each(("", ""), ("(", ")"), ("“", "”"))
+  gap = each("{closer} ", "{closer}, ", ",{closer} ", "{closer}; ", "{closer}: ", "{closer}—")
+  for wording in plain_wordings + dotted_wordings + loud_wordings {
+    for next in ["to", "two", "spies", "Ann", "The", "9"] {
+      expect cut("See {opener}[the city|{wording}]{gap}{next} go.")
+        == "See {opener}{wording}{gap}{next} go."
+      expect cut("See {opener}[the city|{wording}]{gap}[all of us|{next}] go.")
+        == "See {opener}{wording}{gap}{next} go."
+    }
+  }
+}
+
+test "at the end of a sentence, any wording leaves it one closing mark" {
+  (mark, dropped) = (each(".", "?", "!"), each("", " [at last]"))
+  for wording in plain_wordings + dotted_wordings + loud_wordings {
+    is_replaced = loud_wordings.has(wording) or (mark == "." and dotted_wordings.has(wording))
+    ending = if is_replaced { "" } else { mark }
+    expect cut("See [the city|{wording}]{dropped}{mark} [Soon], we go.")
+      == "See {wording}{ending} We go."
+  }
+}
+
 test "the writer can overrule the comma" {
   marked = parse("When Mara, [3 a spy], Tom and I [3 all] meet.")
   blurb = Blurb(marked.text, [
