@@ -5,7 +5,13 @@ import ./words { Word }
 
 // A word of a version. `span` is what it stands for in the description, which is the word itself
 // if it's original, and the whole phrase if it's from a shorter wording.
-pub data Token { word: Word, span: Span, is_original: Bool }
+pub data Token {
+  word: Word,
+  span: Span,
+  is_original: Bool,
+  // What follows the last letters of a wording such as "Ep." or "“Yahoo!”". It makes no pause.
+  tail: Text = "",
+}
 
 // A required word is one that no choice can take away.
 pub spec fn is_required(blurb: Blurb, place: Int) -> Bool {
@@ -128,19 +134,26 @@ pub fn reworded(blurb: Blurb, phrase: Phrase, wording: Size) -> List<Token> {
   claim every token in result { token.span == phrase.span and not token.is_original }
 
   // However a wording ends, its sentence ends there only if it did after the original phrase.
-  claim (result.last()?.word.pause == :stop) == (blurb.words.get(phrase.span.to - 1)?.pause == :stop)
+  claim (result.last()?.word.pause == :stop)
+    == (blurb.words.get(phrase.span.to - 1)?.pause == :stop)
 
   (first, last) = (blurb.words[phrase.span.from], blurb.words[phrase.span.to - 1])
   around = first.pairs.filter(pair => last.pairs.has(pair))
-  var substitutes = words.split(phrase.wordings[wording])
-  for edit word in substitutes { word.pairs = around + word.pairs }
-  edit ending = substitutes[substitutes.size - 1]
-  if Int(ending.pause) < Int(last.pause) {
-    ending.pause = last.pause
-    ending.mark = last.mark
-    ending.after = last.after
-    ending.is_spaced = last.is_spaced
+  var tokens = words.split(phrase.wordings[wording]).map(word => Token {
+    word: Word { ..word, pairs: around + word.pairs },
+    span: phrase.span,
+    is_original: false,
+  })
+
+  edit ending = tokens[tokens.size - 1]
+  has_own_mark = ending.word.pause == :stop
+  if has_own_mark { ending.tail = ending.word.after }
+  if has_own_mark or Int(ending.word.pause) < Int(last.pause) {
+    ending.word.pause = last.pause
+    ending.word.mark = last.mark
+    ending.word.after = last.after
+    ending.word.is_spaced = last.is_spaced
   }
 
-  substitutes.map(word => Token { word, span: phrase.span, is_original: false })
+  tokens
 }

@@ -1,4 +1,5 @@
 // Joins a version's words, and mends the punctuation and the capitals where some are missing.
+import unicode
 import ./blurb { Blurb }
 import ./choosing { Token }
 import ./english
@@ -54,6 +55,8 @@ pub fn text_of(pieces: [Piece]) -> Text {
 pub fn opening_of(blurb: Blurb, left: read Token?, token: Token) -> Opening {
   if is_intact(blurb, left, token) { return Opening { marks: token.word.before } }
   begins_sentence = match left {
+    // The word after a wording keeps its case, since a period ahead of it may be that of "Blvd.".
+    some(previous) if token.is_original and previous.span.to == token.span.from => false
     some(previous) => surviving_pause(blurb, previous, token)?.pause == :stop
     none => true
   }
@@ -71,23 +74,45 @@ pub fn closing_of(blurb: Blurb, token: Token, right: read Token?) -> Closing {
     return Closing { marks: word.after, is_spaced: word.is_spaced }
   }
 
-  closers = pairs_only_of(token, right).reversed().map(pair => "{pair.closer}").join("")
+  closers = closers_after(blurb, token, right)
 
   // A mark that makes no pause is part of the word, as in "Jeopardy!".
-  own_mark = if word.pause == :unbroken { word.mark } else { "" }
+  var own_mark = copy token.tail
+  if word.pause == :unbroken { own_mark += undoubled(word.letters + token.tail, word.mark) }
   donor = surviving_pause(blurb, token, right)
     else return Closing { marks: own_mark + closers, takes_an: article_before(blurb, token, right) }
 
-  marks = if donor.mark == "." and (own_mark != "" or word.letters.ends_with(".")) {
+  // A wording's own "?" or "!" replaces the mark that closes its sentence.
+  marks = if donor.pause == :stop and (token.tail.has('?') or token.tail.has('!')) {
     closers
   } else if donor.after == donor.mark + closers {
-    donor.after
+    undoubled(word.letters + own_mark, donor.mark) + closers
+  } else if donor.after.ends_with(donor.mark) {
+    closers + undoubled(word.letters + own_mark + closers, donor.mark)
   } else {
-    closers + donor.mark
+    closers + undoubled(word.letters + own_mark, donor.mark)
   }
 
   Closing { marks: own_mark + marks, is_spaced: donor.is_spaced or donor.pause != :dash }
 }
+
+// A tail has closed the wording's own brackets, which leaves just the description's.
+fn closers_after(blurb: Blurb, token: Token, right: read Token?) -> Text {
+  still_open = pairs_only_of(token, right)
+    .filter(pair => token.tail == "" or blurb.words[token.span.from].pairs.has(pair))
+  still_open.reversed().map(pair => "{pair.closer}").join("")
+}
+
+// What's left of `mark` to put after `shown`. A period never follows another such mark, and no mark
+// follows itself, even past a quotation mark. A bracket does part them, as in "(in L.A.).".
+fn undoubled(shown: Str, mark: Str) -> Text {
+  (unquoted, _) = unicode.split_suffix_where(shown, char => char is '”' | '’' | '»' | '"' | '\'')
+  (_, ending) = unicode.split_suffix_where(unquoted, can_end_sentence)
+  (beginning, rest) = unicode.split_prefix_where(mark, can_end_sentence)
+  if ending != "" and (beginning == "." or beginning == ending) { rest } else { mark }
+}
+
+fn can_end_sentence(char: Char) -> Bool { char is '.' | '!' | '?' | '…' }
 
 // Whether the two were neighbors as they were typed. None stands for an end of the description.
 fn is_intact(blurb: Blurb, left: read Token?, right: read Token?) -> Bool {

@@ -64,6 +64,9 @@ test "an abbreviation's period is neither lost nor doubled" {
   expect cut("She meets Dr. [Ann] Lee.") == "She meets Dr. Lee."
   expect cut("She flees the U.S. [for good].") == "She flees the U.S."
   expect cut("She lands [in the U.S.] The hunt begins.") == "She lands. The hunt begins."
+  expect cut("Is she [in the U.S.]? He is.") == "Is she? He is."
+  expect cut("Is she in the U.S.? [He is.]") == "Is she in the U.S.?"
+  expect cut("(She's in L.A.) [He isn't.] Watch.") == "(She's in L.A.) Watch."
 }
 
 test "an article agrees with its new neighbor" {
@@ -118,11 +121,12 @@ test "in a sentence that goes on, any wording just takes the place of its phrase
   (opener, closer) = each(("", ""), ("(", ")"), ("“", "”"))
   gap = each("{closer} ", "{closer}, ", ",{closer} ", "{closer}; ", "{closer}: ", "{closer}—")
   for wording in plain_wordings + dotted_wordings + loud_wordings {
+    // Mending never puts a comma between two closing marks that it has supplied.
+    shown_gap = if wording == "“town”" and gap == ",{closer} " { "{closer}, " } else { gap }
     for next in ["to", "two", "spies", "Ann", "The", "9"] {
-      expect cut("See {opener}[the city|{wording}]{gap}{next} go.")
-        == "See {opener}{wording}{gap}{next} go."
-      expect cut("See {opener}[the city|{wording}]{gap}[all of us|{next}] go.")
-        == "See {opener}{wording}{gap}{next} go."
+      expected = "See {opener}{wording}{shown_gap}{next} go."
+      expect cut("See {opener}[the city|{wording}]{gap}{next} go.") == expected
+      expect cut("See {opener}[the city|{wording}]{gap}[all of us|{next}] go.") == expected
     }
   }
 }

@@ -142,7 +142,7 @@ fn Word.reclaim_period(edit self, next: Str) {
   @letters.add(".")
   @end += 1
   @after = copy @after[1..]
-  if ends_sentence and @pause == :stop { return }
+  if ends_sentence and @mark == "." { return }
   @mark = copy @mark[1..]
   @pause = pause_of(@mark, next)
 }
