@@ -160,6 +160,17 @@ test "a comma that only looks like a list's is kept" {
   expect cut("The twins, [both of them spies], bring cake.") == "The twins bring cake."
 }
 
+test "a comma isn't stranded after a determiner, a number or a possessive" {
+  expect cut("This [gripping], award-winning series returns.")
+    == "This award-winning series returns."
+  expect cut("Three [young], ambitious lawyers clash.") == "Three ambitious lawyers clash."
+  expect cut("Mara's [quiet], ordinary life ends.") == "Mara's ordinary life ends."
+  expect cut("Mara’s [quiet], ordinary life ends.") == "Mara’s ordinary life ends."
+  expect cut("A mother of two [young boys], Ann joins the police.")
+    == "A mother of two, Ann joins the police."
+  expect cut("He finds her [at last], and they marry.") == "He finds her, and they marry."
+}
+
 test "punctuation that's part of a word stays with it" {
   expect cut("The [very] (un)happy family.") == "The (un)happy family."
   expect cut("The anti-“hero” [soon] wins.") == "The anti-“hero” wins."
