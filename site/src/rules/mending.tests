@@ -1,10 +1,11 @@
 import ./notation { parse }
-import ./phrase { Choice }
+import ./phrase { Choice, Comma, Phrase }
 import ./samples
 
 // Shortens every phrase that has a wording, and drops the rest.
-fn cut(marked: Str) -> Text {
-  blurb = parse(marked.replace("[", "[3 "))
+fn cut(marked: Str, comma: Comma = :automatic) -> Text {
+  parsed = parse(marked.replace("[", "[3 "))
+  blurb = Blurb(parsed.text, parsed.phrases.map(it => Phrase { ..it, comma }))
   choices =
     blurb.phrases.map(it => if it.wordings.is_empty() { Choice.drop } else { Choice.shorten(0) })
   text_of(mend(blurb, choosing.choose(blurb, choices)))
@@ -144,8 +145,8 @@ test "at the end of a sentence, any wording leaves it one closing mark" {
 test "the writer can overrule the comma" {
   marked = parse("When Mara, [3 a spy], Tom and I [3 all] meet.")
   blurb = Blurb(marked.text, [
-    phrase.Phrase { ..marked.phrases[0], comma: :absent },
-    phrase.Phrase { ..marked.phrases[1], comma: :present },
+    Phrase { ..marked.phrases[0], comma: :absent },
+    Phrase { ..marked.phrases[1], comma: :present },
   ])
   expect text_of(mend(blurb, choosing.choose(blurb, [:drop, :drop])))
     == "When Mara Tom and I, meet."
@@ -169,6 +170,43 @@ test "a comma isn't stranded after a determiner, a number or a possessive" {
   expect cut("A mother of two [young boys], Ann joins the police.")
     == "A mother of two, Ann joins the police."
   expect cut("He finds her [at last], and they marry.") == "He finds her, and they marry."
+}
+
+const noun_leads = "this these those her one two three four five six seven eight nine ten "
+  + "This Her Ten Mara's Mara’s MARA'S town's everyone's"
+
+test "after any such word, an omission takes its comma, unless a name or a small word is next" {
+  omission = each("[calm]", "[very calm]", "[calm], [quiet]", "[calm] [quiet]", "[“so” calm]")
+  for lead in noun_leads.words() {
+    for next in ["plain", "well-known", "élite", "1950s"] {
+      marked = "Meet {lead} {omission}, {next} folk."
+      expect cut(marked) == "Meet {lead} {next} folk."
+      expect cut(marked, comma: :present) == "Meet {lead}, {next} folk."
+      expect cut("Meet [all of the|{lead}] {omission}, [Dull|{next}] folk.") == cut(marked)
+    }
+
+    for next in ["Ann", "Émile", "and", "she", "the", "with", "who", "when"] {
+      marked = "Meet {lead} {omission}, {next} folk."
+      expect cut("Meet {lead} [calm], {next} folk.") == "Meet {lead}, {next} folk."
+      expect cut(marked) == cut("Meet folks {omission}, {next} folk.").replace("folks", lead)
+      expect cut(marked, comma: :absent) == "Meet {lead} {next} folk."
+    }
+  }
+}
+
+test "that rule leaves other words and other punctuation alone" {
+  for lead in ["eleven", "twenty-one", "him", "dogs'", "it's", "She’s", "there's", "let's"] {
+    expect cut("Now {lead} [calm], plain folk.") == "Now {lead}, plain folk."
+  }
+
+  for lead in noun_leads.words() {
+    expect cut("After {lead}, [calm] plain folk go.") == "After {lead}, plain folk go."
+    expect cut("Meet “{lead}” [again], plain folk.") == "Meet “{lead}”, plain folk."
+    expect cut("Meet {lead} ([again]), plain folk.") == "Meet {lead}, plain folk."
+    expect cut("Meet [them|{lead}!] [again], plain folk.") == "Meet {lead}!, plain folk."
+    expect cut("Meet [them|{lead}], plain folk.") == "Meet {lead}, plain folk."
+    expect cut("Meet {lead} [again]; plain folk.") == "Meet {lead}; plain folk."
+  }
 }
 
 test "punctuation that's part of a word stays with it" {
