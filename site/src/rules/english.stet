@@ -15,6 +15,7 @@ const subordinators =
 const relatives = "who whom whose which where"
 const fillers = "very really truly deeply utterly suddenly finally eventually quickly increasingly"
 const conjunctions = "and or but yet so nor"
+const numbers = "one two three four five six seven eight nine ten"
 
 fn is_among(list: Str, word: Str) -> Bool { list.words().any(other => other == word) }
 
@@ -58,6 +59,18 @@ pub fn leans_forward(word: Str) -> Bool {
   begins_introduction(word)
     or is_conjunction(word)
     or is_among("a an the his its their our my your who that is are", word.lower_ascii())
+}
+
+// Whether a noun usually follows this word. Unlike "the", it can also stand alone.
+pub fn may_lead_noun(word: Str) -> Bool {
+  lower = word.lower_ascii()
+  is_among("this these those her", lower) or is_among(numbers, lower) or is_possessive(lower)
+}
+
+// "It's" and "let's" only look like possessives.
+fn is_possessive(lower: Str) -> Bool {
+  lower.replace("’", "'").strip_suffix("'s") is some(owner)
+    and not is_among("it he she that there here what who where when why how let", owner)
 }
 
 // Whether this is one of the small words that hold a sentence together.

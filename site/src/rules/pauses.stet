@@ -2,7 +2,7 @@
 import ./blurb { Blurb }
 import ./choosing { Token }
 import ./english
-import ./phrase { Comma, Phrase }
+import ./phrase { Comma, Phrase, Span }
 import ./words { Pause, Word }
 
 // Returns the word whose punctuation goes after `left`, or none if the text just runs on.
@@ -56,6 +56,7 @@ fn count_of(candidates: [Word], pause: Pause) -> Int { candidates.count(it => it
 
 fn keeps_comma(blurb: Blurb, left: Token, right: Token, candidates: [Word]) -> Bool {
   if candidates.size == 1 { return true }
+  if strands_comma(blurb, left, right) { return false }
   before = sentence_through(blurb.words, left.span.to - 1)
   omitted = blurb.words[left.span.to..right.span.from]
   after = [right.word] + blurb.words[right.span.to..min(right.span.to + 3, blurb.words.size)]
@@ -64,6 +65,16 @@ fn keeps_comma(blurb: Blurb, left: Token, right: Token, candidates: [Word]) -> B
   if count_of(candidates, :comma) >= 2 { return keeps_one_of_a_pair(before, omitted, after) }
   if left.word.pause == :comma { return keeps_comma_before(before, omitted, after) }
   not is_first_item(before, omitted, after)
+}
+
+// The comma goes in "this [gripping], funny tale", but not in "a mother of two [boys], Ann …".
+fn strands_comma(blurb: Blurb, left: Token, right: Token) -> Bool {
+  if not english.may_lead_noun(left.word.letters) { return false }
+  next = right.word.letters
+  if english.is_capitalized(next) or english.is_function_word(next) { return false }
+  (omission_start, _) = blurb.bytes_of(Span { from: left.span.to, to: right.span.from })
+  typed_between = blurb.text[blurb.words[left.span.to - 1].end..omission_start]
+  (left.tail + left.word.after + typed_between).is_blank()
 }
 
 // The comma goes with the phrase in "starring [Ann], Bo and Cy", but not in "Mara [Voss], 42, …".
