@@ -77,6 +77,11 @@ test "an article agrees with its new neighbor" {
     == "An FBI agent tries plan A again."
 }
 
+test "a word in capitals with no vowel is read letter by letter" {
+  expect cut("An [ambitious] NYPD detective meets a [brave] NASA pilot.")
+    == "An NYPD detective meets a NASA pilot."
+}
+
 test "a shorter wording is fitted into the sentence" {
   expect cut("[A former police officer|an ex-cop] returns.") == "An ex-cop returns."
   expect cut("He meets a [former officer|ex-cop]—and runs.") == "He meets an ex-cop—and runs."
