@@ -7,6 +7,8 @@ pub type Blurb {
   pub readonly words: List<Word>,
   // These are in reading order, with a phrase ahead of those inside it.
   pub readonly phrases: List<Phrase>,
+  // Whether "a" may become "an", and "an" become "a".
+  pub readonly mends_articles: Bool,
 }
   claim every phrase in @phrases { phrase.span.to <= @words.size }
   // Two phrases share words only if one is nested in the other.
@@ -21,8 +23,8 @@ spec fn are_nested_or_apart(a: Span, b: Span) -> Bool {
 }
 
 // Leaves out any phrase that `mark` refuses.
-pub fn Blurb.new(text: Str, phrases: [Phrase] = []) -> Blurb {
-  var blurb = Blurb { text, words: words.split(text), phrases: [] }
+pub fn Blurb.new(text: Str, phrases: [Phrase] = [], mends_articles: Bool = true) -> Blurb {
+  var blurb = Blurb { text, words: words.split(text), phrases: [], mends_articles }
   for phrase in phrases { _ = blurb.mark(phrase) }
   blurb
 }

@@ -65,6 +65,10 @@ pub fn Galley.fit(self, room: Room) -> Version? {
     choosing.honors_drops(@blurb, version.choices, version.tokens())
   }
 
+  claim if result is some(version) and not @blurb.mends_articles {
+    every piece in version.pieces { mending.is_as_typed(piece) }
+  }
+
   claim if result is some(version) {
     wrapping.is_layout(room, extents(@widths, version.pieces), version.lines)
   }

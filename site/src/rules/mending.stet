@@ -33,8 +33,18 @@ fn Piece.letters(self) -> Text {
   if @opening.needs_capital { english.capitalized(letters) } else { letters }
 }
 
+// The word is shown as it was typed, or with its first letter in upper case.
+pub spec fn is_as_typed(piece: Piece) -> Bool {
+  typed = piece.token.word.letters
+  initial = typed.first_chars(1)
+  piece.letters() == typed or piece.letters() == unicode.upper(initial) + typed[initial.size..]
+}
+
 pub fn mend(blurb: Blurb, tokens: [Token]) -> List<Piece> {
   claim result.map(piece => piece.token) == tokens
+  claim if not blurb.mends_articles {
+    every piece in result { is_as_typed(piece) }
+  }
 
   var pieces = List<Piece>()
   for index, token in tokens {

@@ -3,9 +3,9 @@ import ./phrase { Choice, Comma, Phrase }
 import ./samples
 
 // Shortens every phrase that has a wording, and drops the rest.
-fn cut(marked: Str, comma: Comma = :automatic) -> Text {
+fn cut(marked: Str, comma: Comma = :automatic, mends_articles: Bool = true) -> Text {
   parsed = parse(marked.replace("[", "[3 "))
-  blurb = Blurb(parsed.text, parsed.phrases.map(it => Phrase { ..it, comma }))
+  blurb = Blurb(parsed.text, parsed.phrases.map(it => Phrase { ..it, comma }), mends_articles)
   choices =
     blurb.phrases.map(it => if it.wordings.is_empty() { Choice.drop } else { Choice.shorten(0) })
   text_of(mend(blurb, choosing.choose(blurb, choices)))
@@ -80,6 +80,34 @@ test "an article agrees with its new neighbor" {
 test "a word in capitals with no vowel is read letter by letter" {
   expect cut("An [ambitious] NYPD detective meets a [brave] NASA pilot.")
     == "An NYPD detective meets a NASA pilot."
+}
+
+const letter_names = "A:ay B:bee C:see D:dee E:ee F:ef G:jee H:aitch I:eye J:jay K:kay L:el M:em "
+  + "N:en O:oh P:pee Q:cue R:ar S:ess T:tee U:you V:vee W:double X:ex Y:why Z:zee"
+
+test "any initials take the article of their first letter's name" {
+  (typed, suffix) = (each("a", "an"), each("", "-led", "'s", "’s"))
+  for entry in letter_names.words() {
+    (letter, name) = (entry[..1], entry[2..])
+    article = if "aeiou".has(name[0]) { "an" } else { "a" }
+    for rest in ["B", "IA", "YPD", "2D2", "SNBC"] {
+      if rest.size > 2 and "AEIOU".contains(letter) { continue }
+      word = "{letter}{rest}{suffix}"
+      expect cut("Meet {typed} [odd] {word} team.") == "Meet {article} {word} team."
+    }
+  }
+}
+
+test "other words in capitals, and others with no vowel, are read as words" {
+  word = each("NASA", "FEMA", "MIDI", "SOHO", "HULU", "UNICEF", "Lynx", "myth", "Mỹ", "L'Oréal")
+  expect cut("Meet an [odd] {word} team.") == "Meet a {word} team."
+}
+
+test "with the switch off, an article can only gain a capital" {
+  (typed, capital) = each(("a", "A"), ("an", "An"))
+  next = each("Italia", "Roma", "NYPD")
+  expect cut("[Hoy] {typed} [la] {next}, [hacia|{typed}] {next}.", mends_articles: false)
+    == "{capital} {next}, {typed} {next}."
 }
 
 test "a shorter wording is fitted into the sentence" {
