@@ -1,5 +1,5 @@
-import test_tabs { BrowserTab, css, open_blank_tab }
-import ./helpers { EvenRuler, lines_on }
+import test_tabs { BrowserTab, css, open_blank_tab, open_tab, role }
+import ./helpers { EvenRuler, lines_on, select }
 import ./state/ruler { Ruler }
 
 with test_tabs, Ruler = EvenRuler {}
@@ -32,4 +32,48 @@ test "with the switch off, the word stays as it was typed, also after a reload" 
   expect lines_on(tab, "Tile") == ["Ana viaja a Italia."] and not tab.is_checked("Mend a and an")
   tab.click("la bella")
   expect tab.texts(css(".excerpt")) == ["Ana viaja a Italia."]
+}
+
+test "a box is fitted to the word that's shown, and the switch is a step to undo" {
+  tab = open_old_work()
+  tab.click("Mend a and an")
+  expect lines_on(tab, "Chip") == ["Ana viaja a Italia."]
+  tab.click("Undo")
+  expect lines_on(tab, "Chip") == [] and tab.is_checked("Mend a and an")
+  tab.click("Redo")
+  select(tab, "n")
+  tab.press("d")
+  expect lines_on(tab, "Chip") == ["Ada viaja a Italia."] and not tab.is_checked("Mend a and an")
+}
+
+test "each program has its own switch, which Copy and the spreadsheet follow" {
+  tab = open_old_work()
+  tab.click("Mend a and an")
+  tab.click("Copy the text of Tile")
+  expect tab.copied() == "Ana viaja a Italia."
+  tab.click(role(:tab, "Orbit"))
+  expect tab.is_checked("Mend a and an")
+  tab.click("Export")
+  tab.click("Download all versions")
+  expect tab.downloads()[0].body.utf8_lossy().lines()[1..] == [
+    "Viaje,Tile,336,1,28,yes,Ana viaja a Italia.",
+    "Viaje,Chip,266,1,28,yes,Ana viaja a Italia.",
+    "Orbit,Tile,336,1,28,yes,An astronaut returns.",
+    "Orbit,Chip,266,1,28,no,",
+  ]
+}
+
+test "the switch travels in the workspace file, and is on for a new program" {
+  home = open_old_work()
+  home.click("Mend a and an")
+  home.click("Export")
+  home.click("Save the workspace")
+
+  office = open_tab("/", browser: "office")
+  office.add_file("blurbs.json", "application/json", home.downloads()[0].body)
+  office.click("Export")
+  office.type(css("input[type=file]"), "blurbs.json")
+  expect lines_on(office, "Tile") == ["Ana viaja a Italia."]
+  office.click("New program")
+  expect office.is_checked("Mend a and an")
 }

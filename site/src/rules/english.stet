@@ -69,7 +69,8 @@ pub fn may_lead_noun(word: Str) -> Bool {
 
 // "It's" and "let's" only look like possessives.
 fn is_possessive(lower: Str) -> Bool {
-  lower.replace("’", "'").strip_suffix("'s") is some(owner)
+  owner = without_apostrophe_s(lower)
+  owner != lower
     and not is_among("it he she that there here what who where when why how let", owner)
 }
 
@@ -98,14 +99,23 @@ pub fn is_article(word: Str) -> Bool { word is "a" | "an" | "A" | "An" }
 // Whether "an" goes before this word, which depends on its sound.
 pub fn takes_an(word: Str) -> Bool {
   lower = word.lower_ascii()
-  head = word.cut_in(ascii_set("-.,")).0
-  is_spelled_out = head.size <= 3 and is_capitalized(head) and head == head.upper_ascii()
-  if is_spelled_out { return starts_with_any(lower, "a e f h i l m n o r s x") }
+  head = without_apostrophe_s(word.cut_in(ascii_set("-.,")).0)
+  if is_spelled_out(head) { return starts_with_any(lower, "a e f h i l m n o r s x") }
   if starts_with_any(lower, "hour honest honor honour heir 8 unim unin unid") { return true }
   if head is "11" | "18" or starts_with_any(lower, "11th 18th") { return true }
   if head.lower_ascii() is "one" | "once" { return false }
   starts_with_any(lower, "a e i o u é")
     and not starts_with_any(lower, "eu uni use usu uto uti ukr ura")
+}
+
+// "FBI" and "NYPD" are read letter by letter, and "NASA" isn't.
+fn is_spelled_out(word: Str) -> Bool {
+  is_in_capitals = is_capitalized(word) and not word.char_list().any(unicode.is_lower)
+  is_in_capitals and (word.size <= 3 or word.find_in(ascii_set("AEIOU")) is none)
+}
+
+fn without_apostrophe_s(word: Str) -> Str {
+  word.strip_suffix("'s") else word.strip_suffix("’s") else word
 }
 
 fn starts_with_any(word: Str, beginnings: Str) -> Bool {

@@ -65,8 +65,9 @@ pub fn Galley.fit(self, room: Room) -> Version? {
     choosing.honors_drops(@blurb, version.choices, version.tokens())
   }
 
+  // With the switch off no article is mended, so `Piece.letters` shows every word as it was typed.
   claim if result is some(version) and not @blurb.mends_articles {
-    every piece in version.pieces { mending.is_as_typed(piece) }
+    every piece in version.pieces { piece.closing.takes_an is none }
   }
 
   claim if result is some(version) {

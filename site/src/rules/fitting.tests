@@ -40,7 +40,7 @@ test "a description with no words, or none that are required, fits anywhere" {
 
 const vocabulary: List<Text> = [
   "a", "Mara,", "old", "returns.", "(so", "far)", "and", "“it", "ends,”", "Dr.", "now—", "U.S.",
-  "The", "why?", "one;",
+  "The", "why?", "one;", "her", "NYPD",
 ]
 
 data Marking {
@@ -52,7 +52,7 @@ data Marking {
   comma: Comma,
 }
 
-fn generated(picks: [u8; 12], markings: [Marking; 6]) -> Blurb {
+fn generated(picks: [u8; 12], markings: [Marking; 6], mends_articles: Bool = true) -> Blurb {
   phrases = markings.map(it => Phrase {
     span: Span { from: it.from % 12, to: it.from % 12 + it.length % 5 + 1 },
     is_optional: it.is_optional,
@@ -61,7 +61,7 @@ fn generated(picks: [u8; 12], markings: [Marking; 6]) -> Blurb {
     comma: it.comma,
   })
 
-  Blurb(picks.map(pick => vocabulary[pick % vocabulary.size]).join(" "), phrases)
+  Blurb(picks.map(pick => vocabulary[pick % vocabulary.size]).join(" "), phrases, mends_articles)
 }
 
 fn all_combinations(phrases: [Phrase]) -> List<List<Choice>> {
@@ -102,8 +102,9 @@ test "no combination that fits is worth more" (
   markings: [Marking; 6],
   width: u8,
   lines: u8,
+  mends_articles: Bool,
 ) {
-  blurb = generated(picks, markings)
+  blurb = generated(picks, markings, mends_articles)
   room = Room { width: 6 + width % 30, lines: 1 + lines % 4 }
   best = all_combinations(blurb.phrases).filter_map(it => points_if_it_fits(blurb, it, room)).max()
   version = typed(blurb).fit(room)

@@ -25,6 +25,12 @@ fn Piece.letters(self) -> Text {
   spec typed = @token.word.letters
   claim english.is_article(typed) or result.ends_with(typed[typed.first_chars(1).size..])
 
+  // Any word but a mended article is as it was typed, or has its first letter in upper case.
+  spec initial = typed.first_chars(1)
+  claim if @closing.takes_an is none {
+    result == typed or result == unicode.upper(initial) + typed[initial.size..]
+  }
+
   var letters = @token.word.letters
   if @closing.takes_an is some(takes_an) and english.is_article(letters) {
     letters = letters[..1] + if takes_an { "n" } else { "" }
@@ -33,17 +39,10 @@ fn Piece.letters(self) -> Text {
   if @opening.needs_capital { english.capitalized(letters) } else { letters }
 }
 
-// The word is shown as it was typed, or with its first letter in upper case.
-pub spec fn is_as_typed(piece: Piece) -> Bool {
-  typed = piece.token.word.letters
-  initial = typed.first_chars(1)
-  piece.letters() == typed or piece.letters() == unicode.upper(initial) + typed[initial.size..]
-}
-
 pub fn mend(blurb: Blurb, tokens: [Token]) -> List<Piece> {
   claim result.map(piece => piece.token) == tokens
   claim if not blurb.mends_articles {
-    every piece in result { is_as_typed(piece) }
+    every piece in result { piece.closing.takes_an is none }
   }
 
   var pieces = List<Piece>()
@@ -138,7 +137,7 @@ fn pairs_only_of(token: Token, neighbor: read Token?) -> List<Pair> {
 }
 
 fn article_before(blurb: Blurb, token: Token, right: read Token?) -> Bool? {
-  if not english.is_article(token.word.letters) { return none }
+  if not blurb.mends_articles or not english.is_article(token.word.letters) { return none }
 
   // In the middle of a sentence, "A" is a name, as in "plan A".
   is_midsentence = blurb.words.get(token.span.from - 1) is some(word) and word.pause != :stop

@@ -8,7 +8,7 @@ data Edit { start: Int, end: Int, growth: Int }
 // `caret` is where the typing ended. It tells which of two like words is the new one.
 pub fn retype(blurb: Blurb, text: Str, caret: Int) -> Blurb {
   change = find_edit(blurb.text, text, caret)
-  var retyped = Blurb(text)
+  var retyped = Blurb(text, mends_articles: blurb.mends_articles)
   for phrase in blurb.phrases {
     (start, end) = follow(blurb, phrase.span, change) else continue
     span = retyped.span_over(start, end) else continue

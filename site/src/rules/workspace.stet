@@ -11,13 +11,14 @@ pub data Program {
   artwork: Artwork = :curtain,
   text: Text = "",
   phrases: List<Phrase> = [],
+  mends_articles: Bool = true,
 }
 
 pub fn Program.label(self) -> Text {
   if @title.is_blank() { "Untitled" } else { @title.trim() }
 }
 
-pub fn Program.blurb(self) -> Blurb { Blurb(@text, @phrases) }
+pub fn Program.blurb(self) -> Blurb { Blurb(@text, @phrases, @mends_articles) }
 
 // The screens and the typeface are shared by all the programs. `open` is the one being edited.
 pub type Workspace {
@@ -66,6 +67,10 @@ pub fn Workspace.remove_program(edit self) {
 pub fn Workspace.set_title(edit self, title: Str) { @programs[@open].title = title }
 
 pub fn Workspace.set_artwork(edit self, artwork: Artwork) { @programs[@open].artwork = artwork }
+
+pub fn Workspace.set_mends_articles(edit self, is_on: Bool) {
+  @programs[@open].mends_articles = is_on
+}
 
 pub fn Workspace.set_blurb(edit self, blurb: Blurb) {
   @programs[@open].text = blurb.text

@@ -3,7 +3,7 @@
 
 .heading { display: flex; align-items: center; gap: 8px; padding: 10px 14px 0; }
 
-input {
+.heading > input {
   flex: 1;
   min-width: 0;
   padding-inline: 7px;
@@ -14,7 +14,9 @@ input {
   box-shadow: none;
 }
 
-input:hover { border-color: var(--border); }
+.heading > input:hover { border-color: var(--border); }
+
+label { margin: 0; white-space: nowrap; font-size: 0.8rem; color: var(--muted-foreground); }
 
 @media (max-width: 1100px) {
   .programs { order: 1; flex-basis: 100%; }

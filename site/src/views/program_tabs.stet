@@ -41,6 +41,15 @@ pub view ProgramHeading() {
       value={desk.program.title}
       on.input={desk.change(it => it.set_title(value), burst: :title)}
     />
+    <label data-tip="Let “a” become “an” before a new word, and the reverse. It only suits English.">
+      <input
+        type="checkbox"
+        role="switch"
+        checked={desk.program.mends_articles}
+        on.change={desk.change(it => it.set_mends_articles(checked))}
+      />
+      "Mend a and an"
+    </label>
     <menus.Menu class="icon ghost small" aria-label="Artwork and more">
       view label() { <Icon name={icons.ellipsis}/> }
       for artwork in Artwork.all {
