@@ -108,6 +108,23 @@ test "the writer sees the mended join, and can overrule its comma" {
   expect tab.is_visible("It's required until it has a shorter wording, or may be dropped.")
 }
 
+test "Period keeps two sentences apart, and is saved and undone like any other choice" {
+  set_time_limit(120s)
+  rest = "Contains strong language and some scenes of peril."
+  tab = start_with("Starring Ana Ruiz and Sam Cole Jr. {rest}")
+  select(tab, "and Sam Cole Jr.")
+  tab.click("Make optional")
+  tab.click("Period")
+  expect tab.texts(css(".excerpt")) == ["Starring Ana Ruiz. Contains strong language …"]
+  tab.click("Undo")
+  expect lines_on(tab, "Tile").join(" ") == "Starring Ana Ruiz {rest}"
+  tab.click("Redo")
+  tab.reload()
+  expect lines_on(tab, "Tile").join(" ") == "Starring Ana Ruiz. {rest}"
+  tab.click("Copy the text of Tile")
+  expect tab.copied() == "Starring Ana Ruiz. {rest}"
+}
+
 test "suggestions are marked in one step, and asking twice adds nothing" {
   tab = start_with("Mara, a spy, finally quits.")
   tab.click("Suggest phrases")
