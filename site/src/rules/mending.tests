@@ -185,6 +185,35 @@ test "the writer can overrule the comma" {
     == "When Mara Tom and I, meet."
 }
 
+test "however the page guesses, some choice at the join ends the sentence with one mark" {
+  (last, ended) = each(
+    ("Ana", "Ana."),
+    ("Ana,", "Ana."),
+    ("Ana;", "Ana."),
+    ("Ana –", "Ana."),
+    ("Ana.", "Ana."),
+    ("her", "her."),
+    ("L.A.", "L.A."),
+    ("Elm St.", "Elm St."),
+    ("Yahoo!", "Yahoo!"),
+    ("(Al Jr.)", "(Al Jr.)."),
+    ("[Ana Ruiz|Ana]", "Ana."),
+    ("[the episode|the ep.]", "the ep."),
+    ("[a quiz|Jeopardy!]", "Jeopardy!"),
+  )
+  for dropped in [
+    "[and Sam Jr.]", "[in the U.S.]", "[on Elm St.]", "[and Malcolm X.]", "[too],", "[too]:",
+  ] {
+    for (next, begun) in [
+      ("Contains", "Contains"), ("émigrés", "Émigrés"), ("12", "12"),
+      ("[many|a] [big] elk", "An elk"), ("A [big] elk", "An elk"),
+    ] {
+      versions = Comma.all.map(comma => cut("See {last} {dropped} {next} too.", comma))
+      expect versions.has("See {ended} {begun} too.")
+    }
+  }
+}
+
 test "a comma that only looks like a list's is kept" {
   expect cut("Mara [Voss], 42, returns.") == "Mara, 42, returns."
   expect cut("She vanishes [again], leaving Tom and Ann.") == "She vanishes, leaving Tom and Ann."
