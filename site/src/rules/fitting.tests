@@ -40,7 +40,7 @@ test "a description with no words, or none that are required, fits anywhere" {
 
 const vocabulary: List<Text> = [
   "a", "Mara,", "old", "returns.", "(so", "far)", "and", "“it", "ends,”", "Dr.", "now—", "U.S.",
-  "The", "why?", "one;", "her", "NYPD",
+  "The", "why?", "one;", "her", "NYPD", "A",
 ]
 
 data Marking {

@@ -102,5 +102,5 @@ fn say(blurb: Blurb, take held: Held?, tokens: [Token]) -> (List<Piece>, Held?) 
 
 fn release(blurb: Blurb, held: Held?, next: read Token?) -> List<Piece> {
   Held { opening, token } = held else return []
-  [Piece { opening, token, closing: mending.closing_of(blurb, token, next) }]
+  [Piece { opening, token, closing: mending.closing_of(blurb, opening, token, next) }]
 }

@@ -4,9 +4,13 @@ import ./blurb { Blurb }
 import ./choosing { Token }
 import ./english
 import ./pairs { Pair }
-import ./pauses { surviving_pause }
+import ./pauses { surviving_pause, writers_period }
 
-pub data Opening { marks: Text = "", needs_capital: Bool = false }
+pub data Opening {
+  marks: Text = "",
+  needs_capital: Bool = false,
+  follows_writers_period: Bool = false,
+}
 
 // `takes_an` is set if the word is an article that has a new word after it.
 pub data Closing { marks: Text = "", is_spaced: Bool = true, takes_an: Bool? = none }
@@ -47,11 +51,9 @@ pub fn mend(blurb: Blurb, tokens: [Token]) -> List<Piece> {
 
   var pieces = List<Piece>()
   for index, token in tokens {
-    pieces.push(Piece {
-      opening: opening_of(blurb, tokens.get(index - 1), token),
-      token,
-      closing: closing_of(blurb, token, tokens.get(index + 1)),
-    })
+    opening = opening_of(blurb, tokens.get(index - 1), token)
+    closing = closing_of(blurb, opening, token, tokens.get(index + 1))
+    pieces.push(Piece { opening, token, closing })
   }
 
   pieces
@@ -61,23 +63,26 @@ pub fn text_of(pieces: [Piece]) -> Text {
   pieces.map(it => it.text() + if it.closing.is_spaced { " " } else { "" }).join("").trim_end()
 }
 
+// A description that's typed all in lower case stays that way.
 pub fn opening_of(blurb: Blurb, left: read Token?, token: Token) -> Opening {
   if is_intact(blurb, left, token) { return Opening { marks: token.word.before } }
-  begins_sentence = match left {
+  marks = pairs_only_of(token, left).map(pair => "{pair.opener}").join("")
+  if left is some(previous) {
+    donor = surviving_pause(blurb, previous, token)
+    if donor == writers_period {
+      has_capitals = blurb.words.any(word => english.is_capitalized(word.letters))
+      return Opening { marks, needs_capital: has_capitals, follows_writers_period: true }
+    }
+
     // The word after a wording keeps its case, since a period ahead of it may be that of "Blvd.".
-    some(previous) if token.is_original and previous.span.to == token.span.from => false
-    some(previous) => surviving_pause(blurb, previous, token)?.pause == :stop
-    none => true
+    follows_wording = token.is_original and previous.span.to == token.span.from
+    if follows_wording or donor?.pause != :stop { return Opening { marks } }
   }
 
-  Opening {
-    marks: pairs_only_of(token, left).map(pair => "{pair.opener}").join(""),
-    // A description that's typed all in lower case stays that way.
-    needs_capital: begins_sentence and not english.is_lowercase(blurb.words[0].letters),
-  }
+  Opening { marks, needs_capital: not english.is_lowercase(blurb.words[0].letters) }
 }
 
-pub fn closing_of(blurb: Blurb, token: Token, right: read Token?) -> Closing {
+pub fn closing_of(blurb: Blurb, opening: Opening, token: Token, right: read Token?) -> Closing {
   word = token.word
   if is_intact(blurb, token, right) {
     return Closing { marks: word.after, is_spaced: word.is_spaced }
@@ -88,17 +93,20 @@ pub fn closing_of(blurb: Blurb, token: Token, right: read Token?) -> Closing {
   // A mark that makes no pause is part of the word, as in "Jeopardy!".
   var own_mark = copy token.tail
   if word.pause == :unbroken { own_mark += undoubled(word.letters + token.tail, word.mark) }
-  donor = surviving_pause(blurb, token, right)
-    else return Closing { marks: own_mark + closers, takes_an: article_before(blurb, token, right) }
+  donor = surviving_pause(blurb, token, right) else {
+    takes_an = article_before(blurb, opening, token, right)
+    return Closing { marks: own_mark + closers, takes_an }
+  }
 
   // A wording's own "?" or "!" replaces the mark that closes its sentence.
   marks = if donor.pause == :stop and (token.tail.has('?') or token.tail.has('!')) {
     closers
   } else if donor.after == donor.mark + closers {
     undoubled(word.letters + own_mark, donor.mark) + closers
-  } else if donor.after.ends_with(donor.mark) {
+  } else if (donor.letters + donor.after).ends_with(donor.mark) {
     closers + undoubled(word.letters + own_mark + closers, donor.mark)
   } else {
+    // The mark was typed inside a bracket, as in "(She's in L.A.)", so a period there will do.
     closers + undoubled(word.letters + own_mark, donor.mark)
   }
 
@@ -136,11 +144,13 @@ fn pairs_only_of(token: Token, neighbor: read Token?) -> List<Pair> {
   token.word.pairs.filter(pair => not (neighbor is some(other) and other.word.pairs.has(pair)))
 }
 
-fn article_before(blurb: Blurb, token: Token, right: read Token?) -> Bool? {
+fn article_before(blurb: Blurb, opening: Opening, token: Token, right: read Token?) -> Bool? {
   if not blurb.mends_articles or not english.is_article(token.word.letters) { return none }
 
   // In the middle of a sentence, "A" is a name, as in "plan A".
-  is_midsentence = blurb.words.get(token.span.from - 1) is some(word) and word.pause != :stop
+  is_midsentence = blurb.words.get(token.span.from - 1) is some(word)
+    and word.pause != :stop
+    and not opening.follows_writers_period
   if token.word.letters == "A" and is_midsentence { return none }
   english.takes_an((try right).word.letters)
 }

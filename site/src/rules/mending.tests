@@ -2,13 +2,22 @@ import ./notation { parse }
 import ./phrase { Choice, Comma, Phrase }
 import ./samples
 
-// Shortens every phrase that has a wording, and drops the rest.
+// Every join gets the same choice of comma.
 fn cut(marked: Str, comma: Comma = :automatic, mends_articles: Bool = true) -> Text {
   parsed = parse(marked.replace("[", "[3 "))
-  blurb = Blurb(parsed.text, parsed.phrases.map(it => Phrase { ..it, comma }), mends_articles)
+  shortest(Blurb(parsed.text, parsed.phrases.map(it => Phrase { ..it, comma }), mends_articles))
+}
+
+// Shortens every phrase that has a wording, and drops the rest.
+fn shortest(blurb: Blurb) -> Text {
   choices =
     blurb.phrases.map(it => if it.wordings.is_empty() { Choice.drop } else { Choice.shorten(0) })
   text_of(mend(blurb, choosing.choose(blurb, choices)))
+}
+
+fn with_comma(take blurb: Blurb, phrase: Phrase, comma: Comma) -> Blurb {
+  blurb.revise(Phrase { ..phrase, comma })
+  blurb
 }
 
 test "an aside takes its commas, dashes or brackets with it" {
@@ -185,6 +194,32 @@ test "the writer can overrule the comma" {
     == "When Mara Tom and I, meet."
 }
 
+test "Period ends a sentence that the page takes to go on" {
+  credits = "Starring Ana Ruiz [and Sam Cole Jr.] Contains strong language."
+  expect cut(credits, :period) == "Starring Ana Ruiz. Contains strong language."
+  expect cut("She moves to L.A. [Soon], trouble follows.", :period)
+    == "She moves to L.A. Trouble follows."
+  expect cut("She joins the [U.S.] Navy.") == "She joins the Navy."
+  expect cut("Go to [Los Angeles|L.A.], then home.", :period) == "Go to L.A. Then home."
+  expect cut("Starring Ana, [and Sam]", :period) == "Starring Ana."
+  expect cut("de Niro runs [far], we hide.", :period) == "de Niro runs. We hide."
+  expect cut("she runs [far], we hide.", :period) == "she runs. we hide."
+}
+
+test "Period changes nothing where a sentence ends, or at the start" {
+  marked = each(
+    "[Soon], trouble follows.",
+    "[Plan] A [once] again.",
+    "Go. [Plan] A [once] again.",
+    "Will she [ever]? [Soon], we'll know.",
+    "Will she see [Los Angeles|L.A.]? Watch.",
+    "They call it “Deep [One].” Run.",
+    "[Everything].",
+  )
+  blurb = parse(marked.replace("[", "[3 "))
+  expect shortest(with_comma(blurb, blurb.phrases[0], :period)) == cut(marked)
+}
+
 test "however the page guesses, some choice at the join ends the sentence with one mark" {
   (last, ended) = each(
     ("Ana", "Ana."),
@@ -208,8 +243,14 @@ test "however the page guesses, some choice at the join ends the sentence with o
       ("Contains", "Contains"), ("émigrés", "Émigrés"), ("12", "12"),
       ("[many|a] [big] elk", "An elk"), ("A [big] elk", "An elk"),
     ] {
-      versions = Comma.all.map(comma => cut("See {last} {dropped} {next} too.", comma))
-      expect versions.has("See {ended} {begun} too.")
+      blurb = parse("See {last} {dropped} {next} too.".replace("[", "[3 "))
+      omitted = blurb.phrases[last.count("[")]
+      versions = Comma.all.map(comma => shortest(with_comma(blurb, omitted, comma)))
+
+      // A sentence has ended already, so no choice changes whether "A" is taken for a name.
+      is_name =
+        last == "Ana." and next == "A [big] elk" and dropped is "[on Elm St.]" | "[too]," | "[too]:"
+      expect versions.has("See {ended} {if is_name { "A elk" } else { begun }} too.")
     }
   }
 }

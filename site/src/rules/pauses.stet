@@ -5,6 +5,19 @@ import ./english
 import ./phrase { Comma, Phrase, Span }
 import ./words { Pause, Word }
 
+// The pause that the writer's choice of Period makes, where no sentence ended already.
+pub const writers_period = Word {
+  letters: "",
+  start: 0,
+  end: 0,
+  before: "",
+  after: ".",
+  is_spaced: true,
+  pause: :stop,
+  mark: ".",
+  pairs: [],
+}
+
 // Returns the word whose punctuation goes after `left`, or none if the text just runs on.
 pub fn surviving_pause(blurb: Blurb, left: Token, right: read Token?) -> Word? {
   dropped = phrases_between(blurb, left.span.to, right?.span.from else blurb.words.size)
@@ -12,12 +25,13 @@ pub fn surviving_pause(blurb: Blurb, left: Token, right: read Token?) -> Word? {
   // Punctuation inside a phrase goes with it, so only what follows each one is in question.
   candidates = [left.word] + dropped.map(phrase => blurb.words[phrase.span.to - 1])
   if candidates.first_where(word => word.pause == :stop) is some(ending) { return ending }
-  next = try right
 
-  match writers_comma(blurb, left, dropped) {
-    :present => Word { ..left.word, after: ",", mark: ",", pause: :comma }
-    :absent => strongest(candidates.filter(word => word.pause != :comma))
-    :automatic => {
+  match (writers_comma(blurb, left, dropped), right) {
+    (:period, _) => writers_period
+    (_, none) => none
+    (:present, _) => Word { ..left.word, after: ",", mark: ",", pause: :comma }
+    (:absent, _) => strongest(candidates.filter(word => word.pause != :comma))
+    (:automatic, some(next)) => {
       word = try strongest(candidates)
       if word.pause != :comma or keeps_comma(blurb, left, next, candidates) { word } else { none }
     }

@@ -27,11 +27,13 @@ pub table Importance | stars: Int | points: u8 | label: Str {
   vital              | 5          | 160        | "Vital"
 }
 
-// Whether a comma stands where the phrase has been dropped, or after its shorter wording.
+// Whether a comma stands where the phrase has been dropped, or after its shorter wording. A period
+// can take its place.
 pub table Comma | label: Str {
   automatic     | "Automatic"
   present       | "Comma"
   absent        | "No comma"
+  period        | "Period"
 }
 
 pub data Phrase {

@@ -83,7 +83,7 @@ view Stars(importance: Importance) {
   </div>
 }
 
-// Shows how the sentence reads once the phrase is cut, and lets the writer overrule the comma.
+// Shows how the sentence reads once the phrase is cut, and lets the writer overrule the guess.
 view Join(phrase: Phrase) {
   cut = phrase.choices().last() else return
 
@@ -94,7 +94,7 @@ view Join(phrase: Phrase) {
       <h3>
         if cut == :drop { "Without it" } else { "Shortened" }
       </h3>
-      <div class="segmented" role="group" aria-label="Comma at the join">
+      <div class="segmented" role="group" aria-label="Punctuation at the join">
         for comma in Comma.all {
           <button
             class="small"
