@@ -318,6 +318,28 @@ test "punctuation that's part of a word stays with it" {
   expect cut("Her [old] .45 jams.") == "Her .45 jams."
 }
 
+test "each guess has the limit that README.md gives, and can be overruled as it says" {
+  expect cut("This [gripping], British drama") == "This, British drama"
+  expect cut("This [gripping], British drama", :absent) == "This British drama"
+  expect cut("A mother of two [boys], widowed Ann") == "A mother of two widowed Ann"
+  expect cut("A mother of two [boys], widowed Ann", :present) == "A mother of two, widowed Ann"
+  expect cut("Twelve [young], eager cooks") == "Twelve, eager cooks"
+  expect cut("Twelve [young], eager cooks", :absent) == "Twelve eager cooks"
+
+  expect cut("An [old] LAPD cop") == "A LAPD cop"
+  expect cut("An [old] LAPD cop", mends_articles: false) == "An LAPD cop"
+  expect cut("Rogue: A [true] epic") == "Rogue: A epic"
+  expect cut("Rogue: a [true] epic") == "Rogue: an epic"
+  expect cut("Rogue: [A true|An] epic") == "Rogue: An epic"
+
+  expect cut("She lives [on Sunset Blvd.] with Tom") == "She lives. With Tom"
+  expect cut("She lives [on Sunset Blvd.|there] with Tom") == "She lives there. with Tom"
+  expect cut("She lives on Sunset [Boulevard|Blvd.] with Tom")
+    == "She lives on Sunset Blvd. with Tom"
+  expect cut("“Why [now]?” he asks") == "“Why” he asks"
+  expect cut("“[Why now|Why?]?” he asks") == "“Why?” he asks"
+}
+
 test "no version of a sample has stray punctuation or a lost capital" (picks: [u8; 16]) {
   for program in samples.first_workspace().programs {
     blurb = program.blurb()
