@@ -70,6 +70,7 @@ fn all_combinations(phrases: [Phrase]) -> List<List<Choice>> {
 }
 
 // A slow model, with no graph and no search. It scores a phrase by the words that are shown.
+// It shares the page's mending, so that it can try the guesses too. model.tests shares nothing.
 fn points_if_it_fits(blurb: Blurb, choices: [Choice], room: Room) -> Int? {
   tokens = choosing.choose(blurb, choices)
   var line = "", lines = 1

@@ -1,0 +1,265 @@
+// A slow model of the whole job, written from README.md. It has its own words, points, mending and
+// wrapping, and calls none of the page's, so that it can't agree with their mistakes.
+//
+// It leaves out what the page only guesses: abbreviations, brackets and the automatic comma.
+import sim
+import ./blurb { Blurb }
+import ./fitting { Galley }
+import ./mending
+import ./phrase { Choice, Comma, Importance, Phrase, Span }
+import ./wrapping { Room }
+
+const word_count = 10
+const vocabulary: List<Text> = ["a", "an", "old", "elk", "wild", "swim", "ill", "mime"]
+const marks: List<Text> = ["", "", "", "", ",", ";", ".", "?"]
+const wordings: List<Text> = ["imp", "a", "mild ewe", "see an", "immemorial mammoths"]
+const points_by_stars = [0, 10, 20, 40, 80, 160]
+
+data TypedWord { letters: Text, mark: Text }
+
+data Marked { from: Int, to: Int, stars: Int, is_optional: Bool, wordings: List<Text>, join: Comma }
+
+data Description {
+  words: List<TypedWord>,
+  phrases: List<Marked>,
+  has_capitals: Bool,
+  mends_articles: Bool,
+}
+
+// A word of a version, which stands for the typed words from `from` up to `to`.
+data Said { letters: Text, from: Int, to: Int, wording_of: Marked? }
+
+fn capital(word: Str) -> Text { word[..1].upper_ascii() + word[1..] }
+
+fn is_article(word: Str) -> Bool { word.lower_ascii() is "a" | "an" }
+
+fn as_typed(words: [TypedWord]) -> Text { words.map(it => it.letters + it.mark).join(" ") }
+
+// Letters differ in width, so a wrong capital or article can change what fits.
+fn width_of(text: Str) -> Int {
+  text.bytes.sum(byte => match byte {
+    'A'..='Z' => 4
+    'm' | 'w' | '?' => 3
+    'i' | 'l' | ' ' | ',' | '.' => 1
+    else => 2
+  })
+}
+
+fn Description.is_inside_cut(self, choices: [Choice], index: Int) -> Bool {
+  for outer in 0..index {
+    if choices[outer] != :keep and @phrases[index].to <= @phrases[outer].to { return true }
+  }
+
+  false
+}
+
+fn Description.combinations(self) -> List<List<Choice>> {
+  var combinations: List<List<Choice>> = [[]]
+  for index, phrase in @phrases {
+    var options = List.filled_by(phrase.wordings.size, wording => Choice.shorten(wording))
+    options.push(:keep)
+    if phrase.is_optional { options.push(:drop) }
+    combinations = combinations.flat_map(earlier => {
+      open: List<Choice> = if @is_inside_cut(earlier, index) { [:drop] } else { options }
+      open.map(choice => earlier + [choice])
+    })
+  }
+
+  combinations.filter(choices => not @keeps_an_empty_phrase(choices))
+}
+
+fn Description.keeps_an_empty_phrase(self, choices: [Choice]) -> Bool {
+  said = @say(choices)
+  for index, phrase in @phrases {
+    is_shown = said.any(word => phrase.from <= word.from < phrase.to)
+    if choices[index] == :keep and not is_shown { return true }
+  }
+
+  false
+}
+
+fn Description.points(self, choices: [Choice]) -> Int {
+  var total = 0
+  for index, phrase in @phrases {
+    full = points_by_stars[phrase.stars]
+    length = as_typed(@words[phrase.from..phrase.to]).size - @words[phrase.to - 1].mark.size
+    total += match choices[index] {
+      :keep => full
+      :shorten(it) => min(full * (length + phrase.wordings[it].size) / (2 * length), full - 1)
+      :drop => 0
+    }
+  }
+
+  total
+}
+
+// The outermost phrase that begins at `place` and isn't kept.
+fn Description.cut_at(self, choices: [Choice], place: Int) -> (Marked, Choice)? {
+  for index, phrase in @phrases {
+    if phrase.from == place and choices[index] != :keep { return (phrase, choices[index]) }
+  }
+
+  none
+}
+
+fn Description.say(self, choices: [Choice]) -> List<Said> {
+  var said = List<Said>(), from = 0
+  while from < @words.size {
+    (phrase, choice) = @cut_at(choices, from) else {
+      said.push(Said { letters: @words[from].letters, from, to: from + 1, wording_of: none })
+      from += 1
+      continue
+    }
+
+    if choice is :shorten(wording) {
+      for letters in phrase.wordings[wording].words() {
+        said.push(Said { letters, from, to: phrase.to, wording_of: phrase })
+      }
+    }
+
+    from = phrase.to
+  }
+
+  said
+}
+
+// The mark that stands after `left`, where the version goes on from the typed word at `next`.
+fn Description.mark_at_join(self, choices: [Choice], left: Said, next: Int) -> Text {
+  var typed: List<Text> = [@words[left.to - 1].mark], place = left.to
+  var join = left.wording_of?.join else Comma.automatic
+  while place < next and @cut_at(choices, place) is some((dropped, _)) {
+    typed.push(@words[dropped.to - 1].mark)
+    if dropped.join != :automatic { join = dropped.join }
+    place = dropped.to
+  }
+
+  if typed.first_where(mark => mark is "." | "?") is some(ending) { return ending }
+  if join == :period { return "." }
+  if next == @words.size { return "" }
+  if join == :present { return "," }
+  if typed.has(";") { return ";" }
+  if join == :automatic and typed.has(",") { "," } else { "" }
+}
+
+// Each word of a version, with its punctuation.
+fn Description.show(self, choices: [Choice]) -> List<Text> {
+  said = @say(choices)
+  var shown = List<Text>(), begins_sentence = true
+  for index, word in said {
+    next = said.get(index + 1)
+    next_place = next?.from else @words.size
+    var letters = word.letters, mark = ""
+    if word.wording_of is none and next?.wording_of is none and next_place == word.to {
+      mark = @words[word.from].mark
+    } else if next_place >= word.to {
+      mark = @mark_at_join(choices, word, next_place)
+      if @mends_articles and is_article(letters) and mark == "" and next is some(noun) {
+        letters = letters[..1] + if "aeiouAEIOU".has(noun.letters[0]) { "n" } else { "" }
+      }
+    }
+
+    if begins_sentence and @has_capitals { letters = capital(letters) }
+    shown.push(letters + mark)
+    begins_sentence = mark is "." | "?"
+  }
+
+  shown
+}
+
+fn wrapped(words: [Text], room: Room) -> List<Text>? {
+  var lines = List<Text>()
+  for word in words {
+    if width_of(word) > room.width { return none }
+    if lines.last() is some(line) and width_of("{line} {word}") <= room.width {
+      lines[lines.size - 1] += " {word}"
+    } else {
+      lines.push(word)
+    }
+  }
+
+  if lines.size <= room.lines { lines } else { none }
+}
+
+fn random_words(has_capitals: Bool) -> List<TypedWord> {
+  var words = List<TypedWord>()
+  for _ in 0..word_count {
+    var letters = copy vocabulary[Sim.below(vocabulary.size)]
+    var mark = copy marks[Sim.below(marks.size)]
+
+    // The page would have to guess at "A.", and at a "?" before a word in lower case.
+    if is_article(letters) or (mark == "?" and not has_capitals) { mark = "" }
+    if has_capitals and (words.last()?.mark else ".") is "." | "?" { letters = capital(letters) }
+    words.push(TypedWord { letters, mark })
+  }
+
+  words
+}
+
+fn random_phrase(words: [TypedWord]) -> Marked {
+  from = Sim.below(word_count)
+  to = min(from + 1 + Sim.below(4), word_count)
+  touches_comma = words.get(from - 1)?.mark == "," or words[to - 1].mark == ","
+  is_optional = Sim.below(4) > 0
+  joins = Comma.all.filter(join => join != :automatic or not (is_optional and touches_comma))
+  Marked {
+    from,
+    to,
+    stars: 1 + Sim.below(5),
+    is_optional,
+    wordings: List.filled_by(Sim.below(3), _ => wordings[Sim.below(wordings.size)]),
+    join: joins[Sim.below(joins.size)],
+  }
+}
+
+fn random_description(has_capitals: Bool, mends_articles: Bool) -> Description {
+  words = random_words(has_capitals)
+  var phrases = List<Marked>()
+  for _ in 0..6 {
+    new = random_phrase(words)
+    clashes = phrases.any(
+      it => (it.from, it.to) == (new.from, new.to)
+        or it.from < new.from < it.to < new.to
+        or new.from < it.from < new.to < it.to
+    )
+    if not clashes { phrases.push(new) }
+  }
+
+  phrases.sort_by(it => (it.from, -it.to))
+  Description { words, phrases, has_capitals, mends_articles }
+}
+
+fn Description.galley(self) -> Galley {
+  phrases = @phrases.map(it => Phrase {
+    span: Span { from: it.from, to: it.to },
+    is_optional: it.is_optional,
+    wordings: it.wordings,
+    importance: Importance.all[it.stars - 1],
+    comma: it.join,
+  })
+
+  blurb = Blurb(as_typed(@words), phrases.reversed(), @mends_articles)
+  Galley(blurb, texts => texts.map(text => u32(width_of(text))))
+}
+
+test "a box gets the points and the lines that the model works out" (
+  has_capitals: Bool,
+  mends_articles: Bool,
+  widths: [u8; 4],
+) {
+  description = random_description(has_capitals, mends_articles)
+  galley = description.galley()
+  combinations = description.combinations()
+  versions = combinations.map(it => (description.show(it), description.points(it)))
+  for index, width in widths {
+    room = Room { width: u32(width % (130 / (index + 1))), lines: u32(index + 1) }
+    best = versions.filter(it => wrapped(it.0, room) is not none).map(it => it.1).max()
+    found = galley.fit(room)
+    expect found?.points == best
+    expect galley.can_fit(room) == (best is not none)
+
+    version = found else continue
+    expect combinations.has(version.choices) and description.points(version.choices) == best
+    lines = version.lines.map(line => mending.text_of(version.pieces[line.from..line.to]))
+    expect wrapped(description.show(version.choices), room) == lines
+  }
+}
