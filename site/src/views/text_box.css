@@ -12,7 +12,8 @@
   letter-spacing: 0;
 }
 
-.line { width: max-content; white-space: pre; }
+/* Left to itself, a line's height is rounded another way than the box's. */
+.line { width: max-content; height: 1lh; white-space: pre; }
 
 .current { background: color-mix(in srgb, var(--ink) 38%, transparent); }
 

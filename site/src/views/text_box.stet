@@ -1,5 +1,6 @@
 // A screen's box, with its version broken into just the lines that were worked out for it.
 import icons { Icon }
+import ../rules/highlight
 import ../rules/mending { Piece }
 import ../rules/screen { line_height }
 import ../state/desk
@@ -38,12 +39,11 @@ fn problem_of(preview: Preview) -> Text? {
   if has_lost_everything { "Nothing fits, so this is blank." } else { none }
 }
 
+// The browser rounds up each element's width, so one for every word would overfill the box.
 view Words(pieces: [Piece]) {
-  for index, piece in pieces key index {
-    is_current = marking.is_in_current(piece.token.span)
-    <span class.current={is_current}>{piece.text()}</span>
-    if piece.closing.is_spaced and pieces.get(index + 1) is some(next) {
-      <span class.current={is_current and marking.is_in_current(next.token.span)}>" "</span>
-    }
-  }
+  line = highlight.stretches_of(pieces, marking.current?.span)
+
+  {line.before}
+  if line.inside != "" { <span class="current">{line.inside}</span> }
+  {line.after}
 }
