@@ -5,7 +5,6 @@ import ./words { Word }
 pub type Blurb {
   pub readonly text: Text,
   pub readonly words: List<Word>,
-  // These are in reading order, with a phrase ahead of those inside it.
   pub readonly phrases: List<Phrase>,
   // Whether "a" may become "an", and "an" become "a".
   pub readonly mends_articles: Bool,
@@ -17,6 +16,12 @@ pub type Blurb {
       are_nested_or_apart(@phrases[earlier].span, @phrases[later].span)
     }
   }
+  // They're in reading order, with a phrase ahead of those inside it.
+  claim every later in 0..@phrases.size {
+    every earlier in 0..later { is_ahead(@phrases[earlier].span, @phrases[later].span) }
+  }
+
+spec fn is_ahead(a: Span, b: Span) -> Bool { a.surrounds(b) or a.to <= b.from }
 
 spec fn are_nested_or_apart(a: Span, b: Span) -> Bool {
   a.surrounds(b) or b.surrounds(a) or a.to <= b.from or b.to <= a.from
@@ -24,6 +29,8 @@ spec fn are_nested_or_apart(a: Span, b: Span) -> Bool {
 
 // Leaves out any phrase that `mark` refuses.
 pub fn Blurb.new(text: Str, phrases: [Phrase] = [], mends_articles: Bool = true) -> Blurb {
+  claim result.text == text and result.mends_articles == mends_articles
+
   var blurb = Blurb { text, words: words.split(text), phrases: [], mends_articles }
   for phrase in phrases { _ = blurb.mark(phrase) }
   blurb
@@ -79,6 +86,13 @@ pub fn Blurb.quote(self, span: Span) -> Text {
 
 // A shorter wording earns half of its phrase's points, and a share of the rest by its length.
 pub fn Blurb.points(self, phrase: Phrase, choice: Choice) -> Int {
+  spec worth = 5 << phrase.importance.stars
+  claim match choice {
+    :keep => result == worth
+    :shorten(_) => worth / 2 <= result < worth
+    :drop => result == 0
+  }
+
   full = Int(phrase.importance.points)
   match choice {
     :keep => full

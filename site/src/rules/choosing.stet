@@ -75,8 +75,29 @@ fn is_allowed(blurb: Blurb, choices: [Choice], index: Size) -> Bool {
   choices[index] == :drop and outermost_cut(blurb, choices, phrase.span.from) != index
 }
 
+// What a version says in place of one of the description's words. A wording stands where its
+// phrase began.
+pub spec fn said_at(blurb: Blurb, choices: [Choice], place: Int) -> [Token] {
+  opaque
+  if choices.size != blurb.phrases.size or not (0 <= place < blurb.words.size) { return [] }
+  index = outermost_cut(blurb, choices, place) else return [original(blurb, place)]
+  phrase = blurb.phrases[index]
+  if phrase.span.from == place { said_instead(blurb, phrase, choices[index]) } else { [] }
+}
+
+pub spec fn said_instead(blurb: Blurb, phrase: Phrase, choice: Choice) -> [Token] {
+  opaque
+  if choice is :shorten(wording) { reworded(blurb, phrase, wording) } else { [] }
+}
+
+pub spec fn said_before(blurb: Blurb, choices: [Choice], end: Int) -> [Token] {
+  if end <= 0 { return [] }
+  said_before(blurb, choices, end - 1) + said_at(blurb, choices, end - 1)
+}
+
 pub fn choose(blurb: Blurb, choices: [Choice]) -> List<Token> {
   require are_allowed(blurb, choices)
+  claim result == said_before(blurb, choices, blurb.words.size)
   claim has_required_words(blurb, result)
   claim is_in_order(result)
   claim honors_drops(blurb, choices, result)
@@ -90,6 +111,8 @@ pub fn choose(blurb: Blurb, choices: [Choice]) -> List<Token> {
 
   var tokens = List<Token>()
   for place in 0..blurb.words.size {
+    invariant tokens == said_before(blurb, choices, place)
+
     match outermost_cut(blurb, choices, place) {
       none => tokens.push(original(blurb, place))
       some(index) => if choices[index] is :shorten(wording) {

@@ -61,6 +61,8 @@ pub fn Phrase.allows(self, choice: Choice) -> Bool {
 pub fn has_words(wording: Str) -> Bool { not words.split(wording).is_empty() }
 
 pub fn Phrase.choices(self) -> List<Choice> {
+  claim every choice: Choice { result.has(choice) == @allows(choice) }
+
   var choices: List<Choice> = [:keep]
   for index in 0..@wordings.size { choices.push(:shorten(index)) }
   choices.push(:drop)
