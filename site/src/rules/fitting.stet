@@ -28,7 +28,7 @@ pub type Galley {
 
 // `measure` is given every text that some version might show, and returns their widths in order.
 pub fn Galley.new(blurb: Blurb, measure: fn([Text]) -> List<u32>) -> Galley {
-  Graph { edges, goal } = Graph(blurb)
+  Graph { edges, goal, .. } = Graph(blurb)
   var widths = Widths()
   widths[" "] = 0
   for edge in edges {

@@ -43,14 +43,36 @@ fn Piece.letters(self) -> Text {
   if @opening.needs_capital { english.capitalized(letters) } else { letters }
 }
 
+// Each piece opens and closes as its neighbors call for.
+pub spec fn is_mended(blurb: Blurb, pieces: [Piece]) -> Bool {
+  every index, piece in pieces {
+    is_mended_between(blurb, pieces.get(index - 1)?.token, piece, pieces.get(index + 1)?.token)
+  }
+}
+
+pub spec fn is_mended_between(blurb: Blurb, left: Token?, piece: Piece, right: Token?) -> Bool {
+  opaque
+  Piece { opening, token, closing } = piece
+  opening_of(blurb, left, token) returns _
+    and opening == opening_of(blurb, left, token)
+    and closing_of(blurb, opening, token, right) returns _
+    and closing == closing_of(blurb, opening, token, right)
+}
+
 pub fn mend(blurb: Blurb, tokens: [Token]) -> List<Piece> {
   claim result.map(piece => piece.token) == tokens
+  claim is_mended(blurb, result)
   claim if not blurb.mends_articles {
     every piece in result { piece.closing.takes_an is none }
   }
 
   var pieces = List<Piece>()
   for index, token in tokens {
+    invariant pieces.size == index and every done, piece in pieces {
+      piece.token == tokens[done]
+        and is_mended_between(blurb, tokens.get(done - 1), piece, tokens.get(done + 1))
+    }
+
     opening = opening_of(blurb, tokens.get(index - 1), token)
     closing = closing_of(blurb, opening, token, tokens.get(index + 1))
     pieces.push(Piece { opening, token, closing })

@@ -57,11 +57,17 @@ pub fn Phrase.allows(self, choice: Choice) -> Bool {
   }
 }
 
+// What `allows` says, in a form that claims can use without looking at how words are split.
+pub spec fn Phrase.offers(self, choice: Choice) -> Bool {
+  opaque
+  @allows(choice) returns _ and @allows(choice)
+}
+
 // A wording that's still blank isn't offered, or it would drop a phrase that isn't optional.
 pub fn has_words(wording: Str) -> Bool { not words.split(wording).is_empty() }
 
 pub fn Phrase.choices(self) -> List<Choice> {
-  claim every choice: Choice { result.has(choice) == @allows(choice) }
+  claim every choice: Choice { result.has(choice) == @offers(choice) }
 
   var choices: List<Choice> = [:keep]
   for index in 0..@wordings.size { choices.push(:shorten(index)) }
