@@ -3,6 +3,8 @@ import ./blurb { Blurb }
 import ./phrase { Choice, Phrase, Span }
 import ./words { Word }
 
+part proofs/saying
+
 // A word of a version. `span` is what it stands for in the description, which is the word itself
 // if it's original, and the whole phrase if it's from a shorter wording.
 pub data Token {
@@ -79,6 +81,9 @@ fn is_allowed(blurb: Blurb, choices: [Choice], index: Size) -> Bool {
 // phrase began.
 pub spec fn said_at(blurb: Blurb, choices: [Choice], place: Int) -> [Token] {
   opaque
+
+  claim every token in result { token.span.from == place }
+
   if choices.size != blurb.phrases.size or not (0 <= place < blurb.words.size) { return [] }
   index = outermost_cut(blurb, choices, place) else return [original(blurb, place)]
   phrase = blurb.phrases[index]
@@ -87,7 +92,11 @@ pub spec fn said_at(blurb: Blurb, choices: [Choice], place: Int) -> [Token] {
 
 pub spec fn said_instead(blurb: Blurb, phrase: Phrase, choice: Choice) -> [Token] {
   opaque
-  if choice is :shorten(wording) { reworded(blurb, phrase, wording) } else { [] }
+
+  claim every token in result { token.span == phrase.span }
+
+  :shorten(wording) = choice else return []
+  if reworded(blurb, phrase, wording) returns _ { reworded(blurb, phrase, wording) } else { [] }
 }
 
 pub spec fn said_before(blurb: Blurb, choices: [Choice], end: Int) -> [Token] {
@@ -154,6 +163,7 @@ pub fn original(blurb: Blurb, place: Size) -> Token {
 
 // A shorter wording takes over the brackets round its phrase, and the pause that follows it.
 pub fn reworded(blurb: Blurb, phrase: Phrase, wording: Size) -> List<Token> {
+  claim not result.is_empty()
   claim every token in result { token.span == phrase.span and not token.is_original }
 
   // However a wording ends, its sentence ends there only if it did after the original phrase.

@@ -3,13 +3,15 @@
 // Mending changes a word's width, so the graph holds words as they'd be shown. How one ends depends
 // on the word after it, which is why a junction holds back the last word that has been chosen.
 import ./blurb { Blurb }
-import ./choosing { Token }
+import ./choosing { Token, cuts_end_by, originals, said_before }
+import ./combinations { is_combination, is_permitted, reads_as, says_some_of }
 import ./mending { Opening, Piece }
 import ./phrase { Choice }
 
 part proofs/exits
 part proofs/holding
 part proofs/numbering
+part proofs/walking
 
 pub data Decision { phrase: Size, choice: Choice }
 
@@ -17,7 +19,7 @@ data Held { opening: Opening, token: Token }
 
 // Stage 0 is the start, and stage n + 1 decides phrase n. The next lets go of the last word, and
 // the one after that is the goal.
-pub type Junction { stage: Size, held: Held? = none }
+pub type Junction { pub readonly stage: Size, held: Held? = none }
 
 // `from` and `to` are indexes of junctions, and `end` is the one at `to`.
 pub data Edge { from: Size, to: Size, end: Junction, decision: Decision?, pieces: List<Piece> }
@@ -32,7 +34,9 @@ type Stage = Map<Held?, ()>
 pub spec fn Graph.lays_out(self, blurb: Blurb) -> Bool {
   opaque
   @junctions.first() == Junction { stage: 0 }
-    and @junctions.get(@goal)?.stage == blurb.phrases.size + 2
+    and @junctions.get(@goal) is some(goal)
+    and goal.stage == blurb.phrases.size + 2
+    and goal.held is none
     and are_exits(blurb, @junctions, @edges)
     and every edge in @edges {
       @junctions.get(edge.to) == edge.end

@@ -33,7 +33,7 @@ spec fn leaves_outer_empty(blurb: Blurb, index: Size, held: Held?) -> Bool {
   }
 }
 
-spec fn is_exit(
+pub spec fn is_exit(
   blurb: Blurb,
   start: Junction,
   decision: Decision?,
@@ -50,6 +50,10 @@ spec fn is_exit(
     return end.stage == start.stage + 1
       and end.held is none
       and is_released(blurb, start.held, none, pieces)
+  }
+
+  if decision?.choice is some(:shorten(_)) and wording_for(blurb, decision).is_empty() {
+    return false
   }
 
   is_next_stage(blurb, start.stage, resumes_at(blurb, decision), end.stage)
@@ -86,11 +90,6 @@ spec fn wording_for(blurb: Blurb, decision: Decision?) -> [Token] {
   Decision { phrase: index, choice } = decision else return []
   phrase = blurb.phrases.get(index) else return []
   choosing.said_instead(blurb, phrase, choice)
-}
-
-spec fn originals(blurb: Blurb, from: Int, to: Int) -> [Token] {
-  if not (0 <= from < to <= blurb.words.size) { return [] }
-  originals(blurb, from, to - 1) + [choosing.original(blurb, to - 1)]
 }
 
 // What's said on the way from a decision to the stage after it.

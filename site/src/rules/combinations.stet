@@ -1,0 +1,47 @@
+// Which combinations of choices there are, and what each is worth. Only claims use this, and it
+// knows nothing of the graph or the search.
+import ./blurb { Blurb }
+import ./choosing { said_before }
+import ./mending { Piece }
+import ./phrase { Choice, Phrase, Span }
+
+pub spec fn is_combination(blurb: Blurb, choices: [Choice]) -> Bool {
+  choices.size == blurb.phrases.size and every index, phrase in blurb.phrases {
+    is_permitted(blurb, choices, index)
+      and (choices[index] != :keep or says_some_of(blurb, choices, phrase.span))
+  }
+}
+
+// A phrase inside one that's dropped or reworded is dropped. Any other has a choice that it offers.
+pub spec fn is_permitted(blurb: Blurb, choices: [Choice], index: Int) -> Bool {
+  opaque
+  phrase = blurb.phrases.get(index) else return false
+  choice = choices.get(index) else return false
+  is_inside_cut = any outer in 0..index {
+    choices[outer] != :keep and blurb.phrases[outer].span.contains(phrase.span)
+  }
+
+  if is_inside_cut { choice == :drop } else { phrase.offers(choice) }
+}
+
+pub spec fn says_some_of(blurb: Blurb, choices: [Choice], span: Span) -> Bool {
+  said_before(blurb, choices, span.from).size < said_before(blurb, choices, span.to).size
+}
+
+// The pieces are the words that these choices leave, as they're mended.
+pub spec fn reads_as(blurb: Blurb, choices: [Choice], pieces: [Piece]) -> Bool {
+  choices.size == blurb.phrases.size
+    and pieces.map(piece => piece.token) == said_before(blurb, choices, blurb.words.size)
+    and mending.is_mended(blurb, pieces)
+}
+
+// The points that the first `count` phrases earn.
+pub spec fn worth(blurb: Blurb, choices: [Choice], count: Int) -> Int {
+  phrase = blurb.phrases.get(count - 1) else return 0
+  choice = choices.get(count - 1) else return 0
+  worth(blurb, choices, count - 1) + earned(blurb, phrase, choice)
+}
+
+pub spec fn earned(blurb: Blurb, phrase: Phrase, choice: Choice) -> Int {
+  if choice == :drop { 0 } else { blurb.points(phrase, choice) }
+}
