@@ -1,4 +1,5 @@
 // Wraps measured words into lines. Every width here is in thousandths of the type's size.
+part proofs/flowing
 
 // A word's width, and the width of the space after it.
 pub data Extent { width: u32, space: u32 }
@@ -77,6 +78,13 @@ spec fn is_layout_up_to(room: Room, words: [Extent], lines: [Line], end: Int) ->
 pub fn Room.wrap(self, words: [Extent]) -> List<Line>? {
   claim if result is some(lines) { is_layout(self, words, lines) }
   claim (result is none) == not @holds(flowed(self, Cursor {}, words))
+
+  // It only gives up if no way of breaking the lines would do.
+  claim every layout: List<Line> {
+    if is_layout(self, words, layout) { result is not none }
+  } by {
+    any_layout_flows(self, words, layout)
+  }
 
   var lines = List<Line>(), cursor = Cursor {}, from: Size = 0
   for index, word in words {
