@@ -43,5 +43,7 @@ pub spec fn worth(blurb: Blurb, choices: [Choice], count: Int) -> Int {
 }
 
 pub spec fn earned(blurb: Blurb, phrase: Phrase, choice: Choice) -> Int {
-  if choice == :drop { 0 } else { blurb.points(phrase, choice) }
+  opaque
+  if choice == :drop { return 0 }
+  if blurb.points(phrase, choice) returns _ { blurb.points(phrase, choice) } else { 0 }
 }

@@ -1,11 +1,14 @@
 // Puts the rules together: from a marked description and a box, to the version that the box shows.
 import ./blurb { Blurb }
 import ./choosing { Token }
-import ./graph { Decision, Edge, Graph }
+import ./combinations { is_combination, reads_as, worth }
+import ./graph { Decision, Edge, Graph, Junction }
 import ./mending { Piece }
 import ./phrase { Choice }
-import ./search { Step }
-import ./wrapping { Extent, Line, Room }
+import ./search { AnyRoute, Step }
+import ./wrapping { Cursor, Extent, Line, Room, flowed }
+
+part proofs/routes
 
 // The width of each text in one typeface, in thousandths of the type's size.
 pub type Widths = Map<Text, u32>
@@ -24,11 +27,41 @@ pub type Galley {
   steps: List<Step>,
   decisions: List<Decision?>,
   goal: Size,
+  graph: ProofOnly<Graph>,
+}
+  claim @graph.lays_out(@blurb) and @goal == @graph.goal
+  claim @decisions == @graph.edges.map(edge => edge.decision)
+  claim @steps.size == @graph.edges.size
+    and every index, edge in @graph.edges { is_step_for(@blurb, @widths, edge, @steps[index]) }
+
+// Any combination of choices that the writer allows, as it's mended, with its points, and broken
+// into lines in any way that fits.
+pub spec fn Galley.can_show(self, room: Room, version: Version) -> Bool {
+  is_combination(@blurb, version.choices)
+    and reads_as(@blurb, version.choices, version.pieces)
+    and version.points == worth(@blurb, version.choices, version.choices.size)
+    and wrapping.is_layout(room, measured(@widths, version.pieces), version.lines)
+}
+
+// A text that was never measured takes no room here, so that's no excuse to overlook a version.
+spec fn measured(widths: Widths, pieces: [Piece]) -> [Extent] {
+  pieces.map(piece => extent_of(widths, piece))
+}
+
+spec fn extent_of(widths: Widths, piece: Piece) -> Extent {
+  opaque
+  Extent {
+    width: widths.get(piece.text()) else 0,
+    space: if piece.closing.is_spaced { widths.get(" ") else 0 } else { 0 },
+  }
 }
 
 // `measure` is given every text that some version might show, and returns their widths in order.
 pub fn Galley.new(blurb: Blurb, measure: fn([Text]) -> List<u32>) -> Galley {
-  Graph { edges, goal, .. } = Graph(blurb)
+  claim result.blurb == blurb
+
+  versions = Graph(blurb)
+  Graph { edges, goal, .. } = versions
   var widths = Widths()
   widths[" "] = 0
   for edge in edges {
@@ -38,15 +71,20 @@ pub fn Galley.new(blurb: Blurb, measure: fn([Text]) -> List<u32>) -> Galley {
   texts = widths.keys()
   for index, width in measure(texts) { widths[texts[index]] = width }
   steps = edges.map(edge => step_for(blurb, widths, edge))
-  Galley { blurb, widths, steps, decisions: edges.map(edge => edge.decision), goal }
+  decisions = edges.map(edge => edge.decision)
+  Galley { blurb, widths, steps, decisions, goal, graph: proof_only(versions) }
 }
 
 fn step_for(blurb: Blurb, widths: Widths, edge: Edge) -> Step {
+  claim is_step_for(blurb, widths, edge, result)
+
   points = edge.decision.map(it => blurb.points(blurb.phrases[it.phrase], it.choice)) else 0
   Step { from: edge.from, to: edge.to, words: extents(widths, edge.pieces), points: u8(points) }
 }
 
 fn extents(widths: Widths, pieces: [Piece]) -> List<Extent> {
+  claim result == measured(widths, pieces)
+
   pieces.map(piece => Extent {
     width: width_of(widths, piece.text()),
     space: if piece.closing.is_spaced { width_of(widths, " ") } else { 0 },
@@ -59,6 +97,13 @@ fn width_of(widths: Widths, text: Str) -> u32 {
 
 // Returns the most valuable version that fits, or none if even the required text doesn't.
 pub fn Galley.fit(self, room: Room) -> Version? {
+  claim if result is some(version) { @can_show(room, version) }
+
+  // If any version fits then it gives one, and no other is worth more.
+  claim every rival: Version {
+    if @can_show(room, rival) { result is some(version) and rival.points <= version.points }
+  }
+
   claim if result is some(version) { choosing.has_required_words(@blurb, version.tokens()) }
   claim if result is some(version) { choosing.is_in_order(version.tokens()) }
   claim if result is some(version) {
@@ -74,17 +119,40 @@ pub fn Galley.fit(self, room: Room) -> Version? {
     wrapping.is_layout(room, extents(@widths, version.pieces), version.lines)
   }
 
+  proof every_version_is_a_route(self, room)
   route = try search.best_route(room, @steps, @goal)
+  choices = @choices_along(route)
+  pieces = mending.mend(@blurb, choosing.choose(@blurb, choices))
+  proof every_route_is_a_version(self, room, choices, pieces, route)
+  proof a_route_is_linked(@steps, route, @goal)
 
-  // A route never comes to the phrases inside one that it drops or shortens.
+  // So the next line never panics.
+  prove room.holds(flowed(room, Cursor {}, measured(@widths, pieces)))
+  lines = room.wrap(extents(@widths, pieces)) else panic("the search found that these words fit")
+  Version { choices, pieces, lines, points: route.sum(index => Int(@steps[index].points)) }
+}
+
+// A route never comes to the phrases inside one that it drops or shortens.
+fn Galley.choices_along(self, route: [Size]) -> List<Choice> {
+  proved require search.is_route(@steps, route, @goal)
+  claim every index in route { @is_taken(result, index) }
+
+  proof a_route_is_linked(@steps, route, @goal)
   var choices = List.filled(@blurb.phrases.size, Choice.drop)
-  for index in route {
+  for at, index in route {
+    spec decided = if at == 0 { 0 } else { @decided_at(@steps[route[at - 1]].to) }
+
+    invariant choices.size == @blurb.phrases.size
+    invariant every later in decided..choices.size { choices[later] == :drop }
+    invariant every done in route[..at] {
+      @is_taken(choices, done) and @graph.edges[done].end.decided(@blurb) <= decided
+    }
+
+    proof steps_are_edges(self, index)
     if @decisions[index] is some(decision) { choices[decision.phrase] = decision.choice }
   }
 
-  pieces = mending.mend(@blurb, choosing.choose(@blurb, choices))
-  lines = room.wrap(extents(@widths, pieces)) else panic("the search found that these words fit")
-  Version { choices, pieces, lines, points: route.sum(index => Int(@steps[index].points)) }
+  choices
 }
 
 // Whether any version fits. With nothing to earn, the search only follows the shortest one.

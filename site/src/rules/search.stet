@@ -7,6 +7,9 @@ import ./wrapping { Cursor, Extent, Room, flowed }
 // A way from one junction to another, which adds some words and earns some points.
 pub data Step { from: Size, to: Size, words: List<Extent>, points: u8 }
 
+// Claims go over this, so as to cover a route of any length.
+pub spec data AnyRoute { route: List<Size> }
+
 // A route is a list of indexes of steps, which begins at junction 0.
 pub spec fn is_route(steps: [Step], route: [Size], end: Int) -> Bool {
   last = route.last() else return end == 0
@@ -51,9 +54,9 @@ data Arrival { route: List<Size> = [], cursor: Cursor = Cursor {}, points: Size 
 pub fn best_route(room: Room, steps: [Step], goal: Size) -> List<Size>? {
   require is_sorted(steps) and steps.all(step => step.to <= goal)
   claim if result is some(best) { is_fitting_route(room, steps, best, goal) }
-  claim every route: List<Size> {
-    if is_fitting_route(room, steps, route, goal) {
-      result is some(best) and points_of(steps, route) <= points_of(steps, best)
+  claim every rival: AnyRoute {
+    if is_fitting_route(room, steps, rival.route, goal) {
+      result is some(best) and points_of(steps, rival.route) <= points_of(steps, best)
     }
   }
 
@@ -68,8 +71,8 @@ pub fn best_route(room: Room, steps: [Step], goal: Size) -> List<Size>? {
     spec before = arrivals
     onward = take_step(room, steps, index, arrivals[step.from])
     arrivals[step.to] = unbeaten(arrivals[step.to], onward)
-    prove every route: List<Size> { matches_route(room, steps, arrivals, index + 1, route) } by {
-      step_keeps_match(room, steps, index, before, onward, arrivals, route)
+    prove every it: AnyRoute { matches_route(room, steps, arrivals, index + 1, it.route) } by {
+      step_keeps_match(room, steps, index, before, onward, arrivals, it.route)
     }
   }
 
@@ -117,7 +120,7 @@ spec fn matches_routes_before(
   arrivals: [List<Arrival>],
   limit: Int,
 ) -> Bool {
-  every route: List<Size> { matches_route(room, steps, arrivals, limit, route) }
+  every it: AnyRoute { matches_route(room, steps, arrivals, limit, it.route) }
 }
 
 spec fn matches_onward(room: Room, step: Step, starts: [Arrival], onward: [Arrival]) -> Bool {
@@ -191,6 +194,7 @@ proof fn step_keeps_match(
     wrapping.overflow_is_final(room, cursor, step.words)
 
     // Some arrival matched the route before its last step, and stays ahead by taking that step too.
+    prove matches_route(room, steps, before, index, AnyRoute { route: earlier }.route)
     prove matches(before[step.from], cursor, points_of(steps, earlier))
     prove every start in before[step.from] {
       if start.cursor.is_no_later_than(cursor) {

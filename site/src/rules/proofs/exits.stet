@@ -44,6 +44,9 @@ pub spec fn is_exit(
 
   claim if result { start.stage < end.stage <= blurb.phrases.size + 2 }
   claim if result and end.stage == blurb.phrases.size + 2 { end.held is none }
+  claim if result and decision is some(it) {
+    start.decided(blurb) == it.phrase and it.phrase < end.decided(blurb)
+  }
 
   if not is_open(blurb, start, decision) { return false }
   if start.stage == blurb.phrases.size + 1 {
