@@ -37,10 +37,16 @@ pub type Galley {
 // Any combination of choices that the writer allows, as it's mended, with its points, and broken
 // into lines in any way that fits.
 pub spec fn Galley.can_show(self, room: Room, version: Version) -> Bool {
+  opaque
   is_combination(@blurb, version.choices)
     and reads_as(@blurb, version.choices, version.pieces)
     and version.points == worth(@blurb, version.choices, version.choices.size)
     and wrapping.is_layout(room, measured(@widths, version.pieces), version.lines)
+}
+
+pub spec fn Galley.can_show_any(self, room: Room) -> Bool {
+  opaque
+  any version: Version { @can_show(room, version) }
 }
 
 // A text that was never measured takes no room here, so that's no excuse to overlook a version.
@@ -157,5 +163,22 @@ fn Galley.choices_along(self, route: [Size]) -> List<Choice> {
 
 // Whether any version fits. With nothing to earn, the search only follows the shortest one.
 pub fn Galley.can_fit(self, room: Room) -> Bool {
-  search.best_route(room, @steps.map(step => Step { ..step, points: 0 }), @goal) is not none
+  claim if @fit(room) returns found { result == (found is not none) }
+
+  // If it says no, then nothing fits this box or any smaller one.
+  claim every small: Room {
+    if small.width <= room.width and small.lines <= room.lines and @can_show_any(small) { result }
+  }
+
+  pointless = @steps.map(step => Step { ..step, points: 0 })
+  proof every_version_is_a_route(self, room)
+  proof more_room_shows_as_much(self, room)
+  prove every it: AnyRoute {
+    search.is_fitting_route(room, pointless, it.route, @goal)
+      == search.is_fitting_route(room, @steps, it.route, @goal)
+  } by {
+    points_take_no_room(room, @steps, pointless, it.route, @goal)
+  }
+
+  search.best_route(room, pointless, @goal) is not none
 }

@@ -4,18 +4,41 @@ import ./screen { Lines, Screen, Width, most_lines, most_width }
 
 // Returns none if no number of lines would do, as when one word is wider than the box.
 pub fn lines_needed(galley: Galley, screen: Screen) -> Lines? {
+  claim if result is some(lines) { galley.can_fit(Screen { ..screen, lines }.room()) }
+  claim every lines in screen.lines..=most_lines {
+    if galley.can_show_any(Screen { ..screen, lines }.room()) {
+      result is some(least) and least <= lines
+    }
+  }
+
   least_that(screen.lines, most_lines, lines => galley.can_fit(Screen { ..screen, lines }.room()))
 }
 
 pub fn width_needed(galley: Galley, screen: Screen) -> Width? {
+  claim if result is some(width) { galley.can_fit(Screen { ..screen, width }.room()) }
+  claim every width in screen.width..=most_width {
+    if galley.can_show_any(Screen { ..screen, width }.room()) {
+      result is some(least) and least <= width
+    }
+  }
+
   least_that(screen.width, most_width, width => galley.can_fit(Screen { ..screen, width }.room()))
 }
 
 // A binary search, which relies on a larger box holding whatever a smaller one does.
 fn least_that(least: Int, most: Int, is_enough: fn(Int) -> Bool) -> Int? {
+  require least <= most
+  claim match result {
+    some(found) => is_enough(found) and (found <= least or not is_enough(found - 1))
+    none => not is_enough(most)
+  }
+
   if not is_enough(most) { return none }
   var low = least, high = most
   while low < high {
+    invariant least <= low <= high <= most and is_enough(high)
+    invariant low == least or not is_enough(low - 1)
+
     middle = (low + high) / 2
     if is_enough(middle) { high = middle } else { low = middle + 1 }
   }

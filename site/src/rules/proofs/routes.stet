@@ -266,3 +266,32 @@ proof fn a_route_is_linked(steps: [Step], route: [Size], end: Int) {
     a_route_is_linked(steps, route[..route.size - 1], steps[last].from)
   }
 }
+
+proof fn points_take_no_room(
+  room: Room,
+  steps: [Step],
+  pointless: [Step],
+  route: [Size],
+  end: Int,
+) {
+  require pointless == steps.map(step => Step { ..step, points: 0 })
+  decreases route.size
+  claim search.is_route(pointless, route, end) == search.is_route(steps, route, end)
+  claim search.cursor_after(room, pointless, route) == search.cursor_after(room, steps, route)
+
+  if route.last() is some(last) and steps.get(last) is some(step) {
+    points_take_no_room(room, steps, pointless, route[..route.size - 1], step.from)
+  }
+}
+
+proof fn more_room_shows_as_much(galley: Galley, room: Room) {
+  claim every small: Room {
+    every version: Version {
+      if small.width <= room.width
+          and small.lines <= room.lines
+          and galley.can_show(small, version) {
+        galley.can_show(room, version)
+      }
+    }
+  }
+}
