@@ -9,6 +9,7 @@ pub type Blurb {
   // Whether "a" may become "an", and "an" become "a".
   pub readonly mends_articles: Bool,
 }
+  claim words.is_split(@text, @words)
   claim every phrase in @phrases { phrase.span.to <= @words.size }
   // Two phrases share words only if one is nested in the other.
   claim every later in 0..@phrases.size {

@@ -3,6 +3,8 @@ import unicode
 import ./english
 import ./pairs { Pair, find_pairs }
 
+part proofs/letters
+
 // The break that follows a word, from the weakest to the strongest.
 pub type Pause = unbroken | comma | dash | colon | semicolon | stop
 
@@ -26,12 +28,45 @@ pub data Word {
 // What lies between two words, divided between the first and the second.
 data Gap { closing: Text = "", is_spaced: Bool = true, opening: Text = "" }
 
+// Each word is as it was typed, and no letter is left out. They're in order, with a space, a dash
+// or an ellipsis between each two, and none inside a word.
+pub spec fn is_split(text: Str, words: [Word]) -> Bool {
+  opaque
+  are_as_typed = every word in words {
+    0 <= word.start < word.end <= text.size
+      and word.letters == text[word.start..word.end]
+      and not has_break(text, word.start, word.end)
+  }
+
+  have_every_letter = every at in 0..text.size {
+    if is_letter_at(text, at) {
+      any word in words { word.start <= at < word.end }
+    }
+  }
+
+  are_parted = every index in 1..words.size {
+    has_break(text, words[index - 1].end, words[index].start)
+  }
+
+  are_as_typed and have_every_letter and are_parted
+}
+
 pub fn split(text: Str) -> List<Word> {
+  claim is_split(text, result)
+
   pairs = find_pairs(text).filter(pair => encloses_whole_words(text, pair))
   places = find_letters(text, pairs)
   (first_start, _) = places.first() else return []
   var words = List<Word>(), before = with_single_spaces(text[..first_start].trim_start())
   for index, (start, end) in places {
+    invariant words.size == index and every done, word in words {
+      word.start == places[done].0
+        and (word.end == places[done].1
+          or (word.end == places[done].1 + 1 and text.get(places[done].1) == '.'))
+        and 0 <= word.start < word.end <= text.size
+        and word.letters == text[word.start..word.end]
+    }
+
     (next_start, next_end) = places.get(index + 1) else (text.size, text.size)
     next = text[next_start..next_end]
     gap = divide(text[end..next_start], is_last: next.is_empty())
@@ -53,6 +88,10 @@ pub fn split(text: Str) -> List<Word> {
     before = gap.opening
   }
 
+  prove every at in 0..text.size {
+    if text[at] == '.' { not is_break_at(text, at) }
+  }
+
   words
 }
 
@@ -65,15 +104,50 @@ fn encloses_whole_words(text: Str, pair: Pair) -> Bool {
 
 // Returns the start and the end of each word's letters.
 fn find_letters(text: Str, pairs: [Pair]) -> List<(Int, Int)> {
+  claim are_whole_words(text, result) and has_letters_before(text, result, text.size)
+
   enclosers = Set.of(pairs.flat_map(pair => [pair.opens_at, pair.closes_at]))
-  var places = List<(Int, Int)>(), is_in_word = false
-  for (at, char) in unicode.char_indices(text) {
+  var places = List<(Int, Int)>(), is_in_word = false, at = 0
+  for char in text.chars {
+    invariant 0 <= at <= text.size and _rest == text[at..]
+    invariant are_whole_words(text, places) and has_letters_before(text, places, at)
+    invariant every place in places {
+      place.1 <= at and (is_in_word or has_break(text, place.1, at))
+    }
+
+    invariant if is_in_word {
+      places.last() is some(last) and not has_break(text, last.0, at)
+    }
+
+    prove utf8_whole(text, at)
+      and Int(char) == utf8_point(text, at)
+      and char.utf8_size() == utf8_width(text[at])
+    prove every inside in at + 1..at + char.utf8_size() { not is_letter_at(text, inside) }
     if parts_words(char) or is_double_hyphen(text, at) {
+      prove is_break_at(text, at) and not is_letter_at(text, at)
       is_in_word = false
-    } else if not is_pause_mark(text, at) and not enclosers.has(at) {
+    } else if is_pause_mark(text, at) or (is_encloser(char) and enclosers.has(at)) {
+      prove not is_letter_at(text, at) and not is_break_at(text, at)
+    } else {
+      prove not is_break_at(text, at)
       if not is_in_word { places.push((at, at)) }
       places[places.size - 1].1 = at + char.utf8_size()
       is_in_word = true
+    }
+
+    at += char.utf8_size()
+  }
+
+  without_lone_dashes(text, places)
+}
+
+fn without_lone_dashes(text: Str, places: [(Int, Int)]) -> List<(Int, Int)> {
+  proved require are_whole_words(text, places) and has_letters_before(text, places, text.size)
+  claim are_whole_words(text, result) and has_letters_before(text, result, text.size)
+
+  prove every place in places {
+    if text[place.0..place.1] == "-" or text[place.0..place.1] == "–" {
+      every at in place.0..place.1 { not is_letter_at(text, at) }
     }
   }
 
@@ -96,6 +170,8 @@ fn is_double_hyphen(text: Str, at: Int) -> Bool {
 
 // The second word gets whatever touches it, back to the last space or dash.
 fn divide(gap: Str, is_last: Bool) -> Gap {
+  claim if result.closing.get(0) == '.' { gap.get(0) == '.' }
+
   (rest, opening) = if is_last {
     (gap, "")
   } else {
@@ -107,8 +183,16 @@ fn divide(gap: Str, is_last: Bool) -> Gap {
 }
 
 fn with_single_spaces(text: Str) -> Text {
+  claim if result.get(0) == '.' { text.get(0) == '.' }
+
   var tidy = "", was_space = false
   for char in text.chars {
+    invariant if tidy.is_empty() {
+      _rest == text and not was_space
+    } else {
+      tidy[0] != '.' or text.get(0) == '.'
+    }
+
     if not is_space(char) { tidy.push_char(char) } else if not was_space { tidy.add(" ") }
     was_space = is_space(char)
   }
@@ -117,7 +201,11 @@ fn with_single_spaces(text: Str) -> Text {
 }
 
 fn without_enclosers(punctuation: Str) -> Text {
-  unicode.split_where(punctuation, char => "()[]“”‘’«»\"'".contains("{char}")).join("")
+  unicode.split_where(punctuation, is_encloser).join("")
+}
+
+fn is_encloser(char: Char) -> Bool {
+  char is '(' | ')' | '[' | ']' | '“' | '”' | '‘' | '’' | '«' | '»' | '"' | '\''
 }
 
 fn pause_of(mark: Str, next: Str) -> Pause {
@@ -132,6 +220,10 @@ fn pause_of(mark: Str, next: Str) -> Pause {
 
 // Gives an abbreviation its own period, so that mending never takes it away.
 fn Word.reclaim_period(edit self, next: Str) {
+  claim @start == old @start
+  claim (@letters == old @letters and @end == old @end)
+    or ((old @after).get(0) == '.' and @letters == old @letters + "." and @end == old @end + 1)
+
   if not @after.starts_with(".") or @after.starts_with("..") { return }
   is_title = english.is_title(@letters) and next != ""
   ends_sentence = not is_title
