@@ -1,6 +1,6 @@
 // Turns a choice for each phrase into the words that a version shows.
 import ./blurb { Blurb }
-import ./phrase { Choice, Phrase, Span }
+import ./phrase { Choice, Phrase, Span, has_words }
 import ./words { Word }
 
 part proofs/saying
@@ -15,10 +15,12 @@ pub data Token {
   tail: Text = "",
 }
 
-// A required word is one that no choice can take away.
+// A required word is one that no choice can take away. A wording that's still blank is no choice.
 pub spec fn is_required(blurb: Blurb, place: Int) -> Bool {
   every phrase in blurb.phrases {
-    if phrase.span.has(place) { not phrase.is_optional and phrase.wordings.is_empty() }
+    if phrase.span.has(place) {
+      not phrase.is_optional and every wording in phrase.wordings { not has_words(wording) }
+    }
   }
 }
 

@@ -16,7 +16,12 @@ pub type Widths = Map<Text, u32>
 // `choices` has one for each of the description's phrases.
 pub data Version { choices: List<Choice>, pieces: List<Piece>, lines: List<Line>, points: Int }
 
-pub fn Version.text(self) -> Text { mending.text_of(@pieces) }
+pub fn Version.text(self) -> Text {
+  claim mending.spells_out(result, @tokens(), mending.mends_an_article(@pieces))
+  claim result == mending.text_of(@pieces)
+
+  mending.text_of(@pieces)
+}
 
 spec fn Version.tokens(self) -> [Token] { @pieces.map(piece => piece.token) }
 

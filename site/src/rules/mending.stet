@@ -6,6 +6,8 @@ import ./english
 import ./pairs { Pair }
 import ./pauses { surviving_pause, writers_period }
 
+part proofs/spelling
+
 pub data Opening {
   marks: Text = "",
   needs_capital: Bool = false,
@@ -17,6 +19,32 @@ pub data Closing { marks: Text = "", is_spaced: Bool = true, takes_an: Bool? = n
 
 // A word as it's shown, with its punctuation. A line can only break between two pieces.
 pub data Piece { opening: Opening, token: Token, closing: Closing }
+
+// A word is shown as it was typed, or with a capital, or as the other article if that's allowed.
+spec fn is_spelling(shown: [u8], typed: Str, mends_articles: Bool) -> Bool {
+  opaque
+  initial = typed.first_chars(1)
+  shown == typed
+    or shown == unicode.upper(initial) + typed[initial.size..]
+    or (mends_articles and is_a_or_an(typed) and is_a_or_an(shown))
+}
+
+spec fn is_a_or_an(word: [u8]) -> Bool {
+  word == "a" or word == "an" or word == "A" or word == "An"
+}
+
+// The text has each token's word, whole, and after the one before it.
+pub spec fn spells_out(text: [u8], tokens: [Token], mends_articles: Bool) -> Bool {
+  decreases tokens.size
+
+  last = tokens.last() else return true
+  any to in 0..=text.size {
+    any from in 0..=to {
+      is_spelling(text[from..to], last.word.letters, mends_articles)
+        and spells_out(text[..from], tokens[..tokens.size - 1], mends_articles)
+    }
+  }
+}
 
 pub fn Piece.text(self) -> Text {
   claim result == @opening.marks + @letters() + @closing.marks
@@ -33,6 +61,13 @@ fn Piece.letters(self) -> Text {
   spec initial = typed.first_chars(1)
   claim if @closing.takes_an is none {
     result == typed or result == unicode.upper(initial) + typed[initial.size..]
+  }
+
+  // An article stays an article, and no word's first letter changes unless it needs a capital.
+  claim is_spelling(result, typed, @closing.takes_an is not none)
+  claim if not @opening.needs_capital { result.get(0) == typed.get(0) }
+  claim if @opening.needs_capital and english.is_lowercase(typed) and @closing.takes_an is none {
+    result == unicode.upper(initial) + typed[initial.size..]
   }
 
   var letters = @token.word.letters
@@ -82,7 +117,52 @@ pub fn mend(blurb: Blurb, tokens: [Token]) -> List<Piece> {
 }
 
 pub fn text_of(pieces: [Piece]) -> Text {
-  pieces.map(it => it.text() + if it.closing.is_spaced { " " } else { "" }).join("").trim_end()
+  claim spells_out(result, pieces.map(it => it.token), mends_an_article(pieces))
+
+  // Besides the words, it has only their marks and spaces.
+  claim result == match pieces.last() {
+    some(last) => run_together(pieces[..pieces.size - 1])
+      + last.opening.marks
+      + last.letters()
+      + last.closing.marks.trim_end()
+    none => ""
+  }
+
+  last = pieces.last() else return ""
+  spec mends_articles = mends_an_article(pieces)
+  var text = ""
+  for index, piece in pieces[..pieces.size - 1] {
+    invariant text == run_together(pieces[..index])
+    invariant spells_out(text, pieces[..index].map(it => it.token), mends_articles)
+
+    proof one_more_is_spelled(
+      text,
+      pieces,
+      index,
+      piece.closing.marks + piece.space(),
+      mends_articles,
+    )
+    text.add(piece.text() + piece.space())
+  }
+
+  ending = last.closing.marks.trim_end()
+  proof one_more_is_spelled(text, pieces, pieces.size - 1, ending, mends_articles)
+  "{text}{last.opening.marks}{last.letters()}{ending}"
+}
+
+fn Piece.space(self) -> Str {
+  if @closing.is_spaced { " " } else { "" }
+}
+
+pub spec fn mends_an_article(pieces: [Piece]) -> Bool {
+  any piece in pieces { piece.closing.takes_an is not none }
+}
+
+spec fn run_together(pieces: [Piece]) -> [u8] {
+  last = pieces.last() else return []
+  run_together(pieces[..pieces.size - 1])
+    + last.text()
+    + if last.closing.is_spaced { " " } else { "" }
 }
 
 // A description that's typed all in lower case stays that way.

@@ -18,7 +18,11 @@ pub fn Program.label(self) -> Text {
   if @title.is_blank() { "Untitled" } else { @title.trim() }
 }
 
-pub fn Program.blurb(self) -> Blurb { Blurb(@text, @phrases, @mends_articles) }
+pub fn Program.blurb(self) -> Blurb {
+  claim result.text == @text and result.mends_articles == @mends_articles
+
+  Blurb(@text, @phrases, @mends_articles)
+}
 
 // The screens and the typeface are shared by all the programs. `open` is the one being edited.
 pub type Workspace {
