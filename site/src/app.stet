@@ -1,7 +1,9 @@
+import browser
 import site
 import widgets/tabs
 import widgets/toasts
 import widgets/tooltips
+import ./rules/fitting { Version }
 import ./state/desk
 import ./state/keys
 import ./state/ruler { CanvasRuler, Ruler }
@@ -14,6 +16,9 @@ import ./views/wall { Wall }
 const config = site.Config { base: "./" }
 
 with Ruler = CanvasRuler {}
+
+// Copy only ever gives the whole text of a version.
+claim before Clipboard.write(copied) { any Version.text(_) returned text { text == copied } }
 
 view Page() {
   <div class="dark" on.keydown={keys.press(event)}>

@@ -75,3 +75,25 @@ test "any other file is refused, and nothing is lost" {
   tab.type(css("input[type=file]"), "other.json")
   expect tab.is_visible("That isn't a workspace that this page saved.") and tab.is_disabled("Undo")
 }
+
+test "an awkward text is drawn, copied and exported as it was typed, but never as a formula" {
+  set_time_limit(120s)
+  tab = open_tab("/")
+  for (typed, exported) in [
+    (`Zoë, "the spy"; Tom 🐕`, `Zoë, "the spy"; Tom 🐕`),
+    ("“Run”—now… (or not).", "“Run”—now… (or not)."),
+    ("Tom, @home", "Tom, @home"),
+    ("@home with Tom", "'@home with Tom"),
+    ("=1+1 is a quiz.", "'=1+1 is a quiz."),
+  ] {
+    tab.type("Description", "")
+    tab.paste("Description", typed)
+    tab.click("Copy the text of Tile")
+    expect lines_on(tab, "Tile") == [typed] and tab.copied() == typed
+    tab.click("Export")
+    tab.click("Download all versions")
+    tab.press("escape")
+    sheet = tab.downloads().last() else panic("it was just downloaded")
+    expect csv.decode<Row>(sheet.body.utf8_lossy(), ',')[0].text == exported
+  }
+}

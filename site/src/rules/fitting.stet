@@ -18,7 +18,6 @@ pub data Version { choices: List<Choice>, pieces: List<Piece>, lines: List<Line>
 
 pub fn Version.text(self) -> Text {
   claim mending.spells_out(result, @tokens(), mending.mends_an_article(@pieces))
-  claim result == mending.text_of(@pieces)
 
   mending.text_of(@pieces)
 }

@@ -5,23 +5,37 @@ import ./screen { Screen }
 
 // Takes each program's title and its measured description.
 pub fn versions_csv(programs: [(Text, Galley)], screens: [Screen]) -> Text {
+  claim every program in programs {
+    every screen in screens { csv.Writer.write_row(cells: row_for(program.0, program.1, screen)) called }
+  }
+
   var sheet = csv.Writer.for_people(',')
   sheet.write_row(["Program", "Screen", "Width", "Lines", "Type size", "Fits", "Text"])
   for (title, galley) in programs {
-    for screen in screens {
-      version = galley.fit(screen.room())
-      sheet.write_row([
-        copy title,
-        screen.label(),
-        "{screen.width}",
-        "{screen.lines}",
-        "{screen.type_size}",
-        if version is none { "no" } else { "yes" },
-        version?.text() else "",
-      ])
-    }
+    for screen in screens { sheet.write_row(row_for(title, galley, screen)) }
   }
 
   // Excel needs this mark to read the file as UTF-8.
   "\u{feff}{sheet.take_text()}"
+}
+
+fn row_for(title: Str, galley: Galley, screen: Screen) -> List<Text> {
+  claim result.size == 7 and result[0] == title and result[1] == screen.label()
+  claim if galley.fit(screen.room()) returns found {
+    match found {
+      some(version) => result[5] == "yes" and result[6] == version.text()
+      none => result[5] == "no" and result[6] == ""
+    }
+  }
+
+  version = galley.fit(screen.room())
+  [
+    title,
+    screen.label(),
+    "{screen.width}",
+    "{screen.lines}",
+    "{screen.type_size}",
+    if version is none { "no" } else { "yes" },
+    version?.text() else "",
+  ]
 }
