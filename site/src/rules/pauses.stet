@@ -2,6 +2,7 @@
 import ./blurb { Blurb }
 import ./choosing { Token }
 import ./english
+import ./joins { has_typed_ending, is_chosen, is_dropped_between, was_typed_at }
 import ./phrase { Comma, Phrase, Span }
 import ./words { Pause, Word }
 
@@ -20,13 +21,25 @@ pub const writers_period = Word {
 
 // Returns the word whose punctuation goes after `left`, or none if the text just runs on.
 pub fn surviving_pause(blurb: Blurb, left: Token, right: read Token?) -> Word? {
+  spec had_ended = has_typed_ending(blurb, left, right)
+  claim (result?.pause == :stop) == (had_ended or is_chosen(blurb, left, right, :period))
+  claim if not had_ended and is_chosen(blurb, left, right, :period) { result == writers_period }
+  claim if result is some(donor) and donor.pause != :stop {
+    every byte in donor.mark.bytes { byte == ',' or was_typed_at(blurb, left, right, byte) }
+  }
+
   dropped = phrases_between(blurb, left.span.to, right?.span.from else blurb.words.size)
 
   // Punctuation inside a phrase goes with it, so only what follows each one is in question.
   candidates = [left.word] + dropped.map(phrase => blurb.words[phrase.span.to - 1])
+  prove (any word in candidates { word.pause == :stop }) == had_ended
+  prove every word in candidates {
+    every byte in word.mark.bytes { was_typed_at(blurb, left, right, byte) }
+  }
+
   if candidates.first_where(word => word.pause == :stop) is some(ending) { return ending }
 
-  match (writers_comma(blurb, left, dropped), right) {
+  match (writers_comma(blurb, left, proof_only(right), dropped), right) {
     (:period, _) => writers_period
     (_, none) => none
     (:present, _) => Word { ..left.word, after: ",", mark: ",", pause: :comma }
@@ -39,16 +52,59 @@ pub fn surviving_pause(blurb: Blurb, left: Token, right: read Token?) -> Word? {
 }
 
 // If the phrases at a join disagree, the last one decides.
-fn writers_comma(blurb: Blurb, left: Token, dropped: [Phrase]) -> Comma {
+fn writers_comma(blurb: Blurb, left: Token, right: ProofOnly<Token?>, dropped: [Phrase]) -> Comma {
+  proved require are_dropped_between(
+    blurb,
+    left.span.to,
+    right?.span.from else blurb.words.size,
+    dropped,
+  )
+  claim every choice: Comma {
+    if choice != :automatic { (result == choice) == is_chosen(blurb, left, right, choice) }
+  }
+
   if dropped.last_where(it => it.comma != :automatic) is some(phrase) { return phrase.comma }
   if left.is_original { :automatic } else { blurb.phrase_at(left.span)?.comma else :automatic }
 }
 
+spec fn are_dropped_between(blurb: Blurb, from: Int, to: Int, dropped: [Phrase]) -> Bool {
+  are_dropped_among(blurb, from, to, dropped, blurb.phrases)
+}
+
+spec fn are_dropped_among(
+  blurb: Blurb,
+  from: Int,
+  to: Int,
+  dropped: [Phrase],
+  among: [Phrase],
+) -> Bool {
+  (every phrase in dropped {
+    among.has(phrase) and is_dropped_between(blurb, from, to, phrase)
+  })
+    and (every phrase in among {
+      if is_dropped_between(blurb, from, to, phrase) { dropped.has(phrase) }
+    })
+    and every later in 0..dropped.size {
+      every earlier in 0..later { dropped[earlier].span.to <= dropped[later].span.from }
+    }
+}
+
 // The outermost phrases that make up an omission.
 fn phrases_between(blurb: Blurb, from: Size, to: Size) -> List<Phrase> {
+  claim are_dropped_between(blurb, from, to, result)
+
   var found = List<Phrase>(), place = from
-  for phrase in blurb.phrases {
-    if phrase.span.from == place and phrase.span.to <= to {
+  for index, phrase in blurb.phrases {
+    invariant are_dropped_among(blurb, from, to, found, blurb.phrases[..index])
+    invariant every passed in blurb.phrases[..index] {
+      if from <= passed.span.from and passed.span.to <= to { passed.span.to <= place }
+    }
+
+    invariant place == (found.last()?.span.to else from)
+
+    prove (phrase.span.from >= place and phrase.span.to <= to)
+      == is_dropped_between(blurb, from, to, phrase)
+    if phrase.span.from >= place and phrase.span.to <= to {
       found.push(phrase)
       place = phrase.span.to
     }
@@ -59,6 +115,8 @@ fn phrases_between(blurb: Blurb, from: Size, to: Size) -> List<Phrase> {
 
 // Two dashes enclose an aside, and both go with it.
 fn strongest(candidates: [Word]) -> Word? {
+  claim if result is some(word) { candidates.has(word) }
+
   has_dash_pair = count_of(candidates, :dash) >= 2
   pauses = candidates.filter(
     word => word.pause != :unbroken and not (has_dash_pair and word.pause == :dash)

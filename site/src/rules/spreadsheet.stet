@@ -6,7 +6,9 @@ import ./screen { Screen }
 // Takes each program's title and its measured description.
 pub fn versions_csv(programs: [(Text, Galley)], screens: [Screen]) -> Text {
   claim every program in programs {
-    every screen in screens { csv.Writer.write_row(cells: row_for(program.0, program.1, screen)) called }
+    every screen in screens {
+      csv.Writer.write_row(cells: row_for(program.0, program.1, screen)) called
+    }
   }
 
   var sheet = csv.Writer.for_people(',')
