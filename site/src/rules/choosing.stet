@@ -163,6 +163,10 @@ pub fn original(blurb: Blurb, place: Size) -> Token {
   Token { word: blurb.words[place], span: Span { from: place, to: place + 1 }, is_original: true }
 }
 
+spec fn has_marks_of(word: Word, other: Word) -> Bool {
+  word.pause == other.pause and word.mark == other.mark and word.after == other.after
+}
+
 // A shorter wording takes over the brackets round its phrase, and the pause that follows it.
 pub fn reworded(blurb: Blurb, phrase: Phrase, wording: Size) -> List<Token> {
   claim not result.is_empty()
@@ -171,6 +175,16 @@ pub fn reworded(blurb: Blurb, phrase: Phrase, wording: Size) -> List<Token> {
   // However a wording ends, its sentence ends there only if it did after the original phrase.
   claim (result.last()?.word.pause == :stop)
     == (blurb.words.get(phrase.span.to - 1)?.pause == :stop)
+
+  // It has the wording's words, and no marks but the wording's and those that followed the phrase.
+  spec typed = words.split(phrase.wordings[wording])
+  spec replaced = blurb.words[phrase.span.to - 1]
+  claim result.size == typed.size and every index, token in result {
+    token.word.letters == typed[index].letters
+      and (token.tail == "" or token.tail == typed[index].after)
+      and (has_marks_of(token.word, typed[index])
+        or (index == typed.size - 1 and has_marks_of(token.word, replaced)))
+  }
 
   (first, last) = (blurb.words[phrase.span.from], blurb.words[phrase.span.to - 1])
   around = first.pairs.filter(pair => last.pairs.has(pair))

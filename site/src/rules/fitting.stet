@@ -120,6 +120,8 @@ pub fn Galley.fit(self, room: Room) -> Version? {
     choosing.honors_drops(@blurb, version.choices, version.tokens())
   }
 
+  claim if result is some(version) { mending.keeps_sentences(@blurb, version.pieces) }
+
   // With the switch off no article is mended, so `Piece.letters` shows every word as it was typed.
   claim if result is some(version) and not @blurb.mends_articles {
     every piece in version.pieces { piece.closing.takes_an is none }

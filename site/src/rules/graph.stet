@@ -204,12 +204,17 @@ fn say(blurb: Blurb, take held: Held?, tokens: [Token]) -> (List<Piece>, Held?) 
 fn hold(blurb: Blurb, held: Held?, token: Token) -> Held {
   claim is_held_next(blurb, held, token, result)
 
-  Held { opening: mending.opening_of(blurb, held?.token, token), token }
+  opening = mending.opening_of(blurb, held?.token, token)
+  prove mending.opening_of(blurb, held?.token, token) returns _
+  proof the_next_word_is_held(blurb, held, held?.token, token, opening)
+  Held { opening, token }
 }
 
 fn release(blurb: Blurb, held: Held?, next: read Token?) -> List<Piece> {
   claim is_released(blurb, held, next, result)
 
   Held { opening, token } = held else return []
-  [Piece { opening, token, closing: mending.closing_of(blurb, opening, token, next) }]
+  closing = mending.closing_of(blurb, opening, token, next)
+  prove mending.due_closing(blurb, opening, token, next) == closing
+  [Piece { opening, token, closing }]
 }

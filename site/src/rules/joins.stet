@@ -2,7 +2,10 @@
 // claims use this. `right` is none at the end of a version.
 import ./blurb { Blurb }
 import ./choosing { Token }
+import ./english
+import ./mending { Closing, Opening }
 import ./phrase { Comma, Phrase }
+import ./words { Word }
 
 // The phrase lies between two places, and isn't just part of another that does.
 pub spec fn is_dropped_between(blurb: Blurb, from: Int, to: Int, phrase: Phrase) -> Bool {
@@ -11,16 +14,32 @@ pub spec fn is_dropped_between(blurb: Blurb, from: Int, to: Int, phrase: Phrase)
   }
 }
 
-pub spec fn is_dropped_at(blurb: Blurb, left: Token, right: Token?, phrase: Phrase) -> Bool {
+spec fn is_dropped_at(blurb: Blurb, left: Token, right: Token?, phrase: Phrase) -> Bool {
   is_dropped_between(blurb, left.span.to, right?.span.from else blurb.words.size, phrase)
 }
 
 // A sentence ended after the word on the left, or after a phrase that's dropped here.
 pub spec fn has_typed_ending(blurb: Blurb, left: Token, right: Token?) -> Bool {
   opaque
-  left.word.pause == :stop or any phrase in blurb.phrases {
-    is_dropped_at(blurb, left, right, phrase) and blurb.words[phrase.span.to - 1].pause == :stop
+  left.word.pause == :stop
+    or any phrase in blurb.phrases { is_dropped_ending(blurb, left, right, phrase) }
+}
+
+// Of the sentences that end at the join, this word ends the first.
+pub spec fn is_first_ending(blurb: Blurb, left: Token, right: Token?, word: Word?) -> Bool {
+  opaque
+  if left.word.pause == :stop { return word == left.word }
+  any first in blurb.phrases {
+    is_dropped_ending(blurb, left, right, first)
+      and word == blurb.words[first.span.to - 1]
+      and every other in blurb.phrases {
+        if is_dropped_ending(blurb, left, right, other) { first.span.to <= other.span.to }
+      }
   }
+}
+
+spec fn is_dropped_ending(blurb: Blurb, left: Token, right: Token?, phrase: Phrase) -> Bool {
+  is_dropped_at(blurb, left, right, phrase) and blurb.words.get(phrase.span.to - 1)?.pause == :stop
 }
 
 // The phrase is dropped at the join, or its wording comes just before it.
@@ -51,4 +70,86 @@ pub spec fn was_typed_at(blurb: Blurb, left: Token, right: Token?, byte: u8) -> 
       is_dropped_at(blurb, left, right, phrase)
         and blurb.words[phrase.span.to - 1].mark.bytes.has(byte)
     }
+}
+
+// No sentence ended at this join as it was typed, and the writer hasn't chosen Period.
+spec fn runs_on(blurb: Blurb, left: Token, right: Token?) -> Bool {
+  not has_typed_ending(blurb, left, right) and not is_chosen(blurb, left, right, :period)
+}
+
+spec fn takes_period(blurb: Blurb, left: Token, right: Token?) -> Bool {
+  left.span != right?.span
+    and not has_typed_ending(blurb, left, right)
+    and is_chosen(blurb, left, right, :period)
+}
+
+pub spec fn are_openers(marks: [u8]) -> Bool {
+  every byte in marks { "([“‘«\"'".bytes.has(byte) }
+}
+
+pub spec fn is_in_closer(byte: u8) -> Bool { ")]”’»\"'".bytes.has(byte) }
+
+// Beyond what was typed at the join, these have only a comma and closing brackets or quotes.
+spec fn adds_no_ending(blurb: Blurb, left: Token, right: Token?, marks: [u8]) -> Bool {
+  every byte in marks {
+    was_typed_at(blurb, left, right, byte) or byte == ',' or is_in_closer(byte)
+  }
+}
+
+pub spec fn ends_with_mark(text: [u8]) -> Bool {
+  text.last() is some('.' | '!' | '?') or text.ends_with("…")
+}
+
+pub spec fn ends_sentence(text: [u8]) -> Bool {
+  any end in 0..=text.size {
+    ends_with_mark(text[..end]) and every at in end..text.size { is_in_closer(text[at]) }
+  }
+}
+
+// A wording's own "?" or "!" will do in place of a period.
+spec fn shows_an_ending(token: Token, closing: Closing) -> Bool {
+  opaque
+  has_own = (token.tail.has('?') or token.tail.has('!')) and closing.marks.starts_with(token.tail)
+  closing.is_spaced and (has_own or ends_sentence(token.word.letters + closing.marks))
+}
+
+spec fn uses_capitals(blurb: Blurb) -> Bool {
+  any word in blurb.words { english.is_capitalized(word.letters) }
+}
+
+// What's shown on each side of a join keeps a sentence going, or ends it for the writer's Period.
+pub spec fn closes_rightly(blurb: Blurb, left: Token, right: Token?, closing: Closing) -> Bool {
+  opaque
+  if runs_on(blurb, left, right) { return adds_no_ending(blurb, left, right, closing.marks) }
+  not takes_period(blurb, left, right) or shows_an_ending(left, closing)
+}
+
+pub spec fn opens_rightly(blurb: Blurb, left: Token?, right: Token, opening: Opening) -> Bool {
+  opaque
+  if opening.marks != right.word.before and not are_openers(opening.marks) { return false }
+  previous = left else return true
+  if runs_on(blurb, previous, right) { return not opening.needs_capital }
+  not takes_period(blurb, previous, right) or opening.needs_capital == uses_capitals(blurb)
+}
+
+// The two differ only in what's chosen for their joins.
+pub spec fn differ_only_at_joins(a: Blurb, b: Blurb) -> Bool {
+  a.words == b.words and a.phrases.map(it => it.span) == b.phrases.map(it => it.span)
+}
+
+pub proof fn endings_are_the_same(a: Blurb, b: Blurb, left: Token, right: Token?) {
+  require differ_only_at_joins(a, b)
+  claim has_typed_ending(a, left, right) == has_typed_ending(b, left, right)
+  claim every one: Word? {
+    every other: Word? {
+      if is_first_ending(a, left, right, one) and is_first_ending(b, left, right, other) {
+        one == other
+      }
+    }
+  }
+
+  prove every index, phrase in a.phrases { phrase.span == b.phrases[index].span }
+  prove every index, phrase in a.phrases {
+    is_dropped_ending(a, left, right, phrase) == is_dropped_ending(b, left, right, b.phrases[index])
+  }
 }

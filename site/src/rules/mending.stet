@@ -3,6 +3,9 @@ import unicode
 import ./blurb { Blurb }
 import ./choosing { Token }
 import ./english
+import ./joins {
+  closes_rightly, ends_sentence, ends_with_mark, has_typed_ending, is_in_closer, opens_rightly,
+}
 import ./pairs { Pair }
 import ./pauses { surviving_pause, writers_period }
 
@@ -85,18 +88,43 @@ pub spec fn is_mended(blurb: Blurb, pieces: [Piece]) -> Bool {
   }
 }
 
-pub spec fn is_mended_between(blurb: Blurb, left: Token?, piece: Piece, right: Token?) -> Bool {
+pub spec fn is_mended_between(
+  blurb: Blurb,
+  left: read Token?,
+  piece: Piece,
+  right: read Token?,
+) -> Bool {
+  due_opening(blurb, left, piece.token) == piece.opening
+    and due_closing(blurb, piece.opening, piece.token, right) == piece.closing
+}
+
+// These two are none where the call would panic, as it may on a token from another description.
+pub spec fn due_opening(blurb: Blurb, left: read Token?, token: Token) -> Opening? {
   opaque
-  Piece { opening, token, closing } = piece
-  opening_of(blurb, left, token) returns _
-    and opening == opening_of(blurb, left, token)
-    and closing_of(blurb, opening, token, right) returns _
-    and closing == closing_of(blurb, opening, token, right)
+  if opening_of(blurb, left, token) returns _ { opening_of(blurb, left, token) } else { none }
+}
+
+pub spec fn due_closing(
+  blurb: Blurb,
+  opening: Opening,
+  token: Token,
+  right: read Token?,
+) -> Closing? {
+  opaque
+  if not (closing_of(blurb, opening, token, right) returns _) { return none }
+  closing_of(blurb, opening, token, right)
+}
+
+pub spec fn keeps_sentences(blurb: Blurb, pieces: [Piece]) -> Bool {
+  every index, piece in pieces {
+    opens_rightly(blurb, pieces.get(index - 1)?.token, piece.token, piece.opening)
+      and closes_rightly(blurb, piece.token, pieces.get(index + 1)?.token, piece.closing)
+  }
 }
 
 pub fn mend(blurb: Blurb, tokens: [Token]) -> List<Piece> {
   claim result.map(piece => piece.token) == tokens
-  claim is_mended(blurb, result)
+  claim is_mended(blurb, result) and keeps_sentences(blurb, result)
   claim if not blurb.mends_articles {
     every piece in result { piece.closing.takes_an is none }
   }
@@ -106,14 +134,31 @@ pub fn mend(blurb: Blurb, tokens: [Token]) -> List<Piece> {
     invariant pieces.size == index and every done, piece in pieces {
       piece.token == tokens[done]
         and is_mended_between(blurb, tokens.get(done - 1), piece, tokens.get(done + 1))
+        and opens_rightly(blurb, tokens.get(done - 1), piece.token, piece.opening)
+        and closes_rightly(blurb, piece.token, tokens.get(done + 1), piece.closing)
     }
 
-    opening = opening_of(blurb, tokens.get(index - 1), token)
-    closing = closing_of(blurb, opening, token, tokens.get(index + 1))
-    pieces.push(Piece { opening, token, closing })
+    pieces.push(piece_between(blurb, tokens.get(index - 1), token, tokens.get(index + 1)))
   }
 
   pieces
+}
+
+fn piece_between(blurb: Blurb, left: read Token?, token: Token, right: read Token?) -> Piece {
+  claim result.token == token and is_mended_between(blurb, left, result, right)
+  claim opens_rightly(blurb, left, token, result.opening)
+    and closes_rightly(blurb, token, right, result.closing)
+  claim if not blurb.mends_articles { result.closing.takes_an is none }
+
+  opening = opening_of(blurb, left, token)
+  closing = closing_of(blurb, opening, token, right)
+  prove closing_of(blurb, opening, token, right) returns _
+  prove closing_of(blurb, opening, token, right) == closing
+  prove due_closing(blurb, opening, token, right) == closing by {
+    unfold due_closing(blurb, opening, token, right)
+  }
+
+  Piece { opening, token, closing }
 }
 
 pub fn text_of(pieces: [Piece]) -> Text {
@@ -167,8 +212,10 @@ spec fn run_together(pieces: [Piece]) -> [u8] {
 
 // A description that's typed all in lower case stays that way.
 pub fn opening_of(blurb: Blurb, left: read Token?, token: Token) -> Opening {
+  claim opens_rightly(blurb, left, token, result)
+
   if is_intact(blurb, left, token) { return Opening { marks: token.word.before } }
-  marks = pairs_only_of(token, left).map(pair => "{pair.opener}").join("")
+  marks = openers_before(token, left)
   if left is some(previous) {
     donor = surviving_pause(blurb, previous, token)
     if donor == writers_period {
@@ -185,6 +232,8 @@ pub fn opening_of(blurb: Blurb, left: read Token?, token: Token) -> Opening {
 }
 
 pub fn closing_of(blurb: Blurb, opening: Opening, token: Token, right: read Token?) -> Closing {
+  claim closes_rightly(blurb, token, right, result)
+
   word = token.word
   if is_intact(blurb, token, right) {
     return Closing { marks: word.after, is_spaced: word.is_spaced }
@@ -215,20 +264,51 @@ pub fn closing_of(blurb: Blurb, opening: Opening, token: Token, right: read Toke
   Closing { marks: own_mark + marks, is_spaced: donor.is_spaced or donor.pause != :dash }
 }
 
+fn openers_before(token: Token, left: read Token?) -> Text {
+  claim joins.are_openers(result)
+
+  var openers = ""
+  for pair in pairs_only_of(token, left) { openers.push_char(pair.opener) }
+  openers
+}
+
 // A tail has closed the wording's own brackets, which leaves just the description's.
 fn closers_after(blurb: Blurb, token: Token, right: read Token?) -> Text {
+  claim every byte in result.bytes { is_in_closer(byte) }
+
   still_open = pairs_only_of(token, right)
     .filter(pair => token.tail == "" or blurb.words[token.span.from].pairs.has(pair))
-  still_open.reversed().map(pair => "{pair.closer}").join("")
+  var closers = ""
+  for pair in reverse still_open {
+    invariant every byte in closers.bytes { is_in_closer(byte) }
+
+    closers.push_char(pair.closer)
+  }
+
+  closers
 }
 
 // What's left of `mark` to put after `shown`. A period never follows another such mark, and no mark
 // follows itself, even past a quotation mark. A bracket does part them, as in "(in L.A.).".
 fn undoubled(shown: Str, mark: Str) -> Text {
-  (unquoted, _) = unicode.split_suffix_where(shown, char => char is '”' | '’' | '»' | '"' | '\'')
-  (_, ending) = unicode.split_suffix_where(unquoted, can_end_sentence)
+  claim every byte in result.bytes { mark.bytes.has(byte) }
+  claim if mark == "." { ends_sentence(shown + result) }
+
+  ending = ending_of(without_closing_quotes(shown))
   (beginning, rest) = unicode.split_prefix_where(mark, can_end_sentence)
   if ending != "" and (beginning == "." or beginning == ending) { rest } else { mark }
+}
+
+fn without_closing_quotes(text: Str) -> Str {
+  claim text.starts_with(result) and every at in result.size..text.size { is_in_closer(text[at]) }
+
+  unicode.split_suffix_where(text, char => char is '”' | '’' | '»' | '"' | '\'').0
+}
+
+fn ending_of(text: Str) -> Str {
+  claim if result != "" { ends_with_mark(text) }
+
+  unicode.split_suffix_where(text, can_end_sentence).1
 }
 
 fn can_end_sentence(char: Char) -> Bool { char is '.' | '!' | '?' | '…' }
@@ -255,4 +335,33 @@ fn article_before(blurb: Blurb, opening: Opening, token: Token, right: read Toke
     and not opening.follows_writers_period
   if token.word.letters == "A" and is_midsentence { return none }
   english.takes_an((try right).word.letters)
+}
+
+// No choice changes anything where a sentence already ends, or at the start of a version.
+pub proof fn endings_ignore_choices(
+  a: Blurb,
+  b: Blurb,
+  opening: Opening,
+  left: Token,
+  right: Token?,
+) {
+  require joins.differ_only_at_joins(a, b)
+  claim if opening_of(a, none, left) returns one and opening_of(b, none, left) returns other {
+    one == other
+  }
+
+  claim if has_typed_ending(a, left, right)
+      and closing_of(a, opening, left, right) returns one
+      and closing_of(b, opening, left, right) returns other {
+    one == other
+  }
+
+  claim if has_typed_ending(a, left, right)
+      and right is some(next)
+      and opening_of(a, left, next) returns one
+      and opening_of(b, left, next) returns other {
+    one == other
+  }
+
+  joins.endings_are_the_same(a, b, left, right)
 }

@@ -3,6 +3,7 @@ import unicode
 
 // The positions are the bytes at which the two marks begin.
 pub data Pair { opener: Char, closer: Char, opens_at: Int, closes_at: Int }
+  where closer_for(opener) == closer
 
 table closer_for(opener: Char) -> Char? {
   '('  => ')'

@@ -23,6 +23,7 @@ pub const writers_period = Word {
 pub fn surviving_pause(blurb: Blurb, left: Token, right: read Token?) -> Word? {
   spec had_ended = has_typed_ending(blurb, left, right)
   claim (result?.pause == :stop) == (had_ended or is_chosen(blurb, left, right, :period))
+  claim if had_ended { joins.is_first_ending(blurb, left, right, result) }
   claim if not had_ended and is_chosen(blurb, left, right, :period) { result == writers_period }
   claim if result is some(donor) and donor.pause != :stop {
     every byte in donor.mark.bytes { byte == ',' or was_typed_at(blurb, left, right, byte) }

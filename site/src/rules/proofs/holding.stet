@@ -22,6 +22,27 @@ spec fn is_held_next(blurb: Blurb, held: Held?, token: Token, next: Held?) -> Bo
   }
 }
 
+proof fn the_next_word_is_held(
+  blurb: Blurb,
+  held: Held?,
+  left: Token?,
+  token: Token,
+  opening: Opening,
+) {
+  require left == held?.token and mending.due_opening(blurb, left, token) == opening
+  claim is_held_next(blurb, held, token, Held { opening, token })
+
+  prove every whole: List<Piece> {
+    every count, piece in whole {
+      if is_holding(blurb, whole, count, held) and piece.token == token { piece.opening == opening }
+    }
+  } by {
+    prove mending.due_opening(blurb, whole.get(count - 1)?.token, piece.token) == piece.opening
+    prove identical(whole.get(count - 1)?.token, left) and identical(piece.token, token)
+    prove mending.due_opening(blurb, left, token) == piece.opening
+  }
+}
+
 spec fn is_released(blurb: Blurb, held: Held?, next: Token?, pieces: [Piece]) -> Bool {
   opaque
   every whole: List<Piece> {
