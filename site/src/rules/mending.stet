@@ -9,6 +9,7 @@ import ./joins {
 import ./pairs { Pair }
 import ./pauses { surviving_pause, writers_period }
 
+part proofs/neighbors
 part proofs/spelling
 
 pub data Opening {
@@ -22,32 +23,6 @@ pub data Closing { marks: Text = "", is_spaced: Bool = true, takes_an: Bool? = n
 
 // A word as it's shown, with its punctuation. A line can only break between two pieces.
 pub data Piece { opening: Opening, token: Token, closing: Closing }
-
-// A word is shown as it was typed, or with a capital, or as the other article if that's allowed.
-spec fn is_spelling(shown: [u8], typed: Str, mends_articles: Bool) -> Bool {
-  opaque
-  initial = typed.first_chars(1)
-  shown == typed
-    or shown == unicode.upper(initial) + typed[initial.size..]
-    or (mends_articles and is_a_or_an(typed) and is_a_or_an(shown))
-}
-
-spec fn is_a_or_an(word: [u8]) -> Bool {
-  word == "a" or word == "an" or word == "A" or word == "An"
-}
-
-// The text has each token's word, whole, and after the one before it.
-pub spec fn spells_out(text: [u8], tokens: [Token], mends_articles: Bool) -> Bool {
-  decreases tokens.size
-
-  last = tokens.last() else return true
-  any to in 0..=text.size {
-    any from in 0..=to {
-      is_spelling(text[from..to], last.word.letters, mends_articles)
-        and spells_out(text[..from], tokens[..tokens.size - 1], mends_articles)
-    }
-  }
-}
 
 pub fn Piece.text(self) -> Text {
   claim result == @opening.marks + @letters() + @closing.marks
@@ -79,47 +54,6 @@ fn Piece.letters(self) -> Text {
   }
 
   if @opening.needs_capital { english.capitalized(letters) } else { letters }
-}
-
-// Each piece opens and closes as its neighbors call for.
-pub spec fn is_mended(blurb: Blurb, pieces: [Piece]) -> Bool {
-  every index, piece in pieces {
-    is_mended_between(blurb, pieces.get(index - 1)?.token, piece, pieces.get(index + 1)?.token)
-  }
-}
-
-pub spec fn is_mended_between(
-  blurb: Blurb,
-  left: read Token?,
-  piece: Piece,
-  right: read Token?,
-) -> Bool {
-  due_opening(blurb, left, piece.token) == piece.opening
-    and due_closing(blurb, piece.opening, piece.token, right) == piece.closing
-}
-
-// These two are none where the call would panic, as it may on a token from another description.
-pub spec fn due_opening(blurb: Blurb, left: read Token?, token: Token) -> Opening? {
-  opaque
-  if opening_of(blurb, left, token) returns _ { opening_of(blurb, left, token) } else { none }
-}
-
-pub spec fn due_closing(
-  blurb: Blurb,
-  opening: Opening,
-  token: Token,
-  right: read Token?,
-) -> Closing? {
-  opaque
-  if not (closing_of(blurb, opening, token, right) returns _) { return none }
-  closing_of(blurb, opening, token, right)
-}
-
-pub spec fn keeps_sentences(blurb: Blurb, pieces: [Piece]) -> Bool {
-  every index, piece in pieces {
-    opens_rightly(blurb, pieces.get(index - 1)?.token, piece.token, piece.opening)
-      and closes_rightly(blurb, piece.token, pieces.get(index + 1)?.token, piece.closing)
-  }
 }
 
 pub fn mend(blurb: Blurb, tokens: [Token]) -> List<Piece> {
@@ -197,17 +131,6 @@ pub fn text_of(pieces: [Piece]) -> Text {
 
 fn Piece.space(self) -> Str {
   if @closing.is_spaced { " " } else { "" }
-}
-
-pub spec fn mends_an_article(pieces: [Piece]) -> Bool {
-  any piece in pieces { piece.closing.takes_an is not none }
-}
-
-spec fn run_together(pieces: [Piece]) -> [u8] {
-  last = pieces.last() else return []
-  run_together(pieces[..pieces.size - 1])
-    + last.text()
-    + if last.closing.is_spaced { " " } else { "" }
 }
 
 // A description that's typed all in lower case stays that way.

@@ -1,5 +1,42 @@
-// A text goes on spelling out its words as more is added to it.
+// What it is for a text to spell out its words, and why it still does as more is added.
 part of mending
+
+// A word is shown as it was typed, or with a capital, or as the other article if that's allowed.
+spec fn is_spelling(shown: [u8], typed: Str, mends_articles: Bool) -> Bool {
+  opaque
+  initial = typed.first_chars(1)
+  shown == typed
+    or shown == unicode.upper(initial) + typed[initial.size..]
+    or (mends_articles and is_a_or_an(typed) and is_a_or_an(shown))
+}
+
+spec fn is_a_or_an(word: [u8]) -> Bool {
+  word == "a" or word == "an" or word == "A" or word == "An"
+}
+
+// The text has each token's word, whole, and after the one before it.
+pub spec fn spells_out(text: [u8], tokens: [Token], mends_articles: Bool) -> Bool {
+  decreases tokens.size
+
+  last = tokens.last() else return true
+  any to in 0..=text.size {
+    any from in 0..=to {
+      is_spelling(text[from..to], last.word.letters, mends_articles)
+        and spells_out(text[..from], tokens[..tokens.size - 1], mends_articles)
+    }
+  }
+}
+
+pub spec fn mends_an_article(pieces: [Piece]) -> Bool {
+  any piece in pieces { piece.closing.takes_an is not none }
+}
+
+spec fn run_together(pieces: [Piece]) -> [u8] {
+  last = pieces.last() else return []
+  run_together(pieces[..pieces.size - 1])
+    + last.text()
+    + if last.closing.is_spaced { " " } else { "" }
+}
 
 proof fn one_more_is_spelled(
   text: [u8],
