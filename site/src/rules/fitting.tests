@@ -1,3 +1,4 @@
+import ./highlight
 import ./notation { parse }
 import ./phrase { Comma, Importance, Phrase, Span }
 import ./runs
@@ -142,4 +143,69 @@ test "the underlined copy has just the text that was typed" (
 ) {
   blurb = generated(picks, markings)
   expect runs.runs_of(blurb).map(run => run.text).join("") == blurb.text
+}
+
+const scraps: List<Text> = [
+  "a",
+  "An",
+  "Dr",
+  "U.S",
+  "é",
+  "ß",
+  "9",
+  "🐕",
+  " ",
+  " ",
+  " ",
+  " ",
+  "\n",
+  "\u{c}",
+  "\u{a0}",
+  ",",
+  ";",
+  ".",
+  "!",
+  "?",
+  "—",
+  "–",
+  "-",
+  "…",
+  "(",
+  ")",
+  "“",
+  "”",
+  "«",
+  "»",
+  "\"",
+  "'",
+  "’",
+]
+
+fn scrawl(picks: [u8]) -> Text { picks.map(pick => scraps[pick % scraps.size]).join("") }
+
+// The proofs are only about calls that return.
+test "no jumble of words and marks makes fitting or drawing panic" (
+  picks: [u8; 40],
+  markings: [(Marking, [u8; 4]); 6],
+  width: u8,
+) {
+  var blurb = Blurb(scrawl(picks))
+  for (it, wording) in markings {
+    from = it.from % max(blurb.words.size, 1)
+    _ = blurb.mark(Phrase {
+      span: Span { from, to: from + it.length % 3 + 1 },
+      is_optional: it.is_optional,
+      wordings: [scrawl(wording)],
+      comma: it.comma,
+    })
+  }
+
+  version = typed(blurb).fit(Room { width: width % 30, lines: 2 }) else return
+  for line in version.lines {
+    pieces = version.pieces[line.from..line.to]
+    for phrase in blurb.phrases {
+      inside = pieces.filter(piece => phrase.span.contains(piece.token.span))
+      expect highlight.stretches_of(pieces, phrase.span).inside == mending.text_of(inside)
+    }
+  }
 }
