@@ -30,6 +30,10 @@ pub spec fn says_some_of(blurb: Blurb, choices: [Choice], span: Span) -> Bool {
 
 // The pieces are the words that these choices leave, as they're mended.
 pub spec fn reads_as(blurb: Blurb, choices: [Choice], pieces: [Piece]) -> Bool {
+  opaque
+
+  claim if result { choices.size == blurb.phrases.size }
+
   choices.size == blurb.phrases.size
     and pieces.map(piece => piece.token) == said_before(blurb, choices, blurb.words.size)
     and mending.is_mended(blurb, pieces)

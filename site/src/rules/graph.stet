@@ -206,6 +206,11 @@ fn hold(blurb: Blurb, held: Held?, token: Token) -> Held {
 
   opening = mending.opening_of(blurb, held?.token, token)
   prove mending.opening_of(blurb, held?.token, token) returns _
+  prove mending.opening_of(blurb, held?.token, token) == opening
+  prove mending.due_opening(blurb, held?.token, token) == opening by {
+    unfold mending.due_opening(blurb, held?.token, token)
+  }
+
   proof the_next_word_is_held(blurb, held, held?.token, token, opening)
   Held { opening, token }
 }

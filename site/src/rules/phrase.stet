@@ -70,7 +70,20 @@ pub fn Phrase.choices(self) -> List<Choice> {
   claim every choice: Choice { result.has(choice) == @offers(choice) }
 
   var choices: List<Choice> = [:keep]
-  for index in 0..@wordings.size { choices.push(:shorten(index)) }
+  for index in 0..@wordings.size {
+    invariant choices.size == index + 1 and choices[0] == :keep
+    invariant every done in 0..index { choices[done + 1] == :shorten(done) }
+
+    choices.push(:shorten(index))
+  }
+
   choices.push(:drop)
+  prove every choice: Choice {
+    match choice {
+      :shorten(index) => index >= @wordings.size or choices[index + 1] == choice
+      else => choices.has(choice)
+    }
+  }
+
   choices.filter(choice => @allows(choice))
 }

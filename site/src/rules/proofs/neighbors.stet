@@ -3,6 +3,7 @@ part of mending
 
 // Each piece opens and closes as its neighbors call for.
 pub spec fn is_mended(blurb: Blurb, pieces: [Piece]) -> Bool {
+  opaque
   every index, piece in pieces {
     is_mended_between(blurb, pieces.get(index - 1)?.token, piece, pieces.get(index + 1)?.token)
   }

@@ -116,6 +116,7 @@ proof fn the_last_word_is_held(blurb: Blurb, choices: [Choice], whole: [Piece], 
 
   spec said = said_before(blurb, choices, place_of(blurb, stage))
   claim has_tokens(whole, 0, said) and held_after(whole, said.size)?.token == said.last()
+  claim mending.is_mended(blurb, whole) and (stage <= blurb.phrases.size or said.size == whole.size)
 
   choosing.saying_only_adds(blurb, choices, place_of(blurb, stage), blurb.words.size)
 }
