@@ -18,7 +18,9 @@ const config = site.Config { base: "./" }
 with Ruler = CanvasRuler {}
 
 // Copy only ever gives the whole text of a version.
-claim before Clipboard.write(copied) { any Version.text(_) returned text { text == copied } }
+claim before Clipboard.write(copied) {
+  any Version.text(_) returned text { text == copied }
+}
 
 view Page() {
   <div class="dark" on.keydown={keys.press(event)}>

@@ -109,7 +109,6 @@ fn add_exits(
 
   decisions = open_decisions(blurb, start)
   for index, decision in decisions {
-    invariant are_ranked(stages, edges) and has_grown_after(start.stage, old stages, stages)
     invariant (old edges).is_prefix_of(edges) and edges.size == old edges.size + index
     invariant every done in 0..index {
       edge = edges[old edges.size + done]
@@ -161,7 +160,6 @@ fn follow(blurb: Blurb, start: Junction, decision: Decision?) -> (List<Piece>, J
     tokens.push(choosing.original(blurb, place))
   }
 
-  prove tokens == said_on(blurb, decision, stage)
   (pieces, held) = say(blurb, start.held, tokens)
   (pieces, Junction { stage, held })
 }
@@ -191,11 +189,8 @@ fn say(blurb: Blurb, take held: Held?, tokens: [Token]) -> (List<Piece>, Held?) 
   for index, token in tokens {
     invariant continues(blurb, old held, tokens[..index], pieces, held)
 
-    spec (said, was_held) = (pieces, held)
-    released = release(blurb, held, token)
+    pieces.append(release(blurb, held, token))
     held = hold(blurb, held, token)
-    proof continues_further(blurb, old held, tokens, index, said, was_held, released, held)
-    pieces.append(released)
   }
 
   (pieces, held)
@@ -205,11 +200,7 @@ fn hold(blurb: Blurb, held: Held?, token: Token) -> Held {
   claim is_held_next(blurb, held, token, result)
 
   opening = mending.opening_of(blurb, held?.token, token)
-  prove mending.opening_of(blurb, held?.token, token) returns _
-  prove mending.opening_of(blurb, held?.token, token) == opening
-  prove mending.due_opening(blurb, held?.token, token) == opening by {
-    unfold mending.due_opening(blurb, held?.token, token)
-  }
+  prove mending.due_opening(blurb, held?.token, token) == opening
 
   proof the_next_word_is_held(blurb, held, held?.token, token, opening)
   Held { opening, token }
@@ -220,6 +211,5 @@ fn release(blurb: Blurb, held: Held?, next: read Token?) -> List<Piece> {
 
   Held { opening, token } = held else return []
   closing = mending.closing_of(blurb, opening, token, next)
-  prove mending.due_closing(blurb, opening, token, next) == closing
   [Piece { opening, token, closing }]
 }

@@ -149,7 +149,4 @@ pub proof fn endings_are_the_same(a: Blurb, b: Blurb, left: Token, right: Token?
   }
 
   prove every index, phrase in a.phrases { phrase.span == b.phrases[index].span }
-  prove every index, phrase in a.phrases {
-    is_dropped_ending(a, left, right, phrase) == is_dropped_ending(b, left, right, b.phrases[index])
-  }
 }

@@ -86,11 +86,6 @@ fn piece_between(blurb: Blurb, left: read Token?, token: Token, right: read Toke
 
   opening = opening_of(blurb, left, token)
   closing = closing_of(blurb, opening, token, right)
-  prove closing_of(blurb, opening, token, right) returns _
-  prove closing_of(blurb, opening, token, right) == closing
-  prove due_closing(blurb, opening, token, right) == closing by {
-    unfold due_closing(blurb, opening, token, right)
-  }
 
   Piece { opening, token, closing }
 }
@@ -112,7 +107,6 @@ pub fn text_of(pieces: [Piece]) -> Text {
   var text = ""
   for index, piece in pieces[..pieces.size - 1] {
     invariant text == run_together(pieces[..index])
-    invariant spells_out(text, pieces[..index].map(it => it.token), mends_articles)
 
     proof one_more_is_spelled(
       text,
@@ -202,11 +196,7 @@ fn closers_after(blurb: Blurb, token: Token, right: read Token?) -> Text {
   still_open = pairs_only_of(token, right)
     .filter(pair => token.tail == "" or blurb.words[token.span.from].pairs.has(pair))
   var closers = ""
-  for pair in reverse still_open {
-    invariant every byte in closers.bytes { is_in_closer(byte) }
-
-    closers.push_char(pair.closer)
-  }
+  for pair in reverse still_open { closers.push_char(pair.closer) }
 
   closers
 }

@@ -103,8 +103,6 @@ fn phrases_between(blurb: Blurb, from: Size, to: Size) -> List<Phrase> {
 
     invariant place == (found.last()?.span.to else from)
 
-    prove (phrase.span.from >= place and phrase.span.to <= to)
-      == is_dropped_between(blurb, from, to, phrase)
     if phrase.span.from >= place and phrase.span.to <= to {
       found.push(phrase)
       place = phrase.span.to

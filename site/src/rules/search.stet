@@ -193,8 +193,9 @@ proof fn step_keeps_match(
     cursor = cursor_after(room, steps, earlier)
     wrapping.overflow_is_final(room, cursor, step.words)
 
-    // Some arrival matched the route before its last step, and stays ahead by taking that step too.
     prove matches_route(room, steps, before, index, AnyRoute { route: earlier }.route)
+
+    // Some arrival matched the route before its last step, and stays ahead by taking that step too.
     prove matches(before[step.from], cursor, points_of(steps, earlier))
     prove every start in before[step.from] {
       if start.cursor.is_no_later_than(cursor) {

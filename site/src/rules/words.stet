@@ -145,12 +145,6 @@ fn without_lone_dashes(text: Str, places: [(Int, Int)]) -> List<(Int, Int)> {
   proved require are_whole_words(text, places) and has_letters_before(text, places, text.size)
   claim are_whole_words(text, result) and has_letters_before(text, result, text.size)
 
-  prove every place in places {
-    if text[place.0..place.1] == "-" or text[place.0..place.1] == "–" {
-      every at in place.0..place.1 { not is_letter_at(text, at) }
-    }
-  }
-
   places.filter(((start, end)) => text[start..end] is not "-" | "–")
 }
 

@@ -6,7 +6,6 @@ pub proof fn flowing_goes_on(room: Room, start: Cursor, first: [Extent], second:
 
   if second.size > 0 {
     flowing_goes_on(room, start, first, second[..second.size - 1])
-    prove (first + second)[..first.size + second.size - 1] == first + second[..second.size - 1]
   }
 }
 
@@ -31,21 +30,9 @@ proof fn flowing_keeps_up(room: Room, words: [Extent], lines: [Line], row: Int, 
       and cursor.x <= words[lines[row].from..end].sum(it => it.width + it.space))
 
   Line { from, to } = lines[row]
-  a_lines_start_fits(room, words, from, end, to)
-  prove words[..end][..end - 1] == words[..end - 1]
-  prove flowed(room, Cursor {}, words[..end])
-    == room.place(flowed(room, Cursor {}, words[..end - 1]), words[end - 1])
   if from < end - 1 {
     flowing_keeps_up(room, words, lines, row, end - 1)
   } else if row > 0 {
     flowing_keeps_up(room, words, lines, row - 1, end - 1)
   }
-}
-
-proof fn a_lines_start_fits(room: Room, words: [Extent], from: Size, end: Size, to: Size) {
-  require from < end <= to and line_fits(room, words, Line { from, to })
-  decreases to
-  claim line_fits(room, words, Line { from, to: end })
-
-  if end < to { a_lines_start_fits(room, words, from, end, to - 1) }
 }

@@ -38,8 +38,6 @@ proof fn the_next_word_is_held(
     }
   } by {
     prove mending.due_opening(blurb, whole.get(count - 1)?.token, piece.token) == piece.opening
-    prove identical(whole.get(count - 1)?.token, left) and identical(piece.token, token)
-    prove mending.due_opening(blurb, left, token) == piece.opening
   }
 }
 
@@ -90,37 +88,6 @@ spec fn continues(
   every whole: List<Piece> {
     every count in 0..=whole.size {
       continues_in(blurb, whole, count, held, tokens, pieces, still_held)
-    }
-  }
-}
-
-proof fn continues_further(
-  blurb: Blurb,
-  first: Held?,
-  tokens: [Token],
-  index: Size,
-  said: [Piece],
-  held: Held?,
-  released: [Piece],
-  next: Held?,
-) {
-  require index < tokens.size and continues(blurb, first, tokens[..index], said, held)
-  require is_released(blurb, held, tokens[index], released)
-    and is_held_next(blurb, held, tokens[index], next)
-  claim continues(blurb, first, tokens[..index + 1], said + released, next)
-
-  prove every whole: List<Piece> {
-    every count in 0..=whole.size {
-      continues_in(blurb, whole, count, first, tokens[..index + 1], said + released, next)
-    }
-  } by {
-    prove continues_in(blurb, whole, count, first, tokens[..index], said, held)
-    if is_holding(blurb, whole, count, first) and has_tokens(whole, count, tokens[..index + 1]) {
-      prove has_tokens(whole, count, tokens[..index])
-      prove is_holding(blurb, whole, count + index, held)
-      prove whole[count + index].token == tokens[index]
-      prove released == whole[max(count + index - 1, 0)..count + index]
-      prove next == held_after(whole, count + index + 1)
     }
   }
 }

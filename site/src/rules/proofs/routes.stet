@@ -55,17 +55,6 @@ proof fn steps_are_edges(galley: Galley, index: Size) {
   claim edge.end.stage < galley.blurb.phrases.size + 2 or edge.to == galley.goal
   claim galley.graph.junctions.get(edge.from) is some(start)
     and graph.is_exit(galley.blurb, start, edge.decision, edge.pieces, edge.end)
-
-  prove is_step_for(galley.blurb, galley.widths, edge, step)
-}
-
-proof fn drops_earn_nothing(blurb: Blurb, choices: [Choice], from: Int, to: Int) {
-  require 0 <= from <= to <= blurb.phrases.size
-  require every index in from..to { choices.get(index) == :drop }
-  decreases to
-  claim worth(blurb, choices, to) == worth(blurb, choices, from)
-
-  if from < to { drops_earn_nothing(blurb, choices, from, to - 1) }
 }
 
 proof fn an_edge_earns_its_points(blurb: Blurb, choices: [Choice], start: Junction, edge: Edge) {
@@ -74,16 +63,6 @@ proof fn an_edge_earns_its_points(blurb: Blurb, choices: [Choice], start: Juncti
 
   spec (from, to) = (start.decided(blurb), edge.end.decided(blurb))
   claim worth(blurb, choices, to) == worth(blurb, choices, from) + earned_by(blurb, edge.decision)
-
-  drops_earn_nothing(blurb, choices, if edge.decision is none { from } else { from + 1 }, to)
-}
-
-proof fn a_route_starts_in_step(galley: Galley, room: Room, choices: [Choice], whole: List<Piece>) {
-  require reads_as(galley.blurb, choices, whole)
-  claim galley.is_in_step(room, choices, whole, [], 0)
-  claim galley.graph.junctions.first()?.stage == 0
-
-  graph.the_start_is_reached(galley.blurb, choices, whole, galley.graph)
 }
 
 proof fn a_route_keeps_in_step(
@@ -101,10 +80,8 @@ proof fn a_route_keeps_in_step(
 
   claim galley.is_in_step(room, choices, whole, route + [index], galley.steps[index].to)
 
-  steps_are_edges(galley, index)
   (blurb, widths, edge) = (galley.blurb, galley.widths, galley.graph.edges[index])
   start = galley.graph.junctions[edge.from]
-  prove is_step_for(blurb, widths, edge, galley.steps[index])
   graph.an_edge_keeps_in_step(blurb, choices, whole, start, edge)
   graph.an_edge_has_the_next_pieces(blurb, choices, whole, start, edge)
   an_edge_earns_its_points(blurb, choices, start, edge)
@@ -115,7 +92,6 @@ proof fn a_route_keeps_in_step(
     start.completed(blurb, choices),
     edge.end.completed(blurb, choices),
   )
-  prove (route + [index])[..route.size] == route
 }
 
 proof fn pieces_flow_on(widths: Widths, room: Room, whole: [Piece], from: Int, to: Int) {
@@ -125,7 +101,6 @@ proof fn pieces_flow_on(widths: Widths, room: Room, whole: [Piece], from: Int, t
   claim flowed(room, Cursor {}, measured(widths, whole[..to]))
     == flowed(room, flowed(room, Cursor {}, first), second)
 
-  prove measured(widths, whole[..to]) == first + second
   wrapping.flowing_goes_on(room, Cursor {}, first, second)
 }
 
@@ -141,20 +116,6 @@ spec fn Galley.is_route_of(
     and search.cursor_after(room, @steps, route)
       == flowed(room, Cursor {}, measured(@widths, whole))
     and search.points_of(@steps, route) == worth(@blurb, choices, choices.size)
-}
-
-proof fn a_route_ends_in_step(
-  galley: Galley,
-  room: Room,
-  choices: [Choice],
-  whole: List<Piece>,
-  route: [Size],
-) {
-  require reads_as(galley.blurb, choices, whole)
-  require galley.is_in_step(room, choices, whole, route, galley.goal)
-  claim is_combination(galley.blurb, choices) and galley.is_route_of(room, choices, whole, route)
-
-  graph.the_goal_ends_a_version(galley.blurb, choices, whole, galley.graph)
 }
 
 proof fn a_taken_route_is_in_step(
@@ -174,9 +135,9 @@ proof fn a_taken_route_is_in_step(
     earlier = route[..route.size - 1]
     a_taken_route_is_in_step(galley, room, choices, whole, earlier, galley.steps[last].from)
     a_route_keeps_in_step(galley, room, choices, whole, AnyRoute { route: earlier }, last)
-    prove earlier + [last] == route
   } else {
-    a_route_starts_in_step(galley, room, choices, whole)
+    // Nothing has been decided at the start, so any choices are in step there.
+    graph.the_start_is_reached(galley.blurb, choices, whole, galley.graph)
   }
 }
 
@@ -199,17 +160,15 @@ proof fn a_combination_reaches_the_goal(
 
   claim any it: AnyRoute { galley.is_route_of(room, choices, whole, it.route) }
 
-  if at == galley.goal {
-    a_route_ends_in_step(galley, room, choices, whole, AnyRoute { route }.route)
-    return
-  }
+  if at == galley.goal { return }
 
   start = galley.graph.junctions[at]
   graph.a_combination_goes_on(galley.blurb, choices, whole, galley.graph, at)
+
+  // Take that edge, and go on from the later stage that it leads to.
   if galley.graph.edges.find_where(
     edge => edge.from == at and graph.takes(galley.blurb, choices, start, edge)
   ) is some(index) {
-    steps_are_edges(galley, index)
     a_route_keeps_in_step(galley, room, choices, whole, AnyRoute { route }, index)
     a_combination_reaches_the_goal(
       galley,
@@ -231,7 +190,6 @@ proof fn every_version_is_a_route(galley: Galley, room: Room) {
       }
     }
   } by {
-    a_route_starts_in_step(galley, room, version.choices, version.pieces)
     a_combination_reaches_the_goal(galley, room, version.choices, version.pieces, [], 0)
     wrapping.any_layout_flows(room, measured(galley.widths, version.pieces), version.lines)
   }
@@ -250,7 +208,9 @@ proof fn every_route_is_a_version(
   claim is_combination(galley.blurb, choices) and galley.is_route_of(room, choices, whole, route)
 
   a_taken_route_is_in_step(galley, room, choices, whole, route, galley.goal)
-  a_route_ends_in_step(galley, room, choices, whole, route)
+
+  // Every phrase has been decided by the goal, and every piece is complete.
+  graph.the_goal_ends_a_version(galley.blurb, choices, whole, galley.graph)
 }
 
 proof fn a_route_is_linked(steps: [Step], route: [Size], end: Int) {
@@ -264,34 +224,5 @@ proof fn a_route_is_linked(steps: [Step], route: [Size], end: Int) {
 
   if route.last() is some(last) {
     a_route_is_linked(steps, route[..route.size - 1], steps[last].from)
-  }
-}
-
-proof fn points_take_no_room(
-  room: Room,
-  steps: [Step],
-  pointless: [Step],
-  route: [Size],
-  end: Int,
-) {
-  require pointless == steps.map(step => Step { ..step, points: 0 })
-  decreases route.size
-  claim search.is_route(pointless, route, end) == search.is_route(steps, route, end)
-  claim search.cursor_after(room, pointless, route) == search.cursor_after(room, steps, route)
-
-  if route.last() is some(last) and steps.get(last) is some(step) {
-    points_take_no_room(room, steps, pointless, route[..route.size - 1], step.from)
-  }
-}
-
-proof fn more_room_shows_as_much(galley: Galley, room: Room) {
-  claim every small: Room {
-    every version: Version {
-      if small.width <= room.width
-          and small.lines <= room.lines
-          and galley.can_show(small, version) {
-        galley.can_show(room, version)
-      }
-    }
   }
 }

@@ -36,10 +36,7 @@ pub proof fn uncut_words_are_said(blurb: Blurb, choices: [Choice], from: Int, to
   claim said_before(blurb, choices, to)
     == said_before(blurb, choices, from) + originals(blurb, from, to)
 
-  if from < to {
-    uncut_words_are_said(blurb, choices, from, to - 1)
-    prove said_at(blurb, choices, to - 1) == [original(blurb, to - 1)]
-  }
+  if from < to { uncut_words_are_said(blurb, choices, from, to - 1) }
 }
 
 pub proof fn a_cut_says_its_wording(blurb: Blurb, choices: [Choice], index: Size, to: Int) {
@@ -54,7 +51,6 @@ pub proof fn a_cut_says_its_wording(blurb: Blurb, choices: [Choice], index: Size
   claim said_before(blurb, choices, to)
     == said_before(blurb, choices, phrase.span.from) + said_instead(blurb, phrase, choices[index])
 
-  prove outermost_cut(blurb, choices, to - 1) == index
   if phrase.span.from < to - 1 { a_cut_says_its_wording(blurb, choices, index, to - 1) }
 }
 
@@ -68,8 +64,5 @@ pub proof fn nothing_reaches_across(blurb: Blurb, choices: [Choice], to: Int, pl
   decreases to
   claim (said_before(blurb, choices, to).last()?.span.to else 0) <= place
 
-  if to > 0 {
-    nothing_reaches_across(blurb, choices, to - 1, place)
-    prove every token in said_at(blurb, choices, to - 1) { token.span.to <= place }
-  }
+  if to > 0 { nothing_reaches_across(blurb, choices, to - 1, place) }
 }

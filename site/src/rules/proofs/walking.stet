@@ -32,6 +32,8 @@ spec fn is_sound_so_far(blurb: Blurb, choices: [Choice], count: Int, place: Int)
   }
 }
 
+// The junction holds the last word that the choices have said, and isn't inside a phrase that they
+// cut. What they've decided so far could begin a combination.
 pub spec fn is_reached(
   blurb: Blurb,
   choices: [Choice],
@@ -104,7 +106,6 @@ proof fn a_turn_says_its_words(
     == said_before(blurb, choices, from) + said_on(blurb, decision, next)
 
   resumed = resumes_at(blurb, decision)
-  prove cuts_end_by(blurb, choices, next - 1, resumed)
   choosing.uncut_words_are_said(blurb, choices, resumed, to)
   if stage > 0 and choices[stage - 1] != :keep {
     choosing.a_cut_says_its_wording(blurb, choices, stage - 1, resumed)
@@ -148,10 +149,9 @@ proof fn an_edge_is_a_turn(
     and start.stage <= blurb.phrases.size
   require is_reached(blurb, choices, whole, start) and takes(blurb, choices, start, edge)
   claim is_turn(blurb, choices, start.stage, edge.decision, edge.end.stage)
-
-  prove is_open(blurb, start, edge.decision)
 }
 
+// A kept phrase that ends along an edge has had something said, before that edge or on it.
 proof fn an_edge_empties_no_phrase(
   blurb: Blurb,
   choices: [Choice],
@@ -173,8 +173,6 @@ proof fn an_edge_empties_no_phrase(
   claim says_some_of(blurb, choices, span)
 
   (index, resumed) = (start.stage - 1, resumes_at(blurb, edge.decision))
-  prove span.from <= place <= resumed <= span.to
-  prove cuts_end_by(blurb, choices, edge.end.stage - 1, resumed)
   choosing.saying_only_adds(blurb, choices, span.from, place)
   choosing.uncut_words_are_said(blurb, choices, resumed, span.to)
   if choices[index] != :keep {
@@ -183,7 +181,6 @@ proof fn an_edge_empties_no_phrase(
 
   if choices[index] == :drop and resumed == span.to {
     prove is_open(blurb, start, edge.decision)
-    prove not leaves_outer_empty(blurb, index, start.held)
     the_last_word_is_held(blurb, choices, whole, start.stage)
     the_held_word_tells(blurb, choices, index, kept)
   }
@@ -203,12 +200,7 @@ pub proof fn an_edge_keeps_in_step(
 
   if start.stage > blurb.phrases.size { return }
   an_edge_is_a_turn(blurb, choices, whole, start, edge)
-  a_turn_says_its_words(blurb, choices, start.stage, edge.decision, edge.end.stage)
   an_edge_has_the_next_pieces(blurb, choices, whole, start, edge)
-  prove is_open(blurb, start, edge.decision)
-  prove every index in start.decided(blurb)..edge.end.decided(blurb) {
-    is_permitted(blurb, choices, index)
-  }
 
   prove every kept in 0..start.stage {
     span = blurb.phrases[kept].span
@@ -242,14 +234,9 @@ pub proof fn an_edge_has_the_next_pieces(
   prove is_holding(blurb, whole, count, start.held)
   if start.stage <= blurb.phrases.size {
     tokens = said_on(blurb, edge.decision, edge.end.stage)
-    an_edge_is_a_turn(blurb, choices, whole, start, edge)
     a_turn_says_its_words(blurb, choices, start.stage, edge.decision, edge.end.stage)
     the_last_word_is_held(blurb, choices, whole, edge.end.stage)
-    prove has_tokens(whole, count, tokens)
-    prove continues(blurb, start.held, tokens, edge.pieces, edge.end.held)
     prove continues_in(blurb, whole, count, start.held, tokens, edge.pieces, edge.end.held)
-  } else {
-    prove is_released(blurb, start.held, none, edge.pieces)
   }
 }
 
@@ -272,14 +259,8 @@ pub proof fn a_combination_goes_on(
 
   claim any edge in graph.edges { edge.from == at and takes(blurb, choices, start, edge) }
 
-  decision = decision_at(choices, start.stage)
   its_decision_is_open(blurb, choices, whole, start)
   prove has_exits(blurb, start, at, graph.edges)
-  prove every edge in graph.edges {
-    if edge.from == at and edge.decision == decision { takes(blurb, choices, start, edge) }
-  } by {
-    it_takes_that_edge(blurb, choices, start, edge)
-  }
 }
 
 spec fn decision_at(choices: [Choice], stage: Size) -> Decision? {
@@ -295,7 +276,6 @@ proof fn its_decision_is_open(blurb: Blurb, choices: [Choice], whole: [Piece], s
   index = start.stage - 1
   if blurb.phrases.get(index) is some(phrase) {
     prove cuts_end_by(blurb, choices, index, phrase.span.from)
-    prove is_permitted(blurb, choices, index)
     prove phrase.offers(choices[index])
     if choices[index] == :drop {
       choosing.a_cut_says_its_wording(blurb, choices, index, phrase.span.to)
@@ -307,21 +287,6 @@ proof fn its_decision_is_open(blurb: Blurb, choices: [Choice], whole: [Piece], s
       } by {
         the_held_word_tells(blurb, choices, index, outer)
       }
-    }
-  }
-}
-
-proof fn it_takes_that_edge(blurb: Blurb, choices: [Choice], start: Junction, edge: Edge) {
-  require is_combination(blurb, choices) and edge.decision == decision_at(choices, start.stage)
-  require is_exit(blurb, start, edge.decision, edge.pieces, edge.end)
-  claim takes(blurb, choices, start, edge)
-
-  if start.stage <= blurb.phrases.size {
-    prove is_next_stage(blurb, start.stage, resumes_at(blurb, edge.decision), edge.end.stage)
-    prove every passed in start.stage..edge.end.stage - 1 { choices[passed] == :drop } by {
-      prove is_permitted(blurb, choices, passed)
-      prove start.stage > 0 and choices[start.stage - 1] != :keep
-      prove blurb.phrases[start.stage - 1].span.contains(blurb.phrases[passed].span)
     }
   }
 }
