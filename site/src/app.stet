@@ -22,6 +22,8 @@ claim before Clipboard.write(copied) {
   any Version.text(_) returned text { text == copied }
 }
 
+claim never uses Clipboard except [Clipboard.write]
+
 view Page() {
   <div class="dark" on.keydown={keys.press(event)}>
     <TopBar/>

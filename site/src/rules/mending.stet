@@ -43,7 +43,7 @@ fn Piece.letters(self) -> Text {
 
   // An article stays an article, and no word's first letter changes unless it needs a capital.
   claim is_spelling(result, typed, @closing.takes_an is not none)
-  claim if not @opening.needs_capital { result.get(0) == typed.get(0) }
+  claim if not @opening.needs_capital { result.starts_with(initial) }
   claim if @opening.needs_capital and english.is_lowercase(typed) and @closing.takes_an is none {
     result == unicode.upper(initial) + typed[initial.size..]
   }
