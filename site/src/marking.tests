@@ -148,3 +148,14 @@ test "a phrase's ends move with its wordings, but not into another phrase" {
   tab.click("End a word later")
   expect tab.is_disabled("End a word later")
 }
+
+test "a space that's deleted and typed again leaves the required word after it required" {
+  tab = start_with("A sad spy runs.")
+  select(tab, "sad")
+  tab.click("Make optional")
+  select(tab, "spy")
+  tab.press("left")
+  tab.press("backspace")
+  tab.press("space")
+  expect tab.value("Description") == "A sad spy runs." and tab.texts(css(".run")) == ["sad"]
+}
