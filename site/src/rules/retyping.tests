@@ -48,3 +48,46 @@ test "any edit gives just the text that was typed" (text: Text, at: u8, length: 
   typed = blurb.text[..start] + text + blurb.text[min(start + length % 9, blurb.text.size)..]
   expect retype(blurb, typed, caret).text == typed
 }
+
+// A letter, and which word of the original text it was in. A space was in none.
+data Letter { text: Text, word: Int? }
+
+// The words that have any of a phrase's letters.
+fn words_with(letters: [Letter], phrase: Phrase) -> Span? {
+  var found: Span? = none, place = 0
+  for index, letter in letters {
+    word = letter.word else continue
+    if phrase.span.has(word) { found = Span { from: found?.from else place, to: place + 1 } }
+    if letters.get(index + 1)?.word is none { place += 1 }
+  }
+
+  found
+}
+
+test "as letters and spaces are deleted and spaces typed, a phrase stays on its own letters" (
+  keys: [(Bool, u8); 12],
+) {
+  marked = "A [3 sad] [5 [1 é] old] spy [2 so so] so ran "
+  original = parse(marked)
+  var letters = List<Letter>(), edits = List<Text>()
+  for place, word in original.words {
+    for char in word.letters.chars { letters.push(Letter { text: "{char}", word: place }) }
+    letters.push(Letter { text: " ", word: none })
+  }
+
+  for (is_space, pick) in keys {
+    at = pick % letters.size
+    if is_space {
+      letters.insert(at, Letter { text: " ", word: none })
+    } else {
+      _ = letters.remove(at)
+    }
+
+    typed = letters.map(letter => letter.text)
+    caret = if is_space { at + 1 } else { at }
+    edits.push(typed[..caret].join("") + "^" + typed[caret..].join(""))
+
+    moved = original.phrases.filter_map(it => Phrase { ..it, span: try words_with(letters, it) })
+    expect after_edits(marked, edits) == quotes(Blurb(typed.join(""), moved))
+  }
+}
