@@ -1,29 +1,60 @@
 // Keeps each phrase on its words while the text around it is edited.
 import ./blurb { Blurb }
-import ./phrase { Phrase, Span }
+import ./phrase { Phrase }
 
 // The bytes from `start` to `end` were replaced, and the text grew by `growth`.
 data Edit { start: Int, end: Int, growth: Int }
 
-// `caret` is where the typing ended. It tells which of two like words is the new one.
-pub fn retype(blurb: Blurb, text: Str, caret: Int) -> Blurb {
-  change = find_edit(blurb.text, text, caret)
-  var retyped = Blurb(text, mends_articles: blurb.mends_articles)
-  for phrase in blurb.phrases {
-    (start, end) = follow(blurb, phrase.span, change) else continue
-    span = retyped.span_over(start, end) else continue
+fn Edit.new_end(self) -> Int { @end + @growth }
 
-    // If joining two words has made their phrases cross, the later phrase is given up.
-    _ = retyped.mark(Phrase { ..copy phrase, span })
+// The bytes of a phrase's own letters. While a space is missing, they're only part of a word.
+data Place { phrase: Phrase, start: Int, end: Int }
+
+// A description that's being typed in. It knows more than its words do, so that two words that are
+// run together can be parted again, each with the phrases that it had.
+pub type Typing { pub readonly blurb: Blurb, places: List<Place> }
+
+pub fn Typing.new(take blurb: Blurb) -> Typing {
+  places = blurb.phrases.map(phrase => Place {
+    phrase,
+    start: blurb.words[phrase.span.from].start,
+    end: blurb.words[phrase.span.to - 1].end,
+  })
+
+  Typing { blurb, places }
+}
+
+// `caret` is where the typing ended. It tells which of two like words is the new one.
+pub fn Typing.retype(edit self, text: Str, caret: Int) {
+  change = find_edit(@blurb.text, text, caret)
+
+  // Whoever types over a selection goes by the words that they see.
+  if change.start < change.end and change.start < change.new_end() { self = Typing(@blurb) }
+
+  var retyped = Blurb(text, mends_articles: @blurb.mends_articles), places = List<Place>()
+  for place in @places {
+    (start, end) = follow(@blurb, place, change) else continue
+    span = retyped.span_over(start, end) else continue
+    phrase = Phrase { ..copy place.phrase, span }
+
+    // Letters that are typed onto its end are its own. Those ahead of it may be a new word's.
+    reach = if change.start == place.end { change.new_end() } else { end }
+    places.push(Place {
+      phrase,
+      start: max(start, retyped.words[span.from].start),
+      end: min(reach, retyped.words[span.to - 1].end),
+    })
+
+    // If joining two words has made their phrases clash, the later one waits until they're parted.
+    _ = retyped.mark(phrase)
   }
 
-  retyped
+  self = Typing { blurb: retyped, places }
 }
 
 // Where the caret would be if someone had just typed the difference.
 pub fn caret_after(before: Str, after: Str) -> Int {
-  change = find_edit(before, after, after.size)
-  change.end + change.growth
+  find_edit(before, after, after.size).new_end()
 }
 
 fn find_edit(before: Str, after: Str, caret: Int) -> Edit {
@@ -34,22 +65,13 @@ fn find_edit(before: Str, after: Str, caret: Int) -> Edit {
 }
 
 // Returns a phrase's bytes in the new text, or none if it has been typed over.
-fn follow(blurb: Blurb, span: Span, change: Edit) -> (Int, Int)? {
-  own_words = blurb.words[span.from..span.to]
-  (start, end) = (own_words[0].start, own_words[own_words.size - 1].end)
+fn follow(blurb: Blurb, place: Place, change: Edit) -> (Int, Int)? {
+  Place { phrase, start, end } = place
   if change.end <= start { return (start + change.growth, end + change.growth) }
   if end <= change.start { return (start, end) }
+  if start <= change.start and change.end <= end { return (start, end + change.growth) }
 
-  if start <= change.start and change.end <= end {
-    // A word that's typed just ahead of a phrase is joined to it until its space is typed.
-    splits_first_word = start < change.start and change.end < own_words[0].end
-    return (if splits_first_word { change.end + change.growth } else { start }, end + change.growth)
-  }
-
+  own_words = blurb.words[phrase.span.from..phrase.span.to]
   if own_words.all(word => change.start < word.end and word.start < change.end) { return none }
-  if start < change.start {
-    (start, change.start)
-  } else {
-    (change.end + change.growth, end + change.growth)
-  }
+  if start < change.start { (start, change.start) } else { (change.new_end(), end + change.growth) }
 }

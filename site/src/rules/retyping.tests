@@ -1,15 +1,14 @@
 import ./notation { parse }
+import ./phrase { Span }
 
 fn quotes(blurb: Blurb) -> List<Text> { blurb.phrases.map(phrase => blurb.quote(phrase.span)) }
 
 // Makes each edit in turn. A "^" shows where it leaves the caret.
 fn after_edits(marked: Str, edits: [Str]) -> List<Text> {
-  var blurb = parse(marked)
-  for text in edits {
-    blurb = retype(blurb, text.replace("^", ""), text.cut('^').0.size)
-  }
+  var typing = Typing(parse(marked))
+  for text in edits { typing.retype(text.replace("^", ""), text.cut('^').0.size) }
 
-  quotes(blurb)
+  quotes(typing.blurb)
 }
 
 const story = "Mara, [3 an [1 old] spy], returns."
@@ -25,6 +24,13 @@ test "a word that's typed beside a phrase stays required" {
   expect after_edits("A [3 spy] runs.", ["A s^spy runs.", "A sad^spy runs.", "A sad ^spy runs."])
     == ["spy"]
   expect after_edits("A [3 spy] runs.", ["A spy ^ runs.", "A spy x^ runs."]) == ["spy"]
+}
+
+test "letters that are typed onto a phrase's word become the phrase's" {
+  expect after_edits("A [3 spy] runs.", ["A spyer^ runs.", "A ^er runs."]) == ["er"]
+  expect after_edits("A [3 sad] spy.", ["A un^sad spy.", "A g^ spy."]) == ["g"]
+  expect after_edits("A [3 spy] runs.", ["A spy-^ runs.", "A spy--^ runs.", "A spy--x^ runs."])
+    == ["spy"]
 }
 
 test "the caret tells which of two like words was deleted" {
@@ -46,7 +52,9 @@ test "any edit gives just the text that was typed" (text: Text, at: u8, length: 
   blurb = parse(story)
   start = at % blurb.text.size
   typed = blurb.text[..start] + text + blurb.text[min(start + length % 9, blurb.text.size)..]
-  expect retype(blurb, typed, caret).text == typed
+  var typing = Typing(blurb)
+  typing.retype(typed, caret)
+  expect typing.blurb.text == typed
 }
 
 // A letter, and which word of the original text it was in. A space was in none.

@@ -1,10 +1,11 @@
 // What's selected in the description, and which phrase is being worked on.
 import ../rules/phrase { Phrase, Span }
-import ../rules/retyping
+import ../rules/retyping { Typing }
 import ./desk { Burst }
 
 var selection: Span? = none
 var current_span: Span? = none
+var typing = Typing(desk.blurb)
 
 pub live current = if @current_span is some(span) { desk.blurb.phrase_at(span) } else { none }
 pub live can_mark = @selection is some(span) and desk.blurb.can_mark(span)
@@ -35,7 +36,10 @@ pub fn select(start: Int, end: Int) {
 }
 
 pub fn retype(text: Str, caret: Int) {
-  desk.change_blurb(it => it = retyping.retype(it, text, caret), burst: :description)
+  // Any other change to the description, such as Undo, ends a run of typing.
+  if @typing.blurb != desk.blurb { @typing = Typing(desk.blurb) }
+  @typing.retype(text, caret)
+  desk.change_blurb(it => it = copy @typing.blurb, burst: :description)
   select(caret, caret)
 }
 
