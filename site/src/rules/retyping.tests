@@ -46,6 +46,7 @@ test "a phrase shrinks or goes when its words are deleted" {
 
 test "pasting a corrected copy over the whole text keeps the phrases" {
   expect after_edits(story, ["Nora, an old spy, returns.^"]) == ["an old spy", "old"]
+  expect after_edits(story, ["Nora, an old spy, goes.^"]) == ["an old spy", "old"]
 }
 
 test "any edit gives just the text that was typed" (text: Text, at: u8, length: u8, caret: u8) {
