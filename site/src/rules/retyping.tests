@@ -1,5 +1,6 @@
 import ./notation { parse }
 import ./phrase { Span }
+import ./samples
 
 fn quotes(blurb: Blurb) -> List<Text> { blurb.phrases.map(phrase => blurb.quote(phrase.span)) }
 
@@ -47,6 +48,33 @@ test "a phrase shrinks or goes when its words are deleted" {
 test "pasting a corrected copy over the whole text keeps the phrases" {
   expect after_edits(story, ["Nora, an old spy, returns.^"]) == ["an old spy", "old"]
   expect after_edits(story, ["Nora, an old spy, goes.^"]) == ["an old spy", "old"]
+}
+
+test "whichever words a pasted copy corrects, every phrase is still on its words" (picks: [u8; 4]) {
+  for program in samples.first_workspace().programs {
+    var text = copy program.text
+    typed = program.blurb().words
+    for place in reverse Set.of(picks.map(pick => pick % typed.size)).keys().sorted() {
+      word = typed[place]
+
+      // Changes to two words in a row are one rewriting, which needn't respect a phrase's ends.
+      if picks.any(pick => pick % typed.size == place + 1) { continue }
+      text = text[..word.start] + ["Zzz", "é{word.letters}"][place % 2] + text[word.end..]
+    }
+
+    var typing = Typing(program.blurb())
+    typing.retype(text, text.size)
+    expect typing.blurb.phrases == program.phrases
+  }
+}
+
+test "pasting another description keeps no phrase on the small words that the two share" {
+  programs = samples.first_workspace().programs
+  (from, by) = (each(0..3), each(1, 2))
+  var typing = Typing(programs[from].blurb())
+  text = programs[(from + by) % 3].text
+  typing.retype(text, text.size)
+  expect typing.blurb.phrases == []
 }
 
 test "any edit gives just the text that was typed" (text: Text, at: u8, length: u8, caret: u8) {
