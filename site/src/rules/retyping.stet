@@ -1,11 +1,14 @@
 // Keeps each phrase on its words while the text around it is edited.
+import diff
 import ./blurb { Blurb }
-import ./phrase { Phrase }
+import ./phrase { Phrase, Span }
 
 // The bytes from `start` to `end` were replaced, and the text grew by `growth`.
 data Edit { start: Int, end: Int, growth: Int }
 
 fn Edit.new_end(self) -> Int { @end + @growth }
+
+fn Edit.is_replacement(self) -> Bool { @start < @end and @start < @new_end() }
 
 // The bytes of a phrase's own letters. While a space is missing, they're only part of a word.
 data Place { phrase: Phrase, start: Int, end: Int }
@@ -27,13 +30,14 @@ pub fn Typing.new(take blurb: Blurb) -> Typing {
 // `caret` is where the typing ended. It tells which of two like words is the new one.
 pub fn Typing.retype(edit self, text: Str, caret: Int) {
   change = find_edit(@blurb.text, text, caret)
+  edits = parts_of(change, @blurb.text, text)
 
   // Whoever types over a selection goes by the words that they see.
-  if change.start < change.end and change.start < change.new_end() { self = Typing(@blurb) }
+  if change.is_replacement() { self = Typing(@blurb) }
 
   var retyped = Blurb(text, mends_articles: @blurb.mends_articles), places = List<Place>()
   for place in @places {
-    (start, end) = follow(@blurb, place, change) else continue
+    (start, end) = follow_all(@blurb, place, edits) else continue
     span = retyped.span_over(start, end) else continue
     phrase = Phrase { ..copy place.phrase, span }
 
@@ -64,14 +68,45 @@ fn find_edit(before: Str, after: Str, caret: Int) -> Edit {
   Edit { start, end: before.size - unchanged_end.size, growth }
 }
 
+// A corrected copy that's pasted in is several edits, with what it left alone between them. If half
+// is rewritten, and not just a word here and there, it's a new text that happens to share some.
+fn parts_of(change: Edit, before: Str, after: Str) -> List<Edit> {
+  if not change.is_replacement() { return [change] }
+  replaced = before[change.start..change.end]
+  var parts = List<Edit>(), at = change.start
+  for segment in diff.words(replaced, after[change.start..change.new_end()]) {
+    size = segment.text.size
+    if segment.kind == :same {
+      at += size
+      continue
+    }
+
+    if parts.last()?.end != at { parts.push(Edit { start: at, end: at, growth: 0 }) }
+    edit part = parts[parts.size - 1]
+    if segment.kind == :removed { at += size }
+    part.end = at
+    part.growth += if segment.kind == :removed { -size } else { size }
+  }
+
+  rewritten = parts.filter(part => before[part.start..part.end].has(' '))
+  if 2 * rewritten.sum(part => part.end - part.start) < replaced.size { parts } else { [change] }
+}
+
+// Going from the last edit to the first, none moves those that are still to come.
+fn follow_all(blurb: Blurb, place: Place, edits: [Edit]) -> (Int, Int)? {
+  var bytes = (place.start, place.end)
+  for change in reverse edits { bytes = try follow(blurb, place.phrase.span, bytes, change) }
+  bytes
+}
+
 // Returns a phrase's bytes in the new text, or none if it has been typed over.
-fn follow(blurb: Blurb, place: Place, change: Edit) -> (Int, Int)? {
-  Place { phrase, start, end } = place
+fn follow(blurb: Blurb, span: Span, bytes: (Int, Int), change: Edit) -> (Int, Int)? {
+  (start, end) = bytes
   if change.end <= start { return (start + change.growth, end + change.growth) }
   if end <= change.start { return (start, end) }
   if start <= change.start and change.end <= end { return (start, end + change.growth) }
 
-  own_words = blurb.words[phrase.span.from..phrase.span.to]
+  own_words = blurb.words[span.from..span.to]
   if own_words.all(word => change.start < word.end and word.start < change.end) { return none }
   if start < change.start { (start, change.start) } else { (change.new_end(), end + change.growth) }
 }

@@ -1,5 +1,4 @@
 import ./notation { parse }
-import ./phrase { Span }
 import ./samples
 
 fn quotes(blurb: Blurb) -> List<Text> { blurb.phrases.map(phrase => blurb.quote(phrase.span)) }
@@ -43,6 +42,10 @@ test "a phrase shrinks or goes when its words are deleted" {
   expect after_edits(story, ["Mara, an ^spy, returns."]) == ["an spy"]
   expect after_edits(story, ["Mara, an old^."]) == ["an old", "old"]
   expect after_edits("[3 When it rains], she runs.", [each("W^", "^", "Why not.^")]) == []
+}
+
+test "a word that's typed over a selection doesn't inherit a phrase that had the same word" {
+  expect after_edits("Meet Mara [3 with a gun] now.", ["Meet a^."]) == []
 }
 
 test "pasting a corrected copy over the whole text keeps the phrases" {
