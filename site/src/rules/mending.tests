@@ -318,6 +318,14 @@ test "punctuation that's part of a word stays with it" {
   expect cut("Her [old] .45 jams.") == "Her .45 jams."
 }
 
+test "a word's own mark goes where the word does, even if a pause follows it" {
+  expect cut("She wins [the quiz Jeopardy!|a quiz], twice.") == "She wins a quiz, twice."
+  expect cut("She wins [on Jeopardy!], and retires.") == "She wins, and retires."
+  expect cut("“Who Killed Sara?”, [a thriller], returns.") == "“Who Killed Sara?” returns."
+  expect cut("Ann Lee, Ph.D., [a spy], returns.") == "Ann Lee, Ph.D. returns."
+  expect cut("Go to [the site|Yahoo!,]. Now.") == "Go to Yahoo! Now."
+}
+
 test "each guess has the limit that README.md gives, and can be overruled as it says" {
   expect cut("This [gripping], British drama") == "This, British drama"
   expect cut("This [gripping], British drama", :absent) == "This British drama"
