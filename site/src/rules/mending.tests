@@ -326,6 +326,41 @@ test "a word's own mark goes where the word does, even if a pause follows it" {
   expect cut("Go to [the site|Yahoo!,]. Now.") == "Go to Yahoo! Now."
 }
 
+test "a word with a mark of its own is mended just as a plain word is" {
+  (plain, marked) = each(
+    ("Mia", "Mia!"),
+    ("Mia", "Mia?!"),
+    ("Mia", "Mia…"),
+    ("Mia", "Ph.D."),
+    ("“Mia”", "“Mia?”"),
+    ("(Mia)", "(Blvd.)"),
+  )
+  for pause in [", ", "; ", ": ", "—", " – "] {
+    for frame in [
+      "We see [the great #]_then go.",
+      "We see [the great #|it]_then go.",
+      "We see #_[at last]_then go.",
+      "We see #_[at last] then go.",
+      "We see #_[at last|now] then go.",
+      "We see [it|#]_[at last]_then go.",
+    ] {
+      text = frame.replace("_", pause)
+      for comma in [Comma.automatic, :present, :absent] {
+        expect cut(text.replace("#", marked), comma)
+          == cut(text.replace("#", plain), comma).replace(plain, marked)
+      }
+    }
+  }
+}
+
+test "a sentence that ends after a word's own mark keeps just its own ending without that word" {
+  word = each("Mia!", "“Mia!”", "“Mia?”", "(Blvd.)")
+  for ending in if word == "Mia!" { ["."] } else { [".", "?", "!"] } {
+    expect cut("We see [the great {word}]{ending} Go.") == "We see{ending} Go."
+    expect cut("We see [the great {word}|it]{ending} Go.") == "We see it{ending} Go."
+  }
+}
+
 test "each guess has the limit that README.md gives, and can be overruled as it says" {
   expect cut("This [gripping], British drama") == "This, British drama"
   expect cut("This [gripping], British drama", :absent) == "This British drama"
