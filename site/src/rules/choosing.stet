@@ -182,6 +182,9 @@ pub fn reworded(blurb: Blurb, phrase: Phrase, wording: Size) -> List<Token> {
   claim result.size == typed.size and every index, token in result {
     token.word.letters == typed[index].letters
       and (token.tail == "" or token.tail == typed[index].after)
+      and (token.word.own_mark == ""
+        or token.word.own_mark == typed[index].own_mark
+        or (replaced.pause == :unbroken and token.word.own_mark == replaced.own_mark))
       and (has_marks_of(token.word, typed[index])
         or (index == typed.size - 1 and has_marks_of(token.word, replaced)))
   }
@@ -196,7 +199,13 @@ pub fn reworded(blurb: Blurb, phrase: Phrase, wording: Size) -> List<Token> {
 
   edit ending = tokens[tokens.size - 1]
   has_own_mark = ending.word.pause == :stop
-  if has_own_mark { ending.tail = ending.word.after }
+  if has_own_mark {
+    ending.tail = ending.word.after
+
+    // A "?" that was typed after the phrase stays, as in "Why [Los Angeles|L.A.]? he asks".
+    ending.word.own_mark = if last.pause == :unbroken { last.own_mark } else { "" }
+  }
+
   if has_own_mark or Int(ending.word.pause) < Int(last.pause) {
     ending.word.pause = last.pause
     ending.word.mark = last.mark

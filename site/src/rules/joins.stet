@@ -64,6 +64,7 @@ pub spec fn is_chosen(blurb: Blurb, left: Token, right: Token?, choice: Comma) -
 // The byte is in the marks that were typed after the word on the left, or after a dropped phrase.
 pub spec fn was_typed_at(blurb: Blurb, left: Token, right: Token?, byte: u8) -> Bool {
   left.tail.bytes.has(byte)
+    or left.word.own_mark.bytes.has(byte)
     or left.word.mark.bytes.has(byte)
     or left.word.after.bytes.has(byte)
     or any phrase in blurb.phrases {

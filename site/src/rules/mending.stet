@@ -8,6 +8,7 @@ import ./joins {
 }
 import ./pairs { Pair }
 import ./pauses { surviving_pause, writers_period }
+import ./words { can_end_sentence }
 
 part proofs/neighbors
 part proofs/spelling
@@ -157,10 +158,7 @@ pub fn closing_of(blurb: Blurb, opening: Opening, token: Token, right: read Toke
   }
 
   closers = closers_after(blurb, token, right)
-
-  // A mark that makes no pause is part of the word, as in "Jeopardy!".
-  var own_mark = copy token.tail
-  if word.pause == :unbroken { own_mark += undoubled(word.letters + token.tail, word.mark) }
+  own_mark = token.tail + undoubled(word.letters + token.tail, word.own_mark)
   donor = surviving_pause(blurb, token, right) else {
     takes_an = article_before(blurb, opening, token, right)
     return Closing { marks: own_mark + closers, takes_an }
@@ -169,7 +167,7 @@ pub fn closing_of(blurb: Blurb, opening: Opening, token: Token, right: read Toke
   // A wording's own "?" or "!" replaces the mark that closes its sentence.
   marks = if donor.pause == :stop and (token.tail.has('?') or token.tail.has('!')) {
     closers
-  } else if donor.after == donor.mark + closers {
+  } else if donor.after.ends_with(donor.mark + closers) {
     undoubled(word.letters + own_mark, donor.mark) + closers
   } else if (donor.letters + donor.after).ends_with(donor.mark) {
     closers + undoubled(word.letters + own_mark + closers, donor.mark)
@@ -223,8 +221,6 @@ fn ending_of(text: Str) -> Str {
 
   unicode.split_suffix_where(text, can_end_sentence).1
 }
-
-fn can_end_sentence(char: Char) -> Bool { char is '.' | '!' | '?' | '…' }
 
 // Whether the two were neighbors as they were typed. None stands for an end of the description.
 fn is_intact(blurb: Blurb, left: read Token?, right: read Token?) -> Bool {

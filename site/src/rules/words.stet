@@ -21,6 +21,8 @@ pub data Word {
   pause: Pause,
   // The punctuation of the pause, without any brackets or quotation marks.
   mark: Text,
+  // What comes ahead of that and is part of the word, as the "!" is in "Jeopardy!, a quiz".
+  own_mark: Text = "",
   // The brackets and quotations that the word is in, from the outermost.
   pairs: List<Pair>,
 }
@@ -84,6 +86,7 @@ pub fn split(text: Str) -> List<Word> {
     }
 
     word.reclaim_period(next)
+    word.reclaim_mark(next)
     words.push(word)
     before = gap.opening
   }
@@ -198,6 +201,8 @@ fn without_enclosers(punctuation: Str) -> Text {
   unicode.split_where(punctuation, is_encloser).join("")
 }
 
+pub fn can_end_sentence(char: Char) -> Bool { char is '.' | '!' | '?' | '…' }
+
 fn is_encloser(char: Char) -> Bool {
   char is '(' | ')' | '[' | ']' | '“' | '”' | '‘' | '’' | '«' | '»' | '"' | '\''
 }
@@ -231,4 +236,30 @@ fn Word.reclaim_period(edit self, next: Str) {
   if ends_sentence and @mark == "." { return }
   @mark = copy @mark[1..]
   @pause = pause_of(@mark, next)
+}
+
+// Parts the word's own mark from its pause, so that mending can keep either without the other.
+fn Word.reclaim_mark(edit self, next: Str) {
+  claim @start == old @start and @end == old @end and @letters == old @letters
+
+  leading = unicode.split_prefix_where(@mark, char => can_end_sentence(char) or char == ' ').0
+  size = match @pause {
+    :unbroken => @mark.size
+    :comma | :colon | :semicolon => leading.trim_end().size
+
+    // In "She runs. — The Times", the period still ends a sentence.
+    :dash => if english.is_lowercase(next) { leading.trim_end().size } else { 0 }
+    :stop => mark_before_stop(@after).size
+  }
+
+  @own_mark = copy @mark[..size]
+  @mark = copy @mark[size..]
+}
+
+// The first of two endings is the word's, as in "Jeopardy!." and "(on Sunset Blvd.)?".
+fn mark_before_stop(after: Str) -> Str {
+  (first, rest) = unicode.split_prefix_where(after, can_end_sentence)
+  if first is "!." | "?." { return first[..1] }
+  (closers, second) = unicode.split_prefix_where(rest, is_encloser)
+  if closers != "" and second.first_chars(1).char_list().any(can_end_sentence) { first } else { "" }
 }
