@@ -361,6 +361,11 @@ test "a sentence that ends after a word's own mark keeps just its own ending wit
   }
 }
 
+test "a quoted question is still a question without its last words" {
+  expect cut("“Why [now]?” he asks") == "“Why?” he asks"
+  expect cut("“[Why now|Why?]?” he asks") == "“Why?” he asks"
+}
+
 test "each guess has the limit that README.md gives, and can be overruled as it says" {
   expect cut("This [gripping], British drama") == "This, British drama"
   expect cut("This [gripping], British drama", :absent) == "This British drama"
@@ -379,8 +384,8 @@ test "each guess has the limit that README.md gives, and can be overruled as it 
   expect cut("She lives [on Sunset Blvd.|there] with Tom") == "She lives there. with Tom"
   expect cut("She lives on Sunset [Boulevard|Blvd.] with Tom")
     == "She lives on Sunset Blvd. with Tom"
-  expect cut("“Why [now]?” he asks") == "“Why” he asks"
-  expect cut("“[Why now|Why?]?” he asks") == "“Why?” he asks"
+  expect cut("Why [now]? he asks") == "Why he asks"
+  expect cut("[Why now|Why?]? he asks") == "Why? he asks"
 }
 
 test "no version of a sample has stray punctuation or a lost capital" (picks: [u8; 16]) {
