@@ -366,6 +366,26 @@ test "a quoted question is still a question without its last words" {
   expect cut("“[Why now|Why?]?” he asks") == "“Why?” he asks"
 }
 
+test "the mark that ends a quotation stays for as long as the quotation's first words do" {
+  (opener, closer) = each(("“", "”"), ("\"", "\""), ("‘", "’"), ("(", ")"))
+  (mark, pause) = (each("?", "!", "?!"), each(" ", ", ", "; ", "—"))
+  for (marked, shown) in [
+    ("<Why [now]>", "<Why>"),
+    ("<Why [here], [now]>", "<Why>"),
+    ("<Why [just now|now]>", "<Why now>"),
+    ("<Why [Los Angeles|L.A.]>", "<Why L.A.>"),
+    ("<Why [just here|here] [now]>", "<Why here>"),
+    ("<Why [Jeopardy!] now>", "<Why now>"),
+    ("[<Why now>|this]", "this"),
+    ("<[Who Killed Sara|Sara]>", "{opener}Sara{closer}"),
+  ] {
+    texts = [marked, shown].map(
+      it => "Ask {it.replace("<", opener).replace(">", mark + closer)}{pause}he says."
+    )
+    expect cut(texts[0]) == texts[1]
+  }
+}
+
 test "each guess has the limit that README.md gives, and can be overruled as it says" {
   expect cut("This [gripping], British drama") == "This, British drama"
   expect cut("This [gripping], British drama", :absent) == "This British drama"
