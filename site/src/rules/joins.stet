@@ -67,10 +67,18 @@ pub spec fn was_typed_at(blurb: Blurb, left: Token, right: Token?, byte: u8) -> 
     or left.word.own_mark.bytes.has(byte)
     or left.word.mark.bytes.has(byte)
     or left.word.after.bytes.has(byte)
+    or ends_quotation_with(left, blurb.words.get(left.span.to - 1), byte)
     or any phrase in blurb.phrases {
+      last = blurb.words[phrase.span.to - 1]
       is_dropped_at(blurb, left, right, phrase)
-        and blurb.words[phrase.span.to - 1].mark.bytes.has(byte)
+        and (last.mark.bytes.has(byte) or ends_quotation_with(left, last, byte))
     }
+}
+
+// A word that's gone leaves its own mark only in brackets or a quotation that it shared with `left`.
+spec fn ends_quotation_with(left: Token, gone: Word?, byte: u8) -> Bool {
+  word = gone else return false
+  word.own_mark.bytes.has(byte) and word.pairs.last() is some(pair) and left.word.pairs.has(pair)
 }
 
 // No sentence ended at this join as it was typed, and the writer hasn't chosen Period.

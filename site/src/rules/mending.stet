@@ -7,7 +7,7 @@ import ./joins {
   closes_rightly, ends_sentence, ends_with_mark, has_typed_ending, is_in_closer, opens_rightly,
 }
 import ./pairs { Pair }
-import ./pauses { surviving_pause, writers_period }
+import ./pauses { mark_of_quotation, surviving_pause, writers_period }
 import ./words { can_end_sentence }
 
 part proofs/neighbors
@@ -158,7 +158,8 @@ pub fn closing_of(blurb: Blurb, opening: Opening, token: Token, right: read Toke
   }
 
   closers = closers_after(blurb, token, right)
-  own_mark = token.tail + undoubled(word.letters + token.tail, word.own_mark)
+  var own_mark = token.tail + undoubled(word.letters + token.tail, word.own_mark)
+  own_mark += undoubled(word.letters + own_mark, mark_of_quotation(blurb, token, right))
   donor = surviving_pause(blurb, token, right) else {
     takes_an = article_before(blurb, opening, token, right)
     return Closing { marks: own_mark + closers, takes_an }
@@ -207,7 +208,7 @@ fn undoubled(shown: Str, mark: Str) -> Text {
 
   ending = ending_of(without_closing_quotes(shown))
   (beginning, rest) = unicode.split_prefix_where(mark, can_end_sentence)
-  if ending != "" and (beginning == "." or beginning == ending) { rest } else { mark }
+  if ending != "" and (beginning == "." or ending.ends_with(beginning)) { rest } else { mark }
 }
 
 fn without_closing_quotes(text: Str) -> Str {

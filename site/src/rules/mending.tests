@@ -371,12 +371,12 @@ test "the mark that ends a quotation stays for as long as the quotation's first 
   (mark, pause) = (each("?", "!", "?!"), each(" ", ", ", "; ", "—"))
   for (marked, shown) in [
     ("<Why [now]>", "<Why>"),
-    ("<Why [here], [now]>", "<Why>"),
+    ("<Why [here] [now]>", "<Why>"),
     ("<Why [just now|now]>", "<Why now>"),
     ("<Why [Los Angeles|L.A.]>", "<Why L.A.>"),
     ("<Why [just here|here] [now]>", "<Why here>"),
     ("<Why [Jeopardy!] now>", "<Why now>"),
-    ("[<Why now>|this]", "this"),
+    ("[him <Why now>|this]", "this"),
     ("<[Who Killed Sara|Sara]>", "{opener}Sara{closer}"),
   ] {
     texts = [marked, shown].map(

@@ -52,6 +52,26 @@ pub fn surviving_pause(blurb: Blurb, left: Token, right: read Token?) -> Word? {
   }
 }
 
+// The "?" of "“Why [now]?” he asks" is the quotation's, and outlasts the word that it follows.
+pub fn mark_of_quotation(blurb: Blurb, left: Token, right: read Token?) -> Text {
+  claim every byte in result.bytes { was_typed_at(blurb, left, right, byte) }
+
+  from = if left.is_original { left.span.to } else { left.span.from }
+  pair = blurb.words.get(from - 1)?.pairs.last() else return ""
+  if not left.word.pairs.has(pair) or right is some(next) and next.word.pairs.has(pair) { return "" }
+  dropped = phrases_between(blurb, left.span.to, right?.span.from else blurb.words.size)
+  for span in [left.span] + dropped.map(phrase => phrase.span) {
+    word = blurb.words[span.to - 1]
+    is_last = word.pairs.last() == pair
+      and not (blurb.words.get(span.to) is some(next) and next.pairs.has(pair))
+    if from < span.to and is_last and (word.own_mark.has('?') or word.own_mark.has('!')) {
+      return word.own_mark
+    }
+  }
+
+  ""
+}
+
 // If the phrases at a join disagree, the last one decides.
 fn writers_comma(blurb: Blurb, left: Token, right: ProofOnly<Token?>, dropped: [Phrase]) -> Comma {
   proved require are_dropped_between(
