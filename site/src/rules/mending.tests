@@ -386,6 +386,11 @@ test "the mark that ends a quotation stays for as long as the quotation's first 
   }
 }
 
+test "an abbreviation that the page doesn't know doesn't split its sentence" {
+  expect cut("She lives [on Sunset Blvd.] with Tom") == "She lives with Tom"
+  expect cut("She lives [on Sunset Blvd.|there] with Tom") == "She lives there with Tom"
+}
+
 test "each guess has the limit that README.md gives, and can be overruled as it says" {
   expect cut("This [gripping], British drama") == "This, British drama"
   expect cut("This [gripping], British drama", :absent) == "This British drama"
@@ -400,8 +405,7 @@ test "each guess has the limit that README.md gives, and can be overruled as it 
   expect cut("Rogue: a [true] epic") == "Rogue: an epic"
   expect cut("Rogue: [A true|An] epic") == "Rogue: An epic"
 
-  expect cut("She lives [on Sunset Blvd.] with Tom") == "She lives. With Tom"
-  expect cut("She lives [on Sunset Blvd.|there] with Tom") == "She lives there. with Tom"
+  expect cut("She meets [Amb.] Tom Lee") == "She meets. Tom Lee"
   expect cut("She lives on Sunset [Boulevard|Blvd.] with Tom")
     == "She lives on Sunset Blvd. with Tom"
   expect cut("Why [now]? he asks") == "Why he asks"
