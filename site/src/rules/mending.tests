@@ -391,6 +391,20 @@ test "an abbreviation that the page doesn't know doesn't split its sentence" {
   expect cut("She lives [on Sunset Blvd.|there] with Tom") == "She lives there with Tom"
 }
 
+test "where sentences begin with capitals, no period before a word in lower case ends one" (
+  letters: [u8; 4],
+  is_capitalized: Bool,
+) {
+  lower = letters.map(it => "{Char('a' + it % 26)}").join("")
+  short = if is_capitalized { "{english.capitalized(lower)}." } else { "{lower}." }
+  expect cut("We see [the {short}] then go.") == "We see then go."
+  expect cut("We see [the {short}|it] then go.") == "We see it then go."
+  expect cut("We see [it (the {short})] then go.") == "We see then go."
+  expect cut("We see {short} [soon], then go.") == "We see {short}, then go."
+  expect cut("We see [the {short}] then go.", :period) == "We see. Then go."
+  expect cut("we see [the {lower}.] then go.") == "we see. then go."
+}
+
 test "each guess has the limit that README.md gives, and can be overruled as it says" {
   expect cut("This [gripping], British drama") == "This, British drama"
   expect cut("This [gripping], British drama", :absent) == "This British drama"
