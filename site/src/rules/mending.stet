@@ -141,7 +141,7 @@ pub fn opening_of(blurb: Blurb, left: read Token?, token: Token) -> Opening {
       return Opening { marks, needs_capital: has_capitals, follows_writers_period: true }
     }
 
-    // The word after a wording keeps its case, since a period ahead of it may be that of "Blvd.".
+    // The word after a wording keeps its case, since its sentence hasn't lost its start.
     follows_wording = token.is_original and previous.span.to == token.span.from
     if follows_wording or donor?.pause != :stop { return Opening { marks } }
   }

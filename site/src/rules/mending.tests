@@ -246,11 +246,7 @@ test "however the page guesses, some choice at the join ends the sentence with o
       blurb = parse("See {last} {dropped} {next} too.".replace("[", "[3 "))
       omitted = blurb.phrases[last.count("[")]
       versions = Comma.all.map(comma => shortest(with_comma(blurb, omitted, comma)))
-
-      // A sentence has ended already, so no choice changes whether "A" is taken for a name.
-      is_name =
-        last == "Ana." and next == "A [big] elk" and dropped is "[on Elm St.]" | "[too]," | "[too]:"
-      expect versions.has("See {ended} {if is_name { "A elk" } else { begun }} too.")
+      expect versions.has("See {ended} {begun} too.")
     }
   }
 }

@@ -58,7 +58,8 @@ pub fn split(text: Str) -> List<Word> {
 
   pairs = find_pairs(text).filter(pair => encloses_whole_words(text, pair))
   places = find_letters(text, pairs)
-  (first_start, _) = places.first() else return []
+  (first_start, first_end) = places.first() else return []
+  has_capitals = english.is_capitalized(text[first_start..first_end])
   var words = List<Word>(), before = with_single_spaces(text[..first_start].trim_start())
   for index, (start, end) in places {
     invariant words.size == index and every done, word in words {
@@ -80,12 +81,12 @@ pub fn split(text: Str) -> List<Word> {
       before,
       after: gap.closing,
       is_spaced: gap.is_spaced,
-      pause: pause_of(mark, next),
+      pause: pause_of(mark, next, has_capitals),
       mark,
       pairs: pairs.filter(pair => pair.opens_at < start and end <= pair.closes_at),
     }
 
-    word.reclaim_period(next)
+    word.reclaim_period(next, has_capitals)
     word.reclaim_mark(next)
     words.push(word)
     before = gap.opening
@@ -207,18 +208,21 @@ fn is_encloser(char: Char) -> Bool {
   char is '(' | ')' | '[' | ']' | '“' | '”' | '‘' | '’' | '«' | '»' | '"' | '\''
 }
 
-fn pause_of(mark: Str, next: Str) -> Pause {
-  // The mark in "a Jeopardy! champion" doesn't end the sentence.
+fn pause_of(mark: Str, next: Str, has_capitals: Bool) -> Pause {
   may_stop = mark.has('.') or mark.has('!') or mark.has('?') or mark.contains("…")
   if mark.has(';') { return :semicolon }
   if mark.has(':') { return :colon }
   if mark.has(',') { return :comma }
   if mark.has('-') or mark.contains("—") or mark.contains("–") { return :dash }
-  if may_stop and (mark == "." or not english.is_lowercase(next)) { :stop } else { :unbroken }
+
+  // The marks in "a Jeopardy! champion" and "Sunset Blvd. with Tom" don't end their sentences. But
+  // in a text that's typed in lower case, a period does.
+  goes_on = english.is_lowercase(next) and (mark != "." or has_capitals)
+  if may_stop and not goes_on { :stop } else { :unbroken }
 }
 
 // Gives an abbreviation its own period, so that mending never takes it away.
-fn Word.reclaim_period(edit self, next: Str) {
+fn Word.reclaim_period(edit self, next: Str, has_capitals: Bool) {
   claim @start == old @start
   claim (@letters == old @letters and @end == old @end)
     or ((old @after).get(0) == '.' and @letters == old @letters + "." and @end == old @end + 1)
@@ -235,7 +239,7 @@ fn Word.reclaim_period(edit self, next: Str) {
   @after = copy @after[1..]
   if ends_sentence and @mark == "." { return }
   @mark = copy @mark[1..]
-  @pause = pause_of(@mark, next)
+  @pause = pause_of(@mark, next, has_capitals)
 }
 
 // Parts the word's own mark from its pause, so that mending can keep either without the other.
