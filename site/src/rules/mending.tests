@@ -312,6 +312,7 @@ test "punctuation that's part of a word stays with it" {
   expect cut("The [very] (un)happy family.") == "The (un)happy family."
   expect cut("The anti-“hero” [soon] wins.") == "The anti-“hero” wins."
   expect cut("Her [old] .45 jams.") == "Her .45 jams."
+  expect cut("A [young] .NET developer.") == "A .NET developer."
 }
 
 test "a word's own mark goes where the word does, even if a pause follows it" {
