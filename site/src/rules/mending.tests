@@ -315,6 +315,17 @@ test "punctuation that's part of a word stays with it" {
   expect cut("A [young] .NET developer.") == "A .NET developer."
 }
 
+test "whatever a word begins or ends with is still there when its neighbors go" {
+  start = each("", ".", "#", "@", "'", "’", "$", "-", "¿", "*", "(un)")
+  for end in ["", ".", "!", "?", "+", "'", "’", "%", "™", "-", "(s)"] {
+    for letters in ["NET", "com", "45"] {
+      word = start + letters + end
+      expect cut("See [one] {word} [two] go.") == "See {word} go."
+      expect cut("See [one] [the thing|{word}] [two] go.") == "See {word} go."
+    }
+  }
+}
+
 test "a word's own mark goes where the word does, even if a pause follows it" {
   expect cut("She wins [the quiz Jeopardy!|a quiz], twice.") == "She wins a quiz, twice."
   expect cut("She wins [on Jeopardy!], and retires.") == "She wins, and retires."
