@@ -158,8 +158,14 @@ fn is_space(char: Char) -> Bool { char is ' ' | '\t' | '\n' | '\r' | '\u{2009}' 
 fn parts_words(char: Char) -> Bool { is_space(char) or char is '—' | '…' }
 
 fn is_pause_mark(text: Str, at: Int) -> Bool {
-  is_decimal_point = text[at] == '.' and text.get(at + 1) is some(next) and next.is_digit()
-  text[at] is ',' | ';' | ':' | '.' | '!' | '?' and not is_decimal_point
+  // The period in ".45" or ".NET" is part of its word, unlike the last one of "...and".
+  leads_word = text[at] == '.' and match text.get(at + 1) {
+    some('0'..='9') => true
+    some('a'..='z' | 'A'..='Z') => text.get(at - 1) != '.'
+    else => false
+  }
+
+  text[at] is ',' | ';' | ':' | '.' | '!' | '?' and not leads_word
 }
 
 fn is_double_hyphen(text: Str, at: Int) -> Bool {
