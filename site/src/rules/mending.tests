@@ -86,6 +86,10 @@ test "an article agrees with its new neighbor" {
     == "An FBI agent tries plan A again."
 }
 
+test "the A that ends a name in a wording isn't taken for an article" {
+  expect cut("[Italy's top league|Serie A] opens.") == "Serie A opens."
+}
+
 test "a word in capitals with no vowel is read letter by letter" {
   expect cut("An [ambitious] NYPD detective meets a [brave] NASA pilot.")
     == "An NYPD detective meets a NASA pilot."
