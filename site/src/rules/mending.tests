@@ -90,6 +90,16 @@ test "the A that ends a name in a wording isn't taken for an article" {
   expect cut("[Italy's top league|Serie A] opens.") == "Serie A opens."
 }
 
+test "an article that ends a wording is mended just as it is in the description" {
+  (ahead, article) = (each("", "Go. ", "Go to ", "Go, ", "Go: "), each("a", "an", "A", "An"))
+  for lead in ["", "Plan ", "Stop. ", "Well, "] {
+    for next in ["opens", "closes"] {
+      expect cut("{ahead}[That one|{lead}{article}] {next}.").lower_ascii()
+        == cut("{ahead}{lead}{article} [soon] {next}.").lower_ascii()
+    }
+  }
+}
+
 test "a word in capitals with no vowel is read letter by letter" {
   expect cut("An [ambitious] NYPD detective meets a [brave] NASA pilot.")
     == "An NYPD detective meets a NASA pilot."
