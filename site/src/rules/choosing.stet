@@ -1,7 +1,7 @@
 // Turns a choice for each phrase into the words that a version shows.
 import ./blurb { Blurb }
 import ./phrase { Choice, Phrase, Span, has_words }
-import ./words { Word }
+import ./words { Pause, Word }
 
 part proofs/saying
 
@@ -13,6 +13,8 @@ pub data Token {
   is_original: Bool,
   // What follows the last letters of a wording such as "Ep." or "“Yahoo!”". It makes no pause.
   tail: Text = "",
+  // The pause between the last word of a wording and the one before it, if it has more than one.
+  pause_ahead: Pause? = none,
 }
 
 // A required word is one that no choice can take away. A wording that's still blank is no choice.
@@ -197,7 +199,9 @@ pub fn reworded(blurb: Blurb, phrase: Phrase, wording: Size) -> List<Token> {
     is_original: false,
   })
 
+  pause_ahead = tokens.get(tokens.size - 2)?.word.pause
   edit ending = tokens[tokens.size - 1]
+  ending.pause_ahead = pause_ahead
   has_own_mark = ending.word.pause == :stop
   if has_own_mark {
     ending.tail = ending.word.after

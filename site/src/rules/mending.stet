@@ -240,9 +240,8 @@ fn article_before(blurb: Blurb, opening: Opening, token: Token, right: read Toke
   if not blurb.mends_articles or not english.is_article(token.word.letters) { return none }
 
   // In the middle of a sentence, "A" is a name, as in "plan A".
-  is_midsentence = blurb.words.get(token.span.from - 1) is some(word)
-    and word.pause != :stop
-    and not opening.follows_writers_period
+  pause_ahead = token.pause_ahead else blurb.words.get(token.span.from - 1)?.pause else :stop
+  is_midsentence = pause_ahead != :stop and not opening.follows_writers_period
   if token.word.letters == "A" and is_midsentence { return none }
   english.takes_an((try right).word.letters)
 }
