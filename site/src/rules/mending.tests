@@ -58,6 +58,11 @@ test "every sentence still ends, and begins with a capital" {
   expect cut("She returns [home. She is there] to fight.") == "She returns to fight."
 }
 
+test "a sentence gets its capital whatever name it, or the description, begins with" {
+  expect cut("[In 1946], post-WWII Berlin starves.") == "Post-WWII Berlin starves."
+  expect cut("de Niro runs. [Soon], they meet.") == "de Niro runs. They meet."
+}
+
 test "the stronger of two pauses is left" {
   expect cut("One rule, [above all]: never look.") == "One rule: never look."
   expect cut("He lies; [however], she knows.") == "He lies; she knows."
