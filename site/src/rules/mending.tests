@@ -63,6 +63,25 @@ test "a sentence gets its capital whatever name it, or the description, begins w
   expect cut("de Niro runs. [Soon], they meet.") == "de Niro runs. They meet."
 }
 
+test "the word that's left at the start of a sentence takes over its capital" {
+  ahead = each("", "Go. ", "de Niro runs. ", "…and so on! ", "12 go. ", "ex-FBI men go? ")
+  for (typed, shown) in [
+    ("they", "They"),
+    ("“they”", "“They”"),
+    ("well-off", "Well-off"),
+    ("ex-FBI", "Ex-FBI"),
+    ("mid-Atlantic", "Mid-Atlantic"),
+    ("d’Artagnan's", "D’Artagnan's"),
+    ("and/OR", "And/OR"),
+    ("iPhone", "iPhone"),
+    ("eBay-like", "eBay-like"),
+  ] {
+    expect cut("{ahead}[Soon], {typed} folk meet.") == "{ahead}{shown} folk meet."
+    expect cut("{ahead}[Some|{typed}] folk meet.") == "{ahead}{shown} folk meet."
+    expect cut("{ahead}Run [far], {typed} folk.", :period) == "{ahead}Run. {shown} folk."
+  }
+}
+
 test "the stronger of two pauses is left" {
   expect cut("One rule, [above all]: never look.") == "One rule: never look."
   expect cut("He lies; [however], she knows.") == "He lies; she knows."
