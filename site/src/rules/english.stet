@@ -81,8 +81,9 @@ pub fn is_function_word(word: Str) -> Bool {
 
 pub fn is_capitalized(word: Str) -> Bool { word.first_chars(1).char_list().any(unicode.is_upper) }
 
+// "iPhone" isn't, but "ex-FBI" is, since its capitals belong to another part.
 pub fn is_lowercase(word: Str) -> Bool {
-  letters = word.char_list()
+  letters = unicode.split_prefix_where(word, unicode.is_word_char).0.char_list()
   letters.first() is some(first) and unicode.is_lower(first) and not letters.any(unicode.is_upper)
 }
 

@@ -128,7 +128,7 @@ fn Piece.space(self) -> Str {
   if @closing.is_spaced { " " } else { "" }
 }
 
-// A description that's typed all in lower case stays that way.
+// A description whose sentences all begin in lower case stays that way.
 pub fn opening_of(blurb: Blurb, left: read Token?, token: Token) -> Opening {
   claim opens_rightly(blurb, left, token, result)
 
@@ -146,7 +146,17 @@ pub fn opening_of(blurb: Blurb, left: read Token?, token: Token) -> Opening {
     if follows_wording or donor?.pause != :stop { return Opening { marks } }
   }
 
-  Opening { marks, needs_capital: not english.is_lowercase(blurb.words[0].letters) }
+  Opening { marks, needs_capital: capitalizes_sentences(blurb) }
+}
+
+// Its first word alone can't settle that, since it may be a name such as "de Niro".
+fn capitalizes_sentences(blurb: Blurb) -> Bool {
+  if not english.is_lowercase(blurb.words[0].letters) { return true }
+  for place, word in blurb.words[1..] {
+    if blurb.words[place].pause == :stop and english.is_capitalized(word.letters) { return true }
+  }
+
+  false
 }
 
 pub fn closing_of(blurb: Blurb, opening: Opening, token: Token, right: read Token?) -> Closing {
