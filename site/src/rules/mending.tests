@@ -92,6 +92,8 @@ test "quotations and brackets stay in pairs" {
   expect cut("They call it “[the] Deep [One].” Run.") == "They call it “Deep.” Run."
   expect cut("They fear it, [the “Deep One].” Run.") == "They fear it. Run."
   expect cut("Mara ([played by] Ann [Lee]), a spy, runs.") == "Mara (Ann), a spy, runs."
+  expect cut("See [the shark film|“Jaws”], [the heist film|“Heat”] and more.")
+    == "See “Jaws”, “Heat” and more."
 }
 
 test "an abbreviation's period is neither lost nor doubled" {
