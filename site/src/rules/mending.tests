@@ -96,6 +96,24 @@ test "quotations and brackets stay in pairs" {
     == "See “Jaws”, “Heat” and more."
 }
 
+test "a wording's brackets are its own, whatever those beside it are like" {
+  (opener, closer) = each(("“", "”"), ("\"", "\""), ("(", ")"), ("«", "»"))
+  titles = ["Up", "Go!", "Jaws", "Heat", "Up 2"].map(it => opener + it + closer)
+  for one in titles {
+    for other in titles {
+      for marked in [
+        "[this|{one}] [that|{other}] too",
+        "[this|{one}] [and] [that|{other}] too",
+        "{one} [that|{other}] too",
+      ] {
+        expect cut(marked) == "{one} {other} too"
+      }
+
+      expect cut("[{one} film|{other}] too") == "{other} too"
+    }
+  }
+}
+
 test "an abbreviation's period is neither lost nor doubled" {
   expect cut("She meets Dr. [Ann] Lee.") == "She meets Dr. Lee."
   expect cut("She flees the U.S. [for good].") == "She flees the U.S."
