@@ -167,7 +167,7 @@ pub fn closing_of(blurb: Blurb, opening: Opening, token: Token, right: read Toke
     return Closing { marks: word.after, is_spaced: word.is_spaced }
   }
 
-  closers = closers_after(blurb, token, right)
+  closers = closers_after(token, right)
   var own_mark = token.tail + undoubled(word.letters + token.tail, word.own_mark)
   own_mark += undoubled(word.letters + own_mark, mark_of_quotation(blurb, token, right))
   donor = surviving_pause(blurb, token, right) else {
@@ -199,11 +199,11 @@ fn openers_before(token: Token, left: read Token?) -> Text {
 }
 
 // A tail has closed the wording's own brackets, which leaves just the description's.
-fn closers_after(blurb: Blurb, token: Token, right: read Token?) -> Text {
+fn closers_after(token: Token, right: read Token?) -> Text {
   claim every byte in result.bytes { is_in_closer(byte) }
 
-  still_open = pairs_only_of(token, right)
-    .filter(pair => token.tail == "" or blurb.words[token.span.from].pairs.has(pair))
+  still_open =
+    pairs_only_of(token, right).filter(pair => token.tail == "" or pair.wording_at is none)
   var closers = ""
   for pair in reverse still_open { closers.push_char(pair.closer) }
 
