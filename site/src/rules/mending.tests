@@ -128,6 +128,7 @@ test "an article agrees with its new neighbor" {
   expect cut("It's a [very] honest, an [utterly] unique tale.") == "It's an honest, a unique tale."
   expect cut("[Now] a [young] FBI agent tries plan A [once] again.")
     == "An FBI agent tries plan A again."
+  expect cut("A [lowly] Élysée aide meets a [rich] émigré.") == "An Élysée aide meets an émigré."
 }
 
 test "the A that ends a name in a wording isn't taken for an article" {
