@@ -99,7 +99,7 @@ pub fn is_article(word: Str) -> Bool { word is "a" | "an" | "A" | "An" }
 
 // Whether "an" goes before this word, which depends on its sound.
 pub fn takes_an(word: Str) -> Bool {
-  lower = word.lower_ascii()
+  lower = unicode.lower(word)
   head = without_apostrophe_s(word.cut_in(ascii_set("-.,")).0)
   if is_spelled_out(head) { return starts_with_any(lower, "a e f h i l m n o r s x") }
   if starts_with_any(lower, "hour honest honor honour heir 8 unim unin unid") { return true }
