@@ -67,11 +67,12 @@ pub spec fn was_typed_at(blurb: Blurb, left: Token, right: Token?, byte: u8) -> 
     or left.word.own_mark.bytes.has(byte)
     or left.word.mark.bytes.has(byte)
     or left.word.after.bytes.has(byte)
-    or ends_quotation_with(left, blurb.words.get(left.span.to - 1), byte)
+    or (any place in left.span.from..(right?.span.from else blurb.words.size) {
+      ends_quotation_with(left, blurb.words.get(place), byte)
+    })
     or any phrase in blurb.phrases {
-      last = blurb.words[phrase.span.to - 1]
       is_dropped_at(blurb, left, right, phrase)
-        and (last.mark.bytes.has(byte) or ends_quotation_with(left, last, byte))
+        and blurb.words[phrase.span.to - 1].mark.bytes.has(byte)
     }
 }
 

@@ -431,6 +431,7 @@ test "a sentence that ends after a word's own mark keeps just its own ending wit
 test "a quoted question is still a question without its last words" {
   expect cut("“Why [now]?” he asks") == "“Why?” he asks"
   expect cut("“[Why now|Why?]?” he asks") == "“Why?” he asks"
+  expect cut("“Why [now?” he asks] again") == "“Why?” again"
 }
 
 test "the mark that ends a quotation stays for as long as the quotation's first words do" {

@@ -58,18 +58,12 @@ pub fn mark_of_quotation(blurb: Blurb, left: Token, right: read Token?) -> Text 
 
   from = if left.is_original { left.span.to } else { left.span.from }
   pair = blurb.words.get(from - 1)?.pairs.last() else return ""
-  if not left.word.pairs.has(pair) or right is some(next) and next.word.pairs.has(pair) { return "" }
-  dropped = phrases_between(blurb, left.span.to, right?.span.from else blurb.words.size)
-  for span in [left.span] + dropped.map(phrase => phrase.span) {
-    word = blurb.words[span.to - 1]
-    is_last = word.pairs.last() == pair
-      and not (blurb.words.get(span.to) is some(next) and next.pairs.has(pair))
-    if from < span.to and is_last and (word.own_mark.has('?') or word.own_mark.has('!')) {
-      return word.own_mark
-    }
-  }
-
-  ""
+  end = blurb.words.find_last_where(word => word.pairs.has(pair)) else return ""
+  last = blurb.words[end]
+  is_gone = from <= end < (right?.span.from else blurb.words.size)
+  shares_pair = left.word.pairs.has(pair) and last.pairs.last() == pair
+  is_loud = last.own_mark.has('?') or last.own_mark.has('!')
+  if is_gone and shares_pair and is_loud { last.own_mark } else { "" }
 }
 
 // If the phrases at a join disagree, the last one decides.
