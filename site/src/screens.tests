@@ -84,6 +84,15 @@ test "a new screen gets its own version, size and underline" {
     == ["returns to the island she swore to forget"]
 }
 
+test "a width that's typed is kept when the writer clicks back into the description" {
+  tab = open_tab("/")
+  tab.click("Set up Tile")
+  tab.press_in("Width (px)", "ctrl+a")
+  for key in ["6", "0", "0"] { tab.press(key) }
+  tab.click("Description")
+  expect tab.texts(css(".ink-amber .size")) == ["600 px × 3 lines"]
+}
+
 test "a size that's blank or out of range changes nothing" {
   tab = open_tab("/")
   tab.click("Set up Tile")
