@@ -93,6 +93,27 @@ test "a width that's typed is kept when the writer clicks back into the descript
   expect tab.texts(css(".ink-amber .size")) == ["600 px × 3 lines"]
 }
 
+test "however the settings are left, a whole size is kept, unless that's by Escape" {
+  set_time_limit(120s)
+  (field, typed) = each(("Width (px)", "1200"), ("Lines", "12"), ("Type (px)", "20"))
+  for way_out in ["enter", "tab", "Title", "Set up Banner", "escape"] {
+    // One more digit is out of range, though what was typed on the way there wasn't.
+    for digits in [typed, typed + "0"] {
+      tab = open_tab("/", browser: way_out + digits)
+      tab.click("Set up Tile")
+      before = tab.value(field)
+      tab.press_in(field, "ctrl+a")
+      for digit in digits.chars { tab.press("{digit}") }
+      if way_out is "Title" | "Set up Banner" { tab.click(way_out) } else { tab.press(way_out) }
+      tab.reload()
+      tab.click("Set up Tile")
+      expect tab.value(field)
+        == if digits == typed and way_out != "escape" { typed } else { before }
+      tab.close()
+    }
+  }
+}
+
 test "a size that's blank or out of range changes nothing" {
   tab = open_tab("/")
   tab.click("Set up Tile")
