@@ -96,20 +96,23 @@ test "a width that's typed is kept when the writer clicks back into the descript
 test "however the settings are left, a whole size is kept, unless that's by Escape" {
   set_time_limit(120s)
   (field, typed) = each(("Width (px)", "1200"), ("Lines", "12"), ("Type (px)", "20"))
-  for way_out in ["enter", "tab", "Title", "Set up Banner", "escape"] {
+  tab = open_tab("/")
+  tab.click("Set up Tile")
+  before = tab.value(field)
+  for way_out in ["enter", "tab", "Title", "Export", "escape"] {
     // One more digit is out of range, though what was typed on the way there wasn't.
-    for digits in [typed, typed + "0"] {
-      tab = open_tab("/", browser: way_out + digits)
-      tab.click("Set up Tile")
-      before = tab.value(field)
+    for digits in [typed + "0", typed] {
       tab.press_in(field, "ctrl+a")
       for digit in digits.chars { tab.press("{digit}") }
-      if way_out is "Title" | "Set up Banner" { tab.click(way_out) } else { tab.press(way_out) }
-      tab.reload()
+      if way_out is "Title" | "Export" { tab.click(way_out) } else { tab.press(way_out) }
+      is_kept = digits == typed and way_out != "escape"
+      tab.click("Title")
       tab.click("Set up Tile")
-      expect tab.value(field)
-        == if digits == typed and way_out != "escape" { typed } else { before }
-      tab.close()
+      expect tab.value(field) == if is_kept { typed } else { before }
+      if is_kept {
+        tab.click("Undo")
+        tab.click("Set up Tile")
+      }
     }
   }
 }
@@ -120,6 +123,8 @@ test "a size that's blank or out of range changes nothing" {
   tab.type("Width (px)", each("", "5", "99999"))
   tab.press("enter")
   expect tab.texts(css(".ink-amber .size")) == ["400 px × 3 lines"] and tab.is_disabled("Undo")
+  tab.press("tab")
+  expect tab.value("Width (px)") == "400"
 }
 
 test "there's always a screen, and never more of them than colors" {

@@ -195,7 +195,10 @@ pub fn reworded(blurb: Blurb, phrase: Phrase, wording: Size) -> List<Token> {
   (first, last) = (blurb.words[phrase.span.from], blurb.words[phrase.span.to - 1])
   around = first.pairs.filter(pair => last.pairs.has(pair))
   var tokens = words.split(phrase.wordings[wording]).map(word => Token {
-    word: Word { ..word, pairs: around + word.pairs.map(it => Pair { ..it, wording_at: phrase.span.from }) },
+    word: Word {
+      ..word,
+      pairs: around + word.pairs.map(it => Pair { ..it, wording_at: phrase.span.from }),
+    },
     span: phrase.span,
     is_original: false,
   })

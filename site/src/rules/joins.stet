@@ -76,7 +76,8 @@ pub spec fn was_typed_at(blurb: Blurb, left: Token, right: Token?, byte: u8) -> 
     }
 }
 
-// A word that's gone leaves its own mark only in brackets or a quotation that it shared with `left`.
+// A word that's gone leaves its own mark only in brackets or a quotation that it shared with
+// `left`.
 spec fn ends_quotation_with(left: Token, gone: Word?, byte: u8) -> Bool {
   word = gone else return false
   word.own_mark.bytes.has(byte) and word.pairs.last() is some(pair) and left.word.pairs.has(pair)

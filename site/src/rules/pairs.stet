@@ -3,8 +3,13 @@ import unicode
 
 // The positions are the bytes at which the two marks begin. They're counted in the description, or
 // in the wording that stands at the word `wording_at`.
-pub data Pair { opener: Char, closer: Char, opens_at: Int, closes_at: Int, wording_at: Size? = none }
-  where closer_for(opener) == closer
+pub data Pair {
+  opener: Char,
+  closer: Char,
+  opens_at: Int,
+  closes_at: Int,
+  wording_at: Size? = none,
+} where closer_for(opener) == closer
 
 table closer_for(opener: Char) -> Char? {
   '('  => ')'

@@ -2,7 +2,8 @@
 import icons { Icon }
 import widgets/menus
 import ../rules/screen {
-  Layout, Screen, least_type_size, least_width, most_lines, most_type_size, most_width,
+  Layout, Lines, Screen, TypeSize, Width, least_type_size, least_width, most_lines, most_type_size,
+  most_width,
 }
 import ../state/desk
 
@@ -15,12 +16,45 @@ pub view ScreenSettings(screen: Screen) {
     popup_label="Screen settings"
   >
     view label() { <Icon name={icons.sliders_horizontal}/> }
-    <Fields screen={screen}/>
+    <Fields key={screen.color} screen={screen}/>
   </menus.Popover>
 }
 
 view Fields(screen: Screen) {
-  <div class="fields">
+  // Each is none while its field doesn't hold a size that's allowed.
+  var width: Width? = screen.width
+  var lines: Lines? = screen.lines
+  var type_size: TypeSize? = screen.type_size
+
+  fn show(shown: Screen) {
+    (@width, @lines, @type_size) = (shown.width, shown.lines, shown.type_size)
+  }
+
+  fn store_sizes() {
+    resized = Screen {
+      ..screen,
+      width: @width else screen.width,
+      lines: @lines else screen.lines,
+      type_size: @type_size else screen.type_size,
+    }
+
+    desk.set_screen(resized)
+    show(resized)
+  }
+
+  task follow_screen {
+    restart on screen
+
+    show(screen)
+  }
+
+  // A press outside removes the panel before its field can report a change.
+  task store_on_close {
+    _exit = on_exit(() => store_sizes())
+    await until false
+  }
+
+  <div class="fields" on.keydown.escape={show(screen)}>
     <label class="name">
       "Name"
       <input
@@ -40,19 +74,13 @@ view Fields(screen: Screen) {
         type="number"
         min={least_width}
         max={most_width}
-        value={screen.width}
-        on.change={desk.set_screen(Screen { ..screen, width: value })}
+        value={edit @width}
+        on.change={store_sizes()}
       />
     </label>
     <label>
       "Lines"
-      <input
-        type="number"
-        min="1"
-        max={most_lines}
-        value={screen.lines}
-        on.change={desk.set_screen(Screen { ..screen, lines: value })}
-      />
+      <input type="number" min="1" max={most_lines} value={edit @lines} on.change={store_sizes()}/>
     </label>
     <label>
       "Type (px)"
@@ -60,8 +88,8 @@ view Fields(screen: Screen) {
         type="number"
         min={least_type_size}
         max={most_type_size}
-        value={screen.type_size}
-        on.change={desk.set_screen(Screen { ..screen, type_size: value })}
+        value={edit @type_size}
+        on.change={store_sizes()}
       />
     </label>
     <small>
