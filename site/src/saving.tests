@@ -1,4 +1,4 @@
-import test_tabs { css, open_blank_tab, open_tab, wait }
+import test_tabs { css, open_blank_tab, open_tab, role, wait }
 import ./helpers { EvenRuler, lines_on, select, start_with }
 import ./state/ruler { Ruler }
 
@@ -49,6 +49,17 @@ test "another tab's change shows here, and can't be undone from here" {
   open_tab("/").type("Description", "Second.")
   wait(1s)
   expect lines_on(first, "Tile") == ["Second."] and first.is_disabled("Undo")
+}
+
+test "a deleted program can still be brought back after another tab has looked at a program" {
+  first = open_tab("/")
+  first.click("Artwork and more")
+  first.click("Delete this program")
+  open_tab("/").click(role(:tab, "The Long Dry"))
+  wait(1s)
+  expect not first.is_disabled("Undo")
+  first.click("Undo")
+  expect first.value("Title") == "The Salt Line"
 }
 
 test "a damaged save gives the samples, and says so" {
