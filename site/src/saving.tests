@@ -62,6 +62,23 @@ test "a deleted program can still be brought back after another tab has looked a
   expect first.value("Title") == "The Salt Line"
 }
 
+test "another tab takes away Undo and Redo just when it changes the work" {
+  set_time_limit(120s)
+  first = open_tab("/")
+  first.type("Title", "Salt")
+  first.type("Typeface", "Serif")
+  first.click("Undo")
+
+  other = open_tab("/")
+  other.click(role(:tab, "Low Orbit"))
+  change = each(none, some("Add a screen"), some("New program"), some("Mend a and an"))
+  if change is some(button) { other.click(button) }
+  other.click(role(:tab, "The Long Dry"))
+  wait(1s)
+  is_changed = change is not none
+  expect first.is_disabled("Undo") == is_changed and first.is_disabled("Redo") == is_changed
+}
+
 test "a damaged save gives the samples, and says so" {
   tab = open_blank_tab()
   tab.store(:local, "workspace", `{"programs":[],"screens":[]}`)
