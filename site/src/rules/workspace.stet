@@ -52,6 +52,11 @@ pub fn Workspace.new(programs: [Program]) -> Workspace {
 
 pub fn Workspace.program(self) -> read Program { @programs[@open] }
 
+// Looking at another program changes none of the work.
+pub fn Workspace.is_same_work(self, other: Workspace) -> Bool {
+  Workspace { ..self, open: 0 } == Workspace { ..other, open: 0 }
+}
+
 pub fn Workspace.open_program(edit self, index: Size) {
   if index < @programs.size { @open = index }
 }

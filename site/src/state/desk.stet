@@ -12,9 +12,11 @@ pub type Burst = title | description | wording | screen_name | drag
 const longest_pause = 1500ms
 
 live saved =
-  storage.slot("workspace", samples.first_workspace(), on.outside_change: forget_history())
+  storage.slot("workspace", samples.first_workspace(), on.outside_change: hear_other_tab())
 
 var history = undo.History<Workspace>.new(max_steps: 200)
+// The work as this tab last saved it, which is what its history leads up to.
+var latest: Workspace? = none
 var last_change: (Burst, Moment)? = none
 
 pub live workspace = @saved.value
@@ -33,7 +35,12 @@ pub fn change(make_change: fn(edit Workspace), burst: Burst? = none) {
   now = Clock.now()
   if not continues_burst(burst, now) { @history.record(@workspace) }
   @last_change = burst.map(kind => (kind, now))
-  @saved.set(changed)
+  save(changed)
+}
+
+fn save(work: Workspace) {
+  @latest = work
+  @saved.set(work)
 }
 
 fn continues_burst(burst: Burst?, now: Moment) -> Bool {
@@ -71,11 +78,11 @@ pub fn travel(direction: Direction) {
   }
 
   end_burst()
-  if has_moved { @saved.set(restored) }
+  if has_moved { save(restored) }
 }
 
 // Undo would otherwise erase what another tab has done.
-fn forget_history() {
-  @history.clear()
+fn hear_other_tab() {
+  if @latest?.is_same_work(@workspace) != true { @history.clear() }
   end_burst()
 }
