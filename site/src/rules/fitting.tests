@@ -1,3 +1,4 @@
+import tasks
 import ./highlight
 import ./notation { parse }
 import ./phrase { Comma, Importance, Phrase, Span }
@@ -135,6 +136,17 @@ test "sixty optional words in a row are searched without trying every combinatio
 
   // There's room for the twelve words with five stars, and three with four.
   expect typed(parse(marked)).fit(Room { width: 62, lines: 1 })?.points == 12 * 160 + 3 * 80
+}
+
+fn fits_within(blurb: Blurb, memory: Int) -> Bool {
+  room = Room { width: 80, lines: 6 }
+  tasks.isolated(limits: tasks.Limits { memory }, () => typed(blurb).fit(room) is not none)
+}
+
+test "sixty phrases in a row, each with a wording, are fitted in 32 MB" {
+  set_time_limit(120s)
+  phrases = List.filled_by(60, index => "[{index % 5 + 1} w{index} and more|x]")
+  expect fits_within(parse("Go {phrases.join(" ")}"), 32 << 20)
 }
 
 test "the underlined copy has just the text that was typed" (
