@@ -3,6 +3,7 @@ import ./highlight
 import ./notation { parse }
 import ./phrase { Comma, Importance, Phrase, Span }
 import ./runs
+import ./suggestions
 
 // Every character is one unit wide.
 fn typed(blurb: Blurb) -> Galley {
@@ -147,6 +148,19 @@ test "sixty phrases in a row, each with a wording, are fitted in 32 MB" {
   set_time_limit(120s)
   phrases = List.filled_by(60, index => "[{index % 5 + 1} w{index} and more|x]")
   expect fits_within(parse("Go {phrases.join(" ")}"), 32 << 20)
+}
+
+test "however its phrases lie, fitting takes memory for no more than each pair of them" {
+  set_time_limit(120s)
+  count = each(30, 90)
+  words = List.filled_by(count, index => "[{index % 5 + 1} w{index}")
+  blurb = each(
+    parse("Go {words.join("] ")}]"),
+    parse("Go {words.join("], ")}]"),
+    parse("Go {words.join(" ")}{" x]".repeat(count)}"),
+    suggestions.with_suggestions(Blurb("Mara quits her job. ".repeat(count))),
+  )
+  expect fits_within(blurb, (2 << 20) + 2000 * count * count)
 }
 
 test "the underlined copy has just the text that was typed" (
