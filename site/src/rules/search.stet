@@ -71,6 +71,9 @@ pub fn best_route(room: Room, steps: [Step], goal: Size) -> List<Size>? {
     spec before = arrivals
     onward = take_step(room, steps, index, arrivals[step.from])
     arrivals[step.to] = unbeaten(arrivals[step.to], onward)
+
+    // Once a junction has been left for good, its routes would only fill the memory.
+    if steps.get(index - 1) is some(last) and last.from < step.from { arrivals[last.from] = [] }
     prove every it: AnyRoute { matches_route(room, steps, arrivals, index + 1, it.route) } by {
       step_keeps_match(room, steps, index, before, onward, arrivals, it.route)
     }
@@ -98,7 +101,8 @@ spec fn matches_all(kept: [Arrival], all: [Arrival]) -> Bool {
   every arrival in all { matches(kept, arrival.cursor, arrival.points) }
 }
 
-// If the route fits, and its last step is before `limit`, it's matched at the junction it reaches.
+// If the route fits, and its last step is before `limit`, it's matched at the junction it reaches,
+// unless the steps have passed that junction.
 spec fn matches_route(
   room: Room,
   steps: [Step],
@@ -106,7 +110,7 @@ spec fn matches_route(
   limit: Int,
   route: [Size],
 ) -> Bool {
-  every end in 0..arrivals.size {
+  every end in (steps.get(limit - 1)?.from else 0)..arrivals.size {
     if is_fitting_route(room, steps, route, end)
         and (route.is_empty() or route[route.size - 1] < limit) {
       matches(arrivals[end], cursor_after(room, steps, route), points_of(steps, route))
@@ -184,7 +188,10 @@ proof fn step_keeps_match(
   require after.size == before.size and matches_routes_before(room, steps, before, index)
   require matches_onward(room, steps[index], before[steps[index].from], onward)
   require matches_all(after[steps[index].to], onward)
-  require every junction in 0..before.size { matches_all(after[junction], before[junction]) }
+  require every junction in steps[index].from..before.size {
+    matches_all(after[junction], before[junction])
+  }
+
   claim matches_route(room, steps, after, index + 1, route)
 
   step = steps[index]
