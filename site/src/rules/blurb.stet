@@ -32,6 +32,12 @@ spec fn are_nested_or_apart(a: Span, b: Span) -> Bool {
 pub fn Blurb.new(text: Str, phrases: [Phrase] = [], mends_articles: Bool = true) -> Blurb {
   claim result.text == text and result.mends_articles == mends_articles
 
+  // No phrase is made up, and none is left out that could have been marked.
+  claim every phrase in result.phrases { phrases.has(phrase) }
+  claim every phrase in phrases {
+    result.phrases.has(phrase) or not result.can_mark(phrase.span)
+  }
+
   var blurb = Blurb { text, words: words.split(text), phrases: [], mends_articles }
   for phrase in phrases { _ = blurb.mark(phrase) }
   blurb
@@ -46,6 +52,9 @@ pub fn Blurb.can_mark(self, span: Span) -> Bool {
 pub fn Blurb.mark(edit self, phrase: Phrase) -> Bool {
   claim result == (old self).can_mark(phrase.span)
   claim if result { @phrases.has(phrase) } else { identical(self, old self) }
+  claim every other: Phrase {
+    other == phrase or @phrases.has(other) == (old @phrases).has(other)
+  }
 
   span = phrase.span
   if not @can_mark(span) { return false }
@@ -56,11 +65,17 @@ pub fn Blurb.mark(edit self, phrase: Phrase) -> Bool {
 
 // The phrases inside it stay marked.
 pub fn Blurb.unmark(edit self, span: Span) {
+  claim every phrase: Phrase {
+    @phrases.has(phrase) == ((old @phrases).has(phrase) and phrase.span != span)
+  }
+
   if @phrases.find_where(it => it.span == span) is some(index) { _ = @phrases.remove(index) }
 }
 
 // Replaces the phrase that has the same words.
 pub fn Blurb.revise(edit self, phrase: Phrase) {
+  claim @phrases == (old @phrases).map(it => if it.span == phrase.span { phrase } else { it })
+
   if @phrases.find_where(it => it.span == phrase.span) is some(index) { @phrases[index] = phrase }
 }
 

@@ -20,6 +20,10 @@ pub fn Program.label(self) -> Text {
 
 pub fn Program.blurb(self) -> Blurb {
   claim result.text == @text and result.mends_articles == @mends_articles
+  claim every phrase in result.phrases { @phrases.has(phrase) }
+  claim every phrase in @phrases {
+    result.phrases.has(phrase) or not result.can_mark(phrase.span)
+  }
 
   Blurb(@text, @phrases, @mends_articles)
 }

@@ -15,6 +15,7 @@ live saved =
   storage.slot("workspace", samples.first_workspace(), on.outside_change: hear_other_tab())
 
 var history = undo.History<Workspace>.new(max_steps: 200)
+
 // The work as this tab last saved it, which is what its history leads up to.
 var latest: Workspace? = none
 var last_change: (Burst, Moment)? = none
