@@ -481,6 +481,12 @@ test "each guess has the limit that README.md gives, and can be overruled as it 
   expect cut("Twelve [young], eager cooks") == "Twelve, eager cooks"
   expect cut("Twelve [young], eager cooks", :absent) == "Twelve eager cooks"
 
+  expect cut("Mara [Voss, a spy], returns") == "Mara, returns"
+  expect cut("Mara [Voss, a spy], returns", :absent) == "Mara returns"
+
+  expect cut("an [epic] 1890s tale") == "a 1890s tale"
+  expect cut("Li An [soon] returns") == "Li A returns"
+  expect cut("Li An [soon] returns", mends_articles: false) == "Li An returns"
   expect cut("An [old] LAPD cop") == "A LAPD cop"
   expect cut("An [old] LAPD cop", mends_articles: false) == "An LAPD cop"
   expect cut("Rogue: A [true] epic") == "Rogue: A epic"
@@ -488,8 +494,11 @@ test "each guess has the limit that README.md gives, and can be overruled as it 
   expect cut("Rogue: [A true|An] epic") == "Rogue: An epic"
 
   expect cut("She meets [Amb.] Tom Lee") == "She meets. Tom Lee"
+  expect cut("She meets [Ambassador|Amb.] Tom Lee") == "She meets Amb. Tom Lee"
   expect cut("She lives on Sunset [Boulevard|Blvd.] with Tom")
     == "She lives on Sunset Blvd. with Tom"
+  expect cut("She runs [far]. de Niro follows") == "She runs de Niro follows"
+  expect cut("She runs [far]. de Niro follows", :period) == "She runs. De Niro follows"
   expect cut("Why [now]? he asks") == "Why he asks"
   expect cut("[Why now|Why?]? he asks") == "Why? he asks"
 }
