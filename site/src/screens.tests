@@ -26,6 +26,27 @@ test "more lines aren't offered for a word that's too wide" {
   expect tab.texts(css(".remedies button")) == ["420 px"]
 }
 
+test "a wording's opening mark takes room in the box" {
+  set_time_limit(120s)
+  tab = start_with("She wants one thing, and that is revenge.")
+  select(tab, "and that is revenge")
+  tab.click("Give a shorter wording")
+  tab.type("Wording 1", ": revenge")
+  tab.click("Set up Tile")
+  for (field, value) in [("Lines", "1"), ("Width (px)", "406")] {
+    tab.type(field, value)
+    tab.press("enter")
+  }
+
+  expect lines_on(tab, "Tile") == ["She wants one thing: revenge."]
+  expect tab.texts(css(".worth")) == ["29 points"]
+
+  tab.type("Width (px)", "405")
+  tab.press("enter")
+  expect tab.texts(css(".ink-amber .report")) == ["The required text doesn't fit."]
+  expect tab.texts(css(".ink-amber .remedies button")) == ["2 lines", "406 px"]
+}
+
 test "a screen that's left with no words says so" {
   tab = start_with("x".repeat(30))
   select(tab, "x")

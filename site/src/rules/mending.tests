@@ -243,6 +243,41 @@ test "at the end of a sentence, any wording leaves it one closing mark" {
   }
 }
 
+test "a wording's opening mark is shown at the join ahead of it" {
+  for mara in ["Mara", "Mara,"] {
+    expect cut("{mara} [who was a detective|, an ex-cop,] returns.") == "Mara, an ex-cop, returns."
+    expect cut("{mara} [who was a detective|—an ex-cop—] returns.") == "Mara—an ex-cop—returns."
+    expect cut("{mara} [who was a detective|— an ex-cop —] returns.")
+      == "Mara — an ex-cop — returns."
+  }
+
+  expect cut("She wants one thing [and that is revenge|: revenge].")
+    == "She wants one thing: revenge."
+  expect cut("She meets Sam Cole Jr. [who is a spy|, a spy].") == "She meets Sam Cole Jr., a spy."
+}
+
+test "only Period overrules a wording's opening mark" {
+  blurb = parse("She runs [3 far] [3 and he follows|; he follows].")
+  expect Comma.all.map(comma => shortest(with_comma(blurb, blurb.phrases[0], comma))) == [
+    "She runs; he follows.",
+    "She runs; he follows.",
+    "She runs; he follows.",
+    "She runs. He follows.",
+  ]
+}
+
+test "a wording's opening mark doesn't begin a sentence or a bracket" {
+  expect cut("She runs. [But he follows her|, he follows].") == "She runs. He follows."
+  expect cut("She sees Mara ([who was a detective|, an ex-cop]) again.")
+    == "She sees Mara (an ex-cop) again."
+}
+
+test "a wording keeps the ellipsis that it begins with, but not the period" {
+  expect cut("She locks the door [and waits for the morning|…and waits].")
+    == "She locks the door …and waits."
+  expect cut("She runs [and he follows|. he follows].") == "She runs he follows."
+}
+
 test "the writer can overrule the comma" {
   marked = parse("When Mara, [3 a spy], Tom and I [3 all] meet.")
   blurb = Blurb(marked.text, [
