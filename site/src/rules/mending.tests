@@ -278,6 +278,114 @@ test "a wording keeps the ellipsis that it begins with, but not the period" {
   expect cut("She runs [and he follows|. he follows].") == "She runs he follows."
 }
 
+// Each is as it's typed at the start of a wording, and as it's shown between two words.
+const opening_marks: List<(Text, Text)> = [
+  (", ", ", "), (",", ", "), (" , ", ", "), ("; ", "; "), (":", ": "), ("—", "—"), ("— ", " — "),
+  (" —", " — "), ("--", "--"), ("-- ", " -- "), ("---", "---"), ("–", "–"), ("– ", " – "),
+  ("- ", " - "),
+]
+
+test "any opening mark replaces any pause, and the word before keeps what's its own" {
+  (typed, shown) = opening_marks[each(0..opening_marks.size)]
+  for (last, kept) in [
+    ("Ana", "Ana"),
+    ("Al Jr.", "Al Jr."),
+    ("Yahoo!", "Yahoo!"),
+    ("“Why?”", "“Why?”"),
+    ("(Ana)", "(Ana)"),
+    ("“Ana [Ruiz]”", "“Ana”"),
+    ("[Los Angeles|L.A.]", "L.A."),
+    ("[Ana Ruiz|Ana,]", "Ana"),
+    ("[a quiz|Jeopardy!—]", "Jeopardy!"),
+  ] {
+    for gap in [" ", ", ", "; ", ": ", "—", " – ", " [too] ", ", [too], ", " [too]: "] {
+      for comma in [Comma.automatic, :present, :absent] {
+        marked = parse("See {last}{gap}[who spies|{typed}a “spy”].".replace("[", "[3 "))
+        blurb = Blurb(marked.text, marked.phrases.map(it => Phrase { ..it, comma }))
+        expect shortest(blurb) == "See {kept}{shown}a “spy”."
+      }
+    }
+  }
+}
+
+test "where an opening mark is left out, the version is just as it would be without it" {
+  (typed, _) = opening_marks[each(0..opening_marks.size)]
+  for frame in [
+    "#.",
+    "[Soon], #.",
+    "Go. #.",
+    "go. [soon] #.",
+    "Go [far]? [Soon] #.",
+    "“Go!” #.",
+    "Go. — #.",
+    "Go [far]. — #.",
+    "See (#) too.",
+    "See, “#” too.",
+    "See a ([the] #) too.",
+    "See \"Ana\" '#' too.",
+  ] {
+    for comma in Comma.all {
+      expect cut(frame.replace("#", "[Ann Lee|{typed}elk]"), comma)
+        == cut(frame.replace("#", "[Ann Lee|elk]"), comma)
+    }
+  }
+
+  expect cut("Go [far], [then go|{typed}on].", :period) == "Go. On."
+  expect cut("Go [far off|far] [then go|{typed}on].", :period) == "Go far. On."
+}
+
+test "an opening mark is shown inside a bracket, and ahead of the wording's own" {
+  (typed, shown) = opening_marks[each(0..opening_marks.size)]
+  expect cut("See (Ana [who spies|{typed}a spy]) go.") == "See (Ana{shown}a spy) go."
+  expect cut("See it [which is “Jaws”|{typed}“Jaws”].") == "See it{shown}“Jaws”."
+  expect cut("See it [(the film) now|{typed}now].") == "See it{shown}now."
+}
+
+test "a dash that ends a wording has a space on both sides, or on neither" {
+  (typed, shown) = each(
+    ("—", "—"),
+    (" —", " — "),
+    ("— ", " — "),
+    ("--", "--"),
+    (" -- ", " -- "),
+    ("–", "–"),
+    (" –", " – "),
+    (" -", " - "),
+  )
+  for last in ["a spy", "Al Jr.", "Yahoo!", "“a spy”", "“love”?"] {
+    for gap in [" ", ", ", "—", " — ", " [too] "] {
+      expect cut("See [Ana|{last}{typed}]{gap}then go.") == "See {last}{shown}then go."
+    }
+
+    expect cut("See [Ana|{last}{typed}]. Go.") == cut("See [Ana|{last}]. Go.")
+  }
+}
+
+test "an en dash that touches a digit is the number's" {
+  expect cut("It falls to [five below|–5] in [every year since|1990–] too.")
+    == "It falls to –5 in 1990– too."
+}
+
+test "an opening ellipsis is shown as it was typed wherever its wording is, and ends nothing" {
+  ellipsis = each("…", "...", "… ", "... ", "....")
+  for (wording, begun) in [
+    ("#and on", "#And on"),
+    ("#45 more", "#45 more"),
+    ("#“and” on", "#“And” on"),
+    ("“#and on”", "“#And on”"),
+  ] {
+    (lower, upper) = (wording.replace("#", ellipsis), begun.replace("#", ellipsis))
+    for ahead in ["Go ", "Go, ", "Go—", "Go Jr. "] {
+      expect cut("{ahead}[so far|{lower}] now.") == "{ahead}{lower} now."
+    }
+
+    expect cut("Go ([so far|{lower}]) now.") == "Go ({lower}) now."
+    expect cut("Go [so far|; {lower}] now.") == "Go; {lower} now."
+    expect cut("[So far|{lower}] now.") == "{upper} now."
+    expect cut("Go. [So far|{lower}] now.") == "Go. {upper} now."
+  }
+}
+
 test "the writer can overrule the comma" {
   marked = parse("When Mara, [3 a spy], Tom and I [3 all] meet.")
   blurb = Blurb(marked.text, [

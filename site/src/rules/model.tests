@@ -13,11 +13,22 @@ const word_count = 10
 const vocabulary: List<Text> = ["a", "an", "old", "elk", "wild", "swim", "ill", "mime"]
 const marks: List<Text> = ["", "", "", "", ",", ";", ".", "?"]
 const wordings: List<Text> = ["imp", "a", "mild ewe", "see an", "immemorial mammoths"]
+const openings: List<Text> = [", ", ";", " : ", "—", "— ", "…", "... ", ". ", "?"]
+const closings: List<Text> = ["", "", "", "—", " —"]
 const points_by_stars = [0, 10, 20, 40, 80, 160]
 
 data TypedWord { letters: Text, mark: Text }
 
-data Marked { from: Int, to: Int, stars: Int, is_optional: Bool, wordings: List<Text>, join: Comma }
+data TypedWording { opening: Text, words: Text, closing: Text }
+
+data Marked {
+  from: Int,
+  to: Int,
+  stars: Int,
+  is_optional: Bool,
+  wordings: List<TypedWording>,
+  join: Comma,
+}
 
 data Description {
   words: List<TypedWord>,
@@ -26,8 +37,18 @@ data Description {
   mends_articles: Bool,
 }
 
-// A word of a version, which stands for the typed words from `from` up to `to`.
-data Said { letters: Text, from: Int, to: Int, wording_of: Marked? }
+// A word of a version, which stands for the typed words from `from` up to `to`. A wording's first
+// word has its `opening`, and its last has its `closing`.
+data Said {
+  letters: Text,
+  from: Int,
+  to: Int,
+  wording_of: Marked?,
+  opening: Text = "",
+  closing: Text = "",
+}
+
+fn TypedWording.text(self) -> Text { @opening + @words + @closing }
 
 fn capital(word: Str) -> Text { word[..1].upper_ascii() + word[1..] }
 
@@ -85,7 +106,10 @@ fn Description.points(self, choices: [Choice]) -> Int {
     length = as_typed(@words[phrase.from..phrase.to]).size - @words[phrase.to - 1].mark.size
     total += match choices[index] {
       :keep => full
-      :shorten(it) => min(full * (length + phrase.wordings[it].size) / (2 * length), full - 1)
+      :shorten(it) => {
+        shorter = phrase.wordings[it].text().trim().char_count()
+        min(full * (length + shorter) / (2 * length), full - 1)
+      }
       :drop => 0
     }
   }
@@ -111,10 +135,14 @@ fn Description.say(self, choices: [Choice]) -> List<Said> {
       continue
     }
 
-    if choice is :shorten(wording) {
-      for letters in phrase.wordings[wording].words() {
+    if choice is :shorten(index) {
+      (wording, first) = (phrase.wordings[index], said.size)
+      for letters in wording.words.words() {
         said.push(Said { letters, from, to: phrase.to, wording_of: phrase })
       }
+
+      said[first].opening = wording.opening
+      said[said.size - 1].closing = wording.closing
     }
 
     from = phrase.to
@@ -123,8 +151,9 @@ fn Description.say(self, choices: [Choice]) -> List<Said> {
   said
 }
 
-// The mark that stands after `left`, where the version goes on from the typed word at `next`.
-fn Description.mark_at_join(self, choices: [Choice], left: Said, next: Int) -> Text {
+// The mark that stands between two words. `right` is none at the end of the version.
+fn Description.mark_at_join(self, choices: [Choice], left: Said, right: Said?) -> Text {
+  (next, opening) = (right?.from else @words.size, right?.opening else "")
   var typed: List<Text> = [@words[left.to - 1].mark], place = left.to
   var join = left.wording_of?.join else Comma.automatic
   while place < next and @cut_at(choices, place) is some((dropped, _)) {
@@ -136,8 +165,11 @@ fn Description.mark_at_join(self, choices: [Choice], left: Said, next: Int) -> T
   if typed.first_where(mark => mark is "." | "?") is some(ending) { return ending }
   if join == :period { return "." }
   if next == @words.size { return "" }
+  if opening == "— " { return " —" }
+  if opening.trim() is "," | ";" | ":" | "—" { return opening.trim() }
   if join == :present { return "," }
   if typed.has(";") { return ";" }
+  if left.closing != "" { return left.closing }
   if join == :automatic and typed.has(",") { "," } else { "" }
 }
 
@@ -152,26 +184,31 @@ fn Description.show(self, choices: [Choice]) -> List<Text> {
     if word.wording_of is none and next?.wording_of is none and next_place == word.to {
       mark = @words[word.from].mark
     } else if next_place >= word.to {
-      mark = @mark_at_join(choices, word, next_place)
+      mark = @mark_at_join(choices, word, next)
       if @mends_articles and is_article(letters) and mark == "" and next is some(noun) {
         letters = letters[..1] + if "aeiouAEIOU".has(noun.letters[0]) { "n" } else { "" }
       }
     }
 
     if begins_sentence and @has_capitals { letters = capital(letters) }
-    shown.push(letters + mark)
+    ellipsis = if word.opening is "…" | "... " { word.opening } else { "" }
+    shown.push(ellipsis + letters + mark)
     begins_sentence = mark is "." | "?"
   }
 
   shown
 }
 
+fn joined(line: Str, word: Str) -> Text {
+  if line.ends_with("—") and not line.ends_with(" —") { line + word } else { "{line} {word}" }
+}
+
 fn wrapped(words: [Text], room: Room) -> List<Text>? {
   var lines = List<Text>()
   for word in words {
     if width_of(word) > room.width { return none }
-    if lines.last() is some(line) and width_of("{line} {word}") <= room.width {
-      lines[lines.size - 1] += " {word}"
+    if lines.last() is some(line) and width_of(joined(line, word)) <= room.width {
+      lines[lines.size - 1] = joined(line, word)
     } else {
       lines.push(word)
     }
@@ -195,6 +232,14 @@ fn random_words(has_capitals: Bool) -> List<TypedWord> {
   words
 }
 
+fn random_wording() -> TypedWording {
+  TypedWording {
+    opening: if Sim.below(2) == 0 { "" } else { openings[Sim.below(openings.size)] },
+    words: wordings[Sim.below(wordings.size)],
+    closing: closings[Sim.below(closings.size)],
+  }
+}
+
 fn random_phrase(words: [TypedWord]) -> Marked {
   from = Sim.below(word_count)
   to = min(from + 1 + Sim.below(4), word_count)
@@ -206,7 +251,7 @@ fn random_phrase(words: [TypedWord]) -> Marked {
     to,
     stars: 1 + Sim.below(5),
     is_optional,
-    wordings: List.filled_by(Sim.below(3), _ => wordings[Sim.below(wordings.size)]),
+    wordings: List.filled_by(Sim.below(3), _ => random_wording()),
     join: joins[Sim.below(joins.size)],
   }
 }
@@ -232,7 +277,7 @@ fn Description.galley(self) -> Galley {
   phrases = @phrases.map(it => Phrase {
     span: Span { from: it.from, to: it.to },
     is_optional: it.is_optional,
-    wordings: it.wordings,
+    wordings: it.wordings.map(wording => wording.text()),
     importance: Importance.all[it.stars - 1],
     comma: it.join,
   })
