@@ -2,6 +2,7 @@
 import ./blurb { Blurb }
 import ./pairs { Pair }
 import ./phrase { Choice, Phrase, Span, has_words }
+import ./wording { Mark, Wording }
 import ./words { Pause, Word }
 
 part proofs/saying
@@ -12,6 +13,10 @@ pub data Token {
   word: Word,
   span: Span,
   is_original: Bool,
+  // A wording's first word has the comma, semicolon, colon or dash that the wording began with.
+  opening_mark: Mark? = none,
+  // Whether what's ahead of that word has an ellipsis, and so is shown as it was typed.
+  has_ellipsis: Bool = false,
   // What follows the last letters of a wording such as "Ep." or "“Yahoo!”". It makes no pause.
   tail: Text = "",
   // The pause between the last word of a wording and the one before it, if it has more than one.
@@ -180,7 +185,8 @@ pub fn reworded(blurb: Blurb, phrase: Phrase, wording: Size) -> List<Token> {
     == (blurb.words.get(phrase.span.to - 1)?.pause == :stop)
 
   // It has the wording's words, and no marks but the wording's and those that followed the phrase.
-  spec typed = words.split(phrase.wordings[wording])
+  spec parted = Wording(phrase.wordings[wording])
+  spec typed = words.split(parted.body)
   spec replaced = blurb.words[phrase.span.to - 1]
   claim result.size == typed.size and every index, token in result {
     token.word.letters == typed[index].letters
@@ -189,12 +195,16 @@ pub fn reworded(blurb: Blurb, phrase: Phrase, wording: Size) -> List<Token> {
         or token.word.own_mark == typed[index].own_mark
         or (replaced.pause == :unbroken and token.word.own_mark == replaced.own_mark))
       and (has_marks_of(token.word, typed[index])
-        or (index == typed.size - 1 and has_marks_of(token.word, replaced)))
+        or (index == typed.size - 1 and has_marks_of(token.word, replaced))
+        or (index == typed.size - 1
+          and parted.closing_dash is some(dash)
+          and has_marks_of(token.word, dash.after(replaced))))
   }
 
   (first, last) = (blurb.words[phrase.span.from], blurb.words[phrase.span.to - 1])
   around = first.pairs.filter(pair => last.pairs.has(pair))
-  var tokens = words.split(phrase.wordings[wording]).map(word => Token {
+  shorter = Wording(phrase.wordings[wording])
+  var tokens = words.split(shorter.body).map(word => Token {
     word: Word {
       ..word,
       pairs: around + word.pairs.map(it => Pair { ..it, wording_at: phrase.span.from }),
@@ -203,6 +213,8 @@ pub fn reworded(blurb: Blurb, phrase: Phrase, wording: Size) -> List<Token> {
     is_original: false,
   })
 
+  tokens[0].opening_mark = shorter.opening
+  tokens[0].has_ellipsis = shorter.has_opening_ellipsis()
   pause_ahead = tokens.get(tokens.size - 2)?.word.pause
   edit ending = tokens[tokens.size - 1]
   ending.pause_ahead = pause_ahead
@@ -214,7 +226,9 @@ pub fn reworded(blurb: Blurb, phrase: Phrase, wording: Size) -> List<Token> {
     ending.word.own_mark = if last.pause == :unbroken { last.own_mark } else { "" }
   }
 
-  if has_own_mark or Int(ending.word.pause) < Int(last.pause) {
+  if shorter.closing_dash is some(dash) and Int(last.pause) <= Int(Pause.dash) {
+    ending.word = dash.after(ending.word)
+  } else if has_own_mark or Int(ending.word.pause) < Int(last.pause) {
     ending.word.pause = last.pause
     ending.word.mark = last.mark
     ending.word.after = last.after

@@ -5,6 +5,7 @@ import ./choosing { Token }
 import ./english
 import ./mending { Closing, Opening }
 import ./phrase { Comma, Phrase }
+import ./wording { Mark }
 import ./words { Word }
 
 // The phrase lies between two places, and isn't just part of another that does.
@@ -100,10 +101,26 @@ pub spec fn are_openers(marks: [u8]) -> Bool {
 
 pub spec fn is_in_closer(byte: u8) -> Bool { ")]”’»\"'".bytes.has(byte) }
 
-// Beyond what was typed at the join, these have only a comma and closing brackets or quotes.
+// One of the description's brackets or quotations opens at the join.
+pub spec fn opens_a_pair(left: Token, right: Token) -> Bool {
+  any pair in right.word.pairs { pair.wording_at is none and not left.word.pairs.has(pair) }
+}
+
+// The mark that the wording on the right begins with, unless it would come straight after an
+// opener.
+pub spec fn offered_mark(left: Token, right: Token?) -> Mark? {
+  next = try right
+  if opens_a_pair(left, next) { none } else { next.opening_mark }
+}
+
+// Beyond what was typed at the join, or at the start of the wording after it, these have only a
+// comma and closing brackets or quotes.
 spec fn adds_no_ending(blurb: Blurb, left: Token, right: Token?, marks: [u8]) -> Bool {
   every byte in marks {
-    was_typed_at(blurb, left, right, byte) or byte == ',' or is_in_closer(byte)
+    was_typed_at(blurb, left, right, byte)
+      or (offered_mark(left, right) is some(mark) and mark.text().bytes.has(byte))
+      or byte == ','
+      or is_in_closer(byte)
   }
 }
 
@@ -137,7 +154,9 @@ pub spec fn closes_rightly(blurb: Blurb, left: Token, right: Token?, closing: Cl
 
 pub spec fn opens_rightly(blurb: Blurb, left: Token?, right: Token, opening: Opening) -> Bool {
   opaque
-  if opening.marks != right.word.before and not are_openers(opening.marks) { return false }
+  ellipsis = if right.has_ellipsis { right.word.before } else { "" }
+  openers = opening.marks.strip_suffix(ellipsis) else return false
+  if opening.marks != right.word.before and not are_openers(openers) { return false }
   previous = left else return true
   if runs_on(blurb, previous, right) { return not opening.needs_capital }
   not takes_period(blurb, previous, right) or opening.needs_capital == uses_capitals(blurb)

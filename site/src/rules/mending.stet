@@ -7,7 +7,7 @@ import ./joins {
   closes_rightly, ends_sentence, ends_with_mark, has_typed_ending, is_in_closer, opens_rightly,
 }
 import ./pairs { Pair }
-import ./pauses { mark_of_quotation, surviving_pause, writers_period }
+import ./pauses { mark_of_quotation, shown_pause, surviving_pause, writers_period }
 import ./words { can_end_sentence }
 
 part proofs/neighbors
@@ -133,7 +133,7 @@ pub fn opening_of(blurb: Blurb, left: read Token?, token: Token) -> Opening {
   claim opens_rightly(blurb, left, token, result)
 
   if is_intact(blurb, left, token) { return Opening { marks: token.word.before } }
-  marks = openers_before(token, left)
+  marks = openers_before(token, left) + if token.has_ellipsis { token.word.before } else { "" }
   if left is some(previous) {
     donor = surviving_pause(blurb, previous, token)
     if donor == writers_period {
@@ -170,7 +170,7 @@ pub fn closing_of(blurb: Blurb, opening: Opening, token: Token, right: read Toke
   closers = closers_after(token, right)
   var own_mark = token.tail + undoubled(word.letters + token.tail, word.own_mark)
   own_mark += undoubled(word.letters + own_mark, mark_of_quotation(blurb, token, right))
-  donor = surviving_pause(blurb, token, right) else {
+  donor = shown_pause(blurb, token, right) else {
     takes_an = article_before(blurb, opening, token, right)
     return Closing { marks: own_mark + closers, takes_an }
   }
@@ -190,11 +190,14 @@ pub fn closing_of(blurb: Blurb, opening: Opening, token: Token, right: read Toke
   Closing { marks: own_mark + marks, is_spaced: donor.is_spaced or donor.pause != :dash }
 }
 
+// A wording's own brackets open along with its ellipsis, which leaves just the description's.
 fn openers_before(token: Token, left: read Token?) -> Text {
   claim joins.are_openers(result)
 
+  unopened =
+    pairs_only_of(token, left).filter(pair => not token.has_ellipsis or pair.wording_at is none)
   var openers = ""
-  for pair in pairs_only_of(token, left) { openers.push_char(pair.opener) }
+  for pair in unopened { openers.push_char(pair.opener) }
   openers
 }
 

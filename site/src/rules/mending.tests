@@ -309,7 +309,7 @@ test "any opening mark replaces any pause, and the word before keeps what's its 
 }
 
 test "where an opening mark is left out, the version is just as it would be without it" {
-  (typed, _) = opening_marks[each(0..opening_marks.size)]
+  (typed, shown) = opening_marks[each(0..opening_marks.size)]
   for frame in [
     "#.",
     "[Soon], #.",
@@ -325,8 +325,10 @@ test "where an opening mark is left out, the version is just as it would be with
     "See \"Ana\" '#' too.",
   ] {
     for comma in Comma.all {
+      // Comma takes away the period that's ahead of a dash, so that no sentence starts there.
+      is_shown = comma == :present and frame == "Go [far]. — #."
       expect cut(frame.replace("#", "[Ann Lee|{typed}elk]"), comma)
-        == cut(frame.replace("#", "[Ann Lee|elk]"), comma)
+        == if is_shown { "Go{shown}elk." } else { cut(frame.replace("#", "[Ann Lee|elk]"), comma) }
     }
   }
 

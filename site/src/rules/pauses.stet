@@ -52,6 +52,18 @@ pub fn surviving_pause(blurb: Blurb, left: Token, right: read Token?) -> Word? {
   }
 }
 
+// A wording's opening mark takes the place of the pause ahead of it, unless it would then begin a
+// sentence, a bracket or a quotation.
+pub fn shown_pause(blurb: Blurb, left: Token, right: read Token?) -> Word? {
+  survivor = surviving_pause(blurb, left, right)
+  next = right else return survivor
+  mark = next.opening_mark else return survivor
+  has_ended = survivor is some(word) and (word.pause == :stop or word.ends_before_dash())
+  has_opened =
+    next.word.pairs.any(pair => pair.wording_at is none and not left.word.pairs.has(pair))
+  if has_ended or has_opened { survivor } else { mark.after(left.word) }
+}
+
 // The "?" of "“Why [now]?” he asks" is the quotation's, and outlasts the word that it follows.
 pub fn mark_of_quotation(blurb: Blurb, left: Token, right: read Token?) -> Text {
   claim every byte in result.bytes { was_typed_at(blurb, left, right, byte) }

@@ -1,5 +1,6 @@
 // A phrase is a run of whole words that a version may leave out, or say more briefly.
 import json { Json }
+import ./wording { Wording }
 import ./words
 
 // The words from `from` up to, but not including, `to`.
@@ -64,7 +65,7 @@ pub spec fn Phrase.offers(self, choice: Choice) -> Bool {
 }
 
 // A wording that's still blank isn't offered, or it would drop a phrase that isn't optional.
-pub fn has_words(wording: Str) -> Bool { not words.split(wording).is_empty() }
+pub fn has_words(typed: Str) -> Bool { not words.split(Wording(typed).body).is_empty() }
 
 pub fn Phrase.choices(self) -> List<Choice> {
   claim every choice: Choice { result.has(choice) == @offers(choice) }

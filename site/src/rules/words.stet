@@ -153,7 +153,7 @@ fn without_lone_dashes(text: Str, places: [(Int, Int)]) -> List<(Int, Int)> {
 }
 
 // A no-break space isn't one of these, since it's typed to hold two words together.
-fn is_space(char: Char) -> Bool { char is ' ' | '\t' | '\n' | '\r' | '\u{2009}' | '\u{3000}' }
+pub fn is_space(char: Char) -> Bool { char is ' ' | '\t' | '\n' | '\r' | '\u{2009}' | '\u{3000}' }
 
 fn parts_words(char: Char) -> Bool { is_space(char) or char is '—' | '…' }
 
@@ -210,7 +210,7 @@ fn without_enclosers(punctuation: Str) -> Text {
 
 pub fn can_end_sentence(char: Char) -> Bool { char is '.' | '!' | '?' | '…' }
 
-fn is_encloser(char: Char) -> Bool {
+pub fn is_encloser(char: Char) -> Bool {
   char is '(' | ')' | '[' | ']' | '“' | '”' | '‘' | '’' | '«' | '»' | '"' | '\''
 }
 
@@ -264,6 +264,11 @@ fn Word.reclaim_mark(edit self, next: Str) {
 
   @own_mark = copy @mark[..size]
   @mark = copy @mark[size..]
+}
+
+// Whether a sentence ends ahead of the dash that follows the word, as in "She runs. — The Times".
+pub fn Word.ends_before_dash(self) -> Bool {
+  @pause == :dash and @mark.first_chars(1).char_list().any(can_end_sentence)
 }
 
 // The first of two endings is the word's, as in "Jeopardy!." and "(on Sunset Blvd.)?".

@@ -1,0 +1,66 @@
+// Parts a shorter wording from the marks at its ends, which join it to the words round it.
+import unicode
+import ./words { Pause, Word, is_encloser, is_space }
+
+// The first that matches is the one that was typed, so longer runs of hyphens come first.
+pub table Sign  | text: Str | pause: Pause {
+  comma         | ","       | :comma
+  semicolon     | ";"       | :semicolon
+  colon         | ":"       | :colon
+  em_dash       | "—"       | :dash
+  en_dash       | "–"       | :dash
+  triple_hyphen | "---"     | :dash
+  double_hyphen | "--"      | :dash
+  hyphen        | "-"       | :dash
+}
+
+// `is_spaced` says that the wording has a space beside it, which only matters for a dash.
+pub data Mark { sign: Sign, is_spaced: Bool }
+
+pub data Wording { opening: Mark?, body: Str, closing_dash: Mark? }
+
+pub fn Wording.new(typed: Str) -> Wording {
+  (opening, rest) = cut_opening(typed)
+  (body, closing_dash) = cut_closing_dash(rest)
+  Wording { opening, body, closing_dash }
+}
+
+fn cut_opening(typed: Str) -> (Mark?, Str) {
+  (spaces, text) = unicode.split_prefix_where(typed, is_space)
+  sign = Sign.all.first_where(it => text.starts_with(it.text)) else return (none, typed)
+  rest = text[sign.text.size..]
+  mark = mark_beside(rest.char_list().first(), sign, spaces) else return (none, typed)
+  (mark, rest)
+}
+
+fn cut_closing_dash(typed: Str) -> (Str, Mark?) {
+  (text, spaces) = unicode.split_suffix_where(typed, is_space)
+  dashes = Sign.all.filter(it => it.pause == :dash)
+  sign = dashes.first_where(it => text.ends_with(it.text)) else return (typed, none)
+  rest = text[..text.size - sign.text.size]
+  mark = mark_beside(rest.char_list().last(), sign, spaces) else return (typed, none)
+  (rest, mark)
+}
+
+// Returns none if the sign is part of the word that it touches, as in "pre-" and "–5".
+fn mark_beside(neighbor: Char?, sign: Sign, outer_spaces: Str) -> Mark? {
+  is_apart = neighbor is some(char) and is_space(char)
+  if sign == :hyphen and not is_apart { return none }
+  if sign == :en_dash and neighbor is some('0'..='9') { return none }
+  Mark { sign, is_spaced: is_apart or outer_spaces != "" }
+}
+
+// A quotation may begin with one too, as in "“…and waits”".
+pub fn Wording.has_opening_ellipsis(self) -> Bool {
+  rest = unicode.split_prefix_where(@body, char => is_space(char) or is_encloser(char)).1
+  rest.starts_with("…") or rest.starts_with("...")
+}
+
+pub fn Mark.text(self) -> Text {
+  if @sign.pause == :dash and @is_spaced { " {@sign.text}" } else { @sign.text }
+}
+
+// The word, with this mark in place of the pause that it had.
+pub fn Mark.after(self, take word: Word) -> Word {
+  Word { ..word, after: @text(), mark: @text(), pause: @sign.pause, is_spaced: @is_spaced }
+}
