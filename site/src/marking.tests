@@ -85,6 +85,22 @@ test "a shorter wording is used once it has words, and only where it's needed" {
   expect lines_on(tab, "Tile") == []
 }
 
+test "a wording that begins with a period has a warning under its own field" {
+  set_time_limit(120s)
+  tab = start_with("She runs and he follows.")
+  select(tab, "and he follows")
+  tab.click("Give a shorter wording")
+  tab.click("Add a shorter wording")
+  tab.type("Wording 1", ". he follows")
+  tab.type("Wording 2", ".NET")
+  warning = "A period, “!” or “?” at the start of a wording is left out."
+  expect tab.texts(css(".wordings .warning")) == [warning]
+  expect tab.texts(css(".input:first-child + .warning")) == [warning]
+
+  tab.type("Wording 1", "...and waits")
+  expect tab.texts(css(".wordings .warning")) == []
+}
+
 test "the caret picks the innermost phrase, and unmarking the outer one leaves it" {
   tab = open_tab("/")
   select(tab, "retired")

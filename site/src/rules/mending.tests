@@ -1,6 +1,7 @@
 import ./notation { parse }
 import ./phrase { Choice, Comma, Phrase }
 import ./samples
+import ./wording
 
 // Every join gets the same choice of comma.
 fn cut(marked: Str, comma: Comma = :automatic, mends_articles: Bool = true) -> Text {
@@ -385,6 +386,15 @@ test "an opening ellipsis is shown as it was typed wherever its wording is, and 
     expect cut("Go [so far|; {lower}] now.") == "Go; {lower} now."
     expect cut("[So far|{lower}] now.") == "{upper} now."
     expect cut("Go. [So far|{lower}] now.") == "Go. {upper} now."
+  }
+}
+
+test "a wording is warned about just when it loses the period, ! or ? that it begins with" {
+  (ahead, marks) = (each("", " ", ", ", "—", "("), each("", ".", "..", "...", "…", "!", "?", "?!"))
+  for rest in ["NET", "45", "élan", " he goes", "“so”"] {
+    typed = ahead + marks + rest + if ahead == "(" { ")" } else { "" }
+    is_lost = not cut("Go [far away|{typed}] now").contains(marks + rest) and marks != ""
+    expect wording.Wording(typed).has_stray_ending() == is_lost
   }
 }
 

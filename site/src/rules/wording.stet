@@ -1,6 +1,6 @@
 // Parts a shorter wording from the marks at its ends, which join it to the words round it.
 import unicode
-import ./words { Pause, Word, is_encloser, is_space }
+import ./words { Pause, Word, can_end_sentence, is_encloser, is_space }
 
 // The first that matches is the one that was typed, so longer runs of hyphens come first.
 pub table Sign  | text: Str | pause: Pause {
@@ -50,10 +50,21 @@ fn mark_beside(neighbor: Char?, sign: Sign, outer_spaces: Str) -> Mark? {
   Mark { sign, is_spaced: is_apart or outer_spaces != "" }
 }
 
-// A quotation may begin with one too, as in "“…and waits”".
 pub fn Wording.has_opening_ellipsis(self) -> Bool {
-  rest = unicode.split_prefix_where(@body, char => is_space(char) or is_encloser(char)).1
-  rest.starts_with("…") or rest.starts_with("...")
+  @beginning().starts_with("…") or @beginning().starts_with("...")
+}
+
+// Whether it begins with a period, "!" or "?" that no version shows, unlike the period of ".NET".
+pub fn Wording.has_stray_ending(self) -> Bool {
+  beginning = @beginning()
+  beginning.first_chars(1).char_list().any(can_end_sentence)
+    and not @has_opening_ellipsis()
+    and words.split(beginning).first()?.start != 0
+}
+
+// This looks inside a bracket or a quotation, as in "“…and waits”".
+fn Wording.beginning(self) -> Str {
+  unicode.split_prefix_where(@body, char => is_space(char) or is_encloser(char)).1
 }
 
 pub fn Mark.text(self) -> Text {

@@ -1,19 +1,20 @@
 // The fields for a phrase's shorter wordings.
 import icons { Icon }
 import ../rules/phrase { Phrase }
+import ../rules/wording { Wording }
 import ../state/desk
 import ../state/marking
 
 pub view Wordings(phrase: Phrase) {
   <div class="wordings">
-    for index in 0..phrase.wordings.size { <Wording phrase={phrase} index={index}/> }
+    for index in 0..phrase.wordings.size { <WordingField phrase={phrase} index={index}/> }
     <button class="small" on.click={marking.add_wording()}>
       <Icon name={icons.plus}/>"Add a shorter wording"
     </button>
   </div>
 }
 
-view Wording(phrase: Phrase, index: Size) {
+view WordingField(phrase: Phrase, index: Size) {
   wording = phrase.wordings.get(index) else return
 
   <div class="input">
@@ -37,6 +38,9 @@ view Wording(phrase: Phrase, index: Size) {
       <Icon name={icons.x}/>
     </button>
   </div>
+  if Wording(wording).has_stray_ending() {
+    <small class="warning">"A period, “!” or “?” at the start of a wording is left out."</small>
+  }
   if wording.trim().char_count() >= desk.blurb.quote(phrase.span).char_count() {
     <small class="warning">"That's no shorter than the phrase itself."</small>
   }
