@@ -201,6 +201,12 @@ pub fn reworded(blurb: Blurb, phrase: Phrase, wording: Size) -> List<Token> {
           and has_marks_of(token.word, dash.after(replaced))))
   }
 
+  claim every index, token in result {
+    token.opening_mark == (if index == 0 { parted.opening } else { none })
+      and token.has_ellipsis == (index == 0 and parted.has_opening_ellipsis())
+      and token.word.before == typed[index].before
+  }
+
   (first, last) = (blurb.words[phrase.span.from], blurb.words[phrase.span.to - 1])
   around = first.pairs.filter(pair => last.pairs.has(pair))
   shorter = Wording(phrase.wordings[wording])

@@ -64,16 +64,21 @@ pub spec fn is_chosen(blurb: Blurb, left: Token, right: Token?, choice: Comma) -
 
 // The byte is in the marks that were typed after the word on the left, or after a dropped phrase.
 pub spec fn was_typed_at(blurb: Blurb, left: Token, right: Token?, byte: u8) -> Bool {
-  left.tail.bytes.has(byte)
-    or left.word.own_mark.bytes.has(byte)
+  is_own_mark(blurb, left, right, byte)
     or left.word.mark.bytes.has(byte)
     or left.word.after.bytes.has(byte)
-    or (any place in left.span.from..(right?.span.from else blurb.words.size) {
-      ends_quotation_with(left, blurb.words.get(place), byte)
-    })
     or any phrase in blurb.phrases {
       is_dropped_at(blurb, left, right, phrase)
         and blurb.words[phrase.span.to - 1].mark.bytes.has(byte)
+    }
+}
+
+// The byte is in a mark that belongs to the word on the left, or to its quotation.
+pub spec fn is_own_mark(blurb: Blurb, left: Token, right: Token?, byte: u8) -> Bool {
+  left.tail.bytes.has(byte)
+    or left.word.own_mark.bytes.has(byte)
+    or any place in left.span.from..(right?.span.from else blurb.words.size) {
+      ends_quotation_with(left, blurb.words.get(place), byte)
     }
 }
 
@@ -102,13 +107,13 @@ pub spec fn are_openers(marks: [u8]) -> Bool {
 pub spec fn is_in_closer(byte: u8) -> Bool { ")]”’»\"'".bytes.has(byte) }
 
 // One of the description's brackets or quotations opens at the join.
-pub spec fn opens_a_pair(left: Token, right: Token) -> Bool {
+spec fn opens_a_pair(left: Token, right: Token) -> Bool {
   any pair in right.word.pairs { pair.wording_at is none and not left.word.pairs.has(pair) }
 }
 
 // The mark that the wording on the right begins with, unless it would come straight after an
 // opener.
-pub spec fn offered_mark(left: Token, right: Token?) -> Mark? {
+spec fn offered_mark(left: Token, right: Token?) -> Mark? {
   next = try right
   if opens_a_pair(left, next) { none } else { next.opening_mark }
 }
@@ -122,6 +127,30 @@ spec fn adds_no_ending(blurb: Blurb, left: Token, right: Token?, marks: [u8]) ->
       or byte == ','
       or is_in_closer(byte)
   }
+}
+
+// A sentence ended ahead of a dash, after the word on the left or after a phrase that's dropped.
+pub spec fn has_ending_before_dash(blurb: Blurb, left: Token, right: Token?) -> Bool {
+  opaque
+  left.word.ends_before_dash() or any phrase in blurb.phrases {
+    is_dropped_at(blurb, left, right, phrase) and blurb.words[phrase.span.to - 1].ends_before_dash()
+  }
+}
+
+// The wording on the right begins with a mark, and no sentence, bracket or quotation starts there.
+pub spec fn due_mark(blurb: Blurb, left: Token, right: Token?) -> Mark? {
+  is_midsentence = runs_on(blurb, left, right) and not has_ending_before_dash(blurb, left, right)
+  begins_wording = right is some(next) and not next.is_original and next.span != left.span
+  if is_midsentence and begins_wording { offered_mark(left, right) } else { none }
+}
+
+// The mark comes last, and has a space after it unless it's a dash that was typed with none. Ahead
+// of it there's no other pause, but just what's the word's own, or closes its brackets.
+spec fn shows_mark(blurb: Blurb, left: Token, right: Token?, closing: Closing, mark: Mark) -> Bool {
+  ahead = closing.marks.bytes.strip_suffix(mark.text()) else return false
+  closing.is_spaced == (mark.sign.pause != :dash or mark.is_spaced)
+    and ahead.starts_with(left.tail)
+    and every byte in ahead { is_own_mark(blurb, left, right, byte) or is_in_closer(byte) }
 }
 
 pub spec fn ends_with_mark(text: [u8]) -> Bool {
@@ -148,6 +177,11 @@ spec fn uses_capitals(blurb: Blurb) -> Bool {
 // What's shown on each side of a join keeps a sentence going, or ends it for the writer's Period.
 pub spec fn closes_rightly(blurb: Blurb, left: Token, right: Token?, closing: Closing) -> Bool {
   opaque
+  if due_mark(blurb, left, right) is some(mark)
+      and not shows_mark(blurb, left, right, closing, mark) {
+    return false
+  }
+
   if runs_on(blurb, left, right) { return adds_no_ending(blurb, left, right, closing.marks) }
   not takes_period(blurb, left, right) or shows_an_ending(left, closing)
 }

@@ -8,6 +8,7 @@ import ./joins {
 }
 import ./pairs { Pair }
 import ./pauses { mark_of_quotation, shown_pause, surviving_pause, writers_period }
+import ./wording { Mark }
 import ./words { can_end_sentence }
 
 part proofs/neighbors
@@ -218,6 +219,9 @@ fn closers_after(token: Token, right: read Token?) -> Text {
 fn undoubled(shown: Str, mark: Str) -> Text {
   claim every byte in result.bytes { mark.bytes.has(byte) }
   claim if mark == "." { ends_sentence(shown + result) }
+  claim every it: Mark {
+    if mark == it.text() { result == mark }
+  }
 
   ending = ending_of(without_closing_quotes(shown))
   (beginning, rest) = unicode.split_prefix_where(mark, can_end_sentence)

@@ -29,6 +29,10 @@ pub fn surviving_pause(blurb: Blurb, left: Token, right: read Token?) -> Word? {
     every byte in donor.mark.bytes { byte == ',' or was_typed_at(blurb, left, right, byte) }
   }
 
+  claim if result is some(donor) and donor.ends_before_dash() {
+    joins.has_ending_before_dash(blurb, left, right)
+  }
+
   dropped = phrases_between(blurb, left.span.to, right?.span.from else blurb.words.size)
 
   // Punctuation inside a phrase goes with it, so only what follows each one is in question.
@@ -55,6 +59,8 @@ pub fn surviving_pause(blurb: Blurb, left: Token, right: read Token?) -> Word? {
 // A wording's opening mark takes the place of the pause ahead of it, unless it would then begin a
 // sentence, a bracket or a quotation.
 pub fn shown_pause(blurb: Blurb, left: Token, right: read Token?) -> Word? {
+  claim if joins.due_mark(blurb, left, right) is some(mark) { result == mark.after(left.word) }
+
   survivor = surviving_pause(blurb, left, right)
   next = right else return survivor
   mark = next.opening_mark else return survivor
@@ -66,7 +72,7 @@ pub fn shown_pause(blurb: Blurb, left: Token, right: read Token?) -> Word? {
 
 // The "?" of "“Why [now]?” he asks" is the quotation's, and outlasts the word that it follows.
 pub fn mark_of_quotation(blurb: Blurb, left: Token, right: read Token?) -> Text {
-  claim every byte in result.bytes { was_typed_at(blurb, left, right, byte) }
+  claim every byte in result.bytes { joins.is_own_mark(blurb, left, right, byte) }
 
   from = if left.is_original { left.span.to } else { left.span.from }
   pair = blurb.words.get(from - 1)?.pairs.last() else return ""

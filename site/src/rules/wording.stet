@@ -26,28 +26,50 @@ pub fn Wording.new(typed: Str) -> Wording {
 }
 
 fn cut_opening(typed: Str) -> (Mark?, Str) {
-  (spaces, text) = unicode.split_prefix_where(typed, is_space)
+  // The mark is the one that the wording begins with, and no more is cut than that.
+  spec start = without_spaces_ahead(typed)
+  claim match result.0 {
+    some(mark) => start == mark.sign.text + result.1
+    none => typed == result.1
+  }
+
+  // Only a lone hyphen or an en dash can be taken for part of a word.
+  claim every sign: Sign {
+    if start.starts_with(sign.text) and sign is not :hyphen | :en_dash { result.0 is not none }
+  }
+
+  text = without_spaces_ahead(typed)
   sign = Sign.all.first_where(it => text.starts_with(it.text)) else return (none, typed)
   rest = text[sign.text.size..]
-  mark = mark_beside(rest.char_list().first(), sign, spaces) else return (none, typed)
+  mark = mark_beside(rest.char_list().first(), sign, text != typed) else return (none, typed)
   (mark, rest)
 }
 
 fn cut_closing_dash(typed: Str) -> (Str, Mark?) {
-  (text, spaces) = unicode.split_suffix_where(typed, is_space)
+  claim match result.1 {
+    some(dash) =>
+      dash.sign.pause == :dash and without_spaces_behind(typed) == result.0 + dash.sign.text
+    none => typed == result.0
+  }
+
+  text = without_spaces_behind(typed)
   dashes = Sign.all.filter(it => it.pause == :dash)
   sign = dashes.first_where(it => text.ends_with(it.text)) else return (typed, none)
   rest = text[..text.size - sign.text.size]
-  mark = mark_beside(rest.char_list().last(), sign, spaces) else return (typed, none)
+  mark = mark_beside(rest.char_list().last(), sign, text != typed) else return (typed, none)
   (rest, mark)
 }
 
+fn without_spaces_ahead(text: Str) -> Str { unicode.split_prefix_where(text, is_space).1 }
+
+fn without_spaces_behind(text: Str) -> Str { unicode.split_suffix_where(text, is_space).0 }
+
 // Returns none if the sign is part of the word that it touches, as in "pre-" and "–5".
-fn mark_beside(neighbor: Char?, sign: Sign, outer_spaces: Str) -> Mark? {
+fn mark_beside(neighbor: Char?, sign: Sign, has_outer_space: Bool) -> Mark? {
   is_apart = neighbor is some(char) and is_space(char)
   if sign == :hyphen and not is_apart { return none }
   if sign == :en_dash and neighbor is some('0'..='9') { return none }
-  Mark { sign, is_spaced: is_apart or outer_spaces != "" }
+  Mark { sign, is_spaced: is_apart or has_outer_space }
 }
 
 pub fn Wording.has_opening_ellipsis(self) -> Bool {
@@ -68,6 +90,11 @@ fn Wording.beginning(self) -> Str {
 }
 
 pub fn Mark.text(self) -> Text {
+  // It can't end a sentence.
+  claim not (result.has('.') or result.has('!') or result.has('?') or result.contains("…"))
+  claim result == @sign.text or result == " " + @sign.text
+  claim result.starts_with(" ") == (@sign.pause == :dash and @is_spaced)
+
   if @sign.pause == :dash and @is_spaced { " {@sign.text}" } else { @sign.text }
 }
 
