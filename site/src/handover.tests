@@ -1,6 +1,6 @@
 import csv
-import test_tabs { css, open_tab }
-import ./helpers { EvenRuler, lines_on, start_with }
+import test_tabs { BrowserTab, css, open_tab }
+import ./helpers { EvenRuler, lines_on, select, start_with }
 import ./state/ruler { Ruler }
 
 with test_tabs, Ruler = EvenRuler {}
@@ -19,6 +19,13 @@ Row is csv.Csv {
   text as "Text"
 }
 
+fn exported_rows(tab: BrowserTab) -> List<Row> {
+  tab.click("Export")
+  tab.click("Download all versions")
+  sheet = tab.downloads().last() else panic("it was just downloaded")
+  csv.decode<Row>(sheet.body.utf8_lossy(), ',')
+}
+
 test "a screen's version is copied without its line breaks" {
   tab = open_tab("/")
   tab.click("Copy the text of Tile")
@@ -29,9 +36,7 @@ test "the spreadsheet has each program on each screen, and says which don't fit"
   word = "x".repeat(30)
   tab = start_with(word)
   expect tab.is_disabled("Copy the text of Tile")
-  tab.click("Export")
-  tab.click("Download all versions")
-  rows = csv.decode<Row>(tab.downloads()[0].body.utf8_lossy(), ',')
+  rows = exported_rows(tab)
   expect rows.size == 9
   expect rows[..2] == [
     Row { program: "The Salt Line", screen: "Tile", width: 400, lines: 3, fits: "no", text: "" },
@@ -46,6 +51,32 @@ test "the spreadsheet has each program on each screen, and says which don't fit"
   ]
   tab.click(test_tabs.role(:tab, "The Long Dry"))
   expect rows[6].text == lines_on(tab, "Tile").join(" ")
+}
+
+test "the spreadsheet says no for a box that's left blank, and for a program with no words" {
+  set_time_limit(120s)
+  sentence = "Extraordinary adventures await."
+  tab = start_with(sentence)
+  select(tab, sentence)
+  tab.click("Make optional")
+  for (screen, width, lines) in [("Tile", "100", "1"), ("Banner", "900", "2")] {
+    tab.click("Set up {screen}")
+    for (field, value) in [("Width (px)", width), ("Lines", lines)] {
+      tab.type(field, value)
+      tab.press("enter")
+    }
+
+    tab.press("escape")
+  }
+
+  expect tab.texts(css(".report")) == ["Nothing fits, so this is blank."]
+  tab.click("New program")
+  expect tab.texts(css(".report")) == []
+
+  rows = exported_rows(tab)
+  expect rows[..2].map(it => (it.width, it.lines, it.fits, it.text))
+    == [(100, 1, "no", ""), (900, 2, "yes", sentence)]
+  expect rows[9..].map(it => (it.fits, it.text)) == [("no", ""), ("no", ""), ("no", "")]
 }
 
 test "a workspace file moves the work to another browser, where opening it can be undone" {
