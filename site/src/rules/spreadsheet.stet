@@ -30,6 +30,9 @@ fn row_for(title: Str, galley: Galley, screen: Screen) -> List<Text> {
     }
   }
 
+  // Whoever looks for the rows that say "no" finds every box that would be blank, and no others.
+  claim result[5] == if result[6] == "" { "no" } else { "yes" }
+
   version = galley.fit(screen.room())
   [
     title,
