@@ -25,22 +25,22 @@ fn row_for(title: Str, galley: Galley, screen: Screen) -> List<Text> {
   claim result.size == 7 and result[0] == title and result[1] == screen.label()
   claim if galley.fit(screen.room()) returns found {
     match found {
-      some(version) => result[5] == "yes" and result[6] == version.text()
-      none => result[5] == "no" and result[6] == ""
+      some(version) => result[6] == version.text()
+      none => result[6] == ""
     }
   }
 
   // Whoever looks for the rows that say "no" finds every box that would be blank, and no others.
   claim result[5] == if result[6] == "" { "no" } else { "yes" }
 
-  version = galley.fit(screen.room())
+  text = galley.fit(screen.room())?.text() else ""
   [
     title,
     screen.label(),
     "{screen.width}",
     "{screen.lines}",
     "{screen.type_size}",
-    if version is none { "no" } else { "yes" },
-    version?.text() else "",
+    if text.is_empty() { "no" } else { "yes" },
+    text,
   ]
 }
