@@ -83,6 +83,20 @@ test "a drag stops at the least width, and Escape puts the edge back" {
   expect tab.texts(css(".ink-rose .size")) == ["980 px × 2 lines"]
 }
 
+test "a canceled drag leaves nothing to undo, and Redo still works" {
+  tab = open_tab("/")
+  tab.press_in("Lines of Tile", "down")
+  tab.click("Undo")
+  tab.hover("Width of Banner")
+  tab.pointer_down()
+  tab.point_at(css("#box-rose"), 200.0, 10.0)
+  tab.press("escape")
+  tab.pointer_up()
+  expect tab.texts(css(".ink-rose .size")) == ["980 px × 2 lines"] and tab.is_disabled("Undo")
+  tab.click("Redo")
+  expect tab.texts(css(".ink-amber .size")) == ["400 px × 4 lines"]
+}
+
 test "the arrow keys change a box by a line" {
   tab = open_tab("/")
   tab.press_in("Lines of Tile", "down")
