@@ -1,4 +1,4 @@
-import test_tabs { css, open_tab }
+import test_tabs { BrowserTab, css, open_tab }
 import ./helpers { EvenRuler, lines_on, select, start_with }
 import ./state/ruler { Ruler }
 
@@ -95,6 +95,54 @@ test "a canceled drag leaves nothing to undo, and Redo still works" {
   expect tab.texts(css(".ink-rose .size")) == ["980 px × 2 lines"] and tab.is_disabled("Undo")
   tab.click("Redo")
   expect tab.texts(css(".ink-amber .size")) == ["400 px × 4 lines"]
+}
+
+type Canceling = escape | going_back | interrupted_touch
+
+fn drag_and_cancel(tab: BrowserTab, edge: Str, canceling: Canceling) {
+  (box, sizes) = (css("#box-rose"), tab.texts(css(".size")))
+  (handle, corner) = (tab.bounding_box(edge), tab.bounding_box(box))
+  if canceling == :interrupted_touch {
+    tab.finger_down(edge, 10.0, 10.0)
+    tab.finger_move(box, 200.0, 90.0)
+  } else {
+    tab.point_at(edge, 10.0, 10.0)
+    tab.pointer_down()
+    tab.point_at(box, 200.0, 90.0)
+  }
+
+  expect tab.texts(css(".size")) != sizes
+  match canceling {
+    :escape => tab.press("escape")
+    :going_back => tab.point_at(box, handle.x + 10.0 - corner.x, handle.y + 10.0 - corner.y)
+    :interrupted_touch => tab.cancel_touch()
+  }
+
+  if canceling != :interrupted_touch { tab.pointer_up() }
+  expect tab.texts(css(".size")) == sizes
+}
+
+test "however a drag of either edge comes to nothing, each step is still there, in order" {
+  set_time_limit(120s)
+  edge = each("Width of Banner", "Lines of Banner")
+  tab = open_tab("/")
+  for _ in 0..2 { tab.press_in("Lines of Tile", "down") }
+  tab.click("Undo")
+  for canceling in Canceling.all {
+    drag_and_cancel(tab, edge, canceling)
+    for (button, lines) in [("Undo", 3), ("Redo", 4), ("Redo", 5), ("Undo", 4)] {
+      tab.click(button)
+      expect tab.texts(css(".size"))[..2] == ["400 px × {lines} lines", "980 px × 2 lines"]
+      expect tab.is_disabled("Undo") == (lines == 3) and tab.is_disabled("Redo") == (lines == 5)
+    }
+  }
+}
+
+test "a canceled drag doesn't take away another tab's Undo" {
+  other = start_with("From the other tab.")
+  drag_and_cancel(open_tab("/"), "Width of Banner", :escape)
+  test_tabs.wait(1s)
+  expect not other.is_disabled("Undo")
 }
 
 test "the arrow keys change a box by a line" {
