@@ -101,7 +101,7 @@ type Canceling = escape | going_back | interrupted_touch
 
 fn drag_and_cancel(tab: BrowserTab, edge: Str, canceling: Canceling) {
   (box, sizes) = (css("#box-rose"), tab.texts(css(".size")))
-  (handle, corner) = (tab.bounding_box(edge), tab.bounding_box(box))
+  (handle, wall) = (tab.bounding_box(edge), tab.bounding_box(css(".wall")))
   if canceling == :interrupted_touch {
     tab.finger_down(edge, 10.0, 10.0)
     tab.finger_move(box, 200.0, 90.0)
@@ -114,7 +114,7 @@ fn drag_and_cancel(tab: BrowserTab, edge: Str, canceling: Canceling) {
   expect tab.texts(css(".size")) != sizes
   match canceling {
     :escape => tab.press("escape")
-    :going_back => tab.point_at(box, handle.x + 10.0 - corner.x, handle.y + 10.0 - corner.y)
+    :going_back => tab.point_at(css(".wall"), handle.x + 10.0 - wall.x, handle.y + 10.0 - wall.y)
     :interrupted_touch => tab.cancel_touch()
   }
 
@@ -143,6 +143,22 @@ test "a canceled drag doesn't take away another tab's Undo" {
   drag_and_cancel(open_tab("/"), "Width of Banner", :escape)
   test_tabs.wait(1s)
   expect not other.is_disabled("Undo")
+}
+
+test "a screen that's taken away in the middle of a drag comes back at its own size" {
+  tab = open_tab("/")
+  tab.resize(2000, 900)
+  tab.click("Add a screen")
+  tab.press("escape")
+  tab.hover("Width of Screen 4")
+  tab.pointer_down()
+  tab.point_at(css("#box-lime"), 100.0, 10.0)
+  expect tab.texts(css(".ink-lime .size")) != ["560 px × 3 lines"]
+  tab.press("ctrl+z")
+  tab.pointer_up()
+  expect tab.count(css(".monitor")) == 3
+  tab.click("Redo")
+  expect tab.texts(css(".ink-lime .size")) == ["560 px × 3 lines"]
 }
 
 test "the arrow keys change a box by a line" {

@@ -7,7 +7,7 @@ import ../rules/screen { Screen }
 import ../rules/workspace { Workspace }
 
 // Changes of one of these kinds that come close together are undone as one.
-pub type Burst = title | description | wording | screen_name | drag
+pub type Burst = title | description | wording | screen_name
 
 const longest_pause = 1500ms
 
@@ -45,13 +45,10 @@ fn save(work: Workspace) {
 }
 
 fn continues_burst(burst: Burst?, now: Moment) -> Bool {
-  @last_change is some((kind, time))
-    and burst == kind
-    and (kind == :drag or now - time < longest_pause)
+  @last_change is some((kind, time)) and burst == kind and now - time < longest_pause
 }
 
-// A drag is one step however slow it is, so each one has to say when it begins.
-pub fn end_burst() { @last_change = none }
+fn end_burst() { @last_change = none }
 
 pub fn change_blurb(make_change: fn(edit Blurb), burst: Burst? = none) {
   var changed = copy @blurb

@@ -2,7 +2,7 @@
 import ../rules/blurb { Blurb }
 import ../rules/fitting { Galley, Version }
 import ../rules/phrase { Choice, Span }
-import ../rules/screen { Screen }
+import ../rules/screen { Color, Screen }
 import ./desk
 import ./ruler { Ruler }
 
@@ -12,7 +12,13 @@ pub data Preview { screen: Screen, version: Version?, spans: List<Span> }
 
 pub var galley = measure(desk.blurb)
 
-pub live all = desk.screens.map(screen => Preview {
+// The screens whose edges are being dragged. Their sizes aren't part of the work until they're let
+// go, so a drag that's canceled leaves no trace.
+var dragged = Map<Color, Screen>()
+
+live screens = desk.screens.map(screen => @dragged.get(screen.color) else screen)
+
+pub live all = @screens.map(screen => Preview {
   screen,
   version: @galley.fit(screen.room()),
   spans: @galley.blurb.phrases.map(phrase => phrase.span),
@@ -24,6 +30,11 @@ task remeasure {
 
   @galley = measure(desk.blurb)
 }
+
+pub fn drag_to(screen: Screen) { @dragged[screen.color] = screen }
+
+// Returns the screen as it was last shown, if it has been dragged.
+pub fn end_drag(color: Color) -> Screen? { @dragged.swap_remove(color) }
 
 pub fn measure(blurb: Blurb) -> Galley {
   typeface = desk.typeface

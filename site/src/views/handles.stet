@@ -3,6 +3,7 @@ import page
 import extra/panes/divider { Divider }
 import ../rules/screen { Screen, least_width, most_lines, most_width }
 import ../state/desk
+import ../state/previews
 
 // `scale` is how many of the window's pixels one of the television's takes.
 data Grip { screen: Screen, scale: F64 }
@@ -13,17 +14,29 @@ pub view Handles(screen: Screen) {
   fn grab() {
     box = page.rect("#box-{screen.color.name}") else return
     @grip = Grip { screen, scale: box.width / F64(screen.width) }
-    desk.end_burst()
   }
 
   fn move_side(distance: Int) {
     held = @grip else return
-    desk.set_screen(held.screen.wider_by(F64(distance) / held.scale), burst: :drag)
+    previews.drag_to(held.screen.wider_by(F64(distance) / held.scale))
   }
 
   fn move_bottom(distance: Int) {
     held = @grip else return
-    desk.set_screen(held.screen.taller_by(F64(distance) / held.scale), burst: :drag)
+    previews.drag_to(held.screen.taller_by(F64(distance) / held.scale))
+  }
+
+  // Escape has moved the edge back by now, and so has an interrupted touch.
+  fn release() {
+    held = @grip.take() else return
+    resized = previews.end_drag(screen.color) else return
+    if resized != held.screen { desk.set_screen(resized) }
+  }
+
+  // If Undo or another tab removes the screen while it's held, it's never let go.
+  task cancel_on_removal {
+    _exit = on_exit(() => _ = previews.end_drag(screen.color))
+    await until false
   }
 
   <Divider
@@ -35,7 +48,7 @@ pub view Handles(screen: Screen) {
     step={8}
     on.grab={grab()}
     on.move={move_side(value)}
-    on.release={@grip = none}
+    on.release={release()}
   />
 
   // A screen is drawn at about half size, so a key's step comes to one line.
@@ -49,6 +62,6 @@ pub view Handles(screen: Screen) {
     step={screen.type_size * 7 / 10}
     on.grab={grab()}
     on.move={move_bottom(value)}
-    on.release={@grip = none}
+    on.release={release()}
   />
 }

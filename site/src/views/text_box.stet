@@ -26,7 +26,7 @@ pub view TextBox(preview: Preview) {
         <div class="line"><Words pieces={version.pieces[line.from..line.to]}/></div>
       }
     }
-    <Handles screen={screen}/>
+    <Handles key={screen.color} screen={screen}/>
   </div>
   if problem_of(preview) is some(problem) {
     <p class="report" role="alert"><Icon name={icons.triangle_alert}/>{problem}</p>
