@@ -1,5 +1,9 @@
 // These look at how Chromium lays out the table of points.
+import json
 import test_tabs { BrowserTab, css, open_tab }
+import ./rules/notation
+import ./rules/screen { Color, Screen }
+import ./rules/workspace { Program, Workspace }
 
 with test_tabs
 
@@ -30,4 +34,45 @@ test "each of the sample's answers can be read in full, with three screens and w
       expect_readable(tab, 13, screens)
     }
   }
+}
+
+// It has a long wording, a long word, and phrases that are nested twenty deep.
+fn awkward_program() -> Program {
+  (words, word) = ("and so on ".repeat(8), "Llanfair".repeat(6))
+  nest = "[1 in ".repeat(20) + "deepest" + "]".repeat(20)
+  blurb = notation.parse("[5! {words}{words}again|{words}] [5! {word} {words}|{word}] {nest}.")
+  Program { text: blurb.text, phrases: blurb.phrases }
+}
+
+// The first screen shows both wordings, and the second is too small for any version.
+fn awkward_screens() -> List<Screen> {
+  names = ["T", "The banner along the top of the home page", "Unbroken".repeat(6), "", "5", "Six"]
+  List.filled_by(6, index => Screen {
+    color: Color.all[index],
+    name: names[index],
+    layout: :tile,
+    width: if index == 1 { 80 } else { 1200 },
+    lines: index + 1,
+    type_size: 16,
+  })
+}
+
+test "whatever the table holds, every cell can be read, at any width and with any screens" {
+  set_time_limit(300s)
+  program = awkward_program()
+  var work = Workspace([program])
+  for color in Color.all[1..] { work.remove_screen(color) }
+  tab = open_tab("/")
+  for index, screen in awkward_screens() {
+    if index > 0 { work.add_screen() }
+    work.set_screen(screen)
+    tab.store(:local, "workspace", json.encode(work))
+    for width in [2560, 1440, 920, 700, 600, 390] {
+      tab.resize(width, window_height)
+      expect_readable(tab, program.phrases.size, index + 1)
+    }
+  }
+
+  expect tab.count(css(".outcome.ink-amber.fate-shortened")) == 2
+  expect tab.count(css(".outcome.ink-rose"), showing: "No version fits") == program.phrases.size
 }
