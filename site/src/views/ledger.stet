@@ -22,12 +22,19 @@ live entries = @blurb.phrases.map(phrase => Entry {
 })
 
 pub view Ledger() {
+  // These widths let three screens fit a window of 920 px. With more room, they all grow.
   live columns = [
-    data_table.column("text", "Phrase", width: 420),
-    data_table.column("stars", "Importance"),
+    data_table.column("text", "Phrase", width: 270, cell_class: "wrap"),
+    data_table.column("stars", "Importance", width: 120),
   ]
     + previews.all.map(
-      it => data_table.column(it.screen.color.name, it.screen.label(), has_data: false)
+      it => data_table.column(
+        it.screen.color.name,
+        it.screen.label(),
+        width: 160,
+        cell_class: "wrap",
+        has_data: false,
+      )
     )
   live table = data_table.table(@entries, it => "{it.from}-{it.to}", @columns, is_paged: false)
 
