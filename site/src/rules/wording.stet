@@ -20,6 +20,10 @@ pub data Mark { sign: Sign, is_spaced: Bool }
 pub data Wording { opening: Mark?, body: Str, closing_dash: Mark? }
 
 pub fn Wording.new(typed: Str) -> Wording {
+  // So the claims about the two cuts hold of the whole wording.
+  claim result.opening == cut_opening(typed).0
+    and (result.body, result.closing_dash) == cut_closing_dash(cut_opening(typed).1)
+
   (opening, rest) = cut_opening(typed)
   (body, closing_dash) = cut_closing_dash(rest)
   Wording { opening, body, closing_dash }
