@@ -658,6 +658,14 @@ test "each guess has the limit that README.md gives, and can be overruled as it 
   expect cut("[Why now|Why?]? he asks") == "Why? he asks"
 }
 
+test "the other limits are as README.md gives them" {
+  expect words.split("far...and far…and").map(it => it.letters) == ["far...and", "far", "and"]
+  expect cut("Say « Bonjour [Ana] » now.") == "Say « Bonjour» now."
+  expect cut("Mara [Voss|—a spy—] [now]—returns") == "Mara—a spy returns"
+  expect cut("Mara [Voss|, a spy,] [now], returns") == "Mara, a spy returns"
+  expect cut("Mara [Voss|, a spy,] [now], returns", :present) == "Mara, a spy, returns"
+}
+
 test "no version of a sample has stray punctuation or a lost capital" (picks: [u8; 16]) {
   for program in samples.first_workspace().programs {
     blurb = program.blurb()
