@@ -34,6 +34,11 @@ pub spec fn is_fitting_route(room: Room, steps: [Step], route: [Size], end: Int)
   is_route(steps, route, end) and room.holds(cursor_after(room, steps, route))
 }
 
+// `some_steps` is true at the index of each step that it includes.
+pub fn takes_any(route: [Size], some_steps: [Bool]) -> Bool {
+  route.any(index => some_steps.get(index) == true)
+}
+
 // Steps go forward, and are listed by the junction that they leave.
 pub fn is_sorted(steps: [Step]) -> Bool {
   claim if result {
@@ -51,11 +56,14 @@ pub fn is_sorted(steps: [Step]) -> Bool {
 
 data Arrival { route: List<Size> = [], cursor: Cursor = Cursor {}, points: Size = 0 }
 
-pub fn best_route(room: Room, steps: [Step], goal: Size) -> List<Size>? {
+pub fn best_route(room: Room, steps: [Step], goal: Size, barred: [Bool] = []) -> List<Size>? {
   require is_sorted(steps) and steps.all(step => step.to <= goal)
-  claim if result is some(best) { is_fitting_route(room, steps, best, goal) }
+  claim if result is some(best) {
+    is_fitting_route(room, steps, best, goal) and not takes_any(best, barred)
+  }
+
   claim every rival: AnyRoute {
-    if is_fitting_route(room, steps, rival.route, goal) {
+    if is_fitting_route(room, steps, rival.route, goal) and not takes_any(rival.route, barred) {
       result is some(best) and points_of(steps, rival.route) <= points_of(steps, best)
     }
   }
@@ -63,28 +71,39 @@ pub fn best_route(room: Room, steps: [Step], goal: Size) -> List<Size>? {
   var arrivals = List.filled(goal + 1, List<Arrival>())
   arrivals[0].push(Arrival {})
   for index, step in steps {
-    invariant every junction in 0..=goal { are_real(room, steps, arrivals[junction], junction) }
+    invariant every junction in 0..=goal {
+      are_real(room, steps, barred, arrivals[junction], junction)
+    }
 
     // No route over the steps so far has been forgotten, unless one as good is remembered.
-    invariant matches_routes_before(room, steps, arrivals, index)
+    invariant matches_routes_before(room, steps, barred, arrivals, index)
 
     spec before = arrivals
-    onward = take_step(room, steps, index, arrivals[step.from])
-    arrivals[step.to] = unbeaten(arrivals[step.to], onward)
+    onward = take_step(room, steps, barred, index, arrivals[step.from])
+    if not onward.is_empty() { arrivals[step.to] = unbeaten(arrivals[step.to], onward) }
 
     // Once a junction has been left for good, its routes would only fill the memory.
     if steps.get(index - 1) is some(last) and last.from < step.from { arrivals[last.from] = [] }
-    prove every it: AnyRoute { matches_route(room, steps, arrivals, index + 1, it.route) } by {
-      step_keeps_match(room, steps, index, before, onward, arrivals, it.route)
+    prove every it: AnyRoute {
+      matches_route(room, steps, barred, arrivals, index + 1, it.route)
+    } by {
+      step_keeps_match(room, steps, barred, index, before, onward, arrivals, it.route)
     }
   }
 
   (try arrivals[goal].max_by(arrival => arrival.points)).route
 }
 
-spec fn are_real(room: Room, steps: [Step], arrivals: [Arrival], junction: Int) -> Bool {
+spec fn are_real(
+  room: Room,
+  steps: [Step],
+  barred: [Bool],
+  arrivals: [Arrival],
+  junction: Int,
+) -> Bool {
   every arrival in arrivals {
     is_fitting_route(room, steps, arrival.route, junction)
+      and not takes_any(arrival.route, barred)
       and arrival.cursor == cursor_after(room, steps, arrival.route)
       and arrival.points == points_of(steps, arrival.route)
   }
@@ -101,17 +120,19 @@ spec fn matches_all(kept: [Arrival], all: [Arrival]) -> Bool {
   every arrival in all { matches(kept, arrival.cursor, arrival.points) }
 }
 
-// If the route fits, and its last step is before `limit`, it's matched at the junction it reaches,
-// unless the steps have passed that junction.
+// If the route fits and isn't barred, and its last step is before `limit`, it's matched at the
+// junction it reaches, unless the steps have passed that junction.
 spec fn matches_route(
   room: Room,
   steps: [Step],
+  barred: [Bool],
   arrivals: [List<Arrival>],
   limit: Int,
   route: [Size],
 ) -> Bool {
   every end in (steps.get(limit - 1)?.from else 0)..arrivals.size {
     if is_fitting_route(room, steps, route, end)
+        and not takes_any(route, barred)
         and (route.is_empty() or route[route.size - 1] < limit) {
       matches(arrivals[end], cursor_after(room, steps, route), points_of(steps, route))
     }
@@ -121,10 +142,13 @@ spec fn matches_route(
 spec fn matches_routes_before(
   room: Room,
   steps: [Step],
+  barred: [Bool],
   arrivals: [List<Arrival>],
   limit: Int,
 ) -> Bool {
-  every it: AnyRoute { matches_route(room, steps, arrivals, limit, it.route) }
+  every it: AnyRoute {
+    matches_route(room, steps, barred, arrivals, limit, it.route)
+  }
 }
 
 spec fn matches_onward(room: Room, step: Step, starts: [Arrival], onward: [Arrival]) -> Bool {
@@ -135,11 +159,18 @@ spec fn matches_onward(room: Room, step: Step, starts: [Arrival], onward: [Arriv
   }
 }
 
-fn take_step(room: Room, steps: [Step], index: Size, starts: [Arrival]) -> List<Arrival> {
-  proved require index < steps.size and are_real(room, steps, starts, steps[index].from)
-  claim are_real(room, steps, result, steps[index].to)
-  claim matches_onward(room, steps[index], starts, result)
+fn take_step(
+  room: Room,
+  steps: [Step],
+  barred: [Bool],
+  index: Size,
+  starts: [Arrival],
+) -> List<Arrival> {
+  proved require index < steps.size and are_real(room, steps, barred, starts, steps[index].from)
+  claim are_real(room, steps, barred, result, steps[index].to)
+  claim barred.get(index) == true or matches_onward(room, steps[index], starts, result)
 
+  if barred.get(index) == true { return [] }
   step = steps[index]
   var onward = List<Arrival>()
   for start in starts {
@@ -178,6 +209,7 @@ fn unbeaten(known: [Arrival], fresh: [Arrival]) -> List<Arrival> {
 proof fn step_keeps_match(
   room: Room,
   steps: [Step],
+  barred: [Bool],
   index: Size,
   before: [List<Arrival>],
   onward: [Arrival],
@@ -185,22 +217,25 @@ proof fn step_keeps_match(
   route: List<Size>,
 ) {
   require is_sorted(steps) and index < steps.size and steps[index].to < before.size
-  require after.size == before.size and matches_routes_before(room, steps, before, index)
-  require matches_onward(room, steps[index], before[steps[index].from], onward)
+  require after.size == before.size and matches_routes_before(room, steps, barred, before, index)
+  require barred.get(index) == true
+    or matches_onward(room, steps[index], before[steps[index].from], onward)
   require matches_all(after[steps[index].to], onward)
   require every junction in steps[index].from..before.size {
     matches_all(after[junction], before[junction])
   }
 
-  claim matches_route(room, steps, after, index + 1, route)
+  claim matches_route(room, steps, barred, after, index + 1, route)
 
   step = steps[index]
-  if route.last() == index and is_fitting_route(room, steps, route, step.to) {
+  if route.last() == index
+      and is_fitting_route(room, steps, route, step.to)
+      and not takes_any(route, barred) {
     earlier = route[..route.size - 1]
     cursor = cursor_after(room, steps, earlier)
     wrapping.overflow_is_final(room, cursor, step.words)
 
-    prove matches_route(room, steps, before, index, AnyRoute { route: earlier }.route)
+    prove matches_route(room, steps, barred, before, index, AnyRoute { route: earlier }.route)
 
     // Some arrival matched the route before its last step, and stays ahead by taking that step too.
     prove matches(before[step.from], cursor, points_of(steps, earlier))
