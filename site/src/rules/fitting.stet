@@ -1,11 +1,13 @@
 // Puts the rules together: from a marked description and a box, to the version that the box shows.
 import ./blurb { Blurb }
+import ./branching { Clash, Found }
 import ./choosing { Token }
-import ./combinations { is_combination, reads_as, worth }
+import ./combinations { is_combination, obeys, reads_as, worth }
 import ./graph { Decision, Edge, Graph, Junction }
 import ./mending { Piece }
-import ./phrase { Choice }
+import ./phrase { Choice, Span }
 import ./search { AnyRoute, Step }
+import ./ties { Setting, Terms }
 import ./wrapping { Cursor, Extent, Line, Room, flowed }
 
 part proofs/routes
@@ -30,27 +32,32 @@ pub type Galley {
   widths: Widths,
   steps: List<Step>,
   decisions: List<Decision?>,
+  // How many of the phrases have been settled after each step.
+  settled: List<Size>,
   goal: Size,
   graph: ProofOnly<Graph>,
 }
   claim @graph.lays_out(@blurb) and @goal == @graph.goal
   claim @decisions == @graph.edges.map(edge => edge.decision)
+  claim @settled.size == @graph.edges.size
+    and every index, edge in @graph.edges { @settled[index] == edge.end.decided(@blurb) }
   claim @steps.size == @graph.edges.size
     and every index, edge in @graph.edges { is_step_for(@blurb, @widths, edge, @steps[index]) }
 
-// Any combination of choices that the writer allows, as it's mended, with its points, and broken
-// into lines in any way that fits.
-pub spec fn Galley.can_show(self, room: Room, version: Version) -> Bool {
+// Any combination of choices that the writer allows and that obeys the terms, as it's mended, with
+// its points, and broken into lines in any way that fits.
+pub spec fn Galley.can_show(self, room: Room, terms: Terms, version: Version) -> Bool {
   opaque
   is_combination(@blurb, version.choices)
+    and obeys(@blurb, version.choices, terms)
     and reads_as(@blurb, version.choices, version.pieces)
     and version.points == worth(@blurb, version.choices, version.choices.size)
     and wrapping.is_layout(room, measured(@widths, version.pieces), version.lines)
 }
 
-pub spec fn Galley.can_show_any(self, room: Room) -> Bool {
+pub spec fn Galley.can_show_any(self, room: Room, terms: Terms) -> Bool {
   opaque
-  any version: Version { @can_show(room, version) }
+  any version: Version { @can_show(room, terms, version) }
 }
 
 // A text that was never measured takes no room here, so that's no excuse to overlook a version.
@@ -82,7 +89,8 @@ pub fn Galley.new(blurb: Blurb, measure: fn([Text]) -> List<u32>) -> Galley {
   for index, width in measure(texts) { widths[texts[index]] = width }
   steps = edges.map(edge => step_for(blurb, widths, edge))
   decisions = edges.map(edge => edge.decision)
-  Galley { blurb, widths, steps, decisions, goal, graph: proof_only(versions) }
+  settled = edges.map(edge => Size((edge.end.stage - 1).clamp(0, blurb.phrases.size)))
+  Galley { blurb, widths, steps, decisions, settled, goal, graph: proof_only(versions) }
 }
 
 fn step_for(blurb: Blurb, widths: Widths, edge: Edge) -> Step {
@@ -105,13 +113,13 @@ fn width_of(widths: Widths, text: Str) -> u32 {
   widths.get(text) else panic("the graph has every piece that a version can show")
 }
 
-// Returns the most valuable version that fits, or none if even the required text doesn't.
-pub fn Galley.fit(self, room: Room) -> Version? {
-  claim if result is some(version) { @can_show(room, version) }
+// Returns the most valuable version that fits and obeys the terms, or none if there isn't one.
+pub fn Galley.fit(self, room: Room, terms: Terms = Terms {}) -> Version? {
+  claim if result is some(version) { @can_show(room, terms, version) }
 
   // If any version fits then it gives one, and no other is worth more.
   claim every rival: Version {
-    if @can_show(room, rival) { result is some(version) and rival.points <= version.points }
+    if @can_show(room, terms, rival) { result is some(version) and rival.points <= version.points }
   }
 
   claim if result is some(version) { choosing.has_required_words(@blurb, version.tokens()) }
@@ -131,8 +139,8 @@ pub fn Galley.fit(self, room: Room) -> Version? {
     wrapping.is_layout(room, extents(@widths, version.pieces), version.lines)
   }
 
-  proof every_version_is_a_route(self, room)
-  route = try search.best_route(room, @steps, @goal)
+  proof every_version_is_a_route(self, room, terms)
+  Found { route, points } = try @best_route(room, terms, @steps)
   choices = @choices_along(route)
   pieces = mending.mend(@blurb, choosing.choose(@blurb, choices))
   proof every_route_is_a_version(self, room, choices, pieces, route)
@@ -141,7 +149,39 @@ pub fn Galley.fit(self, room: Room) -> Version? {
   // So the next line never panics.
   prove room.holds(flowed(room, Cursor {}, measured(@widths, pieces)))
   lines = room.wrap(extents(@widths, pieces)) else panic("the search found that these words fit")
-  Version { choices, pieces, lines, points: route.sum(index => Int(@steps[index].points)) }
+  Version { choices, pieces, lines, points }
+}
+
+// A pin bars the steps that go against it. A link is a clash between the steps that show its
+// phrase, or its wording, and those that drop what it needs.
+fn Galley.best_route(self, room: Room, terms: Terms, steps: [Step]) -> Found? {
+  var barred = List<Bool>()
+  for pin in terms.pins {
+    barred = branching.either(barred, @steps_where(pin.phrase, pin.setting, is_met: false))
+  }
+
+  clashes = terms.links.map(link => Clash {
+    one: @steps_where(link.phrase, link.trigger(), is_met: true),
+    other: @steps_where(link.needed, :dropped, is_met: true),
+  })
+
+  branching.best_route(room, steps, @goal, barred, clashes)
+}
+
+// The steps that settle a phrase so as to meet a setting, or so as not to.
+fn Galley.steps_where(self, span: Span, setting: Setting, is_met: Bool) -> List<Bool> {
+  phrase = @blurb.phrases.find_where(it => it.span == span) else return []
+  List.filled_by(
+    @steps.size,
+    index => @choice_on(index, phrase) is some(choice) and setting.is_met_by(choice) == is_met,
+  )
+}
+
+// A step settles the phrase that it decides, and drops those that it passes over.
+fn Galley.choice_on(self, index: Size, phrase: Size) -> Choice? {
+  decision = try @decisions[index]
+  if phrase == decision.phrase { return decision.choice }
+  if decision.phrase < phrase < @settled[index] { Choice.drop } else { none }
 }
 
 // A route never comes to the phrases inside one that it drops or shortens.
@@ -166,17 +206,20 @@ fn Galley.choices_along(self, route: [Size]) -> List<Choice> {
   choices
 }
 
-// Whether any version fits. With nothing to earn, the search only follows the shortest one.
-pub fn Galley.can_fit(self, room: Room) -> Bool {
-  claim if @fit(room) returns found { result == (found is not none) }
+// Whether any version that obeys the terms fits. With nothing to earn, the search only follows the
+// shortest one.
+pub fn Galley.can_fit(self, room: Room, terms: Terms = Terms {}) -> Bool {
+  claim if @fit(room, terms) returns found { result == (found is not none) }
 
   // If it says no, then nothing fits this box or any smaller one.
   claim every small: Room {
-    if small.width <= room.width and small.lines <= room.lines and @can_show_any(small) { result }
+    if small.width <= room.width and small.lines <= room.lines and @can_show_any(small, terms) {
+      result
+    }
   }
 
   pointless = @steps.map(step => Step { ..step, points: 0 })
-  proof every_version_is_a_route(self, room)
+  proof every_version_is_a_route(self, room, terms)
 
   // Points take no room.
   prove every it: AnyRoute {
@@ -184,5 +227,18 @@ pub fn Galley.can_fit(self, room: Room) -> Bool {
       == search.is_fitting_route(room, @steps, it.route, @goal)
   }
 
-  search.best_route(room, pointless, @goal) is not none
+  @best_route(room, terms, pointless) is not none
+}
+
+const boundless = Room { width: u32.max_value(), lines: u32.max_value() }
+
+// Whether no version obeys the terms, however large its box is.
+pub fn Galley.has_conflict(self, terms: Terms) -> Bool {
+  claim if result {
+    every room: Room { not @can_show_any(room, terms) }
+  }
+
+  claim if @fit(boundless, terms) returns found { result == (found is none) }
+
+  not @can_fit(boundless, terms)
 }

@@ -7,6 +7,7 @@ import ./blurb { Blurb }
 import ./fitting { Galley }
 import ./mending
 import ./phrase { Choice, Comma, Importance, Phrase, Span }
+import ./ties { Link, Pin, Setting, Terms }
 import ./wrapping { Room }
 
 const word_count = 10
@@ -304,6 +305,100 @@ test "a box gets the points and the lines that the model works out" (
 
     version = found else continue
     expect combinations.has(version.choices) and description.points(version.choices) == best
+    lines = version.lines.map(line => mending.text_of(version.pieces[line.from..line.to]))
+    expect wrapped(description.show(version.choices), room) == lines
+  }
+}
+
+// Here a phrase is known by its position among the description's.
+data Need { phrase: Int, wording: Int?, needed: Int }
+
+data Pinned { phrase: Int, setting: Setting }
+
+// This goes by the words that are said, and not by the choices.
+fn shows(said: [Said], phrase: Marked) -> Bool {
+  said.any(word => phrase.from <= word.from and word.to <= phrase.to)
+}
+
+fn Description.meets_need(self, choices: [Choice], need: Need) -> Bool {
+  said = @say(choices)
+  is_used = match need.wording {
+    some(index) => choices[need.phrase] == :shorten(index)
+    none => shows(said, @phrases[need.phrase])
+  }
+
+  not is_used or shows(said, @phrases[need.needed])
+}
+
+fn Description.meets_pin(self, choices: [Choice], pin: Pinned) -> Bool {
+  is_inside_cut = @is_inside_cut(choices, pin.phrase)
+  match pin.setting {
+    :shown => not is_inside_cut and shows(@say(choices), @phrases[pin.phrase])
+    :kept => not is_inside_cut and choices[pin.phrase] == :keep
+    :wording(index) => not is_inside_cut and choices[pin.phrase] == :shorten(index)
+    :dropped => is_inside_cut or not shows(@say(choices), @phrases[pin.phrase])
+  }
+}
+
+fn Description.random_needs(self) -> List<Need> {
+  needs = List.filled_by(Sim.below(9), _ => {
+    phrase = Sim.below(@phrases.size)
+    wording = Sim.below(@phrases[phrase].wordings.size + 1) - 1
+    Need {
+      phrase,
+      wording: if wording < 0 { none } else { wording },
+      needed: Sim.below(@phrases.size),
+    }
+  })
+
+  needs.filter(need => need.phrase != need.needed)
+}
+
+fn Description.random_pin(self) -> Pinned {
+  phrase = Sim.below(@phrases.size)
+  var settings = List.filled_by(@phrases[phrase].wordings.size, index => Setting.wording(index))
+  settings.extend([:shown, :kept])
+  if @phrases[phrase].is_optional { settings.push(:dropped) }
+  Pinned { phrase, setting: settings[Sim.below(settings.size)] }
+}
+
+fn Description.terms(self, needs: [Need], pins: [Pinned]) -> Terms {
+  spans = @phrases.map(it => Span { from: it.from, to: it.to })
+  Terms {
+    links: needs.map(it => Link {
+      phrase: spans[it.phrase],
+      wording: it.wording.map(index => Size(index)),
+      needed: spans[it.needed],
+    }),
+    pins: pins.map(it => Pin { phrase: spans[it.phrase], screen: :amber, setting: it.setting }),
+  }
+}
+
+test "with links and pins, a box gets the best version that the model says obeys them" (
+  has_capitals: Bool,
+  widths: [u8; 4],
+) {
+  set_time_limit(120s)
+  description = random_description(has_capitals, mends_articles: true)
+  galley = description.galley()
+  needs = description.random_needs()
+  linked =
+    description.combinations().filter(it => needs.all(need => description.meets_need(it, need)))
+  for index, width in widths {
+    pins = List.filled_by(Sim.below(4), _ => description.random_pin())
+    terms = description.terms(needs, pins)
+    obeying = linked.filter(it => pins.all(pin => description.meets_pin(it, pin)))
+    expect galley.has_conflict(terms) == obeying.is_empty()
+
+    room = Room { width: u32(20 + width % (110 / (index + 1))), lines: u32(index + 1) }
+    fitting = obeying.filter(it => wrapped(description.show(it), room) is not none)
+    best = fitting.map(it => description.points(it)).max()
+    found = galley.fit(room, terms)
+    expect found?.points == best
+    expect galley.can_fit(room, terms) == (best is not none)
+
+    version = found else continue
+    expect fitting.has(version.choices) and description.points(version.choices) == best
     lines = version.lines.map(line => mending.text_of(version.pieces[line.from..line.to]))
     expect wrapped(description.show(version.choices), room) == lines
   }

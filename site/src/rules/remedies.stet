@@ -1,28 +1,37 @@
-// What would make a box big enough for the required text.
+// What would make a box big enough for a version that obeys its terms.
 import ./fitting { Galley }
 import ./screen { Lines, Screen, Width, most_lines, most_width }
+import ./ties { Terms }
 
 // Returns none if no number of lines would do, as when one word is wider than the box.
-pub fn lines_needed(galley: Galley, screen: Screen) -> Lines? {
-  claim if result is some(lines) { galley.can_fit(Screen { ..screen, lines }.room()) }
+pub fn lines_needed(galley: Galley, screen: Screen, terms: Terms = Terms {}) -> Lines? {
+  claim if result is some(lines) { galley.can_fit(Screen { ..screen, lines }.room(), terms) }
   claim every lines in screen.lines..=most_lines {
-    if galley.can_show_any(Screen { ..screen, lines }.room()) {
+    if galley.can_show_any(Screen { ..screen, lines }.room(), terms) {
       result is some(least) and least <= lines
     }
   }
 
-  least_that(screen.lines, most_lines, lines => galley.can_fit(Screen { ..screen, lines }.room()))
+  least_that(
+    screen.lines,
+    most_lines,
+    lines => galley.can_fit(Screen { ..screen, lines }.room(), terms),
+  )
 }
 
-pub fn width_needed(galley: Galley, screen: Screen) -> Width? {
-  claim if result is some(width) { galley.can_fit(Screen { ..screen, width }.room()) }
+pub fn width_needed(galley: Galley, screen: Screen, terms: Terms = Terms {}) -> Width? {
+  claim if result is some(width) { galley.can_fit(Screen { ..screen, width }.room(), terms) }
   claim every width in screen.width..=most_width {
-    if galley.can_show_any(Screen { ..screen, width }.room()) {
+    if galley.can_show_any(Screen { ..screen, width }.room(), terms) {
       result is some(least) and least <= width
     }
   }
 
-  least_that(screen.width, most_width, width => galley.can_fit(Screen { ..screen, width }.room()))
+  least_that(
+    screen.width,
+    most_width,
+    width => galley.can_fit(Screen { ..screen, width }.room(), terms),
+  )
 }
 
 // A binary search, which relies on a larger box holding whatever a smaller one does.

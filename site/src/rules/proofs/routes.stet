@@ -181,9 +181,9 @@ proof fn a_combination_reaches_the_goal(
   }
 }
 
-proof fn every_version_is_a_route(galley: Galley, room: Room) {
+proof fn every_version_is_a_route(galley: Galley, room: Room, terms: Terms) {
   claim every version: Version {
-    if galley.can_show(room, version) {
+    if galley.can_show(room, terms, version) {
       any it: AnyRoute {
         search.is_fitting_route(room, galley.steps, it.route, galley.goal)
           and search.points_of(galley.steps, it.route) == version.points
