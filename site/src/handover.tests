@@ -1,30 +1,12 @@
 import csv
-import test_tabs { BrowserTab, css, open_tab }
-import ./helpers { EvenRuler, lines_on, select, start_with }
+import test_tabs { css, open_tab }
+import ./helpers { EvenRuler, Row, exported_rows, lines_on, select, start_with }
 import ./state/ruler { Ruler }
 
 with test_tabs, Ruler = EvenRuler {}
 
 const tile_text =
   "When her brother vanishes, Mara, an ex-cop, goes home. She finds a town of liars."
-
-data Row { program: Text, screen: Text, width: Int, lines: Int, fits: Text, text: Text }
-
-Row is csv.Csv {
-  program as "Program"
-  screen as "Screen"
-  width as "Width"
-  lines as "Lines"
-  fits as "Fits"
-  text as "Text"
-}
-
-fn exported_rows(tab: BrowserTab) -> List<Row> {
-  tab.click("Export")
-  tab.click("Download all versions")
-  sheet = tab.downloads().last() else panic("it was just downloaded")
-  csv.decode<Row>(sheet.body.utf8_lossy(), ',')
-}
 
 test "a screen's version is copied without its line breaks" {
   tab = open_tab("/")

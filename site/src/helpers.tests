@@ -1,5 +1,11 @@
-import test_tabs { BrowserTab, css, open_tab }
-import ./rules/screen { Typeface }
+import csv
+import json
+import test_tabs { BrowserTab, css, open_blank_tab, open_tab }
+import ./rules/notation
+import ./rules/phrase { Span }
+import ./rules/screen { Screen, Typeface, Width }
+import ./rules/ties { Link, Pin, Ties }
+import ./rules/workspace { Program, Workspace }
 import ./state/ruler { Ruler }
 
 // Every character is half as wide as the type's size, or all of it in the wide typeface. So a line
@@ -35,4 +41,52 @@ pub fn select(tab: BrowserTab, part: Str) {
   tab.press_in("Description", "ctrl+home")
   for _ in before.chars { tab.press("right") }
   for _ in part.chars { tab.press("shift+right") }
+}
+
+pub data Row { program: Text, screen: Text, width: Int, lines: Int, fits: Text, text: Text }
+
+Row is csv.Csv {
+  program as "Program"
+  screen as "Screen"
+  width as "Width"
+  lines as "Lines"
+  fits as "Fits"
+  text as "Text"
+}
+
+pub fn exported_rows(tab: BrowserTab) -> List<Row> {
+  tab.click("Export")
+  tab.click("Download all versions")
+  sheet = tab.downloads().last() else panic("it was just downloaded")
+  csv.decode<Row>(sheet.body.utf8_lossy(), ',')
+}
+
+// The description that most of the cases for links and pins start from, and its three phrases.
+pub const home = "Mara comes home. [2 Her brother Tom has vanished|Tom is gone]. "
+  + "[3 He left a map]. [1 Starring Ann Lee]."
+
+pub const tom = Span { from: 3, to: 8 }
+pub const map = Span { from: 8, to: 12 }
+pub const cast = Span { from: 12, to: 15 }
+pub const map_needs_tom = Link { phrase: map, needed: tom }
+
+pub const whole_home =
+  "Mara comes home. Her brother Tom has vanished. He left a map. Starring Ann Lee."
+
+pub fn program_with(marked: Str, links: [Link] = [], pins: [Pin] = []) -> Program {
+  var ties = Ties()
+  for link in links { expect ties.add_link(link) }
+  for pin in pins { ties.set_pin(pin.phrase, pin.screen, pin.setting) }
+  blurb = notation.parse(marked)
+  Program { text: blurb.text, phrases: blurb.phrases, ties }
+}
+
+// Opens the page on these programs, with one line of this width on each of the three screens.
+pub fn open_programs(programs: [Program], width: Width) -> BrowserTab {
+  var work = Workspace(programs)
+  for screen in copy work.screens { work.set_screen(Screen { ..screen, width, lines: 1 }) }
+  tab = open_blank_tab()
+  tab.store(:local, "workspace", json.encode(work))
+  tab.visit("/")
+  tab
 }

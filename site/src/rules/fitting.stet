@@ -114,7 +114,7 @@ fn width_of(widths: Widths, text: Str) -> u32 {
 }
 
 // Returns the most valuable version that fits and obeys the terms, or none if there isn't one.
-pub fn Galley.fit(self, room: Room, terms: Terms = Terms {}) -> Version? {
+pub fn Galley.fit(self, room: Room, terms: Terms) -> Version? {
   claim if result is some(version) { @can_show(room, terms, version) }
 
   // If any version fits then it gives one, and no other is worth more.
@@ -208,7 +208,7 @@ fn Galley.choices_along(self, route: [Size]) -> List<Choice> {
 
 // Whether any version that obeys the terms fits. With nothing to earn, the search only follows the
 // shortest one.
-pub fn Galley.can_fit(self, room: Room, terms: Terms = Terms {}) -> Bool {
+pub fn Galley.can_fit(self, room: Room, terms: Terms) -> Bool {
   claim if @fit(room, terms) returns found { result == (found is not none) }
 
   // If it says no, then nothing fits this box or any smaller one.

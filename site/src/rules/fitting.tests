@@ -11,7 +11,7 @@ fn typed(blurb: Blurb) -> Galley {
 }
 
 fn fitted(marked: Str, width: u32, lines: u32 = 1) -> Text? {
-  version = try typed(parse(marked)).fit(Room { width, lines })
+  version = try typed(parse(marked)).fit(Room { width, lines }, Terms {})
   version.lines.map(line => mending.text_of(version.pieces[line.from..line.to])).join("/")
 }
 
@@ -28,7 +28,7 @@ test "the version grows with the box" {
 }
 
 test "a phrase isn't counted as kept when none of its words are" {
-  version = typed(parse("Go [5 [1 far] [1 away]].")).fit(Room { width: 3, lines: 1 })
+  version = typed(parse("Go [5 [1 far] [1 away]].")).fit(Room { width: 3, lines: 1 }, Terms {})
   expect version?.points == 0
   expect fitted("Go [5! [1 far] [1 away]].", 3) is none
 }
@@ -111,9 +111,9 @@ test "no combination that fits is worth more" (
   blurb = generated(picks, markings, mends_articles)
   room = Room { width: 6 + width % 30, lines: 1 + lines % 4 }
   best = all_combinations(blurb.phrases).filter_map(it => points_if_it_fits(blurb, it, room)).max()
-  version = typed(blurb).fit(room)
+  version = typed(blurb).fit(room, Terms {})
   expect version?.points == best
-  expect typed(blurb).can_fit(room) == (best is not none)
+  expect typed(blurb).can_fit(room, Terms {}) == (best is not none)
   found = version else return
   expect points_if_it_fits(blurb, found.choices, room) == best
 
@@ -129,19 +129,23 @@ test "with room for everything, the text is as it was typed" (
   markings: [Marking; 6],
 ) {
   blurb = generated(picks, markings)
-  expect typed(blurb).fit(Room { width: 500, lines: 1 })?.text() == blurb.text
+  expect typed(blurb).fit(Room { width: 500, lines: 1 }, Terms {})?.text() == blurb.text
 }
 
 test "sixty optional words in a row are searched without trying every combination" {
   marked = "Go " + List.filled_by(60, index => "[{index % 5 + 1} w{index.zero_pad(2)}]").join(" ")
 
   // There's room for the twelve words with five stars, and three with four.
-  expect typed(parse(marked)).fit(Room { width: 62, lines: 1 })?.points == 12 * 160 + 3 * 80
+  expect typed(parse(marked)).fit(Room { width: 62, lines: 1 }, Terms {})?.points
+    == 12 * 160 + 3 * 80
 }
 
 fn fits_within(blurb: Blurb, memory: Int) -> Bool {
   room = Room { width: 80, lines: 6 }
-  tasks.isolated(limits: tasks.Limits { memory }, () => typed(blurb).fit(room) is not none)
+  tasks.isolated(
+    limits: tasks.Limits { memory },
+    () => typed(blurb).fit(room, Terms {}) is not none,
+  )
 }
 
 test "sixty phrases in a row, each with a wording, are fitted in 32 MB" {
@@ -226,7 +230,7 @@ test "no jumble of words and marks makes fitting or drawing panic" (
     })
   }
 
-  version = typed(blurb).fit(Room { width: width % 30, lines: 2 }) else return
+  version = typed(blurb).fit(Room { width: width % 30, lines: 2 }, Terms {}) else return
   for line in version.lines {
     pieces = version.pieces[line.from..line.to]
     for phrase in blurb.phrases {

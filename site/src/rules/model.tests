@@ -299,9 +299,9 @@ test "a box gets the points and the lines that the model works out" (
   for index, width in widths {
     room = Room { width: u32(width % (130 / (index + 1))), lines: u32(index + 1) }
     best = versions.filter(it => wrapped(it.0, room) is not none).map(it => it.1).max()
-    found = galley.fit(room)
+    found = galley.fit(room, Terms {})
     expect found?.points == best
-    expect galley.can_fit(room) == (best is not none)
+    expect galley.can_fit(room, Terms {}) == (best is not none)
 
     version = found else continue
     expect combinations.has(version.choices) and description.points(version.choices) == best

@@ -4,7 +4,7 @@ import ./screen { Lines, Screen, Width, most_lines, most_width }
 import ./ties { Terms }
 
 // Returns none if no number of lines would do, as when one word is wider than the box.
-pub fn lines_needed(galley: Galley, screen: Screen, terms: Terms = Terms {}) -> Lines? {
+pub fn lines_needed(galley: Galley, screen: Screen, terms: Terms) -> Lines? {
   claim if result is some(lines) { galley.can_fit(Screen { ..screen, lines }.room(), terms) }
   claim every lines in screen.lines..=most_lines {
     if galley.can_show_any(Screen { ..screen, lines }.room(), terms) {
@@ -19,7 +19,7 @@ pub fn lines_needed(galley: Galley, screen: Screen, terms: Terms = Terms {}) -> 
   )
 }
 
-pub fn width_needed(galley: Galley, screen: Screen, terms: Terms = Terms {}) -> Width? {
+pub fn width_needed(galley: Galley, screen: Screen, terms: Terms) -> Width? {
   claim if result is some(width) { galley.can_fit(Screen { ..screen, width }.room(), terms) }
   claim every width in screen.width..=most_width {
     if galley.can_show_any(Screen { ..screen, width }.room(), terms) {

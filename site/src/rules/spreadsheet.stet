@@ -2,28 +2,29 @@
 import csv
 import ./fitting { Galley }
 import ./screen { Screen }
+import ./ties { Ties }
 
-// Takes each program's title and its measured description.
-pub fn versions_csv(programs: [(Text, Galley)], screens: [Screen]) -> Text {
+// Takes each program's title, its measured description, and its links and pins.
+pub fn versions_csv(programs: [(Text, Galley, Ties)], screens: [Screen]) -> Text {
   claim every program in programs {
     every screen in screens {
-      csv.Writer.write_row(cells: row_for(program.0, program.1, screen)) called
+      csv.Writer.write_row(cells: row_for(program.0, program.1, program.2, screen)) called
     }
   }
 
   var sheet = csv.Writer.for_people(',')
   sheet.write_row(["Program", "Screen", "Width", "Lines", "Type size", "Fits", "Text"])
-  for (title, galley) in programs {
-    for screen in screens { sheet.write_row(row_for(title, galley, screen)) }
+  for (title, galley, ties) in programs {
+    for screen in screens { sheet.write_row(row_for(title, galley, ties, screen)) }
   }
 
   // Excel needs this mark to read the file as UTF-8.
   "\u{feff}{sheet.take_text()}"
 }
 
-fn row_for(title: Str, galley: Galley, screen: Screen) -> List<Text> {
+fn row_for(title: Str, galley: Galley, ties: Ties, screen: Screen) -> List<Text> {
   claim result.size == 7 and result[0] == title and result[1] == screen.label()
-  claim if galley.fit(screen.room()) returns found {
+  claim if galley.fit(screen.room(), ties.terms_for(screen.color)) returns found {
     match found {
       some(version) => result[6] == version.text()
       none => result[6] == ""
@@ -33,7 +34,7 @@ fn row_for(title: Str, galley: Galley, screen: Screen) -> List<Text> {
   // Whoever looks for the rows that say "no" finds every box that would be blank, and no others.
   claim result[5] == if result[6] == "" { "no" } else { "yes" }
 
-  text = galley.fit(screen.room())?.text() else ""
+  text = galley.fit(screen.room(), ties.terms_for(screen.color))?.text() else ""
   [
     title,
     screen.label(),

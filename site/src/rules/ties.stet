@@ -1,6 +1,10 @@
 // The links and pins that tie down which of a description's phrases a version may show.
-import ./phrase { Choice, Span }
+import json { Json }
+import ./blurb { Blurb }
+import ./phrase { Choice, Phrase, Span }
 import ./screen { Color }
+
+pub const most_links = 8
 
 // What a pin or a link may ask of a phrase.
 pub type Setting = shown | kept | wording(Size) | dropped
@@ -15,6 +19,14 @@ pub fn Setting.is_met_by(self, choice: Choice) -> Bool {
   }
 }
 
+// What a phrase can be pinned to. That includes a wording that's still blank.
+pub fn settings_for(phrase: Phrase) -> List<Setting> {
+  var settings: List<Setting> = [:shown, :kept]
+  settings.extend(List.filled_by(phrase.wordings.size, index => Setting.wording(index)))
+  if phrase.is_optional { settings.push(:dropped) }
+  settings
+}
+
 // `phrase` is shown only where `needed` is. With a `wording`, that limits only that one.
 pub data Link { phrase: Span, wording: Size? = none, needed: Span } where phrase != needed
 
@@ -27,3 +39,86 @@ pub data Pin { phrase: Span, screen: Color, setting: Setting }
 
 // All that one screen's version has to obey.
 pub data Terms { links: List<Link> = [], pins: List<Pin> = [] }
+
+// A description's links, and its pins on all the screens. They're kept apart from the blurb, so
+// nothing that's measured can depend on another screen's pins.
+pub type Ties { pub readonly links: List<Link> = [], pub readonly pins: List<Pin> = [] }
+  claim @links.size <= most_links
+
+pub Ties is Json
+
+pub fn Ties.new() -> Ties { Ties {} }
+
+pub fn Ties.terms_for(self, screen: Color) -> Terms {
+  claim result.links == @links
+  claim every pin: Pin { result.pins.has(pin) == (@pins.has(pin) and pin.screen == screen) }
+
+  Terms { links: @links, pins: @pins.filter(pin => pin.screen == screen) }
+}
+
+// Returns false if it would be one too many.
+pub fn Ties.add_link(edit self, link: Link) -> Bool {
+  claim result == ((old @links).has(link) or old @links.size < 8)
+  claim if result { @links.has(link) } else { identical(self, old self) }
+  claim every other: Link { other == link or @links.has(other) == (old @links).has(other) }
+  claim @pins == old @pins
+
+  if @links.has(link) { return true }
+  if @links.size == most_links { return false }
+  @links.push(link)
+  true
+}
+
+// With no setting, the phrase goes back to Automatic on that screen.
+pub fn Ties.set_pin(edit self, phrase: Span, screen: Color, setting: Setting?) {
+  claim every pin: Pin {
+    is_replaced = pin.phrase == phrase and pin.screen == screen
+    @pins.has(pin) == if is_replaced { setting == pin.setting } else { (old @pins).has(pin) }
+  }
+
+  // Every other screen is fitted to just what it was before, so its version stays the same.
+  claim every other: Color { other == screen or @terms_for(other) == (old self).terms_for(other) }
+
+  @pins.retain(pin => pin.phrase != phrase or pin.screen != screen)
+  if setting is some(chosen) { @pins.push(Pin { phrase, screen, setting: chosen }) }
+}
+
+pub fn Ties.clear_pins(edit self, screen: Color) {
+  claim every pin: Pin { @pins.has(pin) == ((old @pins).has(pin) and pin.screen != screen) }
+  claim every other: Color { other == screen or @terms_for(other) == (old self).terms_for(other) }
+
+  @pins.retain(pin => pin.screen != screen)
+}
+
+// Leaves out those whose phrase or wording has gone, and Dropped pins that are no longer offered.
+pub fn Ties.within(self, blurb: Blurb) -> Ties {
+  claim every link: Link {
+    result.links.has(link)
+      == (@links.has(link)
+        and has_setting(blurb, link.phrase, link.trigger())
+        and has_setting(blurb, link.needed, :shown))
+  }
+
+  claim every pin: Pin {
+    result.pins.has(pin) == (@pins.has(pin) and has_setting(blurb, pin.phrase, pin.setting))
+  }
+
+  Ties {
+    links: @links.filter(
+      it => has_setting(blurb, it.phrase, it.trigger()) and has_setting(blurb, it.needed, :shown)
+    ),
+    pins: @pins.filter(it => has_setting(blurb, it.phrase, it.setting)),
+  }
+}
+
+fn has_setting(blurb: Blurb, span: Span, setting: Setting) -> Bool {
+  claim result == any phrase in blurb.phrases {
+    phrase.span == span and match setting {
+      :shown | :kept => true
+      :wording(index) => index < phrase.wordings.size
+      :dropped => phrase.is_optional
+    }
+  }
+
+  blurb.phrase_at(span) is some(phrase) and settings_for(phrase).has(setting)
+}

@@ -3,6 +3,7 @@ import json { Json }
 import ./blurb { Blurb }
 import ./phrase { Phrase }
 import ./screen { Color, Screen, Typeface }
+import ./ties { Ties }
 
 pub type Artwork = lighthouse | orbit | dunes | curtain
 
@@ -12,6 +13,7 @@ pub data Program {
   text: Text = "",
   phrases: List<Phrase> = [],
   mends_articles: Bool = true,
+  ties: Ties = Ties(),
 }
 
 pub fn Program.label(self) -> Text {
@@ -85,9 +87,10 @@ pub fn Workspace.set_mends_articles(edit self, is_on: Bool) {
   @programs[@open].mends_articles = is_on
 }
 
-pub fn Workspace.set_blurb(edit self, blurb: Blurb) {
+pub fn Workspace.set_description(edit self, blurb: Blurb, ties: Ties) {
   @programs[@open].text = blurb.text
   @programs[@open].phrases = blurb.phrases
+  @programs[@open].ties = ties.within(blurb)
 }
 
 // Replaces the screen that has the same color.
@@ -103,9 +106,18 @@ pub fn Workspace.add_screen(edit self) {
   color = @free_color() else return
   name = "Screen {Int(color) + 1}"
   @screens.push(Screen { color, name, layout: :tile, width: 560, lines: 3, type_size: 28 })
+
+  // A file that was edited by hand could have pins for a screen that wasn't there.
+  @clear_pins_everywhere(color)
 }
 
 pub fn Workspace.remove_screen(edit self, color: Color) {
   index = @screens.find_where(screen => screen.color == color) else return
-  if @screens.size > 1 { _ = @screens.remove(index) }
+  if @screens.size == 1 { return }
+  _ = @screens.remove(index)
+  @clear_pins_everywhere(color)
+}
+
+fn Workspace.clear_pins_everywhere(edit self, screen: Color) {
+  for edit program in @programs { program.ties.clear_pins(screen) }
 }

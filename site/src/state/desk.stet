@@ -4,6 +4,7 @@ import extra/undo
 import ../rules/blurb { Blurb }
 import ../rules/samples
 import ../rules/screen { Screen }
+import ../rules/ties { Ties }
 import ../rules/workspace { Workspace }
 
 // Changes of one of these kinds that come close together are undone as one.
@@ -23,6 +24,7 @@ var last_change: (Burst, Moment)? = none
 pub live workspace = @saved.value
 pub live program = @workspace.program()
 pub live blurb = @program.blurb()
+pub live ties = @program.ties.within(@blurb)
 pub live screens = @workspace.screens
 pub live typeface = @workspace.typeface
 pub live is_save_unreadable = @saved.is_unreadable
@@ -53,7 +55,7 @@ fn end_burst() { @last_change = none }
 pub fn change_blurb(make_change: fn(edit Blurb), burst: Burst? = none) {
   var changed = copy @blurb
   make_change(edit changed)
-  change(it => it.set_blurb(changed), burst)
+  change(it => it.set_description(changed, @ties), burst)
 }
 
 pub fn set_screen(screen: Screen, burst: Burst? = none) {

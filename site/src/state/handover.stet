@@ -18,7 +18,11 @@ pub action copy_text(text: Text) {
 }
 
 pub fn download_versions() {
-  programs = desk.workspace.programs.map(it => (it.label(), previews.measure(it.blurb())))
+  programs = desk.workspace.programs.map(it => {
+    blurb = it.blurb()
+    (it.label(), previews.measure(blurb), it.ties.within(blurb))
+  })
+
   Files.download(File([spreadsheet.versions_csv(programs, desk.screens)], "blurbs.csv"))
 }
 

@@ -3,14 +3,24 @@ import ../rules/blurb { Blurb }
 import ../rules/fitting { Galley, Version }
 import ../rules/phrase { Choice, Span }
 import ../rules/screen { Color, Screen }
+import ../rules/ties { Terms }
 import ./desk
 import ./ruler { Ruler }
 
-// `version` is none if the screen's box can't hold the required text. `spans` says which phrase
-// each of its choices is for.
-pub data Preview { screen: Screen, version: Version?, spans: List<Span> }
+// `version` is none if the screen's box can't hold one that obeys `terms`, and `has_conflict` says
+// that no box could. `spans` says which phrase each of its choices is for.
+pub data Preview {
+  screen: Screen,
+  terms: Terms,
+  version: Version?,
+  has_conflict: Bool,
+  spans: List<Span>,
+}
 
 pub var galley = measure(desk.blurb)
+
+// These change along with the galley, so that they're always about its phrases.
+pub var ties = copy desk.ties
 
 // The screens whose edges are being dragged. Their sizes aren't part of the work until they're let
 // go, so a drag that's canceled leaves no trace.
@@ -18,17 +28,20 @@ var dragged = Map<Color, Screen>()
 
 live screens = desk.screens.map(screen => @dragged.get(screen.color) else screen)
 
-pub live all = @screens.map(screen => Preview {
-  screen,
-  version: @galley.fit(screen.room()),
-  spans: @galley.blurb.phrases.map(phrase => phrase.span),
+pub live all = @screens.map(screen => {
+  terms = @ties.terms_for(screen.color)
+  version = @galley.fit(screen.room(), terms)
+  has_conflict = version is none and @galley.has_conflict(terms)
+  spans = @galley.blurb.phrases.map(phrase => phrase.span)
+  Preview { screen, terms, version, has_conflict, spans }
 })
 
 // A live value can't use a port, so this keeps the measurements up to date.
 task remeasure {
-  restart on desk.blurb, desk.typeface
+  restart on desk.blurb, desk.ties, desk.typeface
 
   @galley = measure(desk.blurb)
+  @ties = desk.ties
 }
 
 pub fn drag_to(screen: Screen) { @dragged[screen.color] = screen }

@@ -20,7 +20,11 @@ view Key() {
         <li class="swatch ink-{preview.screen.color.name} fate-kept">
           {preview.screen.label()}
           // The screen itself may have been scrolled out of sight.
-          if preview.version is none { <span class="danger">" (too small)"</span> }
+          if preview.has_conflict {
+            <span class="danger">" (pins conflict)"</span>
+          } else if preview.version is none {
+            <span class="danger">" (too small)"</span>
+          }
         </li>
       }
     </ul>

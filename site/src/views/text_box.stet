@@ -34,9 +34,11 @@ pub view TextBox(preview: Preview) {
 }
 
 fn problem_of(preview: Preview) -> Text? {
+  if preview.has_conflict { return "Its pins conflict, so no size would do." }
   version = preview.version else return "The required text doesn't fit."
-  has_lost_everything = version.pieces.is_empty() and not preview.spans.is_empty()
-  if has_lost_everything { "Nothing fits, so this is blank." } else { none }
+  if not version.pieces.is_empty() or preview.spans.is_empty() { return none }
+  if preview.terms.pins.is_empty() { return "Nothing fits, so this is blank." }
+  "Nothing that its pins allow fits, so this is blank."
 }
 
 // The browser rounds up each element's width, so one for every word would overfill the box.

@@ -2,6 +2,7 @@
 import ../rules/fitting { Version }
 import ../rules/remedies
 import ../rules/screen { Screen }
+import ../rules/ties { Terms }
 import ../state/desk
 import ../state/previews { Preview }
 
@@ -9,7 +10,9 @@ pub view Verdict(preview: Preview) {
   <footer>
     match preview.version {
       some(version) => <Score version={version}/>
-      none => <Remedies screen={preview.screen}/>
+      none => <p class="remedies">
+        if not preview.has_conflict { <Sizes screen={preview.screen} terms={preview.terms}/> }
+      </p>
     }
   </footer>
 }
@@ -27,30 +30,28 @@ view Score(version: Version) {
   </p>
 }
 
-view Remedies(screen: Screen) {
-  live lines = remedies.lines_needed(previews.galley, screen)
-  live width = remedies.width_needed(previews.galley, screen)
+view Sizes(screen: Screen, terms: Terms) {
+  live lines = remedies.lines_needed(previews.galley, screen, terms)
+  live width = remedies.width_needed(previews.galley, screen, terms)
 
-  <p class="remedies">
-    if @lines is none and @width is none { "Mark more of it as optional." } else { "It needs" }
-    if @lines is some(lines) {
-      <button
-        class="small"
-        aria-label="Give {screen.label()} {lines} lines"
-        on.click={desk.set_screen(Screen { ..screen, lines })}
-      >
-        "{lines} lines"
-      </button>
-    }
-    if @lines is not none and @width is not none { "or" }
-    if @width is some(width) {
-      <button
-        class="small"
-        aria-label="Widen {screen.label()} to {width} px"
-        on.click={desk.set_screen(Screen { ..screen, width })}
-      >
-        "{width} px"
-      </button>
-    }
-  </p>
+  if @lines is none and @width is none { "Mark more of it as optional." } else { "It needs" }
+  if @lines is some(lines) {
+    <button
+      class="small"
+      aria-label="Give {screen.label()} {lines} lines"
+      on.click={desk.set_screen(Screen { ..screen, lines })}
+    >
+      "{lines} lines"
+    </button>
+  }
+  if @lines is not none and @width is not none { "or" }
+  if @width is some(width) {
+    <button
+      class="small"
+      aria-label="Widen {screen.label()} to {width} px"
+      on.click={desk.set_screen(Screen { ..screen, width })}
+    >
+      "{width} px"
+    </button>
+  }
 }
