@@ -90,3 +90,10 @@ pub fn open_programs(programs: [Program], width: Width) -> BrowserTab {
   tab.visit("/")
   tab
 }
+
+pub fn saved_ties(tab: BrowserTab) -> Ties {
+  json.decode<Workspace>(tab.stored(:local, "workspace") else "").program().ties
+}
+
+// Opens a phrase's panel, from the table.
+pub fn inspect(tab: BrowserTab, phrase: Str) { tab.click(css(".ledger .phrase", text: phrase)) }

@@ -67,6 +67,11 @@ pub spec fn Phrase.offers(self, choice: Choice) -> Bool {
 // A wording that's still blank isn't offered, or it would drop a phrase that isn't optional.
 pub fn has_words(typed: Str) -> Bool { not words.split(Wording(typed).body).is_empty() }
 
+pub fn Phrase.quote_wording(self, index: Size) -> Text {
+  wording = @wordings[index].trim()
+  if wording.is_empty() { "Blank wording {index + 1}" } else { "“{wording}”" }
+}
+
 pub fn Phrase.choices(self) -> List<Choice> {
   claim every choice: Choice { result.has(choice) == @offers(choice) }
 

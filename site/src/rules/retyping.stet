@@ -2,6 +2,8 @@
 import diff
 import ./blurb { Blurb }
 import ./phrase { Phrase, Span }
+import ./screen { Color }
+import ./ties { Link, Ties }
 
 // The bytes from `start` to `end` were replaced, and the text grew by `growth`.
 data Edit { start: Int, end: Int, growth: Int }
@@ -11,21 +13,37 @@ fn Edit.new_end(self) -> Int { @end + @growth }
 fn Edit.is_replacement(self) -> Bool { @start < @end and @start < @new_end() }
 
 // The bytes of a phrase's own letters. While a space is missing, they're only part of a word.
-data Place { phrase: Phrase, start: Int, end: Int }
+// `origin` is the span that it had when the typing began.
+data Place { phrase: Phrase, origin: Span, start: Int, end: Int }
 
 // A description that's being typed in. It knows more than its words do, so that two words that are
 // run together can be parted again, each with the phrases that it had.
-pub type Typing { pub readonly blurb: Blurb, places: List<Place> }
+pub type Typing {
+  pub readonly blurb: Blurb,
+  // The links that the last edit freed, as they were before it.
+  pub readonly freed: List<Link> = [],
+  places: List<Place>,
+  // These go by each phrase's origin, so one that has to wait comes back with its links and pins.
+  first_ties: Ties,
+  spans_by_origin: Map<Span, Span>,
+}
 
-pub fn Typing.new(take blurb: Blurb) -> Typing {
+pub fn Typing.new(take blurb: Blurb, ties: Ties = Ties()) -> Typing {
   places = blurb.phrases.map(phrase => Place {
     phrase,
+    origin: phrase.span,
     start: blurb.words[phrase.span.from].start,
     end: blurb.words[phrase.span.to - 1].end,
   })
 
-  Typing { blurb, places }
+  spans_by_origin = Map.of(blurb.phrases, phrase => (phrase.span, phrase.span))
+  Typing { blurb, places, first_ties: ties, spans_by_origin }
 }
+
+pub fn Typing.ties(self) -> Ties { @first_ties.moved(origin => @spans_by_origin.get(origin)) }
+
+// A phrase that's waiting mustn't bring back a pin for a screen that has gone meanwhile.
+pub fn Typing.clear_pins(edit self, screen: Color) { @first_ties.clear_pins(screen) }
 
 // `caret` is where the typing ended. It tells which of two like words is the new one.
 pub fn Typing.retype(edit self, text: Str, caret: Int) {
@@ -33,9 +51,10 @@ pub fn Typing.retype(edit self, text: Str, caret: Int) {
   edits = parts_of(change, @blurb.text, text)
 
   // Whoever types over a selection goes by the words that they see.
-  if change.is_replacement() { self = Typing(@blurb) }
+  if change.is_replacement() { self = Typing(@blurb, @ties()) }
 
   var retyped = Blurb(text, mends_articles: @blurb.mends_articles), places = List<Place>()
+  var spans_by_origin = Map<Span, Span>()
   for place in @places {
     (start, end) = follow_all(@blurb, place, edits) else continue
     span = retyped.span_over(start, end) else continue
@@ -45,15 +64,18 @@ pub fn Typing.retype(edit self, text: Str, caret: Int) {
     reach = if change.start == place.end { change.new_end() } else { end }
     places.push(Place {
       phrase,
+      origin: place.origin,
       start: max(start, retyped.words[span.from].start),
       end: min(reach, retyped.words[span.to - 1].end),
     })
 
     // If joining two words has made their phrases clash, the later one waits until they're parted.
-    _ = retyped.mark(phrase)
+    if retyped.mark(phrase) { spans_by_origin[place.origin] = span }
   }
 
-  self = Typing { blurb: retyped, places }
+  freed_so_far = @first_ties.freed(origin => not spans_by_origin.has(origin))
+  freed = freed_so_far.moved(origin => @spans_by_origin.get(origin)).links
+  self = Typing { blurb: retyped, freed, places, first_ties: @first_ties, spans_by_origin }
 }
 
 // Where the caret would be if someone had just typed the difference.

@@ -1,5 +1,7 @@
+import ../helpers { program_with }
 import ./notation { parse }
 import ./samples
+import ./ties { Pin }
 
 fn quotes(blurb: Blurb) -> List<Text> { blurb.phrases.map(phrase => blurb.quote(phrase.span)) }
 
@@ -129,5 +131,68 @@ test "as letters and spaces are deleted and spaces typed, a phrase stays on its 
 
     moved = original.phrases.filter_map(it => Phrase { ..it, span: try words_with(letters, it) })
     expect after_edits(marked, edits) == quotes(Blurb(typed.join(""), moved))
+  }
+}
+
+const sad = Span { from: 1, to: 2 }
+const old_word = Span { from: 2, to: 3 }
+const sad_needs_old = Link { phrase: sad, needed: old_word }
+const old_on_tile = Pin { phrase: old_word, screen: :amber, setting: :kept }
+
+test "a phrase that waits while two words are joined comes back with its links and pins" {
+  program = program_with("A [3 sad] [3 old] spy.", [sad_needs_old], [old_on_tile])
+  var typing = Typing(program.blurb(), program.ties)
+  typing.retype("A sadold spy.", 5)
+  expect typing.ties() == Ties() and typing.freed == [sad_needs_old]
+  typing.retype("A sadold spy.!", 14)
+  expect typing.freed == []
+  typing.retype("A sad old spy.!", 6)
+  expect typing.ties() == program.ties and typing.freed == []
+}
+
+test "a link that goes with its own phrase frees nothing" {
+  program = program_with("A [3 sad] [3 old] spy.", [sad_needs_old])
+  var typing = Typing(program.blurb(), program.ties)
+  typing.retype(each("A old spy.", "A spy."), 2)
+  expect typing.ties() == Ties() and typing.freed == []
+}
+
+// Each phrase here has its own number of stars, which tells them apart wherever they go.
+fn stars_at(blurb: Blurb, span: Span) -> Int {
+  (blurb.phrase_at(span) else panic("a link or a pin is on a phrase")).importance.stars
+}
+
+fn linked_stars(blurb: Blurb, links: [Link]) -> List<(Int, Int)> {
+  links.map(link => (stars_at(blurb, link.phrase), stars_at(blurb, link.needed)))
+}
+
+test "whatever is typed, links and pins are on the phrases that they were, while those last" (
+  edits: [(u8, u8, u8); 10],
+) {
+  marked = "A [3 sad] [5 [1 ex] old] spy [2 so so] so [4 ran] off"
+  spans = parse(marked).phrases.map(phrase => phrase.span)
+  program = program_with(
+    marked,
+    List.filled_by(8, at => Link { phrase: spans[at % 5], needed: spans[(at + 1 + at / 5) % 5] }),
+    List.filled_by(5, at => Pin { phrase: spans[at], screen: Color.all[at], setting: :kept }),
+  )
+  first = program.blurb()
+  var typing = Typing(first, program.ties)
+  for (at, length, pick) in edits {
+    (before, links_before) = (copy typing.blurb, typing.ties().links)
+    start = at % (before.text.size + 1)
+    typed = before.text[..start] + ["", " ", "x", " so "][pick % 4]
+    typing.retype(typed + before.text[min(start + length % 5, before.text.size)..], typed.size)
+
+    (blurb, ties) = (typing.blurb, typing.ties())
+    left = blurb.phrases.map(phrase => phrase.importance.stars)
+    expect linked_stars(blurb, ties.links)
+      == linked_stars(first, program.ties.links).filter(it => left.has(it.0) and left.has(it.1))
+    expect ties.pins.map(pin => (stars_at(blurb, pin.phrase), pin.screen))
+      == program.ties.pins
+        .map(it => (stars_at(first, it.phrase), it.screen))
+        .filter(it => left.has(it.0))
+    expect linked_stars(before, typing.freed)
+      == linked_stars(before, links_before).filter(it => left.has(it.0) and not left.has(it.1))
   }
 }

@@ -35,6 +35,14 @@ pub fn Link.trigger(self) -> Setting {
   if @wording is some(index) { :wording(index) } else { :shown }
 }
 
+// Names the phrase or the wording that has the need.
+pub fn Link.label(self, blurb: Blurb) -> Text {
+  quote = "“{blurb.quote(@phrase)}”"
+  index = @wording else return quote
+  phrase = blurb.phrase_at(@phrase) else panic("a link goes when its phrase does")
+  "{phrase.quote_wording(index)} (for {quote})"
+}
+
 pub data Pin { phrase: Span, screen: Color, setting: Setting }
 
 // All that one screen's version has to obey.
@@ -51,7 +59,9 @@ pub fn Ties.new() -> Ties { Ties {} }
 
 pub fn Ties.terms_for(self, screen: Color) -> Terms {
   claim result.links == @links
-  claim every pin: Pin { result.pins.has(pin) == (@pins.has(pin) and pin.screen == screen) }
+  claim every pin: Pin {
+    result.pins.has(pin) == (@pins.has(pin) and pin.screen == screen)
+  }
 
   Terms { links: @links, pins: @pins.filter(pin => pin.screen == screen) }
 }
@@ -60,7 +70,10 @@ pub fn Ties.terms_for(self, screen: Color) -> Terms {
 pub fn Ties.add_link(edit self, link: Link) -> Bool {
   claim result == ((old @links).has(link) or old @links.size < 8)
   claim if result { @links.has(link) } else { identical(self, old self) }
-  claim every other: Link { other == link or @links.has(other) == (old @links).has(other) }
+  claim every other: Link {
+    other == link or @links.has(other) == (old @links).has(other)
+  }
+
   claim @pins == old @pins
 
   if @links.has(link) { return true }
@@ -77,17 +90,58 @@ pub fn Ties.set_pin(edit self, phrase: Span, screen: Color, setting: Setting?) {
   }
 
   // Every other screen is fitted to just what it was before, so its version stays the same.
-  claim every other: Color { other == screen or @terms_for(other) == (old self).terms_for(other) }
+  claim every other: Color {
+    other == screen or @terms_for(other) == (old self).terms_for(other)
+  }
 
   @pins.retain(pin => pin.phrase != phrase or pin.screen != screen)
   if setting is some(chosen) { @pins.push(Pin { phrase, screen, setting: chosen }) }
 }
 
 pub fn Ties.clear_pins(edit self, screen: Color) {
-  claim every pin: Pin { @pins.has(pin) == ((old @pins).has(pin) and pin.screen != screen) }
-  claim every other: Color { other == screen or @terms_for(other) == (old self).terms_for(other) }
+  claim every pin: Pin {
+    @pins.has(pin) == ((old @pins).has(pin) and pin.screen != screen)
+  }
+
+  claim every other: Color {
+    other == screen or @terms_for(other) == (old self).terms_for(other)
+  }
 
   @pins.retain(pin => pin.screen != screen)
+}
+
+// `new_span` says where each phrase now is, or that it has gone.
+pub fn Ties.moved(self, new_span: fn(Span) -> Span?) -> Ties {
+  Ties {
+    links: @links.filter_map(it => Link {
+      ..it,
+      phrase: try new_span(it.phrase),
+      needed: try new_span(it.needed),
+    }),
+    pins: @pins.filter_map(it => Pin { ..it, phrase: try new_span(it.phrase) }),
+  }
+}
+
+// Just the links that have lost what they needed, though their own phrase is still there.
+pub fn Ties.freed(self, has_gone: fn(Span) -> Bool) -> Ties {
+  Ties { links: @links.filter(link => has_gone(link.needed) and not has_gone(link.phrase)) }
+}
+
+// A removed wording's links and pins go, and those of the later wordings move up with them.
+pub fn Ties.remove_wording(edit self, phrase: Span, removed: Size) {
+  @links.retain(link => link.phrase != phrase or link.wording != removed)
+  for edit link in @links {
+    if link.phrase == phrase and link.wording is some(index) and index > removed {
+      link.wording = index - 1
+    }
+  }
+
+  @pins.retain(pin => pin.phrase != phrase or pin.setting != :wording(removed))
+  for edit pin in @pins {
+    if pin.phrase == phrase and pin.setting is :wording(index) and index > removed {
+      pin.setting = :wording(index - 1)
+    }
+  }
 }
 
 // Leaves out those whose phrase or wording has gone, and Dropped pins that are no longer offered.

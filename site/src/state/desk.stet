@@ -55,7 +55,12 @@ fn end_burst() { @last_change = none }
 pub fn change_blurb(make_change: fn(edit Blurb), burst: Burst? = none) {
   var changed = copy @blurb
   make_change(edit changed)
-  change(it => it.set_description(changed, @ties), burst)
+  set_description(changed, @ties, burst)
+}
+
+// Any link or pin whose phrase or wording isn't in the new blurb is left out.
+pub fn set_description(new_blurb: Blurb, new_ties: Ties, burst: Burst? = none) {
+  change(it => it.set_description(new_blurb, new_ties), burst)
 }
 
 pub fn set_screen(screen: Screen, burst: Burst? = none) {

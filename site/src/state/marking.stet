@@ -1,11 +1,14 @@
 // What's selected in the description, and which phrase is being worked on.
+import widgets/toasts
 import ../rules/phrase { Phrase, Span }
 import ../rules/retyping { Typing }
+import ../rules/screen { Color }
+import ../rules/ties { Link }
 import ./desk { Burst }
 
 var selection: Span? = none
 var current_span: Span? = none
-var typing = Typing(desk.blurb)
+var typing = Typing(desk.blurb, desk.ties)
 
 pub live current = if @current_span is some(span) { desk.blurb.phrase_at(span) } else { none }
 pub live can_mark = @selection is some(span) and desk.blurb.can_mark(span)
@@ -27,6 +30,14 @@ task leave_phrase {
   work_on(none)
 }
 
+task forget_pins {
+  restart on desk.screens
+
+  for color in Color.all {
+    if desk.screens.all(screen => screen.color != color) { @typing.clear_pins(color) }
+  }
+}
+
 // Takes the bytes that are selected, which are the same if there's only a caret.
 pub fn select(start: Int, end: Int) {
   @selection = desk.blurb.span_over(start, end)
@@ -37,10 +48,25 @@ pub fn select(start: Int, end: Int) {
 
 pub fn retype(text: Str, caret: Int) {
   // Any other change to the description, such as Undo, ends a run of typing.
-  if @typing.blurb != desk.blurb { @typing = Typing(desk.blurb) }
+  if @typing.blurb != desk.blurb or @typing.ties() != desk.ties {
+    @typing = Typing(desk.blurb, desk.ties)
+  }
+
   @typing.retype(text, caret)
-  desk.change_blurb(it => it = copy @typing.blurb, burst: :description)
+  announce_freed(@typing.freed)
+  desk.set_description(@typing.blurb, @typing.ties(), burst: :description)
   select(caret, caret)
+}
+
+// This comes before the change, while the links are still about the description's phrases.
+fn announce_freed(links: [Link]) {
+  if links.is_empty() { return }
+  names = Set.of(links.map(link => link.label(desk.blurb))).keys()
+  toasts.show(
+    "A phrase that was needed is gone, which frees {names.join(" and ")}. Undo brings it back.",
+    kind: :warning,
+    duration: 10s,
+  )
 }
 
 pub fn is_in_current(span: Span) -> Bool { @current is some(phrase) and phrase.span.contains(span) }
@@ -68,17 +94,17 @@ fn mark(phrase: Phrase) {
 
 pub fn unmark() {
   phrase = @current else return
+  announce_freed(desk.ties.freed(span => span == phrase.span).links)
   desk.change_blurb(it => it.unmark(phrase.span))
 }
 
 pub fn move_to(span: Span) {
   phrase = @current else return
   if not desk.blurb.can_mark(span) { return }
-  desk.change_blurb(it => {
-    it.unmark(phrase.span)
-    _ = it.mark(Phrase { ..copy phrase, span })
-  })
-
+  var blurb = copy desk.blurb
+  blurb.unmark(phrase.span)
+  _ = blurb.mark(Phrase { ..copy phrase, span })
+  desk.set_description(blurb, desk.ties.moved(it => if it == phrase.span { span } else { it }))
   work_on(span)
 }
 
@@ -96,4 +122,13 @@ pub fn add_wording() {
 
 pub fn reword(index: Size, wording: Str) {
   revise(it => it.wordings[index] = wording, burst: :wording)
+}
+
+pub fn remove_wording(index: Size) {
+  var phrase = copy @current else return
+  var blurb = copy desk.blurb, ties = copy desk.ties
+  _ = phrase.wordings.remove(index)
+  blurb.revise(phrase)
+  ties.remove_wording(phrase.span, index)
+  desk.set_description(blurb, ties)
 }

@@ -33,7 +33,7 @@ view WordingField(phrase: Phrase, index: Size) {
     <button
       class="icon ghost small"
       aria-label="Remove wording {index + 1}"
-      on.click={marking.revise(it => _ = it.wordings.remove(index))}
+      on.click={marking.remove_wording(index)}
     >
       <Icon name={icons.x}/>
     </button>
