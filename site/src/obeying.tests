@@ -26,7 +26,7 @@ test "a link holds on every screen and a pin on one, in what's shown, copied and
 test "a box that can't hold its pins is reported, and asks for the least that would" {
   tab = open_programs([program_with(home, [map_needs_tom], [cast_on_tile])], 475)
   expect tab.texts(css(".report")) == ["The required text doesn't fit."]
-  expect tab.texts(css(".remedies button")) == ["2 lines", "476 px"]
+  expect tab.texts(css(".remedies button")) == ["2 lines", "476 px", "Clear its pins"]
   expect tab.is_disabled("Copy the text of Tile")
   expect exported_rows(tab).map(row => row.fits) == ["no", "yes", "yes"]
 }
@@ -45,7 +45,7 @@ test "a box whose pins conflict says so, and offers no sizes" {
   tab.press_in(css("[role=tab][aria-selected=true]"), "right")
   expect tab.texts(css(".report")) == ["Its pins conflict, so no size would do."]
   expect tab.is_visible("Tile (pins conflict)") and tab.is_disabled("Copy the text of Tile")
-  expect tab.texts(css(".remedies button")) == []
+  expect tab.texts(css(".remedies button")) == ["Clear its pins"]
 }
 
 test "a box that its pins leave blank says so" {

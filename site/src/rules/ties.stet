@@ -19,6 +19,15 @@ pub fn Setting.is_met_by(self, choice: Choice) -> Bool {
   }
 }
 
+pub fn Setting.label(self, phrase: Phrase) -> Text {
+  match self {
+    :shown => "Shown"
+    :kept => "Kept"
+    :wording(index) => phrase.quote_wording(index)
+    :dropped => "Dropped"
+  }
+}
+
 // What a phrase can be pinned to. That includes a wording that's still blank.
 pub fn settings_for(phrase: Phrase) -> List<Setting> {
   var settings: List<Setting> = [:shown, :kept]
@@ -47,6 +56,10 @@ pub data Pin { phrase: Span, screen: Color, setting: Setting }
 
 // All that one screen's version has to obey.
 pub data Terms { links: List<Link> = [], pins: List<Pin> = [] }
+
+pub fn Terms.pin_on(self, phrase: Span) -> Setting? {
+  @pins.first_where(pin => pin.phrase == phrase)?.setting
+}
 
 // A description's links, and its pins on all the screens. They're kept apart from the blurb, so
 // nothing that's measured can depend on another screen's pins.

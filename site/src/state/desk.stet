@@ -58,6 +58,12 @@ pub fn change_blurb(make_change: fn(edit Blurb), burst: Burst? = none) {
   set_description(changed, @ties, burst)
 }
 
+pub fn change_ties(make_change: fn(edit Ties)) {
+  var changed = copy @ties
+  make_change(edit changed)
+  set_description(@blurb, changed)
+}
+
 // Any link or pin whose phrase or wording isn't in the new blurb is left out.
 pub fn set_description(new_blurb: Blurb, new_ties: Ties, burst: Burst? = none) {
   change(it => it.set_description(new_blurb, new_ties), burst)

@@ -6,6 +6,7 @@ import ../state/desk
 import ../state/marking
 import ../state/previews
 import ./ends { Ends }
+import ./pins { Pins }
 import ./wordings { Wordings }
 
 pub view Inspector() {
@@ -52,6 +53,7 @@ view PhraseForm(phrase: Phrase) {
     <Ends span={phrase.span}/>
   </div>
   <Wordings phrase={phrase}/>
+  <Pins phrase={phrase}/>
   <Join phrase={phrase}/>
 }
 

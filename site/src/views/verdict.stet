@@ -12,6 +12,7 @@ pub view Verdict(preview: Preview) {
       some(version) => <Score version={version}/>
       none => <p class="remedies">
         if not preview.has_conflict { <Sizes screen={preview.screen} terms={preview.terms}/> }
+        if not preview.terms.pins.is_empty() { <ClearPins screen={preview.screen}/> }
       </p>
     }
   </footer>
@@ -54,4 +55,17 @@ view Sizes(screen: Screen, terms: Terms) {
       "{width} px"
     </button>
   }
+}
+
+view ClearPins(screen: Screen) {
+  fn clear() {
+    desk.change_ties(it => it.clear_pins(screen.color))
+
+    // This button is about to go, and the keys only work while something has the focus.
+    Window.focus("settings-{screen.color.name}")
+  }
+
+  <button class="small" aria-label="Clear its pins: {screen.label()}" on.click={clear()}>
+    "Clear its pins"
+  </button>
 }
