@@ -100,6 +100,14 @@ pub fn Blurb.quote(self, span: Span) -> Text {
   @text[start..end]
 }
 
+// A phrase's words in quotation marks, and which one it is if others have the same words.
+pub fn Blurb.name_of(self, span: Span) -> Text {
+  quote = @quote(span)
+  alike = @phrases.map(phrase => phrase.span).filter(other => @quote(other) == quote)
+  if alike.size <= 1 { return "“{quote}”" }
+  "“{quote}” ({alike.count(other => other.from <= span.from)} of {alike.size})"
+}
+
 // A shorter wording earns half of its phrase's points, and a share of the rest by its length.
 pub fn Blurb.points(self, phrase: Phrase, choice: Choice) -> Int {
   spec worth = 5 << phrase.importance.stars

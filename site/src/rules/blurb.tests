@@ -35,3 +35,9 @@ test "a phrase is quoted with both marks of a pair, or neither" {
   expect blurb.phrases.map(it => blurb.quote(it.span))
     == ["the makers of “Night Shift”", "Night Shift", "(so far) unseen"]
 }
+
+test "phrases that have the same words are told apart by name" {
+  blurb = parse("A [3 very] old and [3 [3 very] tired] spy.")
+  expect blurb.phrases.map(it => blurb.name_of(it.span))
+    == ["“very” (1 of 2)", "“very tired”", "“very” (2 of 2)"]
+}

@@ -46,10 +46,10 @@ pub fn Link.trigger(self) -> Setting {
 
 // Names the phrase or the wording that has the need.
 pub fn Link.label(self, blurb: Blurb) -> Text {
-  quote = "“{blurb.quote(@phrase)}”"
-  index = @wording else return quote
+  name = blurb.name_of(@phrase)
+  index = @wording else return name
   phrase = blurb.phrase_at(@phrase) else panic("a link goes when its phrase does")
-  "{phrase.quote_wording(index)} (for {quote})"
+  "{phrase.quote_wording(index)} (for {name})"
 }
 
 pub data Pin { phrase: Span, screen: Color, setting: Setting }
@@ -93,6 +93,16 @@ pub fn Ties.add_link(edit self, link: Link) -> Bool {
   if @links.size == most_links { return false }
   @links.push(link)
   true
+}
+
+pub fn Ties.remove_link(edit self, link: Link) {
+  claim every other: Link {
+    @links.has(other) == ((old @links).has(other) and other != link)
+  }
+
+  claim @pins == old @pins
+
+  @links.retain(other => other != link)
 }
 
 // With no setting, the phrase goes back to Automatic on that screen.

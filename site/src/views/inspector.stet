@@ -6,6 +6,7 @@ import ../state/desk
 import ../state/marking
 import ../state/previews
 import ./ends { Ends }
+import ./links { Links }
 import ./pins { Pins }
 import ./wordings { Wordings }
 
@@ -53,6 +54,7 @@ view PhraseForm(phrase: Phrase) {
     <Ends span={phrase.span}/>
   </div>
   <Wordings phrase={phrase}/>
+  <Links phrase={phrase}/>
   <Pins phrase={phrase}/>
   <Join phrase={phrase}/>
 }

@@ -21,7 +21,9 @@ view PinField(phrase: Phrase, screen: Screen) {
     <span>"Pin on "<b>{screen.label()}</b></span>
     <select
       value={@chosen}
-      on.change={desk.change_ties(it => it.set_pin(phrase.span, screen.color, @settings.get(value)))}
+      on.change={desk.change_ties(
+        it => it.set_pin(phrase.span, screen.color, @settings.get(value))
+      )}
     >
       <option value={automatic}>"Automatic"</option>
       for index, setting in @settings key index {
