@@ -96,4 +96,4 @@ pub fn saved_ties(tab: BrowserTab) -> Ties {
 }
 
 // Opens a phrase's panel, from the table.
-pub fn inspect(tab: BrowserTab, phrase: Str) { tab.click(css(".ledger .phrase", text: phrase)) }
+pub fn inspect(tab: BrowserTab, phrase: Str) { tab.click(css(".ledger .words", text: phrase)) }

@@ -1,9 +1,12 @@
 // These look at how Chromium lays out the table of points.
 import json
 import test_tabs { BrowserTab, css, open_tab }
+import ./helpers { EvenRuler, cast, home, map, map_needs_tom, open_programs, program_with, tom }
 import ./rules/notation
 import ./rules/screen { Color, Screen }
+import ./rules/ties { Pin }
 import ./rules/workspace { Program, Workspace }
+import ./state/ruler { Ruler }
 
 with test_tabs
 
@@ -75,4 +78,28 @@ test "whatever the table holds, every cell can be read, at any width and with an
 
   expect tab.count(css(".outcome.ink-amber.fate-shortened")) == 2
   expect tab.count(css(".outcome.ink-rose"), showing: "No version fits") == program.phrases.size
+}
+
+test "each pinned cell and linked phrase is marked in words, which can be read at any width"
+    with Ruler = EvenRuler {} {
+  set_time_limit(120s)
+  pins = [
+    Pin { phrase: tom, screen: :amber, setting: :wording(0) },
+    Pin { phrase: tom, screen: :rose, setting: :dropped },
+    Pin { phrase: map, screen: :rose, setting: :shown },
+    Pin { phrase: cast, screen: :aqua, setting: :kept },
+  ]
+  tab = open_programs([program_with(home, [map_needs_tom], pins)], 616)
+  tab.resize(1440, window_height)
+  expect tab.texts(css(".ledger .phrase"))
+    == ["Her brother Tom has vanished Linked", "He left a map Linked", "Starring Ann Lee"]
+  expect tab.texts(css(".outcome.ink-amber"))
+    == ["“Tom is gone” +13 Pinned: “Tom is gone”", "Kept +40", "Dropped"]
+  expect tab.texts(css(".outcome.ink-rose"))
+    == ["No version fits Pinned: Dropped", "No version fits Pinned: Shown", "No version fits"]
+  expect tab.texts(css(".outcome.ink-aqua")) == ["Dropped", "Dropped", "Kept +10 Pinned: Kept"]
+  for width in [1440, 920, 390] {
+    tab.resize(width, window_height)
+    expect_readable(tab, 3, 3)
+  }
 }

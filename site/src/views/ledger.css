@@ -20,3 +20,5 @@ p { max-width: none; margin: 0 0 14px; color: var(--muted-foreground); }
 .phrase:hover, .phrase[aria-pressed="true"] { color: var(--primary-text); }
 
 .fate-dropped, .fate-unfit, small { color: var(--muted-foreground); }
+
+.tie { display: block; font: 0.75rem / 1.5 var(--font-sans); color: var(--foreground); }

@@ -1,5 +1,6 @@
 // A table of every phrase, and of the points that it earns on each screen.
 import fields
+import icons { Icon }
 import extra/data_table
 import ../rules/phrase { Span }
 import ../state/marking
@@ -58,7 +59,10 @@ pub view Ledger() {
             aria-pressed={marking.current?.span == entry.span()}
             on.click={inspect(entry.span())}
           >
-            {entry.text}
+            <span>
+              <span class="words">{entry.text}</span>
+              if is_linked(entry.span()) { <small class="tie"><Icon name={icons.link}/>" Linked"</small> }
+            </span>
           </button>
           "stars" => <span role="img" aria-label={entry.stars.with_noun("star", "stars")}>
             {"★".repeat(entry.stars)}
@@ -71,6 +75,10 @@ pub view Ledger() {
       }
     </data_table.Table>
   </section>
+}
+
+fn is_linked(span: Span) -> Bool {
+  previews.ties.links.any(link => link.phrase == span or link.needed == span)
 }
 
 fn inspect(span: Span) {
@@ -86,5 +94,8 @@ view Outcome(preview: Preview, span: Span) {
   <span class="outcome swatch ink-{preview.screen.color.name} fate-{fate.name}">
     if choice is :shorten(index) { "“{phrase.wordings[index].trim()}”" } else { {fate.label} }
     if choice != :drop { <small>" +{@blurb.points(phrase, choice)}"</small> }
+    if preview.terms.pin_on(span) is some(setting) {
+      <small class="tie"><Icon name={icons.pin}/>" Pinned: {setting.label(phrase)}"</small>
+    }
   </span>
 }
