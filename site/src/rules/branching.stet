@@ -9,12 +9,16 @@ import ./wrapping { Room }
 // A route may take steps from either side, but not from both.
 pub data Clash { one: List<Bool>, other: List<Bool> }
 
-pub fn Clash.is_in(self, route: [Size]) -> Bool {
-  takes_any(route, @one) and takes_any(route, @other)
+fn Clash.is_in(self, route: [Size]) -> Bool {
+  claim result == (takes_any(route, @one) and takes_any(route, @other))
+
+  route.any(index => @one.get(index) == true) and route.any(index => @other.get(index) == true)
 }
 
 pub spec fn is_clear(route: [Size], barred: [Bool], clashes: [Clash]) -> Bool {
-  not takes_any(route, barred) and every clash in clashes { not clash.is_in(route) }
+  not takes_any(route, barred) and every clash in clashes {
+    not (takes_any(route, clash.one) and takes_any(route, clash.other))
+  }
 }
 
 pub data Found { route: List<Size>, points: Int }
@@ -45,6 +49,7 @@ pub fn best_route(
 
   route = try search.best_route(room, steps, goal, barred)
   points = route.sum(index => Int(steps[index].points))
+  proof search.points_add_up(steps, route, goal)
   if points < least { return none }
   clash = clashes.first_where(it => it.is_in(route)) else return Found { route, points }
 

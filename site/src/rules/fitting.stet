@@ -10,6 +10,7 @@ import ./search { AnyRoute, Step }
 import ./ties { Setting, Terms }
 import ./wrapping { Cursor, Extent, Line, Room, flowed }
 
+part proofs/obeying
 part proofs/routes
 
 // The width of each text in one typeface, in thousandths of the type's size.
@@ -58,6 +59,12 @@ pub spec fn Galley.can_show(self, room: Room, terms: Terms, version: Version) ->
 pub spec fn Galley.can_show_any(self, room: Room, terms: Terms) -> Bool {
   opaque
   any version: Version { @can_show(room, terms, version) }
+}
+
+// A phrase has just this span, and some of its words or of a wording inside it are in the version.
+spec fn Galley.has_words_of(self, version: Version, span: Span) -> Bool {
+  @blurb.phrases.any(phrase => phrase.span == span)
+    and any token in version.tokens() { span.contains(token.span) }
 }
 
 // A text that was never measured takes no room here, so that's no excuse to overlook a version.
@@ -128,6 +135,21 @@ pub fn Galley.fit(self, room: Room, terms: Terms) -> Version? {
     choosing.honors_drops(@blurb, version.choices, version.tokens())
   }
 
+  // A spoiler that's pinned to Dropped never gets out, and no word is left without what it needs.
+  claim if result is some(version) {
+    every pin in terms.pins {
+      pin.setting != :dropped or not @has_words_of(version, pin.phrase)
+    }
+  }
+
+  claim if result is some(version) {
+    every link in terms.links {
+      if link.wording is none and @has_words_of(version, link.phrase) {
+        combinations.choice_for(@blurb, version.choices, link.needed) != some(Choice.drop)
+      }
+    }
+  }
+
   claim if result is some(version) { mending.keeps_sentences(@blurb, version.pieces) }
 
   // With the switch off no article is mended, so `Piece.letters` shows every word as it was typed.
@@ -144,7 +166,7 @@ pub fn Galley.fit(self, room: Room, terms: Terms) -> Version? {
   choices = @choices_along(route)
   pieces = mending.mend(@blurb, choosing.choose(@blurb, choices))
   proof every_route_is_a_version(self, room, choices, pieces, route)
-  proof a_route_is_linked(@steps, route, @goal)
+  proof a_lawful_route_obeys(self, choices, route, terms)
 
   // So the next line never panics.
   prove room.holds(flowed(room, Cursor {}, measured(@widths, pieces)))
@@ -155,8 +177,25 @@ pub fn Galley.fit(self, room: Room, terms: Terms) -> Version? {
 // A pin bars the steps that go against it. A link is a clash between the steps that show its
 // phrase, or its wording, and those that drop what it needs.
 fn Galley.best_route(self, room: Room, terms: Terms, steps: [Step]) -> Found? {
+  claim if result is some(best) {
+    search.is_fitting_route(room, steps, best.route, @goal)
+      and @is_lawful(best.route, terms)
+      and best.points == search.points_of(steps, best.route)
+  }
+
+  claim every rival: AnyRoute {
+    if search.is_fitting_route(room, steps, rival.route, @goal) and @is_lawful(rival.route, terms) {
+      result is some(best) and search.points_of(steps, rival.route) <= best.points
+    }
+  }
+
   var barred = List<Bool>()
-  for pin in terms.pins {
+  for at, pin in terms.pins {
+    invariant every it: AnyRoute {
+      search.takes_any(it.route, barred)
+        == any done in terms.pins[..at] { @settles(it.route, done.phrase, done.setting, false) }
+    }
+
     barred = branching.either(barred, @steps_where(pin.phrase, pin.setting, is_met: false))
   }
 
@@ -165,11 +204,19 @@ fn Galley.best_route(self, room: Room, terms: Terms, steps: [Step]) -> Found? {
     other: @steps_where(link.needed, :dropped, is_met: true),
   })
 
+  prove every it: AnyRoute {
+    branching.is_clear(it.route, barred, clashes) == @is_lawful(it.route, terms)
+  }
+
   branching.best_route(room, steps, @goal, barred, clashes)
 }
 
 // The steps that settle a phrase so as to meet a setting, or so as not to.
 fn Galley.steps_where(self, span: Span, setting: Setting, is_met: Bool) -> List<Bool> {
+  claim every it: AnyRoute {
+    search.takes_any(it.route, result) == @settles(it.route, span, setting, is_met)
+  }
+
   phrase = @blurb.phrases.find_where(it => it.span == span) else return []
   List.filled_by(
     @steps.size,

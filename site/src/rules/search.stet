@@ -19,9 +19,21 @@ pub spec fn is_route(steps: [Step], route: [Size], end: Int) -> Bool {
 }
 
 pub spec fn points_of(steps: [Step], route: [Size]) -> Int {
+  claim result >= 0
+
   last = route.last() else return 0
   step = steps.get(last) else return 0
   points_of(steps, route[..route.size - 1]) + step.points
+}
+
+pub proof fn points_add_up(steps: [Step], route: [Size], end: Int) {
+  require is_route(steps, route, end)
+  claim every index in route { index < steps.size }
+  claim points_of(steps, route) == route.sum(index => Int(steps[index].points))
+
+  if route.last() is some(last) {
+    points_add_up(steps, route[..route.size - 1], steps[last].from)
+  }
 }
 
 pub spec fn cursor_after(room: Room, steps: [Step], route: [Size]) -> Cursor {
@@ -35,8 +47,8 @@ pub spec fn is_fitting_route(room: Room, steps: [Step], route: [Size], end: Int)
 }
 
 // `some_steps` is true at the index of each step that it includes.
-pub fn takes_any(route: [Size], some_steps: [Bool]) -> Bool {
-  route.any(index => some_steps.get(index) == true)
+pub spec fn takes_any(route: [Size], some_steps: [Bool]) -> Bool {
+  any index in route { some_steps.get(index) == true }
 }
 
 // Steps go forward, and are listed by the junction that they leave.

@@ -30,10 +30,22 @@ pub fn Setting.label(self, phrase: Phrase) -> Text {
 
 // What a phrase can be pinned to. That includes a wording that's still blank.
 pub fn settings_for(phrase: Phrase) -> List<Setting> {
+  claim every setting: Setting { result.has(setting) == is_offered(phrase, setting) }
+
   var settings: List<Setting> = [:shown, :kept]
   settings.extend(List.filled_by(phrase.wordings.size, index => Setting.wording(index)))
   if phrase.is_optional { settings.push(:dropped) }
+  prove every index in 0..phrase.wordings.size { settings[index + 2] == :wording(index) }
+
   settings
+}
+
+spec fn is_offered(phrase: Phrase, setting: Setting) -> Bool {
+  match setting {
+    :shown | :kept => true
+    :wording(index) => index < phrase.wordings.size
+    :dropped => phrase.is_optional
+  }
 }
 
 // `phrase` is shown only where `needed` is. With a `wording`, that limits only that one.
@@ -117,7 +129,7 @@ pub fn Ties.set_pin(edit self, phrase: Span, screen: Color, setting: Setting?) {
     other == screen or @terms_for(other) == (old self).terms_for(other)
   }
 
-  @pins.retain(pin => pin.phrase != phrase or pin.screen != screen)
+  @remove_pins(screen, only: phrase)
   if setting is some(chosen) { @pins.push(Pin { phrase, screen, setting: chosen }) }
 }
 
@@ -130,7 +142,37 @@ pub fn Ties.clear_pins(edit self, screen: Color) {
     other == screen or @terms_for(other) == (old self).terms_for(other)
   }
 
-  @pins.retain(pin => pin.screen != screen)
+  @remove_pins(screen, only: none)
+}
+
+fn Ties.remove_pins(edit self, screen: Color, only: Span?) {
+  claim @links == old @links
+  claim every pin: Pin {
+    @pins.has(pin) == ((old @pins).has(pin) and not pin.is_at(screen, only))
+  }
+
+  claim every other: Color {
+    other == screen
+      or @pins.filter(it => it.screen == other) == (old @pins).filter(it => it.screen == other)
+  } by {
+    other_screens_keep_their_pins(old @pins, screen, only, other)
+  }
+
+  @pins.retain(pin => not pin.is_at(screen, only))
+}
+
+fn Pin.is_at(self, screen: Color, only: Span?) -> Bool {
+  @screen == screen and (only is none or only == @phrase)
+}
+
+proof fn other_screens_keep_their_pins(pins: [Pin], screen: Color, only: Span?, other: Color) {
+  spec left = pins.filter(pin => not pin.is_at(screen, only))
+  claim other == screen
+    or left.filter(it => it.screen == other) == pins.filter(it => it.screen == other)
+
+  if pins.size > 0 {
+    other_screens_keep_their_pins(pins[..pins.size - 1], screen, only, other)
+  }
 }
 
 // `new_span` says where each phrase now is, or that it has gone.
@@ -189,13 +231,8 @@ pub fn Ties.within(self, blurb: Blurb) -> Ties {
 }
 
 fn has_setting(blurb: Blurb, span: Span, setting: Setting) -> Bool {
-  claim result == any phrase in blurb.phrases {
-    phrase.span == span and match setting {
-      :shown | :kept => true
-      :wording(index) => index < phrase.wordings.size
-      :dropped => phrase.is_optional
-    }
-  }
+  claim result
+    == any phrase in blurb.phrases { phrase.span == span and is_offered(phrase, setting) }
 
   blurb.phrase_at(span) is some(phrase) and settings_for(phrase).has(setting)
 }

@@ -103,6 +103,8 @@ pub fn Workspace.free_color(self) -> Color? {
 }
 
 pub fn Workspace.add_screen(edit self) {
+  claim if (old self).free_color() is some(color) { @has_no_pins_on(color) }
+
   color = @free_color() else return
   name = "Screen {Int(color) + 1}"
   @screens.push(Screen { color, name, layout: :tile, width: 560, lines: 3, type_size: 28 })
@@ -112,6 +114,8 @@ pub fn Workspace.add_screen(edit self) {
 }
 
 pub fn Workspace.remove_screen(edit self, color: Color) {
+  claim identical(self, old self) or @has_no_pins_on(color)
+
   index = @screens.find_where(screen => screen.color == color) else return
   if @screens.size == 1 { return }
   _ = @screens.remove(index)
@@ -120,4 +124,10 @@ pub fn Workspace.remove_screen(edit self, color: Color) {
 
 fn Workspace.clear_pins_everywhere(edit self, screen: Color) {
   for edit program in @programs { program.ties.clear_pins(screen) }
+}
+
+spec fn Workspace.has_no_pins_on(self, screen: Color) -> Bool {
+  every program in @programs {
+    every pin in program.ties.pins { pin.screen != screen }
+  }
 }

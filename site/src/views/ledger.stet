@@ -61,7 +61,9 @@ pub view Ledger() {
           >
             <span>
               <span class="words">{entry.text}</span>
-              if is_linked(entry.span()) { <small class="tie"><Icon name={icons.link}/>" Linked"</small> }
+              if is_linked(entry.span()) {
+                <small class="tie"><Icon name={icons.link}/>" Linked"</small>
+              }
             </span>
           </button>
           "stars" => <span role="img" aria-label={entry.stars.with_noun("star", "stars")}>

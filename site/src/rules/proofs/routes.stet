@@ -156,9 +156,13 @@ proof fn a_combination_reaches_the_goal(
 
   require stage <= choices.size + 2 and (stage < choices.size + 2 or at == galley.goal)
   require galley.is_in_step(room, choices, whole, route, at)
+  require every index in route { galley.is_taken(choices, index) }
   decreases choices.size + 2 - stage
 
-  claim any it: AnyRoute { galley.is_route_of(room, choices, whole, it.route) }
+  claim any it: AnyRoute {
+    galley.is_route_of(room, choices, whole, it.route)
+      and every index in it.route { galley.is_taken(choices, index) }
+  }
 
   if at == galley.goal { return }
 
@@ -186,12 +190,21 @@ proof fn every_version_is_a_route(galley: Galley, room: Room, terms: Terms) {
     if galley.can_show(room, terms, version) {
       any it: AnyRoute {
         search.is_fitting_route(room, galley.steps, it.route, galley.goal)
+          and galley.is_lawful(it.route, terms)
           and search.points_of(galley.steps, it.route) == version.points
       }
     }
   } by {
     a_combination_reaches_the_goal(galley, room, version.choices, version.pieces, [], 0)
     wrapping.any_layout_flows(room, measured(galley.widths, version.pieces), version.lines)
+    prove every it: AnyRoute {
+      if search.is_route(galley.steps, it.route, galley.goal)
+          and every index in it.route { galley.is_taken(version.choices, index) } {
+        galley.is_lawful(it.route, terms)
+      }
+    } by {
+      a_lawful_route_obeys(galley, version.choices, it.route, terms)
+    }
   }
 }
 
@@ -219,8 +232,6 @@ proof fn a_route_is_linked(steps: [Step], route: [Size], end: Int) {
   claim every at, index in route {
     steps[index].from == if at == 0 { 0 } else { steps[route[at - 1]].to }
   }
-
-  claim search.points_of(steps, route) == route.sum(index => Int(steps[index].points))
 
   if route.last() is some(last) {
     a_route_is_linked(steps, route[..route.size - 1], steps[last].from)
