@@ -204,6 +204,7 @@ fn Galley.best_route(self, room: Room, terms: Terms, steps: [Step]) -> Found? {
     other: @steps_where(link.needed, :dropped, is_met: true),
   })
 
+  // These rule out just the routes that the terms do.
   prove every it: AnyRoute {
     branching.is_clear(it.route, barred, clashes) == @is_lawful(it.route, terms)
   }

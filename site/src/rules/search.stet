@@ -247,8 +247,6 @@ proof fn step_keeps_match(
     cursor = cursor_after(room, steps, earlier)
     wrapping.overflow_is_final(room, cursor, step.words)
 
-    prove matches_route(room, steps, barred, before, index, AnyRoute { route: earlier }.route)
-
     // Some arrival matched the route before its last step, and stays ahead by taking that step too.
     prove matches(before[step.from], cursor, points_of(steps, earlier))
     prove every start in before[step.from] {

@@ -35,8 +35,6 @@ pub fn settings_for(phrase: Phrase) -> List<Setting> {
   var settings: List<Setting> = [:shown, :kept]
   settings.extend(List.filled_by(phrase.wordings.size, index => Setting.wording(index)))
   if phrase.is_optional { settings.push(:dropped) }
-  prove every index in 0..phrase.wordings.size { settings[index + 2] == :wording(index) }
-
   settings
 }
 

@@ -72,6 +72,8 @@ proof fn a_route_settles_as_chosen(
 
   if galley.blurb.phrases.find_where(it => it.span == span) is some(phrase) {
     a_route_settles_each_phrase(galley, choices, route, galley.goal, phrase)
+
+    // So some step settles the phrase, and any that does agrees with the choices.
     prove every index in route {
       galley.choice_on(index, phrase) is none
         or galley.choice_on(index, phrase) == choices.get(phrase)

@@ -101,6 +101,7 @@ proof fn pieces_flow_on(widths: Widths, room: Room, whole: [Piece], from: Int, t
   claim flowed(room, Cursor {}, measured(widths, whole[..to]))
     == flowed(room, flowed(room, Cursor {}, first), second)
 
+  // The later words start from wherever the earlier ones ended.
   wrapping.flowing_goes_on(room, Cursor {}, first, second)
 }
 
