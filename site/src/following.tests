@@ -83,3 +83,33 @@ test "a phrase that was waiting for a space brings no pin to a new screen" {
   tab.press("space")
   expect saved_ties(tab).pins == [on_banner]
 }
+
+test "nothing that a person does at random breaks a page that has links and pins" {
+  set_time_limit(120s)
+  links = [
+    map_needs_tom,
+    Link { phrase: tom, wording: 0, needed: cast },
+    Link { phrase: cast, needed: tom },
+  ]
+  pins = [
+    Pin { phrase: tom, screen: :amber, setting: :wording(0) },
+    Pin { phrase: cast, screen: :amber, setting: :dropped },
+  ]
+  tab = open_programs([program_with(home, links, pins)], 616)
+  inspect(tab, "Her brother Tom has vanished")
+  tab.run_random_steps(80)
+}
+
+test "a phrase's panel can stay open while what it's linked to is deleted and brought back" {
+  set_time_limit(120s)
+  links = [Link { phrase: tom, needed: cast }, Link { phrase: cast, needed: tom }]
+  tab = open_programs([program_with(home, links)], 616)
+  select(tab, " He left a map. Starring Ann Lee.")
+  tab.press("delete")
+  inspect(tab, "Her brother Tom has vanished")
+  for (button, count) in [("Undo", 2), ("Redo", 0), ("Undo", 2)] {
+    tab.click(button)
+    expect tab.count(css(".links .chip, .links ul[aria-label='Needed by'] li")) == count
+    expect tab.is_visible("Needs")
+  }
+}

@@ -30,6 +30,8 @@ test "links are made in a phrase's panel, listed at both ends, and removed at ei
   expect tab.texts(css(".option")) == ["“{brother}”", "“Starring Ann Lee”"]
   choose(tab, "Needs", "tom")
   expect needs(tab) == ["“{brother}”"] and needed_by(tab) == []
+  tab.press("down")
+  expect tab.texts(css(".option")) == ["“Starring Ann Lee”"]
   for screen in ["Tile", "Banner"] {
     expect lines_on(tab, screen) == ["Mara comes home. Tom is gone."]
   }

@@ -109,3 +109,30 @@ test "a phrase that may no longer be dropped loses its Dropped pins, and one Und
   for _ in 0..2 { tab.click("May be dropped") }
   expect chosen(tab) == ["Automatic", "Kept", "Automatic"]
 }
+
+test "each field still shows its pin as wordings come and go, and on coming back to the phrase" {
+  set_time_limit(120s)
+  tab = open_programs([program_with(home)], 1800)
+  pin(tab, brother, "Tile", "Dropped")
+  tab.type("Pin on Banner", "“Tom is gone”")
+  tab.click("Add a shorter wording")
+  expect chosen(tab) == ["Dropped", "“Tom is gone”", "Automatic"]
+  inspect(tab, "Starring Ann Lee")
+  inspect(tab, brother)
+  expect chosen(tab) == ["Dropped", "“Tom is gone”", "Automatic"]
+  tab.click("Remove wording 1")
+  expect chosen(tab) == ["Dropped", "Automatic", "Automatic"]
+  tab.click("Undo")
+  expect chosen(tab) == ["Dropped", "“Tom is gone”", "Automatic"]
+}
+
+test "a pin from another tab shows here, and isn't lost by typing here" {
+  set_time_limit(120s)
+  first = open_programs([program_with(home)], 1800)
+  first.press_in("Description", "ctrl+home")
+  first.press("O")
+  pin(open_tab("/"), "Starring Ann Lee", "Tile", "Dropped")
+  test_tabs.wait(1s)
+  first.press("space")
+  expect lines_on(first, "Tile") == ["O Mara comes home. {brother}. He left a map."]
+}
