@@ -92,7 +92,7 @@ pub fn best_route(room: Room, steps: [Step], goal: Size, barred: [Bool] = []) ->
 
     spec before = arrivals
     onward = take_step(room, steps, barred, index, arrivals[step.from])
-    if not onward.is_empty() { arrivals[step.to] = unbeaten(arrivals[step.to], onward) }
+    arrivals[step.to] = unbeaten(arrivals[step.to], onward)
 
     // Once a junction has been left for good, its routes would only fill the memory.
     if steps.get(index - 1) is some(last) and last.from < step.from { arrivals[last.from] = [] }
