@@ -1,3 +1,6 @@
+import codec
+import random
+import sha256
 import tasks
 import ./highlight
 import ./notation { parse }
@@ -130,6 +133,37 @@ test "with room for everything, the text is as it was typed" (
 ) {
   blurb = generated(picks, markings)
   expect typed(blurb).fit(Room { width: 500, lines: 1 }, Terms {})?.text() == blurb.text
+}
+
+// Ten phrases that are all rated alike, so that many of their versions are worth the same.
+fn evenly_rated(edit rng: random.Rng) -> Galley {
+  phrases = List.filled_by(10, _ => {
+    (word, shorter) = (vocabulary[rng.below(vocabulary.size)], "i".repeat(1 + rng.below(3)))
+    "[2 {word} {"m".repeat(1 + rng.below(3))}|{shorter}]"
+  })
+
+  Galley(
+    parse("Go {phrases.join(" ")}."),
+    texts => texts.map(it => u32(it.char_count() + 2 * it.bytes.count(byte => byte == 'm'))),
+  )
+}
+
+// The digest was taken before there were character limits.
+test "of versions that are worth the same, a box with no limit gets the one that it always did" {
+  set_time_limit(120s)
+  var rng = random.new(1), shown = ""
+  for _ in 0..20 {
+    galley = evenly_rated(edit rng)
+    spans = galley.blurb.phrases.map(phrase => phrase.span)
+    links =
+      List.filled_by(rng.below(3), it => ties.Link { phrase: spans[it], needed: spans[9 - it] })
+    for _ in 0..10 {
+      room = Room { width: u32(10 + rng.below(30)), lines: u32(1 + rng.below(4)) }
+      shown.add("{galley.fit(room, Terms { links })?.text() else ""}\n")
+    }
+  }
+
+  expect codec.hex(sha256.sha256(shown))[..16] == "975e7f58f5306692"
 }
 
 test "sixty optional words in a row are searched without trying every combination" {
