@@ -110,9 +110,14 @@ fn step_for(blurb: Blurb, widths: Widths, edge: Edge) -> Step {
 fn extents(widths: Widths, pieces: [Piece]) -> List<Extent> {
   claim result == measured(widths, pieces)
 
-  pieces.map(piece => Extent {
-    width: width_of(widths, piece.text()),
-    space: if piece.closing.is_spaced { width_of(widths, " ") } else { 0 },
+  pieces.map(piece => {
+    (characters, blanks) = piece.characters()
+    Extent {
+      width: width_of(widths, piece.text()),
+      space: if piece.closing.is_spaced { width_of(widths, " ") } else { 0 },
+      characters: u32(characters),
+      blanks: u32(blanks),
+    }
   })
 }
 

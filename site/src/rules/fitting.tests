@@ -247,12 +247,7 @@ const scraps: List<Text> = [
 
 fn scrawl(picks: [u8]) -> Text { picks.map(pick => scraps[pick % scraps.size]).join("") }
 
-// The proofs are only about calls that return.
-test "no jumble of words and marks makes fitting or drawing panic" (
-  picks: [u8; 40],
-  markings: [(Marking, [u8; 4]); 6],
-  width: u8,
-) {
+fn jumbled(picks: [u8], markings: [(Marking, [u8; 4])]) -> Blurb {
   var blurb = Blurb(scrawl(picks))
   for (it, wording) in markings {
     from = it.from % max(blurb.words.size, 1)
@@ -264,6 +259,16 @@ test "no jumble of words and marks makes fitting or drawing panic" (
     })
   }
 
+  blurb
+}
+
+// The proofs are only about calls that return.
+test "no jumble of words and marks makes fitting or drawing panic" (
+  picks: [u8; 40],
+  markings: [(Marking, [u8; 4]); 6],
+  width: u8,
+) {
+  blurb = jumbled(picks, markings)
   version = typed(blurb).fit(Room { width: width % 30, lines: 2 }, Terms {}) else return
   for line in version.lines {
     pieces = version.pieces[line.from..line.to]
@@ -272,4 +277,31 @@ test "no jumble of words and marks makes fitting or drawing panic" (
       expect highlight.stretches_of(pieces, phrase.span).inside == mending.text_of(inside)
     }
   }
+}
+
+test "however a text is jumbled, a limit of just its characters allows it, and one less doesn't" (
+  picks: [u8; 40],
+  markings: [(Marking, [u8; 4]); 6],
+) {
+  galley = typed(jumbled(picks, markings))
+  var room = Room { width: 30, lines: 9 }
+  while galley.fit(room, Terms {}) is some(version) and version.text() != "" {
+    count = u32(version.text().char_count())
+    expect count <= (room.limit else count)
+    expect galley.fit(Room { ..room, limit: count }, Terms {}) == version
+    room.limit = count - 1
+  }
+}
+
+test "a blank that's trimmed from the end of a version isn't counted" {
+  galley = typed(parse("Go [1 ( far away. )]"))
+  version = galley.fit(Room { width: 99, lines: 1, limit: 4 }, Terms {})
+  expect version?.pieces.last()?.text() == "Go . " and version?.text() == "Go ."
+  expect galley.fit(Room { width: 99, lines: 1, limit: 3 }, Terms {}) is none
+}
+
+test "a space counts toward the limit where a line breaks, but a break after a dash adds none" {
+  galley = typed(parse(each("Go far away.", "Go far—away.")))
+  expect galley.fit(Room { width: 7, lines: 2, limit: 12 }, Terms {})?.lines.size == 2
+  expect galley.fit(Room { width: 7, lines: 2, limit: 11 }, Terms {}) is none
 }

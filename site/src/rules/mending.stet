@@ -125,6 +125,15 @@ pub fn text_of(pieces: [Piece]) -> Text {
   "{text}{last.opening.marks}{last.letters()}{ending}"
 }
 
+// How many characters a piece has if it's a text's last, and how many blanks follow if it isn't.
+pub fn Piece.characters(self) -> (Int, Int) {
+  ending = @closing.marks.trim_end().char_count()
+  (
+    @opening.marks.char_count() + @letters().char_count() + ending,
+    @closing.marks.char_count() - ending + @space().size,
+  )
+}
+
 fn Piece.space(self) -> Str {
   if @closing.is_spaced { " " } else { "" }
 }

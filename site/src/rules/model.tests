@@ -218,6 +218,16 @@ fn wrapped(words: [Text], room: Room) -> List<Text>? {
   if lines.size <= room.lines { lines } else { none }
 }
 
+// The code points of the text that Copy gives, which has no line breaks.
+fn characters_in(words: [Text]) -> Int {
+  var text = ""
+  for word in words {
+    text = if text == "" { word } else { joined(text, word) }
+  }
+
+  text.char_list().size
+}
+
 fn random_words(has_capitals: Bool) -> List<TypedWord> {
   var words = List<TypedWord>()
   for _ in 0..word_count {
@@ -401,5 +411,39 @@ test "with links and pins, a box gets the best version that the model says obeys
     expect fitting.has(version.choices) and description.points(version.choices) == best
     lines = version.lines.map(line => mending.text_of(version.pieces[line.from..line.to]))
     expect wrapped(description.show(version.choices), room) == lines
+  }
+}
+
+test "under a limit, a box gets the best version that the model says is within it" (
+  has_capitals: Bool,
+  has_ties: Bool,
+  widths: [u8; 4],
+) {
+  set_time_limit(120s)
+  description = random_description(has_capitals, mends_articles: true)
+  galley = description.galley()
+  needs = if has_ties { description.random_needs() } else { [] }
+  pins = List.filled_by(if has_ties { Sim.below(2) } else { 0 }, _ => description.random_pin())
+  terms = description.terms(needs, pins)
+  obeying = description.combinations()
+    .filter(it => needs.all(need => description.meets_need(it, need)))
+    .filter(it => pins.all(pin => description.meets_pin(it, pin)))
+  for index, width in widths {
+    box = Room { width: u32(130 / (index + 1) - width % 16), lines: u32(index + 1) }
+    fitting = obeying.filter(it => wrapped(description.show(it), box) is not none)
+    versions = fitting.map(it => (characters_in(description.show(it)), description.points(it)))
+
+    // The limit is just what some version has, or one less.
+    limit = max((versions.get(Sim.below(max(versions.size, 1)))?.0 else 40) - Sim.below(2), 1)
+    room = Room { ..box, limit: u32(limit) }
+    best = versions.filter(it => it.0 <= limit).map(it => it.1).max()
+    found = galley.fit(room, terms)
+    expect found?.points == best
+    expect galley.can_fit(room, terms) == (best is not none)
+
+    version = found else continue
+    expect fitting.has(version.choices) and description.points(version.choices) == best
+    expect version.text().char_count() == characters_in(description.show(version.choices))
+    expect version.text().char_count() <= limit
   }
 }

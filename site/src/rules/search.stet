@@ -1,7 +1,8 @@
 // Finds the most valuable route through a graph of versions whose words fit in a box.
 //
 // There are exponentially many routes. But of those that reach the same junction, it only has to
-// remember the ones that no other beats on both length and worth, and there are few of those.
+// remember the ones that no other beats on both length and worth, and there are few of those. Under
+// a limit, a route is only as short as another if it also has no more characters.
 import ./wrapping { Cursor, Extent, Room, flowed }
 
 // A way from one junction to another, which adds some words and earns some points.
@@ -199,18 +200,21 @@ fn take_step(
   onward
 }
 
-// Going from the most valuable to the least, an arrival is only worth keeping if it's shorter.
+// Going from the most valuable to the least, an arrival is only worth keeping if none before it is
+// as short. It's enough to compare it with the `shortest`, of which there's one without a limit.
 fn unbeaten(known: [Arrival], fresh: [Arrival]) -> List<Arrival> {
   claim every arrival in result { known.has(arrival) or fresh.has(arrival) }
   claim matches_all(result, known) and matches_all(result, fresh)
 
   ranked = (known + fresh).sorted_by(it => (-it.points, it.cursor.line, it.cursor.x))
-  var kept = List<Arrival>()
+  var kept = List<Arrival>(), shortest = List<Cursor>()
   for at, arrival in ranked {
     invariant every other in kept { ranked[..at].has(other) }
     invariant matches_all(kept, ranked[..at])
 
-    if kept.last() is some(last) and last.cursor.is_no_later_than(arrival.cursor) { continue }
+    if shortest.any(cursor => cursor.is_no_later_than(arrival.cursor)) { continue }
+    shortest.retain(cursor => not arrival.cursor.is_no_later_than(cursor))
+    shortest.push(arrival.cursor)
     kept.push(arrival)
   }
 

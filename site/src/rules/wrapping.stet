@@ -1,27 +1,37 @@
 // Wraps measured words into lines. Every width here is in thousandths of the type's size.
 part proofs/flowing
 
-// A word's width, and the width of the space after it.
-pub data Extent { width: u32, space: u32 }
+// A word's width, and the width of the space after it. `characters` and `blanks` count the same
+// two.
+pub data Extent { width: u32, space: u32, characters: u32 = 0, blanks: u32 = 0 }
 
-pub data Room { width: u32, lines: u32 } where lines >= 1
+// `limit` is the most characters that the words may have, over all their lines.
+pub data Room { width: u32, lines: u32, limit: u32? = none } where lines >= 1
 
-// Where the next word would go. Lines count from 0.
-pub data Cursor { line: u32 = 0, x: Size = 0 }
+// Where the next word would go. Lines count from 0. Characters are only counted in a room that has
+// a limit, so that in any other they can't tell two versions apart.
+pub data Cursor { line: u32 = 0, x: Size = 0, characters: Size = 0 }
 
 pub fn Cursor.is_no_later_than(self, other: Cursor) -> Bool {
-  @line < other.line or (@line == other.line and @x <= other.x)
+  (@line < other.line or (@line == other.line and @x <= other.x))
+    and @characters <= other.characters
 }
 
 pub fn Room.holds(self, cursor: Cursor) -> Bool { cursor.line < @lines }
 
 // Once a word hasn't fitted, the cursor stays just below the last line.
 pub fn Room.place(self, cursor: Cursor, word: Extent) -> Cursor {
+  var characters: Size = 0
+  if @limit is some(limit) {
+    if cursor.characters + word.characters > limit { return Cursor { line: @lines } }
+    characters = cursor.characters + word.characters + word.blanks
+  }
+
   advance: Int = word.width + word.space
   if @holds(cursor) and cursor.x + word.width <= @width {
-    Cursor { line: cursor.line, x: cursor.x + advance }
+    Cursor { line: cursor.line, x: cursor.x + advance, characters }
   } else if cursor.line < @lines - 1 and word.width <= @width {
-    Cursor { line: cursor.line + 1, x: advance }
+    Cursor { line: cursor.line + 1, x: advance, characters }
   } else {
     Cursor { line: @lines }
   }
