@@ -87,6 +87,17 @@ test "older work opens with the version that it had" {
   expect lines_on(open_save(old_save()), "Tile") == ["Go away."]
 }
 
+test "older work has no character limit" {
+  expect open_save(old_save()).texts(css(".score span"))[1] == "8 characters"
+}
+
+test "a save is refused just when its limit isn't a whole number from 1 to 2000" {
+  limit = each("0", "1", "2000", "2001", "12.5")
+  tab = open_save(old_save().replace(`"lines":1`, `"lines":1,"limit":` + limit))
+  expect tab.is_visible("Your saved work couldn't be read, so these are the samples.")
+    == (limit is not "1" | "2000")
+}
+
 test "a save's link is obeyed, and left out if it names no phrase" {
   (needed, version) = each((1, "Go far."), (0, "Go away."), (70, "Go away."))
   expect lines_on(open_save(save_with([link_between(2, needed)])), "Tile") == [version]

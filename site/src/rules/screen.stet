@@ -7,6 +7,7 @@ pub const most_width = 1800
 pub const most_lines = 16
 pub const least_type_size = 16
 pub const most_type_size = 48
+pub const most_characters = 2000
 const drag_step = 5.0
 
 // This is a multiple of the type's size.
@@ -15,6 +16,7 @@ pub const line_height = 1.4
 pub type Width = Int where least_width <= it <= most_width
 pub type Lines = Int where 1 <= it <= most_lines
 pub type TypeSize = Int where least_type_size <= it <= most_type_size
+pub type Limit = Int where 1 <= it <= most_characters
 
 // Each screen has a color of its own, which also serves to tell screens apart in the code.
 pub type Color = amber | rose | aqua | lime | violet | coral
@@ -34,14 +36,16 @@ pub data Screen {
   width: Width,
   lines: Lines,
   type_size: TypeSize,
+  // The most characters that a version may have here, however much room the box has.
+  limit: Limit? = none,
 }
 
 // The width is rounded down, so that what fits the room fits the box.
 pub fn Screen.room(self) -> Room {
   claim result.width * @type_size <= @width * 1000 < (result.width + 1) * @type_size
-  claim result.lines == @lines
+  claim result.lines == @lines and result.limit == @limit
 
-  Room { width: u32(@width * 1000 / @type_size), lines: u32(@lines) }
+  Room { width: u32(@width * 1000 / @type_size), lines: u32(@lines), limit: @limit.map(it => u32(it)) }
 }
 
 // A pointer can't pick out one of the television's pixels, so a dragged edge moves in round steps.

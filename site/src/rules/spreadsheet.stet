@@ -13,7 +13,7 @@ pub fn versions_csv(programs: [(Text, Galley, Ties)], screens: [Screen]) -> Text
   }
 
   var sheet = csv.Writer.for_people(',')
-  sheet.write_row(["Program", "Screen", "Width", "Lines", "Type size", "Fits", "Text"])
+  sheet.write_row(["Program", "Screen", "Width", "Lines", "Type size", "Fits", "Text", "Character limit"])
   for (title, galley, ties) in programs {
     for screen in screens { sheet.write_row(row_for(title, galley, ties, screen)) }
   }
@@ -23,7 +23,7 @@ pub fn versions_csv(programs: [(Text, Galley, Ties)], screens: [Screen]) -> Text
 }
 
 fn row_for(title: Str, galley: Galley, ties: Ties, screen: Screen) -> List<Text> {
-  claim result.size == 7 and result[0] == title and result[1] == screen.label()
+  claim result.size == 8 and result[0] == title and result[1] == screen.label()
   claim if galley.fit(screen.room(), ties.terms_for(screen.color)) returns found {
     match found {
       some(version) => result[6] == version.text()
@@ -43,5 +43,6 @@ fn row_for(title: Str, galley: Galley, ties: Ties, screen: Screen) -> List<Text>
     "{screen.type_size}",
     if text.is_empty() { "no" } else { "yes" },
     text,
+    screen.limit.map(it => "{it}") else "",
   ]
 }

@@ -1,7 +1,7 @@
 // The line under a screen, which scores its version or says how to make room for one.
 import ../rules/fitting { Version }
 import ../rules/remedies
-import ../rules/screen { Screen }
+import ../rules/screen { Limit, Screen }
 import ../rules/ties { Terms }
 import ../state/desk
 import ../state/previews { Preview }
@@ -9,7 +9,7 @@ import ../state/previews { Preview }
 pub view Verdict(preview: Preview) {
   <footer>
     match preview.version {
-      some(version) => <Score version={version}/>
+      some(version) => <Score version={version} limit={preview.screen.limit}/>
       none => <p class="remedies">
         if not preview.has_conflict { <Sizes screen={preview.screen} terms={preview.terms}/> }
         if not preview.terms.pins.is_empty() { <ClearPins screen={preview.screen}/> }
@@ -18,7 +18,8 @@ pub view Verdict(preview: Preview) {
   </footer>
 }
 
-view Score(version: Version) {
+view Score(version: Version, limit: Limit?) {
+  count = version.text().char_count()
   full = previews.galley.blurb.full_points()
   percent = if full == 0 { 100 } else { 100 * version.points / full }
 
@@ -27,7 +28,9 @@ view Score(version: Version) {
     <span>
       if full == 0 { "No phrases yet" } else { "{version.points} of {full} points" }
     </span>
-    <span>{version.text().char_count().with_noun("character", "characters")}</span>
+    <span>
+      if limit is some(most) { "{count} of {most} characters" } else { {count.with_noun("character")} }
+    </span>
   </p>
 }
 

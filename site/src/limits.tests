@@ -1,0 +1,79 @@
+// The cases that character limits were specified by. Every character is 14 px wide.
+import csv
+import json
+import test_tabs { BrowserTab, css }
+import ./helpers { EvenRuler, home, lines_on, open_programs, program_with, whole_home }
+import ./rules/screen { Limit, Screen, Width }
+import ./rules/workspace { Program, Workspace }
+import ./state/ruler { Ruler }
+
+with test_tabs, Ruler = EvenRuler {}
+
+// Opens the page with a limit on the tile alone, and one line of this width on each screen.
+fn open_limited(programs: [Program], limit: Limit, width: Width = 1800) -> BrowserTab {
+  tab = open_programs(programs, width)
+  var work = json.decode<Workspace>(tab.stored(:local, "workspace") else "")
+  work.set_screen(Screen { ..work.screens[0], limit })
+  tab.store(:local, "workspace", json.encode(work))
+  tab.reload()
+  tab
+}
+
+fn count_under(tab: BrowserTab, screen: Str) -> Text? {
+  tab.texts(css("article[aria-label='{screen}'] .score span")).last()
+}
+
+data Row { fits: Text, text: Text, limit: Text }
+
+Row is csv.Csv {
+  fits as "Fits"
+  text as "Text"
+  limit as "Character limit"
+}
+
+fn exported(tab: BrowserTab) -> Text {
+  tab.click("Export")
+  tab.click("Download all versions")
+  tab.press("escape")
+  (tab.downloads().last() else panic("it was just downloaded")).body.utf8_lossy()
+}
+
+fn exported_rows(tab: BrowserTab) -> List<Row> { csv.decode<Row>(exported(tab), ',') }
+
+test "a screen shows, copies and exports the best version within its limit, and no other screen does" {
+  set_time_limit(120s)
+  (limit, text, count) = each(
+    (79, whole_home, 79),
+    (78, "Mara comes home. Tom is gone. He left a map. Starring Ann Lee.", 62),
+    (44, "Mara comes home. Tom is gone. He left a map.", 44),
+    (43, "Mara comes home. He left a map.", 31),
+  )
+  tab = open_limited([program_with(home)], limit)
+  expect lines_on(tab, "Tile") == [text]
+  expect count_under(tab, "Tile") == "{count} of {limit} characters"
+  expect lines_on(tab, "Banner") == [whole_home] and count_under(tab, "Banner") == "79 characters"
+  tab.click("Copy the text of Tile")
+  expect tab.copied() == text
+  expect exported_rows(tab).map(row => row.text) == [text, whole_home, whole_home]
+}
+
+test "a version has to fit its box as well as its limit" {
+  tab = open_limited([program_with(home)], 100, width: 490)
+  expect lines_on(tab, "Tile") == ["Mara comes home. He left a map."]
+  expect count_under(tab, "Tile") == "31 of 100 characters"
+}
+
+test "the spreadsheet's last column has the limit in every program, and its ' isn't counted" {
+  tab = open_limited([program_with("Go."), program_with("@home [1 again]"), program_with(home)], 5)
+  expect exported(tab).lines()[0].ends_with(",Fits,Text,Character limit")
+  rows = exported_rows(tab)
+  expect rows.map(row => row.limit) == ["5", "", "", "5", "", "", "5", "", ""]
+  expect [0, 3, 6].map(at => (rows[at].fits, rows[at].text)).list()
+    == [("yes", "Go."), ("yes", "'@home"), ("no", "")]
+}
+
+test "a box that its limit leaves blank says so" {
+  tab = open_limited([program_with("[3 Spoiler].")], 7)
+  expect tab.texts(css(".report")) == ["Nothing fits, so this is blank."]
+  expect count_under(tab, "Tile") == "0 of 7 characters" and exported_rows(tab)[0].fits == "no"
+}
