@@ -1,7 +1,7 @@
 // The cases that character limits were specified by. Every character is 14 px wide.
 import csv
 import json
-import test_tabs { BrowserTab, css }
+import test_tabs { BrowserTab, css, open_tab }
 import ./helpers { EvenRuler, home, lines_on, open_programs, program_with, whole_home }
 import ./rules/screen { Limit, Screen, Width }
 import ./rules/workspace { Program, Workspace }
@@ -76,4 +76,78 @@ test "a box that its limit leaves blank says so" {
   tab = open_limited([program_with("[3 Spoiler].")], 7)
   expect tab.texts(css(".report")) == ["Nothing fits, so this is blank."]
   expect count_under(tab, "Tile") == "0 of 7 characters" and exported_rows(tab)[0].fits == "no"
+}
+
+const within_44 = "Mara comes home. Tom is gone. He left a map."
+
+fn enter_limit(tab: BrowserTab, entry: Str) {
+  tab.type("Character limit", entry)
+  tab.press("enter")
+}
+
+test "an entry that isn't a whole number from 1 to 2000 leaves the limit as it was" {
+  set_time_limit(120s)
+  tab = open_programs([program_with(home)], 1800)
+  tab.click("Set up Tile")
+  expect tab.value("Character limit") == ""
+  enter_limit(tab, "44")
+  for entry in ["0", "2001", "12.5", "-", "e", "1e2"] {
+    enter_limit(tab, entry)
+    expect tab.value("Character limit") == "44"
+      and count_under(tab, "Tile") == "44 of 44 characters"
+  }
+
+  // None of those was a step.
+  tab.click("Undo")
+  expect count_under(tab, "Tile") == "79 characters" and tab.is_disabled("Undo")
+}
+
+test "emptying the field lifts the limit, Undo brings it back, and a new screen has none" {
+  set_time_limit(120s)
+  tab = open_limited([program_with(home)], 44)
+  tab.click("Set up Tile")
+  enter_limit(tab, "")
+  expect lines_on(tab, "Tile") == [whole_home] and count_under(tab, "Tile") == "79 characters"
+  tab.click("Undo")
+  expect lines_on(tab, "Tile") == [within_44]
+  tab.click("Set up Tile")
+  expect tab.value("Character limit") == "44"
+
+  // The new screen has the color of the one that had a limit.
+  tab.click("Remove this screen")
+  tab.click("Add a screen")
+  expect tab.value("Character limit") == "" and count_under(tab, "Screen 1") == "79 characters"
+}
+
+test "a limit survives a reload and the workspace file" {
+  set_time_limit(120s)
+  tab = open_programs([program_with(home)], 1800)
+  tab.click("Set up Tile")
+  enter_limit(tab, "44")
+  tab.reload()
+  expect count_under(tab, "Tile") == "44 of 44 characters"
+  tab.click("Export")
+  tab.click("Save the workspace")
+
+  office = open_tab("/", browser: "office")
+  office.add_file("blurbs.json", "application/json", tab.downloads()[0].body)
+  office.click("Export")
+  office.type(css("input[type=file]"), "blurbs.json")
+  expect lines_on(office, "Tile") == [within_44]
+  expect count_under(office, "Tile") == "44 of 44 characters"
+  expect count_under(office, "Banner") == "79 characters"
+}
+
+test "the field works by keyboard in a window 390 px wide" {
+  set_time_limit(120s)
+  tab = open_programs([program_with(home)], 1800)
+  tab.resize(390, 800)
+  tab.press_in("Set up Tile", "enter")
+  tab.press_in("Type (px)", "tab")
+  expect tab.is_focused("Character limit")
+  field = tab.bounding_box("Character limit")
+  expect 0.0 <= field.x and field.x + field.width <= 390.0 and field.y + field.height <= 800.0
+  for key in ["2", "0", "0", "0", "enter"] { tab.press(key) }
+  expect count_under(tab, "Tile") == "79 of 2000 characters"
+  expect not tab.overflows_horizontally(css("html"))
 }

@@ -194,7 +194,8 @@ test "a width that's typed is kept when the writer clicks back into the descript
 
 test "however the settings are left, a whole size is kept, unless that's by Escape" {
   set_time_limit(120s)
-  (field, typed) = each(("Width (px)", "1200"), ("Lines", "12"), ("Type (px)", "20"))
+  (field, typed) =
+    each(("Width (px)", "1200"), ("Lines", "12"), ("Type (px)", "20"), ("Character limit", "300"))
   tab = open_tab("/")
   tab.click("Set up Tile")
   before = tab.value(field)

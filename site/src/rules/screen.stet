@@ -45,7 +45,11 @@ pub fn Screen.room(self) -> Room {
   claim result.width * @type_size <= @width * 1000 < (result.width + 1) * @type_size
   claim result.lines == @lines and result.limit == @limit
 
-  Room { width: u32(@width * 1000 / @type_size), lines: u32(@lines), limit: @limit.map(it => u32(it)) }
+  Room {
+    width: u32(@width * 1000 / @type_size),
+    lines: u32(@lines),
+    limit: @limit.map(it => u32(it)),
+  }
 }
 
 // A pointer can't pick out one of the television's pixels, so a dragged edge moves in round steps.
@@ -57,6 +61,29 @@ pub fn Screen.wider_by(self, pixels: F64) -> Screen {
 pub fn Screen.taller_by(self, pixels: F64) -> Screen {
   lines = F64(@lines) + pixels / (F64(@type_size) * line_height)
   Screen { ..self, lines: lines.round().to_int_clamped(1, most_lines) }
+}
+
+// The limit as its field and the spreadsheet give it.
+pub fn Screen.limit_text(self) -> Text {
+  claim if @limit is some(limit) { result == "{limit}" } else { result == "" }
+
+  @limit.map(it => "{it}") else ""
+}
+
+// The limit that the screen has once this has been entered in its field.
+pub fn Screen.limit_after(self, entry: Str) -> Limit? {
+  claim match entry.trim().parse_digits(10) {
+    some(number) if 1 <= number <= 2000 => result == number
+    else => result == if entry.trim() == "" { none } else { @limit }
+  }
+
+  // A slip of the finger never lifts a limit.
+  claim if @limit is not none and result is none { entry.trim() == "" }
+
+  digits = entry.trim()
+  if digits.is_empty() { return none }
+  number = digits.parse_digits(10) else return @limit
+  Limit.of(number) else @limit
 }
 
 pub fn Screen.label(self) -> Text {

@@ -24,6 +24,7 @@ pub fn versions_csv(programs: [(Text, Galley, Ties)], screens: [Screen]) -> Text
 
 fn row_for(title: Str, galley: Galley, ties: Ties, screen: Screen) -> List<Text> {
   claim result.size == 8 and result[0] == title and result[1] == screen.label()
+  claim result[7] == screen.limit_text()
   claim if galley.fit(screen.room(), ties.terms_for(screen.color)) returns found {
     match found {
       some(version) => result[6] == version.text()
@@ -43,6 +44,6 @@ fn row_for(title: Str, galley: Galley, ties: Ties, screen: Screen) -> List<Text>
     "{screen.type_size}",
     if text.is_empty() { "no" } else { "yes" },
     text,
-    screen.limit.map(it => "{it}") else "",
+    screen.limit_text(),
   ]
 }

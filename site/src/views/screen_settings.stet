@@ -1,8 +1,8 @@
-// The form in which a screen is named and given exact sizes.
+// The form in which a screen is named, and given exact sizes and a character limit.
 import icons { Icon }
 import widgets/menus
 import ../rules/screen {
-  Layout, Lines, Screen, TypeSize, Width, least_type_size, least_width, most_lines, most_type_size,
+  Layout, Lines, Screen, TypeSize, Width, least_type_size, least_width, most_characters, most_lines, most_type_size,
   most_width,
 }
 import ../state/desk
@@ -12,7 +12,7 @@ pub view ScreenSettings(screen: Screen) {
     id="settings-{screen.color.name}"
     class="icon ghost small"
     aria-label="Set up {screen.label()}"
-    data-tip="Name and sizes"
+    data-tip="Name, sizes and limit"
     popup_label="Screen settings"
   >
     view label() { <Icon name={icons.sliders_horizontal}/> }
@@ -26,8 +26,12 @@ view Fields(screen: Screen) {
   var lines: Lines? = screen.lines
   var type_size: TypeSize? = screen.type_size
 
+  // This is text, since a number's field can't tell an entry that doesn't read from an empty one.
+  var limit = screen.limit_text()
+
   fn show(shown: Screen) {
     (@width, @lines, @type_size) = (shown.width, shown.lines, shown.type_size)
+    @limit = shown.limit_text()
   }
 
   fn store_sizes() {
@@ -36,6 +40,7 @@ view Fields(screen: Screen) {
       width: @width else screen.width,
       lines: @lines else screen.lines,
       type_size: @type_size else screen.type_size,
+      limit: screen.limit_after(@limit),
     }
 
     desk.set_screen(resized)
@@ -95,6 +100,19 @@ view Fields(screen: Screen) {
     <small>
       "Sizes are for a 1920 × 1080 picture. A box is {least_width} to {most_width} px wide, with up to "
       "{most_lines} lines of {least_type_size} to {most_type_size} px type."
+    </small>
+    <label class="limit">
+      "Character limit"
+      <input
+        inputmode="numeric"
+        placeholder="None"
+        aria-describedby="limit-hint-{screen.color.name}"
+        value={edit @limit}
+        on.change={store_sizes()}
+      />
+    </label>
+    <small id="limit-hint-{screen.color.name}">
+      "From 1 to {most_characters}, counting spaces and marks. Leave it empty for no limit."
     </small>
     <button
       class="small"
