@@ -2,8 +2,11 @@
 import csv
 import json
 import test_tabs { BrowserTab, css, open_tab }
-import ./helpers { EvenRuler, home, lines_on, open_programs, program_with, whole_home }
+import ./helpers {
+  EvenRuler, cast, home, lines_on, map_needs_tom, open_programs, program_with, whole_home,
+}
 import ./rules/screen { Limit, Screen, Width }
+import ./rules/ties { Pin }
 import ./rules/workspace { Program, Workspace }
 import ./state/ruler { Ruler }
 
@@ -150,4 +153,34 @@ test "the field works by keyboard in a window 390 px wide" {
   for key in ["2", "0", "0", "0", "enter"] { tab.press(key) }
   expect count_under(tab, "Tile") == "79 of 2000 characters"
   expect not tab.overflows_horizontally(css("html"))
+}
+
+test "a box that its limit leaves with no version is reported, and offers the least that would do" {
+  set_time_limit(120s)
+  tab = open_limited([program_with(home)], 15)
+  expect tab.texts(css(".report")) == ["The required text doesn't fit its limit of 15."]
+  expect tab.is_visible("Tile (over its limit)") and tab.is_disabled("Copy the text of Tile")
+  expect exported_rows(tab)[0] == Row { fits: "no", text: "", limit: "15" }
+  expect tab.texts(css(".remedies button")) == ["16 characters"]
+
+  tab.press_in("Allow Tile 16 characters", "enter")
+  expect lines_on(tab, "Tile") == ["Mara comes home."]
+  expect count_under(tab, "Tile") == "16 of 16 characters"
+  tab.press("ctrl+z")
+  tab.click("Set up Tile")
+  expect tab.value("Character limit") == "15" and tab.is_disabled("Undo")
+}
+
+test "a box whose pins are over its limit offers a higher one, and to clear them" {
+  pin = Pin { phrase: cast, screen: :amber, setting: :shown }
+  tab = open_limited([program_with(home, [map_needs_tom], [pin])], 33)
+  expect tab.texts(css(".remedies button")) == ["34 characters", "Clear its pins"]
+  tab.click("Clear its pins: Tile")
+  expect lines_on(tab, "Tile") == ["Mara comes home. Tom is gone."]
+}
+
+test "a box that's too small and has too low a limit says that it needs both raised" {
+  tab = open_limited([program_with(home)], 15, width: 223)
+  expect tab.texts(css(".ink-amber .remedies")) == ["It needs a larger box and a higher limit."]
+  expect tab.is_visible("Tile (too small)")
 }

@@ -1,6 +1,6 @@
-// What would make a box big enough for a version that obeys its terms.
+// What would make a box big enough, or its limit high enough, for a version that obeys its terms.
 import ./fitting { Galley }
-import ./screen { Lines, Screen, Width, most_lines, most_width }
+import ./screen { Limit, Lines, Screen, Width, most_characters, most_lines, most_width }
 import ./ties { Terms }
 
 // Returns none if no number of lines would do, as when one word is wider than the box.
@@ -34,7 +34,34 @@ pub fn width_needed(galley: Galley, screen: Screen, terms: Terms) -> Width? {
   )
 }
 
-// A binary search, which relies on a larger box holding whatever a smaller one does.
+// Returns none if the screen has no limit, or none that it could have would do in this box.
+pub fn limit_needed(galley: Galley, screen: Screen, terms: Terms) -> Limit? {
+  claim if result is some(limit) { galley.can_fit(Screen { ..screen, limit }.room(), terms) }
+  claim if screen.limit is some(now) {
+    every limit in now..=2000 {
+      if galley.can_show_any(Screen { ..screen, limit }.room(), terms) {
+        result is some(least) and least <= limit
+      }
+    }
+  }
+
+  least_that(
+    try screen.limit,
+    most_characters,
+    limit => galley.can_fit(Screen { ..screen, limit }.room(), terms),
+  )
+}
+
+// Whether a larger box and a higher limit would do together, though neither would alone.
+pub fn needs_both(galley: Galley, screen: Screen, terms: Terms) -> Bool {
+  largest = Screen { ..screen, width: most_width, lines: most_lines }
+  screen.limit is not none
+    and galley.can_fit(Screen { ..largest, limit: most_characters }.room(), terms)
+    and not galley.can_fit(largest.room(), terms)
+    and not galley.can_fit(Screen { ..screen, limit: most_characters }.room(), terms)
+}
+
+// A binary search, which relies on a larger room holding whatever a smaller one does.
 fn least_that(least: Int, most: Int, is_enough: fn(Int) -> Bool) -> Int? {
   require least <= most
   claim match result {

@@ -1,4 +1,5 @@
-// The cases that links and pins were specified by, in a box whose characters are 14 px wide.
+// The cases that links, pins and limits were specified by, in a box whose characters are 14 px
+// wide.
 import ./notation { parse }
 import ./phrase { Span }
 import ./ties { Link, Pin, Setting }
@@ -82,4 +83,73 @@ test "a pin to a blank wording is a conflict" {
 test "a pin that's too long for the largest box is no conflict" {
   marked = "Go [3 {"x".repeat(200)}]."
   expect outcome(marked, 1800, pins: [pin(Span { from: 1, to: 2 }, :kept)]) == "0 lines or 0 px"
+}
+
+// The text of a one-line box that has a limit, or else all that it asks for.
+fn limited(
+  marked: Str,
+  limit: Limit,
+  width: Width = 1800,
+  links: [Link] = [],
+  pins: [Pin] = [],
+) -> Text {
+  galley = Galley(parse(marked), texts => texts.map(it => u32(500 * it.char_count())))
+  screen = Screen { color: :amber, name: "", layout: :tile, width, lines: 1, type_size: 28, limit }
+  terms = Terms { links, pins }
+  if galley.fit(screen.room(), terms) is some(version) { return version.text() }
+  if galley.has_conflict(terms) { return "conflict" }
+  if needs_both(galley, screen, terms) { return "both" }
+  [
+    lines_needed(galley, screen, terms).map(it => "{it} lines"),
+    width_needed(galley, screen, terms).map(it => "{it} px"),
+    limit_needed(galley, screen, terms).map(it => "{it} characters"),
+  ]
+    .filter_map(it => it)
+    .join(" or ")
+}
+
+test "a limit is met under the links and pins, or the box asks for the least that would be" {
+  (links, pins) = ([map_needs_tom], [pin(cast, :shown)])
+  expect limited(home, each(1, 15)) == "16 characters" and limited(home, 16) == "Mara comes home."
+  expect limited(home, 43, links: links) == "Mara comes home. Tom is gone."
+  expect limited(home, 43, links: links, pins: pins) == "Mara comes home. Starring Ann Lee."
+  expect limited(home, 33, links: links, pins: pins) == "34 characters"
+  expect limited(home, 5, links: links, pins: [pin(tom, :dropped), pin(map, :shown)]) == "conflict"
+}
+
+test "a limit counts the code points of the text as it's mended" {
+  marked = "An [3 old] café owner waits…"
+  expect limited(marked, 24) == "An old café owner waits…"
+  expect limited(marked, each(23, 19)) == "A café owner waits…"
+  expect limited(marked, 18) == "19 characters"
+  expect limited("Cafe\u{301} 🐕", 6) == "7 characters"
+
+  // The capital of "ß" is two letters.
+  expect limited("[3 So] ßa", 2) == "3 characters"
+}
+
+test "a size or a limit is only offered if it would do alone" {
+  expect limited(home, 16, width: 223) == "2 lines or 224 px"
+  expect limited(home, 15, width: 224) == "16 characters"
+  expect limited(home, 15, width: 223) == "both"
+
+  // This needs more lines and more width, but its limit will do.
+  expect limited("{"x".repeat(100)} {"x".repeat(100)}", 201, width: 400) == ""
+}
+
+test "no limit over 2000 is offered" {
+  (last, needed) = each(("x", some(2000)), ("xx", none))
+  galley = Galley(parse("x".repeat(1999) + last), texts => texts.map(_ => u32(1)))
+  screen = Screen {
+    color: :amber,
+    name: "",
+    layout: :tile,
+    width: 80,
+    lines: 1,
+    type_size: 28,
+    limit: 9,
+  }
+
+  expect limit_needed(galley, screen, Terms {}) == needed
+  expect limit_needed(galley, Screen { ..screen, limit: none }, Terms {}) is none
 }

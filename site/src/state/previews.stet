@@ -8,12 +8,13 @@ import ./desk
 import ./ruler { Ruler }
 
 // `version` is none if the screen's box can't hold one that obeys `terms`, and `has_conflict` says
-// that no box could. `spans` says which phrase each of its choices is for.
+// that no box could. `is_over_limit` says that this one could, but for its limit. `spans` says which phrase each of its choices is for.
 pub data Preview {
   screen: Screen,
   terms: Terms,
   version: Version?,
   has_conflict: Bool,
+  is_over_limit: Bool,
   spans: List<Span>,
 }
 
@@ -31,9 +32,12 @@ live screens = desk.screens.map(screen => @dragged.get(screen.color) else screen
 pub live all = @screens.map(screen => {
   terms = @ties.terms_for(screen.color)
   version = @galley.fit(screen.room(), terms)
+  is_over_limit = version is none
+    and screen.limit is not none
+    and @galley.can_fit(Screen { ..screen, limit: none }.room(), terms)
   has_conflict = version is none and @galley.has_conflict(terms)
   spans = @galley.blurb.phrases.map(phrase => phrase.span)
-  Preview { screen, terms, version, has_conflict, spans }
+  Preview { screen, terms, version, has_conflict, is_over_limit, spans }
 })
 
 // A live value can't use a port, so this keeps the measurements up to date.

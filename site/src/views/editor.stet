@@ -22,6 +22,8 @@ view Key() {
           // The screen itself may have been scrolled out of sight.
           if preview.has_conflict {
             <span class="danger">" (pins conflict)"</span>
+          } else if preview.is_over_limit {
+            <span class="danger">" (over its limit)"</span>
           } else if preview.version is none {
             <span class="danger">" (too small)"</span>
           }

@@ -35,6 +35,10 @@ pub view TextBox(preview: Preview) {
 
 fn problem_of(preview: Preview) -> Text? {
   if preview.has_conflict { return "Its pins conflict, so no size would do." }
+  if preview.is_over_limit and preview.screen.limit is some(limit) {
+    return "The required text doesn't fit its limit of {limit}."
+  }
+
   version = preview.version else return "The required text doesn't fit."
   if not version.pieces.is_empty() or preview.spans.is_empty() { return none }
   if preview.terms.pins.is_empty() { return "Nothing fits, so this is blank." }

@@ -37,8 +37,21 @@ view Score(version: Version, limit: Limit?) {
 view Sizes(screen: Screen, terms: Terms) {
   live lines = remedies.lines_needed(previews.galley, screen, terms)
   live width = remedies.width_needed(previews.galley, screen, terms)
+  live limit = remedies.limit_needed(previews.galley, screen, terms)
+  live has_size = @lines is not none or @width is not none
 
-  if @lines is none and @width is none { "Mark more of it as optional." } else { "It needs" }
+  fn raise_limit(to: Limit) {
+    desk.set_screen(Screen { ..screen, limit: to })
+    focus_settings(screen)
+  }
+
+  if @has_size or @limit is not none {
+    "It needs"
+  } else if remedies.needs_both(previews.galley, screen, terms) {
+    "It needs a larger box and a higher limit."
+  } else {
+    "Mark more of it as optional."
+  }
   if @lines is some(lines) {
     <button
       class="small"
@@ -58,17 +71,28 @@ view Sizes(screen: Screen, terms: Terms) {
       "{width} px"
     </button>
   }
+  if @has_size and @limit is not none { "or" }
+  if @limit is some(limit) {
+    <button
+      class="small"
+      aria-label="Allow {screen.label()} {limit} characters"
+      on.click={raise_limit(limit)}
+    >
+      "{limit} characters"
+    </button>
+  }
 }
 
 view ClearPins(screen: Screen) {
   fn clear() {
     desk.change_ties(it => it.clear_pins(screen.color))
-
-    // This button is about to go, and the keys only work while something has the focus.
-    Window.focus("settings-{screen.color.name}")
+    focus_settings(screen)
   }
 
   <button class="small" aria-label="Clear its pins: {screen.label()}" on.click={clear()}>
     "Clear its pins"
   </button>
 }
+
+// The button that was pressed is about to go, and the keys only work while something has the focus.
+fn focus_settings(screen: Screen) { Window.focus("settings-{screen.color.name}") }
