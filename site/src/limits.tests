@@ -184,3 +184,33 @@ test "a box that's too small and has too low a limit says that it needs both rai
   expect tab.texts(css(".ink-amber .remedies")) == ["It needs a larger box and a higher limit."]
   expect tab.is_visible("Tile (too small)")
 }
+
+test "a limit that comes in the middle of a drag holds at once, and after the edge is let go" {
+  set_time_limit(120s)
+  tab = open_limited([program_with(home)], 44)
+  tab.click("Set up Tile")
+  enter_limit(tab, "")
+  tab.press("escape")
+  tab.hover("Width of Tile")
+  tab.pointer_down()
+  tab.point_at(css("#box-amber"), 600.0, 10.0)
+  sizes = tab.texts(css(".ink-amber .size"))
+  expect sizes != ["1800 px × 1 line"] and lines_on(tab, "Tile") == [whole_home]
+  tab.press("ctrl+z")
+  expect lines_on(tab, "Tile") == [within_44]
+  tab.pointer_up()
+  expect lines_on(tab, "Tile") == [within_44] and tab.texts(css(".ink-amber .size")) == sizes
+}
+
+test "a limit that's typed is kept when the writer goes straight to dragging the box" {
+  set_time_limit(120s)
+  tab = open_programs([program_with(home)], 1800)
+  tab.click("Set up Tile")
+  tab.type("Character limit", "44")
+  tab.point_at("Lines of Tile", 10.0, 10.0)
+  tab.pointer_down()
+  tab.point_at(css("#box-amber"), 10.0, 40.0)
+  tab.pointer_up()
+  expect tab.texts(css(".ink-amber .size")) == ["1800 px × 2 lines"]
+  expect count_under(tab, "Tile") == "44 of 44 characters"
+}

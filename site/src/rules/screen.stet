@@ -52,6 +52,11 @@ pub fn Screen.room(self) -> Room {
   }
 }
 
+// A drag changes only the box, since Undo or another tab may change the limit while it's held.
+pub fn Screen.with_box_of(self, other: Screen) -> Screen {
+  Screen { ..self, width: other.width, lines: other.lines }
+}
+
 // A pointer can't pick out one of the television's pixels, so a dragged edge moves in round steps.
 pub fn Screen.wider_by(self, pixels: F64) -> Screen {
   width = F64(@width) + (pixels / drag_step).round() * drag_step

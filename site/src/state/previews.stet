@@ -27,7 +27,7 @@ pub var ties = copy desk.ties
 // go, so a drag that's canceled leaves no trace.
 var dragged = Map<Color, Screen>()
 
-live screens = desk.screens.map(screen => @dragged.get(screen.color) else screen)
+live screens = desk.screens.map(screen => screen.with_box_of(@dragged.get(screen.color) else screen))
 
 pub live all = @screens.map(screen => {
   terms = @ties.terms_for(screen.color)

@@ -30,7 +30,7 @@ pub view Handles(screen: Screen) {
   fn release() {
     held = @grip.take() else return
     resized = previews.end_drag(screen.color) else return
-    if resized != held.screen { desk.set_screen(resized) }
+    if resized != held.screen { desk.set_screen(screen.with_box_of(resized)) }
   }
 
   // If Undo or another tab removes the screen while it's held, it's never let go.
