@@ -201,7 +201,7 @@ fn take_step(
 }
 
 // Going from the most valuable to the least, an arrival is only worth keeping if none before it is
-// as short. It's enough to compare it with the `shortest`, of which there's one without a limit.
+// as short. The last one kept is the shortest, unless characters are counted. Then several may be.
 fn unbeaten(known: [Arrival], fresh: [Arrival]) -> List<Arrival> {
   claim every arrival in result { known.has(arrival) or fresh.has(arrival) }
   claim matches_all(result, known) and matches_all(result, fresh)
@@ -212,9 +212,13 @@ fn unbeaten(known: [Arrival], fresh: [Arrival]) -> List<Arrival> {
     invariant every other in kept { ranked[..at].has(other) }
     invariant matches_all(kept, ranked[..at])
 
-    if shortest.any(cursor => cursor.is_no_later_than(arrival.cursor)) { continue }
-    shortest.retain(cursor => not arrival.cursor.is_no_later_than(cursor))
-    shortest.push(arrival.cursor)
+    if kept.last() is some(last) and last.cursor.is_no_later_than(arrival.cursor) { continue }
+    if arrival.cursor.characters > 0 {
+      if shortest.any(cursor => cursor.is_no_later_than(arrival.cursor)) { continue }
+      shortest.retain(cursor => not arrival.cursor.is_no_later_than(cursor))
+      shortest.push(arrival.cursor)
+    }
+
     kept.push(arrival)
   }
 
