@@ -21,6 +21,7 @@ pub data Version { choices: List<Choice>, pieces: List<Piece>, lines: List<Line>
 
 pub fn Version.text(self) -> Text {
   claim mending.spells_out(result, @tokens(), mending.mends_an_article(@pieces))
+  claim result.char_count() == mending.characters_in(@pieces)
 
   mending.text_of(@pieces)
 }
@@ -46,13 +47,14 @@ pub type Galley {
     and every index, edge in @graph.edges { is_step_for(@blurb, @widths, edge, @steps[index]) }
 
 // Any combination of choices that the writer allows and that obeys the terms, as it's mended, with
-// its points, and broken into lines in any way that fits.
+// its points, within any limit, and broken into lines in any way that fits.
 pub spec fn Galley.can_show(self, room: Room, terms: Terms, version: Version) -> Bool {
   opaque
   is_combination(@blurb, version.choices)
     and obeys(@blurb, version.choices, terms)
     and reads_as(@blurb, version.choices, version.pieces)
     and version.points == worth(@blurb, version.choices, version.choices.size)
+    and room.allows(mending.characters_in(version.pieces))
     and wrapping.is_layout(room, measured(@widths, version.pieces), version.lines)
 }
 
@@ -77,6 +79,8 @@ spec fn extent_of(widths: Widths, piece: Piece) -> Extent {
   Extent {
     width: widths.get(piece.text()) else 0,
     space: if piece.closing.is_spaced { widths.get(" ") else 0 } else { 0 },
+    characters: u32.of(piece.counts().0) else 0,
+    blanks: u32.of(piece.counts().1) else 0,
   }
 }
 
@@ -109,6 +113,7 @@ fn step_for(blurb: Blurb, widths: Widths, edge: Edge) -> Step {
 
 fn extents(widths: Widths, pieces: [Piece]) -> List<Extent> {
   claim result == measured(widths, pieces)
+  claim wrapping.characters_of(result) == mending.characters_in(pieces)
 
   pieces.map(piece => {
     (characters, blanks) = piece.characters()
@@ -132,6 +137,11 @@ pub fn Galley.fit(self, room: Room, terms: Terms) -> Version? {
   // If any version fits then it gives one, and no other is worth more.
   claim every rival: Version {
     if @can_show(room, terms, rival) { result is some(version) and rival.points <= version.points }
+  }
+
+  // A partner's app is never handed a text that it would refuse.
+  claim if result is some(version) and room.limit is some(limit) {
+    version.text().char_count() <= limit
   }
 
   claim if result is some(version) { choosing.has_required_words(@blurb, version.tokens()) }
@@ -264,11 +274,9 @@ fn Galley.choices_along(self, route: [Size]) -> List<Choice> {
 pub fn Galley.can_fit(self, room: Room, terms: Terms) -> Bool {
   claim if @fit(room, terms) returns found { result == (found is not none) }
 
-  // If it says no, then nothing fits this box or any smaller one.
+  // If it says no, then nothing fits this room or any smaller one.
   claim every small: Room {
-    if small.width <= room.width and small.lines <= room.lines and @can_show_any(small, terms) {
-      result
-    }
+    if small.is_within(room) and @can_show_any(small, terms) { result }
   }
 
   pointless = @steps.map(step => Step { ..step, points: 0 })
@@ -285,7 +293,7 @@ pub fn Galley.can_fit(self, room: Room, terms: Terms) -> Bool {
 
 const boundless = Room { width: u32.max_value(), lines: u32.max_value() }
 
-// Whether no version obeys the terms, however large its box is.
+// Whether no version obeys the terms, however large its box is, and with no limit.
 pub fn Galley.has_conflict(self, terms: Terms) -> Bool {
   claim if result {
     every room: Room { not @can_show_any(room, terms) }

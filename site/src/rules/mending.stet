@@ -95,6 +95,8 @@ fn piece_between(blurb: Blurb, left: read Token?, token: Token, right: read Toke
 pub fn text_of(pieces: [Piece]) -> Text {
   claim spells_out(result, pieces.map(it => it.token), mends_an_article(pieces))
 
+  claim result.char_count() == characters_in(pieces)
+
   // Besides the words, it has only their marks and spaces.
   claim result == match pieces.last() {
     some(last) => run_together(pieces[..pieces.size - 1])
@@ -109,6 +111,7 @@ pub fn text_of(pieces: [Piece]) -> Text {
   var text = ""
   for index, piece in pieces[..pieces.size - 1] {
     invariant text == run_together(pieces[..index])
+    invariant text.char_count() == pieces[..index].sum(it => it.counts().0 + it.counts().1)
 
     proof one_more_is_spelled(
       text,

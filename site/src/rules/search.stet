@@ -211,6 +211,9 @@ fn unbeaten(known: [Arrival], fresh: [Arrival]) -> List<Arrival> {
   for at, arrival in ranked {
     invariant every other in kept { ranked[..at].has(other) }
     invariant matches_all(kept, ranked[..at])
+    invariant every cursor in shortest {
+      any other in kept { other.cursor == cursor }
+    }
 
     if kept.last() is some(last) and last.cursor.is_no_later_than(arrival.cursor) { continue }
     if arrival.cursor.characters > 0 {

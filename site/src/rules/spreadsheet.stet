@@ -13,7 +13,9 @@ pub fn versions_csv(programs: [(Text, Galley, Ties)], screens: [Screen]) -> Text
   }
 
   var sheet = csv.Writer.for_people(',')
-  sheet.write_row(["Program", "Screen", "Width", "Lines", "Type size", "Fits", "Text", "Character limit"])
+  sheet.write_row([
+    "Program", "Screen", "Width", "Lines", "Type size", "Fits", "Text", "Character limit",
+  ])
   for (title, galley, ties) in programs {
     for screen in screens { sheet.write_row(row_for(title, galley, ties, screen)) }
   }
@@ -31,6 +33,8 @@ fn row_for(title: Str, galley: Galley, ties: Ties, screen: Screen) -> List<Text>
       none => result[6] == ""
     }
   }
+
+  claim if screen.limit is some(limit) { result[6].char_count() <= limit }
 
   // Whoever looks for the rows that say "no" finds every box that would be blank, and no others.
   claim result[5] == if result[6] == "" { "no" } else { "yes" }

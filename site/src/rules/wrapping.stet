@@ -19,6 +19,22 @@ pub fn Cursor.is_no_later_than(self, other: Cursor) -> Bool {
 
 pub fn Room.holds(self, cursor: Cursor) -> Bool { cursor.line < @lines }
 
+pub spec fn Room.allows(self, characters: Int) -> Bool {
+  if @limit is some(limit) { characters <= limit } else { true }
+}
+
+pub spec fn Room.is_within(self, other: Room) -> Bool {
+  @width <= other.width
+    and @lines <= other.lines
+    and (other.limit is none or (@limit is some(limit) and other.allows(limit)))
+}
+
+// The blanks after the last word aren't part of the text.
+pub spec fn characters_of(words: [Extent]) -> Int {
+  last = words.last() else return 0
+  words[..words.size - 1].sum(it => it.characters + it.blanks) + last.characters
+}
+
 // Once a word hasn't fitted, the cursor stays just below the last line.
 pub fn Room.place(self, cursor: Cursor, word: Extent) -> Cursor {
   var characters: Size = 0
@@ -54,7 +70,9 @@ pub fn Room.flow(self, start: Cursor, words: [Extent]) -> Cursor {
 // both longer and worth less than another.
 pub proof fn head_start_is_kept(room: Room, early: Cursor, late: Cursor, words: [Extent]) {
   require early.is_no_later_than(late)
-  claim flowed(room, early, words).is_no_later_than(flowed(room, late, words))
+  claim if room.holds(flowed(room, late, words)) {
+    flowed(room, early, words).is_no_later_than(flowed(room, late, words))
+  }
 }
 
 pub proof fn overflow_is_final(room: Room, start: Cursor, words: [Extent]) {
@@ -87,11 +105,13 @@ spec fn is_layout_up_to(room: Room, words: [Extent], lines: [Line], end: Int) ->
 // Returns none if the words don't all fit. It never splits a word, or leaves one off.
 pub fn Room.wrap(self, words: [Extent]) -> List<Line>? {
   claim if result is some(lines) { is_layout(self, words, lines) }
+  claim if result is not none { @allows(characters_of(words)) } by { flowing_counts(self, words) }
+
   claim (result is none) == not @holds(flowed(self, Cursor {}, words))
 
   // It only gives up if no way of breaking the lines would do.
   claim every layout: List<Line> {
-    if is_layout(self, words, layout) { result is not none }
+    if is_layout(self, words, layout) and @allows(characters_of(words)) { result is not none }
   } by {
     any_layout_flows(self, words, layout)
   }

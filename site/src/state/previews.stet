@@ -8,7 +8,8 @@ import ./desk
 import ./ruler { Ruler }
 
 // `version` is none if the screen's box can't hold one that obeys `terms`, and `has_conflict` says
-// that no box could. `is_over_limit` says that this one could, but for its limit. `spans` says which phrase each of its choices is for.
+// that no box could. `is_over_limit` says that this one could, but for its limit. `spans` says
+// which phrase each of its choices is for.
 pub data Preview {
   screen: Screen,
   terms: Terms,
@@ -27,7 +28,8 @@ pub var ties = copy desk.ties
 // go, so a drag that's canceled leaves no trace.
 var dragged = Map<Color, Screen>()
 
-live screens = desk.screens.map(screen => screen.with_box_of(@dragged.get(screen.color) else screen))
+live screens =
+  desk.screens.map(screen => screen.with_box_of(@dragged.get(screen.color) else screen))
 
 pub live all = @screens.map(screen => {
   terms = @ties.terms_for(screen.color)

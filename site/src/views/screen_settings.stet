@@ -2,8 +2,8 @@
 import icons { Icon }
 import widgets/menus
 import ../rules/screen {
-  Layout, Lines, Screen, TypeSize, Width, least_type_size, least_width, most_characters, most_lines, most_type_size,
-  most_width,
+  Layout, Lines, Screen, TypeSize, Width, least_type_size, least_width, most_characters, most_lines,
+  most_type_size, most_width,
 }
 import ../state/desk
 

@@ -29,7 +29,11 @@ view Score(version: Version, limit: Limit?) {
       if full == 0 { "No phrases yet" } else { "{version.points} of {full} points" }
     </span>
     <span>
-      if limit is some(most) { "{count} of {most} characters" } else { {count.with_noun("character")} }
+      if limit is some(most) {
+        "{count} of {most} characters"
+      } else {
+        {count.with_noun("character")}
+      }
     </span>
   </p>
 }

@@ -186,6 +186,14 @@ proof fn a_combination_reaches_the_goal(
   }
 }
 
+proof fn measuring_adds_no_characters(widths: Widths, pieces: [Piece]) {
+  claim wrapping.characters_of(measured(widths, pieces)) <= mending.characters_in(pieces)
+
+  if pieces.size > 0 {
+    measuring_adds_no_characters(widths, pieces[..pieces.size - 1])
+  }
+}
+
 proof fn every_version_is_a_route(galley: Galley, room: Room, terms: Terms) {
   claim every version: Version {
     if galley.can_show(room, terms, version) {
@@ -197,6 +205,7 @@ proof fn every_version_is_a_route(galley: Galley, room: Room, terms: Terms) {
     }
   } by {
     a_combination_reaches_the_goal(galley, room, version.choices, version.pieces, [], 0)
+    measuring_adds_no_characters(galley.widths, version.pieces)
     wrapping.any_layout_flows(room, measured(galley.widths, version.pieces), version.lines)
     prove every it: AnyRoute {
       if search.is_route(galley.steps, it.route, galley.goal)

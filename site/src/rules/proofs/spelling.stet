@@ -61,3 +61,17 @@ proof fn more_text_still_spells(text: [u8], more: [u8], tokens: [Token], mends_a
   require spells_out(text, tokens, mends_articles)
   claim spells_out(text + more, tokens, mends_articles)
 }
+
+// How many code points `text_of` gives for these pieces.
+pub spec fn characters_in(pieces: [Piece]) -> Int {
+  last = pieces.last() else return 0
+  pieces[..pieces.size - 1].sum(it => it.counts().0 + it.counts().1) + last.counts().0
+}
+
+pub spec fn Piece.counts(self) -> (Int, Int) {
+  opaque
+
+  claim result.0 >= 0 and result.1 >= 0
+
+  if @characters() returns _ { @characters() } else { (0, 0) }
+}
