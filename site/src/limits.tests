@@ -158,7 +158,7 @@ test "the field works by keyboard in a window 390 px wide" {
 test "a box that its limit leaves with no version is reported, and offers the least that would do" {
   set_time_limit(120s)
   tab = open_limited([program_with(home)], 15)
-  expect tab.texts(css(".report")) == ["The required text doesn't fit its limit of 15."]
+  expect tab.texts(css(".report")) == ["The required text doesn't fit its 15-character limit."]
   expect tab.is_visible("Tile (over its limit)") and tab.is_disabled("Copy the text of Tile")
   expect exported_rows(tab)[0] == Row { fits: "no", text: "", limit: "15" }
   expect tab.texts(css(".remedies button")) == ["16 characters"]

@@ -42,9 +42,9 @@ pub view Ledger() {
   <section class="ledger">
     <h2>"Where the points come from"</h2>
     <p>
-      "Each screen shows the combination with the most points that fits and obeys its links and pins. "
-      "Each star doubles a phrase's points. A shorter wording earns half of them, and more the fuller "
-      "it is."
+      "Each screen shows the combination with the most points that fits and obeys its limit, links "
+      "and pins. Each star doubles a phrase's points. A shorter wording earns half of them, and more "
+      "the fuller it is."
     </p>
     <data_table.Table
       table={@table}

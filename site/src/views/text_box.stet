@@ -36,7 +36,7 @@ pub view TextBox(preview: Preview) {
 fn problem_of(preview: Preview) -> Text? {
   if preview.has_conflict { return "Its pins conflict, so no size would do." }
   if preview.is_over_limit and preview.screen.limit is some(limit) {
-    return "The required text doesn't fit its limit of {limit}."
+    return "The required text doesn't fit its {limit}-character limit."
   }
 
   version = preview.version else return "The required text doesn't fit."
