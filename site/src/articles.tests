@@ -56,10 +56,10 @@ test "each program has its own switch, which Copy and the spreadsheet follow" {
   tab.click("Export")
   tab.click("Download all versions")
   expect tab.downloads()[0].body.utf8_lossy().lines()[1..] == [
-    "Viaje,Tile,336,1,28,yes,Ana viaja a Italia.",
-    "Viaje,Chip,266,1,28,yes,Ana viaja a Italia.",
-    "Orbit,Tile,336,1,28,yes,An astronaut returns.",
-    "Orbit,Chip,266,1,28,no,",
+    "Viaje,Tile,336,1,28,yes,Ana viaja a Italia.,",
+    "Viaje,Chip,266,1,28,yes,Ana viaja a Italia.,",
+    "Orbit,Tile,336,1,28,yes,An astronaut returns.,",
+    "Orbit,Chip,266,1,28,no,,",
   ]
 }
 
