@@ -97,3 +97,13 @@ pub fn saved_ties(tab: BrowserTab) -> Ties {
 
 // Opens a phrase's panel, from the table.
 pub fn inspect(tab: BrowserTab, phrase: Str) { tab.click(css(".ledger .words", text: phrase)) }
+
+pub const map_off_details = Pin { phrase: map, screen: :aqua, setting: :dropped }
+pub const without_map = "Mara comes home. Her brother Tom has vanished. Starring Ann Lee."
+
+// Opens the page on `home`, with the map pinned out of a Details box that could hold all of it.
+pub fn open_pinned() -> BrowserTab {
+  open_programs([program_with(home, pins: [map_off_details])], 1800)
+}
+
+pub fn listed_phrases(tab: BrowserTab) -> List<Text> { tab.texts(css(".ledger .words")) }
