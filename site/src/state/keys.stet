@@ -1,15 +1,12 @@
-// The page's keyboard shortcuts.
+// The page's keyboard shortcuts, and the browser's ways to ask for Undo.
 import widgets/shortcuts
 import ../rules/retyping
 import ./desk { Direction }
 import ./marking
 
-type Action = travel(Direction) | make_optional | make_shortenable
+type Action = make_optional | make_shortenable
 
 const commands: List<shortcuts.Command<Action>> = [
-  shortcuts.Command { id: :travel(:back), label: "Undo", keys: "mod+z" },
-  shortcuts.Command { id: :travel(:forward), label: "Redo", keys: "mod+shift+z" },
-  shortcuts.Command { id: :travel(:forward), label: "Redo", keys: "mod+y" },
   shortcuts.Command { id: :make_optional, label: "Make optional", keys: "mod+enter" },
   shortcuts.Command {
     id: :make_shortenable,
@@ -21,23 +18,41 @@ const commands: List<shortcuts.Command<Action>> = [
 var listener = shortcuts.Listener()
 
 pub fn press(event: KeyEvent) {
+  if direction_of(event) is some(direction) {
+    event.prevent_default()
+    return travel(direction)
+  }
+
   match @listener.press(event, commands) {
-    some(:travel(direction)) => desk.travel(direction)
     some(:make_optional) => marking.make_optional()
     some(:make_shortenable) => marking.make_shortenable()
     none => {}
   }
 }
 
-// The browser's own Undo would bring back the description's words without their phrases.
-pub fn press_in_description(event: KeyEvent) {
-  pressed = shortcuts.keys_of(event) else return
-  some(:travel(direction)) = commands.first_where(it => it.keys == pressed)?.id else return
+// These aren't among the commands, since a listener leaves them to a text field. The browser's own
+// Undo then rewrites whichever field was edited last, and knows nothing of phrases.
+pub fn direction_of(event: KeyEvent) -> Direction? {
+  match try shortcuts.keys_of(event) {
+    "mod+z" => :back
+    "mod+shift+z" | "mod+y" => :forward
+    else => none
+  }
+}
+
+// The browser has other ways to ask for its own Undo, such as its menus.
+pub fn replace_browsers_undo(event: TextEvent) {
+  if event.input_type is not "historyUndo" | "historyRedo" { return }
   event.prevent_default()
+  travel(if event.input_type == "historyUndo" { :back } else { :forward })
+}
+
+// In the description, the caret is left where the words changed.
+fn travel(direction: Direction) {
   before = copy desk.blurb.text
   desk.travel(direction)
   after = desk.blurb.text
-  if after != before {
+  if after != before and not Window.find("#description:focus", "id").is_empty() {
     Window.place_caret("description", after[..retyping.caret_after(before, after)])
   }
 }

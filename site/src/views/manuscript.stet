@@ -6,7 +6,6 @@ import browser
 import ../rules/phrase { Span }
 import ../rules/runs { runs_of }
 import ../state/desk
-import ../state/keys
 import ../state/marking
 import ../state/previews
 
@@ -32,7 +31,6 @@ pub view Manuscript() {
       placeholder="Write the fullest version here."
       value={desk.blurb.text}
       on.input={marking.retype(value, event.selection?.1 else value.size)}
-      on.keydown={keys.press_in_description(event)}
       on.mount={watch_selection(element)}
     ></textarea>
   </div>

@@ -6,6 +6,7 @@ import ../rules/screen {
   most_type_size, most_width,
 }
 import ../state/desk
+import ../state/keys
 
 pub view ScreenSettings(screen: Screen) {
   <menus.Popover
@@ -47,6 +48,16 @@ view Fields(screen: Screen) {
     show(resized)
   }
 
+  // Undo first takes back what's typed but not yet entered.
+  fn take_back(event: KeyEvent) {
+    is_entered = (@width, @lines, @type_size) == (some(screen.width), some(screen.lines), some(screen.type_size))
+      and @limit == screen.limit_text()
+    if is_entered or keys.direction_of(event) != :back { return }
+    event.prevent_default()
+    event.stop_propagation()
+    show(screen)
+  }
+
   task follow_screen {
     restart on screen
 
@@ -59,7 +70,7 @@ view Fields(screen: Screen) {
     await until false
   }
 
-  <div class="fields" on.keydown.escape={show(screen)}>
+  <div class="fields" on.keydown.escape={show(screen)} on.keydown={take_back(event)}>
     <label class="name">
       "Name"
       <input
