@@ -1,4 +1,5 @@
 import ../helpers { program_with }
+import ./english
 import ./notation { parse }
 import ./samples
 import ./ties { Pin }
@@ -80,6 +81,80 @@ test "pasting another description keeps no phrase on the small words that the tw
   text = programs[(from + by) % 3].text
   typing.retype(text, text.size)
   expect typing.blurb.phrases == []
+}
+
+fn after_paste(blurb: Blurb, text: Str) -> Blurb {
+  var typing = Typing(blurb)
+  typing.retype(text, text.size)
+  typing.blurb
+}
+
+// There are few words to draw from, so that different sentences often share some.
+type Drawn = he | left | the | map | rusty
+data Sentence { start: [Drawn; 2], rest: [Drawn?; 3], is_question: Bool }
+type Revision = keep | cut | move_to_end | rewrite(Sentence) | add_ahead(Sentence)
+
+fn Sentence.words(self) -> List<Text> {
+  (@start.map(it => some(it)) + @rest).filter_map(it => "{(try it).name}")
+}
+
+// If it's marked, all of it is a phrase, and its second word is a vital one.
+fn Sentence.text(self, is_marked: Bool = false) -> Text {
+  var all = @words()
+  all[0] = english.capitalized(all[0])
+  if is_marked { all[1] = "[5 {all[1]}]" }
+  body = if is_marked { "[3 {all.join(" ")}]" } else { all.join(" ") }
+  body + if @is_question { "?" } else { "." }
+}
+
+// Returns the sentences of a description, and those of its corrected copy.
+fn drafts(revisions: [(Sentence, Revision)]) -> (List<Sentence>, List<Sentence>) {
+  var corrected = List<Sentence>(), moved = List<Sentence>()
+  for (sentence, revision) in revisions {
+    match revision {
+      :keep => corrected.push(sentence)
+      :cut => {}
+      :move_to_end => moved.push(sentence)
+      :rewrite(other) => corrected.push(other)
+      :add_ahead(other) => corrected.extend([other, sentence])
+    }
+  }
+
+  (revisions.map(it => it.0), corrected + moved)
+}
+
+fn paste_sentences(first: [Sentence], second: [Sentence]) -> Blurb {
+  marked = parse(first.map(it => it.text(is_marked: true)).join(" "))
+  after_paste(marked, second.map(it => it.text()).join(" "))
+}
+
+test "however much a pasted copy changes, a sentence that's once in each text keeps just its phrases" (
+  revisions: [(Sentence, Revision); 5],
+) {
+  (first, second) = drafts(revisions)
+  pasted = paste_sentences(first, second)
+  var from = 0
+  for sentence in second {
+    span = Span { from, to: from + sentence.words().size }
+    from = span.to
+    if [first, second].any(all => all.count(it => it.text() == sentence.text()) != 1) { continue }
+    expect pasted.phrases.filter(it => it.span.from < span.to and span.from < it.span.to) == [
+      Phrase { span },
+      Phrase { span: Span { from: span.from + 1, to: span.from + 2 }, importance: :vital },
+    ]
+  }
+}
+
+test "a sentence's phrase that a pasted copy rewrites is never left on part of a sentence" (
+  revisions: [(Sentence, Revision); 5],
+) {
+  (first, second) = drafts(revisions)
+  pasted = paste_sentences(first, second)
+  for phrase in pasted.phrases.filter(it => it.importance != :vital) {
+    if first.any(it => it.words().join(" ") == pasted.quote(phrase.span).lower_ascii()) { continue }
+    expect (pasted.words.get(phrase.span.from - 1)?.pause else :stop) == :stop
+    expect pasted.words[phrase.span.to - 1].pause == :stop
+  }
 }
 
 test "any edit gives just the text that was typed" (text: Text, at: u8, length: u8, caret: u8) {
