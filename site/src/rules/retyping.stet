@@ -1,6 +1,6 @@
 // Keeps each phrase on its words while the text around it is edited.
-import diff
 import ./blurb { Blurb }
+import ./matching { Matching }
 import ./phrase { Phrase, Span }
 import ./screen { Color }
 import ./ties { Link, Ties }
@@ -22,6 +22,8 @@ pub type Typing {
   pub readonly blurb: Blurb,
   // The links that the last edit freed, as they were before it.
   pub readonly freed: List<Link> = [],
+  // The phrase of each pin that the last edit lost, as it was before, if that edit was a paste.
+  pub readonly unpinned: List<Span> = [],
   places: List<Place>,
   // These go by each phrase's origin, so one that has to wait comes back with its links and pins.
   first_ties: Ties,
@@ -29,15 +31,17 @@ pub type Typing {
 }
 
 pub fn Typing.new(take blurb: Blurb, ties: Ties = Ties()) -> Typing {
-  places = blurb.phrases.map(phrase => Place {
-    phrase,
-    origin: phrase.span,
-    start: blurb.words[phrase.span.from].start,
-    end: blurb.words[phrase.span.to - 1].end,
+  places = blurb.phrases.map(phrase => {
+    (start, end) = letters_of(blurb, phrase.span)
+    Place { phrase, origin: phrase.span, start, end }
   })
 
   spans_by_origin = Map.of(blurb.phrases, phrase => (phrase.span, phrase.span))
   Typing { blurb, places, first_ties: ties, spans_by_origin }
+}
+
+fn letters_of(blurb: Blurb, span: Span) -> (Int, Int) {
+  (blurb.words[span.from].start, blurb.words[span.to - 1].end)
 }
 
 pub fn Typing.ties(self) -> Ties { @first_ties.moved(origin => @spans_by_origin.get(origin)) }
@@ -45,18 +49,35 @@ pub fn Typing.ties(self) -> Ties { @first_ties.moved(origin => @spans_by_origin.
 // A phrase that's waiting mustn't bring back a pin for a screen that has gone meanwhile.
 pub fn Typing.clear_pins(edit self, screen: Color) { @first_ties.clear_pins(screen) }
 
-// `caret` is where the typing ended. It tells which of two like words is the new one.
-pub fn Typing.retype(edit self, text: Str, caret: Int) {
-  change = find_edit(@blurb.text, text, caret)
-  edits = parts_of(change, @blurb.text, text)
+// `caret` is where the typing ended. It tells which of two like words is the new one. `selection`
+// has the bytes that were selected before, since the new text may begin or end as they did.
+pub fn Typing.retype(
+  edit self,
+  text: Str,
+  caret: Int,
+  selection: (Int, Int) = (0, 0),
+  is_pasted: Bool = false,
+) {
+  change = edit_over(selection, @blurb.text, text, caret) else find_edit(@blurb.text, text, caret)
 
   // Whoever types over a selection goes by the words that they see.
   if change.is_replacement() { self = Typing(@blurb, @ties()) }
 
   var retyped = Blurb(text, mends_articles: @blurb.mends_articles), places = List<Place>()
   var spans_by_origin = Map<Span, Span>()
+
+  // A phone's keyboard pastes as if it were typing, but several words at once.
+  is_copy =
+    is_pasted or (retyped.span_over(change.start, change.new_end())?.word_count() else 0) > 1
+  matching = if is_copy { match_copy(@blurb, retyped, change) } else { none }
   for place in @places {
-    (start, end) = follow_all(@blurb, place, edits) else continue
+    bytes = if matching is some(found) and change.start < place.end and place.start < change.end {
+      found.follow(place.phrase.span).map(it => letters_of(retyped, it))
+    } else {
+      follow(@blurb, place, change)
+    }
+
+    (start, end) = bytes else continue
     span = retyped.span_over(start, end) else continue
     phrase = Phrase { ..copy place.phrase, span }
 
@@ -73,14 +94,38 @@ pub fn Typing.retype(edit self, text: Str, caret: Int) {
     if retyped.mark(phrase) { spans_by_origin[place.origin] = span }
   }
 
+  // A paste may have put the sentences in another order.
+  places.sort_by(place => place.phrase.span.from)
+
+  lost = @first_ties.pins.filter(pin => is_copy and not spans_by_origin.has(pin.phrase))
+  unpinned = lost.filter_map(pin => @spans_by_origin.get(pin.phrase))
   freed_so_far = @first_ties.freed(origin => not spans_by_origin.has(origin))
   freed = freed_so_far.moved(origin => @spans_by_origin.get(origin)).links
-  self = Typing { blurb: retyped, freed, places, first_ties: @first_ties, spans_by_origin }
+  self = Typing {
+    blurb: retyped,
+    freed,
+    unpinned,
+    places,
+    first_ties: @first_ties,
+    spans_by_origin,
+  }
 }
 
 // Where the caret would be if someone had just typed the difference.
 pub fn caret_after(before: Str, after: Str) -> Int {
   find_edit(before, after, after.size).new_end()
+}
+
+// Returns none unless just the selection was replaced, by what's now ahead of the caret.
+fn edit_over(selection: (Int, Int), before: Str, after: Str, caret: Int) -> Edit? {
+  (start, end) = selection
+  change = Edit { start, end, growth: after.size - before.size }
+  is_right = start < end <= before.size
+    and start <= caret
+    and caret == change.new_end()
+    and after.bytes.starts_with(before.bytes[..start])
+    and after.bytes.ends_with(before.bytes[end..])
+  if is_right { change } else { none }
 }
 
 fn find_edit(before: Str, after: Str, caret: Int) -> Edit {
@@ -90,40 +135,22 @@ fn find_edit(before: Str, after: Str, caret: Int) -> Edit {
   Edit { start, end: before.size - unchanged_end.size, growth }
 }
 
-// A corrected copy that's pasted in is several edits, with what it left alone between them. If half
-// is rewritten, and not just a word here and there, it's a new text that happens to share some.
-fn parts_of(change: Edit, before: Str, after: Str) -> List<Edit> {
-  if not change.is_replacement() { return [change] }
-  replaced = before[change.start..change.end]
-  var parts = List<Edit>(), at = change.start
-  for segment in diff.words(replaced, after[change.start..change.new_end()]) {
-    size = segment.text.size
-    if segment.kind == :same {
-      at += size
-      continue
-    }
-
-    if parts.last()?.end != at { parts.push(Edit { start: at, end: at, growth: 0 }) }
-    edit part = parts[parts.size - 1]
-    if segment.kind == :removed { at += size }
-    part.end = at
-    part.growth += if segment.kind == :removed { -size } else { size }
-  }
-
-  rewritten = parts.filter(part => before[part.start..part.end].has(' '))
-  if 2 * rewritten.sum(part => part.end - part.start) < replaced.size { parts } else { [change] }
-}
-
-// Going from the last edit to the first, none moves those that are still to come.
-fn follow_all(blurb: Blurb, place: Place, edits: [Edit]) -> (Int, Int)? {
-  var bytes = (place.start, place.end)
-  for change in reverse edits { bytes = try follow(blurb, place.phrase.span, bytes, change) }
-  bytes
+// Compares the words that a paste has replaced with those that it brought.
+fn match_copy(before: Blurb, after: Blurb, change: Edit) -> Matching {
+  ahead = min(
+    before.words.count(word => word.end <= change.start),
+    after.words.count(word => word.end <= change.start),
+  )
+  behind = min(
+    before.words.count(word => change.end <= word.start),
+    after.words.count(word => change.new_end() <= word.start),
+  )
+  Matching(before, after.words, ahead, behind)
 }
 
 // Returns a phrase's bytes in the new text, or none if it has been typed over.
-fn follow(blurb: Blurb, span: Span, bytes: (Int, Int), change: Edit) -> (Int, Int)? {
-  (start, end) = bytes
+fn follow(blurb: Blurb, place: Place, change: Edit) -> (Int, Int)? {
+  (span, start, end) = (place.phrase.span, place.start, place.end)
   if change.end <= start { return (start + change.growth, end + change.growth) }
   if end <= change.start { return (start, end) }
   if start <= change.start and change.end <= end { return (start, end + change.growth) }

@@ -71,6 +71,7 @@ test "whichever words a pasted copy corrects, every phrase is still on its words
     var typing = Typing(program.blurb())
     typing.retype(text, text.size)
     expect typing.blurb.phrases == program.phrases
+    expect after_paste(program.blurb(), text).phrases == program.phrases
   }
 }
 
@@ -80,13 +81,68 @@ test "pasting another description keeps no phrase on the small words that the tw
   var typing = Typing(programs[from].blurb())
   text = programs[(from + by) % 3].text
   typing.retype(text, text.size)
-  expect typing.blurb.phrases == []
+  expect typing.blurb.phrases == [] and after_paste(programs[from].blurb(), text).phrases == []
 }
 
 fn after_paste(blurb: Blurb, text: Str) -> Blurb {
   var typing = Typing(blurb)
-  typing.retype(text, text.size)
+  typing.retype(text, text.size, (0, blurb.text.size), is_pasted: true)
   typing.blurb
+}
+
+// Pastes a text over all of the description. Both it and the result have their phrases in brackets.
+fn expect_paste(before: Str, after: Str) {
+  (marked, expected) = (parse(before.replace("[", "[3 ")), parse(after.replace("[", "[3 ")))
+  expect after_paste(marked, expected.text) == expected
+}
+
+test "a rewritten phrase covers all that replaces it, and no other sentence" {
+  expect_paste("Go. [He left a map]. Run.", "Go. [Tom hid one key]. Run.")
+  expect_paste("Go. [He left a map]. Run.", "Go. [Then he hid a map of Peru]. Run.")
+  expect_paste("Go. [He left a map]. Run.", "Go. It rains. [He left a key]. It snows. Run.")
+  expect_paste("Go. [The cat sleeps].", "Go. The dog barks. [The cat naps].")
+  expect_paste("[The dog barks]. [The cat sleeps].", "[The cat naps].")
+  expect_paste("[Tom has vanished]. [He left a map].", "[Tom is gone]. [She hid a map].")
+  expect_paste("Mara [Voss], [a spy], runs.", "Mara [de Vries], [once the top spy], runs.")
+  expect_paste("Go, [as [old] Ann did], and [see it].", "Go, [as Ann did], and [see it]. Now.")
+}
+
+test "a phrase goes if its replacement can't be told from its neighbors'" {
+  expect_paste("[Her brother] vanishes.", "Her dog barks.")
+  expect_paste("Go. [He left a map]. Run.", "Go. It rains. It snows. Run.")
+  expect_paste("Go. [Tom hides]. [Ann seeks]. Run.", "Go. It rains. Run.")
+  expect_paste("[Tom has vanished]. Dogs bark.", "Tom dogs bark.")
+}
+
+test "a sentence is the same if just its marks are corrected, or its ending can't be found" {
+  expect_paste(
+    "Go. [Soon] Tom [runs]. So it is.",
+    "We all wait. [Soon], Tom [runs]! Nobody else can.",
+  )
+  expect_paste(
+    "Go now. [He left a map]. So it is.",
+    "With Sam Cole Jr. [He left a map]. de Niro stars.",
+  )
+  expect_paste("[Tom lives]? Tom [lives].", "Tom [lives].")
+}
+
+test "a phrase in an unchanged sentence outlasts the one round it" {
+  expect after_paste(parse("[1 [5 Tom hides]. Ann seeks]."), "Tom hides.")
+    == parse("[5 Tom hides].")
+}
+
+test "a paste over part of the text changes no phrase outside it, however alike the words are" {
+  for (start, end, pasted, shown) in [
+    (4, 12, "Go far", "[1 Go]. [2 Go far]. [3 Go]."),
+    (4, 13, "Go on up and away.", "[1 Go]. [2 Go on up and away]. [3 Go]."),
+    (4, 13, "Go on up. Stop.", "[1 Go]. [2 Go on up]. Stop. [3 Go]."),
+    (0, 13, "Run.", "Run. [3 Go]."),
+  ] {
+    var typing = Typing(parse("[1 Go]. [2 Go on up]. [3 Go]."))
+    text = typing.blurb.text[..start] + pasted + typing.blurb.text[end..]
+    typing.retype(text, start + pasted.size, (start, end), is_pasted: true)
+    expect typing.blurb == parse(shown)
+  }
 }
 
 // There are few words to draw from, so that different sentences often share some.

@@ -12,11 +12,15 @@ pub fn with_suggestions(take blurb: Blurb) -> Blurb {
 
 fn guesses(all_words: [Word]) -> List<Phrase> {
   if all_words.is_empty() { return [] }
-  everything = Span { from: 0, to: all_words.size }
-  sentences = divide(all_words, everything, word => word.pause == :stop)
-  rated(sentences[1..], :useful)
-    + rated(sentences.flat_map(sentence => asides(all_words, sentence)), :minor)
+  all_sentences = sentences(all_words)
+  rated(all_sentences[1..], :useful)
+    + rated(all_sentences.flat_map(sentence => asides(all_words, sentence)), :minor)
     + rated(parentheses(all_words) + fillers(all_words), :flourish)
+}
+
+pub fn sentences(all_words: [Word]) -> List<Span> {
+  if all_words.is_empty() { return [] }
+  divide(all_words, Span { from: 0, to: all_words.size }, word => word.pause == :stop)
 }
 
 fn rated(spans: [Span], importance: Importance) -> List<Phrase> {

@@ -7,6 +7,7 @@ import ../rules/ties { Link }
 import ./desk { Burst }
 
 var selection: Span? = none
+var selected_bytes = (0, 0)
 var current_span: Span? = none
 var typing = Typing(desk.blurb, desk.ties)
 
@@ -40,21 +41,26 @@ task forget_pins {
 
 // Takes the bytes that are selected, which are the same if there's only a caret.
 pub fn select(start: Int, end: Int) {
+  @selected_bytes = (start, end)
   @selection = desk.blurb.span_over(start, end)
   touched = if start == end { desk.blurb.span_over(start - 1, end + 1) } else { @selection }
   @current_span =
     desk.blurb.phrases.last_where(it => touched is some(span) and it.span.contains(span))?.span
 }
 
-pub fn retype(text: Str, caret: Int) {
+pub fn retype(text: Str, caret: Int, is_pasted: Bool) {
   // Any other change to the description, such as Undo, ends a run of typing.
   if @typing.blurb != desk.blurb or @typing.ties() != desk.ties {
     @typing = Typing(desk.blurb, desk.ties)
   }
 
-  @typing.retype(text, caret)
+  @typing.retype(text, caret, @selected_bytes, is_pasted)
   announce_freed(@typing.freed)
-  desk.set_description(@typing.blurb, @typing.ties(), burst: :description)
+  announce_unpinned(@typing.unpinned)
+
+  // A paste that loses a pin is a step of its own, so that Undo brings back just what was there.
+  burst = if @typing.unpinned.is_empty() { some(Burst.description) } else { none }
+  desk.set_description(@typing.blurb, @typing.ties(), burst)
   select(caret, caret)
 }
 
@@ -64,6 +70,18 @@ fn announce_freed(links: [Link]) {
   names = Set.of(links.map(link => link.label(desk.blurb))).keys()
   toasts.show(
     "A phrase that was needed is gone, which frees {names.join(" and ")}. Undo brings it back.",
+    kind: :warning,
+    duration: 10s,
+  )
+}
+
+// This comes before the change too. It takes the phrase of each pin.
+fn announce_unpinned(spans: [Span]) {
+  if spans.is_empty() { return }
+  names = Set.of(spans.map(span => desk.blurb.name_of(span))).keys().join(" and ")
+  (pins, them) = if spans.size == 1 { ("A pin has", "it") } else { ("{spans.size} pins have", "them") }
+  toasts.show(
+    "{pins} gone, along with {names}. Undo brings {them} back.",
     kind: :warning,
     duration: 10s,
   )

@@ -30,7 +30,12 @@ pub view Manuscript() {
       aria-label="Description"
       placeholder="Write the fullest version here."
       value={desk.blurb.text}
-      on.input={marking.retype(value, event.selection?.1 else value.size)}
+      on.beforeinput={report_replaced(event)}
+      on.input={marking.retype(
+        value,
+        event.selection?.1 else value.size,
+        is_pasted: event.input_type is "insertFromPaste" | "insertFromDrop",
+      )}
       on.mount={watch_selection(element)}
     ></textarea>
   </div>
@@ -41,6 +46,12 @@ fn watch_selection(field: HTMLTextAreaElement) {
 
   // A click that leaves the caret where it was changes no selection, but still picks a phrase.
   field.on_click(_ => report_selection(field))
+}
+
+// A quick key can come ahead of the news that the selection has changed. An input method selects
+// what it's composing, which isn't the writer's doing.
+fn report_replaced(event: TextEvent) {
+  if event.selection is some((start, end)) and not event.is_composing { marking.select(start, end) }
 }
 
 fn report_selection(field: HTMLTextAreaElement) {
