@@ -1,7 +1,7 @@
 // What pasting and typing over the description do to its phrases and pins.
-import test_tabs { BrowserTab, css }
+import test_tabs { BrowserTab, css, wait }
 import ./helpers {
-  EvenRuler, lines_on, listed_phrases, map_off_details, open_pinned, saved_ties, whole_home,
+  EvenRuler, lines_on, listed_phrases, map_off_details, open_pinned, saved_ties, select, whole_home,
   without_map,
 }
 import ./state/ruler { Ruler }
@@ -44,4 +44,48 @@ test "a paste that loses a pin says so, and one Undo brings back everything" {
   tab.click("Undo")
   expect tab.value("Description") == "{whole_home}!" and saved_ties(tab).pins == [map_off_details]
   expect lines_on(tab, "Details") == ["{without_map}!"] and listed_phrases(tab).size == 3
+}
+
+fn press_each(tab: BrowserTab, text: Str) {
+  for char in text.chars {
+    tab.press(if char == ' ' { "space" } else { "{char}" })
+  }
+}
+
+test "what's typed over a phrase's words is the phrase's, even after a long pause" {
+  set_time_limit(120s)
+  (selected, first, rest, phrase) = each(
+    ("He left a map", "Tom ", "left a key", "Tom left a key"),
+    ("map", "rusty ", "key", "He left a rusty key"),
+    ("He left a map.", "Hal ", "hid it.", "Hal hid it"),
+  )
+  tab = open_pinned()
+  select(tab, selected)
+  press_each(tab, first)
+  wait(5s)
+  press_each(tab, rest)
+  expect listed_phrases(tab)[1] == phrase and lines_on(tab, "Details") == [without_map]
+}
+
+test "a word that's typed beside a phrase is required, once the writer has done anything else" {
+  set_time_limit(120s)
+  tab = open_pinned()
+  select(tab, "map")
+  match each("no selection", "arrows", "stars", "title", "undo", "paste") {
+    "no selection" => tab.press("right")
+    "paste" => tab.paste("Description", "map")
+    other => {
+      press_each(tab, "map")
+      match other {
+        "arrows" => for key in ["left", "right"] { tab.press(key) }
+        "stars" => tab.click("5 stars")
+        "title" => tab.click("Title")
+        else => for key in ["ctrl+z", "ctrl+y"] { tab.press(key) }
+      }
+    }
+  }
+
+  tab.press_in("Description", "space")
+  press_each(tab, "too")
+  expect tab.value("Description").contains("map too.") and listed_phrases(tab)[1] == "He left a map"
 }
