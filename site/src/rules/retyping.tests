@@ -222,6 +222,36 @@ test "any edit gives just the text that was typed" (text: Text, at: u8, length: 
   expect typing.blurb.text == typed
 }
 
+// These are the phrase's own letters, so the typing often begins or ends as the selection did.
+// Backspace is "".
+const retyping_keys: List<Text> = ["a", "n", "o", "y", " ", " ", ",", ".", "…", "", ""]
+
+test "whatever is typed over some of a phrase, it has all of that and its other letters" (
+  from: u8,
+  length: u8,
+  picks: [u8; 10],
+) {
+  (ahead, phrase, behind) = ("Mara, ", "an old spy", ", returns.")
+  start = from % phrase.size
+  end = start + 1 + length % (phrase.size - start)
+  if phrase[start..end].is_blank() { return }
+
+  var typing = Typing(parse("[1 Mara], [3 {phrase}], [5 returns]."))
+  var selection = (ahead.size + start, ahead.size + end), typed = phrase[..start].char_list()
+  for index, pick in picks {
+    key = retyping_keys[pick % (retyping_keys.size - if index == 0 { 2 } else { 0 })]
+    if key == "" { _ = typed.pop() } else { typed.extend(key.char_list()) }
+    before_caret = typed.map(char => "{char}").join("")
+    caret = ahead.size + before_caret.size
+    typing.retype(ahead + before_caret + phrase[end..] + behind, caret, selection)
+    selection = (caret, caret)
+
+    count: Int = typing.blurb.words.size
+    expect typing.blurb.phrases.map(it => (it.importance.stars, Int(it.span.from), Int(it.span.to)))
+      == [(1, 0, 1), (3, 1, count - 1), (5, count - 1, count)].filter(it => it.1 < it.2)
+  }
+}
+
 // A letter, and which word of the original text it was in. A space was in none.
 data Letter { text: Text, word: Int? }
 
