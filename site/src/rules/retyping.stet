@@ -14,7 +14,23 @@ fn Edit.is_replacement(self) -> Bool { @start < @end and @start < @new_end() }
 
 // The bytes of a phrase's own letters. While a space is missing, they're only part of a word.
 // `origin` is the span that it had when the typing began.
-data Place { phrase: Phrase, origin: Span, start: Int, end: Int }
+// It `is_open` while its words are being typed over. It then has the spaces and marks that are
+// typed too, and may have no words for a while.
+data Place { phrase: Phrase, origin: Span, start: Int, end: Int, is_open: Bool = false }
+
+fn Place.takes(self, change: Edit) -> Bool { @is_open and @start <= change.start <= @end }
+
+// Leaves out the spaces and marks at its ends. It's none if there's nothing else.
+fn Place.closed(self, blurb: Blurb) -> Place? {
+  span = try blurb.span_over(@start, @end)
+  (start, end) = letters_of(blurb, span)
+  Place {
+    phrase: Phrase { ..copy @phrase, span },
+    origin: @origin,
+    start: max(@start, start),
+    end: min(@end, end),
+  }
+}
 
 // A description that's being typed in. It knows more than its words do, so that two words that are
 // run together can be parted again, each with the phrases that it had.
@@ -49,6 +65,9 @@ pub fn Typing.ties(self) -> Ties { @first_ties.moved(origin => @spans_by_origin.
 // A phrase that's waiting mustn't bring back a pin for a screen that has gone meanwhile.
 pub fn Typing.clear_pins(edit self, screen: Color) { @first_ties.clear_pins(screen) }
 
+// What's typed from now on isn't part of any phrase that was being typed over.
+pub fn Typing.interrupt(edit self) { @places = @places.filter_map(place => place.closed(@blurb)) }
+
 // `caret` is where the typing ended. It tells which of two like words is the new one. `selection`
 // has the bytes that were selected before, since the new text may begin or end as they did.
 pub fn Typing.retype(
@@ -58,40 +77,34 @@ pub fn Typing.retype(
   selection: (Int, Int) = (0, 0),
   is_pasted: Bool = false,
 ) {
-  change = edit_over(selection, @blurb.text, text, caret) else find_edit(@blurb.text, text, caret)
-
-  // Whoever types over a selection goes by the words that they see.
-  if change.is_replacement() { self = Typing(@blurb, @ties()) }
-
-  var retyped = Blurb(text, mends_articles: @blurb.mends_articles), places = List<Place>()
-  var spans_by_origin = Map<Span, Span>()
+  selected = edit_over(selection, @blurb.text, text, caret)
+  change = selected else find_edit(@blurb.text, text, caret)
+  var retyped = Blurb(text, mends_articles: @blurb.mends_articles)
 
   // A phone's keyboard pastes as if it were typing, but several words at once.
   is_copy =
     is_pasted or (retyped.span_over(change.start, change.new_end())?.word_count() else 0) > 1
   matching = if is_copy { match_copy(@blurb, retyped, change) } else { none }
-  for place in @places {
-    bytes = if matching is some(found) and change.start < place.end and place.start < change.end {
-      found.follow(place.phrase.span).map(it => letters_of(retyped, it))
-    } else {
-      follow(@blurb, place, change)
+
+  if is_pasted { @interrupt() }
+  if change.is_replacement() and not @places.any(place => place.takes(change)) {
+    // Whoever types over a selection goes by the words that they see.
+    self = Typing(@blurb, @ties())
+    if selected is not none and not is_copy { @open_round(change) }
+  }
+
+  var places = List<Place>(), spans_by_origin = Map<Span, Span>()
+  for last in @places {
+    var place = last.after(change, @blurb, retyped, matching) else continue
+    if retyped.span_over(place.start, place.end) is some(span) {
+      place.phrase.span = span
+
+      // If joining two words has made their phrases clash, the later one waits until they're
+      // parted.
+      if retyped.mark(place.phrase) { spans_by_origin[place.origin] = span }
     }
 
-    (start, end) = bytes else continue
-    span = retyped.span_over(start, end) else continue
-    phrase = Phrase { ..copy place.phrase, span }
-
-    // Letters that are typed onto its end are its own. Those ahead of it may be a new word's.
-    reach = if change.start == place.end { change.new_end() } else { end }
-    places.push(Place {
-      phrase,
-      origin: place.origin,
-      start: max(start, retyped.words[span.from].start),
-      end: min(reach, retyped.words[span.to - 1].end),
-    })
-
-    // If joining two words has made their phrases clash, the later one waits until they're parted.
-    if retyped.mark(phrase) { spans_by_origin[place.origin] = span }
+    places.push(place)
   }
 
   // A paste may have put the sentences in another order.
@@ -109,6 +122,43 @@ pub fn Typing.retype(
     first_ties: @first_ties,
     spans_by_origin,
   }
+}
+
+// Opens each phrase that has all of the words that are about to be typed over.
+fn Typing.open_round(edit self, change: Edit) {
+  typed_over = @blurb.span_over(change.start, change.end) else return
+  for edit place in @places {
+    if not place.phrase.span.contains(typed_over) { continue }
+    place.start = min(place.start, change.start)
+    place.is_open = true
+  }
+}
+
+// Where the phrase is once the text has been edited. There's a `matching` if that was a paste.
+fn Place.after(
+  self,
+  change: Edit,
+  before: Blurb,
+  after: Blurb,
+  matching: read Matching?,
+) -> Place? {
+  if @takes(change) {
+    return Place { ..copy self, end: max(@end, change.end) + change.growth }
+  }
+
+  place = try @closed(before)
+  (start, end) = try if matching is some(found)
+      and change.start < place.end
+      and place.start < change.end {
+    found.follow(place.phrase.span).map(span => letters_of(after, span))
+  } else {
+    follow(before, place, change)
+  }
+
+  // Letters that are typed onto its end are its own. Those ahead of it may be a new word's.
+  moved = try Place { ..copy place, start, end }.closed(after)
+  if change.start != place.end { return moved }
+  Place { ..moved, end: min(change.new_end(), letters_of(after, moved.phrase.span).1) }
 }
 
 // Where the caret would be if someone had just typed the difference.

@@ -222,6 +222,29 @@ test "any edit gives just the text that was typed" (text: Text, at: u8, length: 
   expect typing.blurb.text == typed
 }
 
+// Types each of `keys` in turn, starting over the selection that's between the two "^".
+fn after_typing_over(marked: Str, keys: Str) -> List<Text> {
+  [ahead, selected, behind] = parse(marked).text.split('^').list() else panic("it has a selection")
+  var typing = Typing(parse(marked.replace("^", ""))), typed = "{ahead}"
+  var selection = (Int(ahead.size), ahead.size + selected.size)
+  for key in keys.chars {
+    typed.push_char(key)
+    typing.retype(typed + behind, typed.size, selection)
+    selection = (typed.size, typed.size)
+  }
+
+  quotes(typing.blurb)
+}
+
+test after_typing_over {
+  "Mara, [3 an [1 ^old^] spy], runs.", "old Swiss" => ["an old Swiss spy", "old Swiss"]
+  "Mara, [3 ^an [1 old]^ spy], runs.", "a young"   => ["a young spy"]
+  "A [3 ^sad] ^[1 old] spy.", "very glad "         => ["very glad", "old"]
+  "[1 Go]^, [3 run^] far.", " and walk on"         => ["Go", "and walk on"]
+  "[3 Go far]^.^", " away."                        => ["Go far"]
+  "Mara [3 is ^a spy] and^ runs.", "old, yet"      => ["is"]
+}
+
 // These are the phrase's own letters, so the typing often begins or ends as the selection did.
 // Backspace is "".
 const retyping_keys: List<Text> = ["a", "n", "o", "y", " ", " ", ",", ".", "…", "", ""]

@@ -49,6 +49,7 @@ pub fn replace_browsers_undo(event: TextEvent) {
 
 // In the description, the caret is left where the words changed.
 fn travel(direction: Direction) {
+  marking.stop_typing_over()
   before = copy desk.blurb.text
   desk.travel(direction)
   after = desk.blurb.text

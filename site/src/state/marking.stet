@@ -41,6 +41,7 @@ task forget_pins {
 
 // Takes the bytes that are selected, which are the same if there's only a caret.
 pub fn select(start: Int, end: Int) {
+  if @selected_bytes != (start, end) { stop_typing_over() }
   @selected_bytes = (start, end)
   @selection = desk.blurb.span_over(start, end)
   touched = if start == end { desk.blurb.span_over(start - 1, end + 1) } else { @selection }
@@ -61,8 +62,13 @@ pub fn retype(text: Str, caret: Int, is_pasted: Bool) {
   // A paste that loses a pin is a step of its own, so that Undo brings back just what was there.
   burst = if @typing.unpinned.is_empty() { some(Burst.description) } else { none }
   desk.set_description(@typing.blurb, @typing.ties(), burst)
+
+  // The typing has moved the caret, and the writer hasn't.
+  @selected_bytes = (caret, caret)
   select(caret, caret)
 }
+
+pub fn stop_typing_over() { @typing.interrupt() }
 
 // This comes before the change, while the links are still about the description's phrases.
 fn announce_freed(links: [Link]) {
