@@ -38,6 +38,17 @@ test "a selection that's half in a phrase is refused, and one inside it is neste
   expect tab.texts(css(".ink-aqua .line .current")) == ["café"]
 }
 
+test "a word is marked by itself where a soft line break or an em space follows it" {
+  set_time_limit(120s)
+  space = each("\u{2028}", "\u{b}", "\u{2003}")
+  tab = start_with("Mara comes home.{space}He left a map.")
+  select(tab, "home")
+  tab.click("Make optional")
+  tab.type("Pin on Details", "Dropped")
+  expect tab.texts(css(".run")) == ["home"]
+  expect lines_on(tab, "Details") == ["Mara comes. He left a map."]
+}
+
 test "punctuation alone can't be marked" {
   tab = start_with("Mara, go.")
   select(tab, ", ")

@@ -628,6 +628,17 @@ test "where sentences begin with capitals, no period before a word in lower case
   expect cut("we see [the {lower}.] then go.") == "we see. then go."
 }
 
+test "a no-break space that's beside another, or at an end, hides no mark" {
+  for (marked, shown) in [
+    ("Mara comes [home at last]._ Her brother is gone.", "Mara comes. Her brother is gone."),
+    ("Mara comes home._ [Sadly], her brother is gone.", "Mara comes home. Her brother is gone."),
+    ("Mara comes home._ [Starring Ann Lee].", "Mara comes home."),
+    ("Mara comes [home]._", "Mara comes."),
+  ] {
+    expect cut(marked.replace("_", "\u{a0}")) == shown
+  }
+}
+
 test "each guess has the limit that README.md gives, and can be overruled as it says" {
   expect cut("This [gripping], British drama") == "This, British drama"
   expect cut("This [gripping], British drama", :absent) == "This British drama"

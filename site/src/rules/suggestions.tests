@@ -12,6 +12,11 @@ test "introductions, asides, fillers and later sentences are suggested" {
   expect suggested(each("", "Mara, Tom and Ann quit.")) == []
 }
 
+test "sentences are found where a no-break space is the first of two" {
+  expect suggested("Mara comes home.\u{a0} Her brother is gone.\u{a0} He left a map.")
+    == ["Her brother is gone", "He left a map"]
+}
+
 test "the writer's own phrases aren't touched" {
   blurb = parse("Mara, a [5! spy, quits] [4 very] fast.")
   expect with_suggestions(blurb) == blurb
