@@ -2,6 +2,7 @@ import codec
 import random
 import sha256
 import tasks
+import unicode
 import ./highlight
 import ./notation { parse }
 import ./phrase { Comma, Importance, Phrase, Span }
@@ -291,6 +292,55 @@ test "however a text is jumbled, a limit of just its characters allows it, and o
     expect galley.fit(Room { ..room, limit: count }, Terms {}) == version
     room.limit = count - 1
   }
+}
+
+// Gives each plain space another of Unicode's kinds, but never makes one that ties two words.
+fn respaced(text: Str, picks: [u8]) -> Text {
+  ranges = unicode.property_ranges("White_Space") else panic("Unicode has that property")
+  var kinds = List<Int>()
+  for range in ranges.chunks(2) {
+    for code in range[0]..=range[1] { kinds.push(code) }
+  }
+
+  chars = text.char_list()
+  var changed = ""
+  for index, char in chars {
+    kind = Char(kinds[picks[index % picks.size] % kinds.size])
+    is_alone = [index - 1, index + 1].all(at => chars.get(at) is some(other) and other != ' ')
+    would_tie = is_alone and kind is '\u{a0}' | '\u{2007}' | '\u{202f}'
+    changed.push_char(if char == ' ' and not would_tie { kind } else { char })
+  }
+
+  changed
+}
+
+fn with_spaces(blurb: Blurb, change: fn(Str) -> Text) -> Blurb {
+  phrases =
+    blurb.phrases.map(it => Phrase { ..it, wordings: it.wordings.map(text => change(text)) })
+  Blurb(change(blurb.text), phrases)
+}
+
+fn readings(blurb: Blurb) -> List<(List<Text>, Int)?> {
+  galley = typed(blurb)
+  [u32(6), 12, 20, 99].map(width => {
+    version = try galley.fit(Room { width, lines: 2 }, Terms {})
+    (version.lines.map(line => mending.text_of(version.pieces[line.from..line.to])), version.points)
+  })
+}
+
+test "two descriptions that differ only in their kinds of space read the same in every box" (
+  picks: [u8; 40],
+  markings: [(Marking, [u8; 4]); 6],
+  kinds: [u8; 7],
+) {
+  plain = with_spaces(
+    jumbled(picks, markings),
+    text => unicode.split_where(text, char => char is '\n' | '\u{c}' | '\u{a0}').join(" "),
+  )
+  other = with_spaces(plain, text => respaced(text, kinds))
+  expect readings(other) == readings(plain)
+  expect suggestions.with_suggestions(other).phrases.map(it => it.span)
+    == suggestions.with_suggestions(plain).phrases.map(it => it.span)
 }
 
 test "a blank that's trimmed from the end of a version isn't counted" {
