@@ -25,7 +25,11 @@ claim before Clipboard.write(copied) {
 claim never uses Clipboard except [Clipboard.write]
 
 view Page() {
-  <div class="dark" on.keydown={keys.press(event)} on.beforeinput={keys.replace_browsers_undo(event)}>
+  <div
+    class="dark"
+    on.keydown={keys.press(event)}
+    on.beforeinput={keys.replace_browsers_undo(event)}
+  >
     <TopBar/>
     <main>
       if desk.is_save_unreadable {

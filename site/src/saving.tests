@@ -79,6 +79,32 @@ test "another tab takes away Undo and Redo just when it changes the work" {
   expect first.is_disabled("Undo") == is_changed and first.is_disabled("Redo") == is_changed
 }
 
+// Here "home." and "He" were one word, since an em space was taken for a letter.
+const format_1 = `{"programs":[{"text":"Mara comes home.\u2003He left a map. Starring Ann Lee.",`
+  + `"phrases":[{"span":{"from":6,"to":9}}],"ties":{"links":[],"pins":[`
+  + `{"phrase":{"from":6,"to":9},"screen":"aqua","setting":"dropped"}]}}],"screens":[`
+  + `{"color":"aqua","name":"Details","layout":"details","width":780,"lines":6,"type_size":28}]}`
+
+test "older work opens with its phrases on their words, and is only renumbered once" {
+  set_time_limit(120s)
+  tab = open_blank_tab()
+  is_file = each(false, true)
+  if not is_file { tab.store(:local, "workspace", format_1) }
+  tab.visit("/")
+  if is_file {
+    tab.add_file("blurbs.json", "application/json", format_1.bytes)
+    tab.click("Export")
+    tab.type(css("input[type=file]"), "blurbs.json")
+  }
+
+  for title in ["Saved", "Saved again"] {
+    expect tab.texts(css(".run")) == ["Starring Ann Lee"]
+    expect lines_on(tab, "Details") == ["Mara comes home. He left a map."]
+    tab.paste("Title", title)
+    tab.reload()
+  }
+}
+
 test "a damaged save gives the samples, and says so" {
   tab = open_blank_tab()
   tab.store(:local, "workspace", `{"programs":[],"screens":[]}`)

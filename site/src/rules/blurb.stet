@@ -81,6 +81,11 @@ pub fn Blurb.revise(edit self, phrase: Phrase) {
 
 pub fn Blurb.phrase_at(self, span: Span) -> Phrase? { @phrases.first_where(it => it.span == span) }
 
+// The bytes from a span's first letter to its last.
+pub fn Blurb.letters_of(self, span: Span) -> (Int, Int) {
+  (@words[span.from].start, @words[span.to - 1].end)
+}
+
 // The bytes of a span's words, without the punctuation round them. A bracket or a quotation mark
 // is included if its partner is among the words.
 pub fn Blurb.bytes_of(self, span: Span) -> (Int, Int) {
@@ -121,7 +126,7 @@ pub fn Blurb.points(self, phrase: Phrase, choice: Choice) -> Int {
   match choice {
     :keep => full
     :shorten(index) => {
-      length = phrase.wordings[index].trim().char_count()
+      length = words.trimmed(phrase.wordings[index]).char_count()
       min(full / 2 + full / 2 * length / @quote(phrase.span).char_count(), full - 1)
     }
     :drop => 0

@@ -343,6 +343,11 @@ test "two descriptions that differ only in their kinds of space read the same in
     == suggestions.with_suggestions(plain).phrases.map(it => it.span)
 }
 
+test "a line never breaks at a no-break space that ties two words" {
+  expect fitted("Ask Dr.\u{a0}Lee now.", 8, lines: 3) == "Ask/Dr.\u{a0}Lee/now."
+  expect fitted("Ask Dr.\u{a0}Lee now.", 6, lines: 9) is none
+}
+
 test "a blank that's trimmed from the end of a version isn't counted" {
   galley = typed(parse("Go [1 ( far away. )]"))
   version = galley.fit(Room { width: 99, lines: 1, limit: 4 }, Terms {})

@@ -170,9 +170,12 @@ fn match_sentences(before: [Word], after: [Word]) -> Twins {
 fn by_spelling(all: [Word], has_marks: Bool) -> Map<List<Text>, List<Span>> {
   var spans = Map<List<Text>, List<Span>>()
   for span in sentences(all) {
-    spelling = all[span.from..span.to].map(
-      it => if has_marks { it.before + it.letters + it.after } else { it.letters }
-    )
+    spelling = all[span.from..span.to].map(it => if has_marks {
+      it.before + it.letters + it.after
+    } else {
+      it.letters
+    })
+
     spans.get_or_insert(spelling, []).push(span)
   }
 
@@ -221,9 +224,12 @@ fn shared_runs(before: [Key], after: [Key]) -> List<Run> {
 
   var counted = List<Run>()
   for index, group in groups {
-    is_sure = index == 0 or index == groups.size - 1 or group.any(
-      run => run.size > longest_chance_run or before[run.before..][..run.size].any(key => key is :known(_))
-    )
+    is_sure = index == 0
+      or index == groups.size - 1
+      or group.any(
+        run => run.size > longest_chance_run
+          or before[run.before..][..run.size].any(key => key is :known(_))
+      )
     if is_sure { counted.extend(group) }
   }
 

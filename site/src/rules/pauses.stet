@@ -177,7 +177,7 @@ fn strands_comma(blurb: Blurb, left: Token, right: Token) -> Bool {
   if english.is_capitalized(next) or english.is_function_word(next) { return false }
   (omission_start, _) = blurb.bytes_of(Span { from: left.span.to, to: right.span.from })
   typed_between = blurb.text[blurb.words[left.span.to - 1].end..omission_start]
-  (left.tail + left.word.after + typed_between).is_blank()
+  words.trimmed(left.tail + left.word.after + typed_between).is_empty()
 }
 
 // The comma goes with the phrase in "starring [Ann], Bo and Cy", but not in "Mara [Voss], 42, …".

@@ -68,7 +68,7 @@ pub spec fn Phrase.offers(self, choice: Choice) -> Bool {
 pub fn has_words(typed: Str) -> Bool { not words.split(Wording(typed).body).is_empty() }
 
 pub fn Phrase.quote_wording(self, index: Size) -> Text {
-  wording = @wordings[index].trim()
+  wording = words.trimmed(@wordings[index])
   if wording.is_empty() { "Blank wording {index + 1}" } else { "“{wording}”" }
 }
 

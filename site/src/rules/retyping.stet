@@ -23,7 +23,7 @@ fn Place.takes(self, change: Edit) -> Bool { @is_open and @start <= change.start
 // Leaves out the spaces and marks at its ends. It's none if there's nothing else.
 fn Place.closed(self, blurb: Blurb) -> Place? {
   span = try blurb.span_over(@start, @end)
-  (start, end) = letters_of(blurb, span)
+  (start, end) = blurb.letters_of(span)
   Place {
     phrase: Phrase { ..copy @phrase, span },
     origin: @origin,
@@ -48,16 +48,12 @@ pub type Typing {
 
 pub fn Typing.new(take blurb: Blurb, ties: Ties = Ties()) -> Typing {
   places = blurb.phrases.map(phrase => {
-    (start, end) = letters_of(blurb, phrase.span)
+    (start, end) = blurb.letters_of(phrase.span)
     Place { phrase, origin: phrase.span, start, end }
   })
 
   spans_by_origin = Map.of(blurb.phrases, phrase => (phrase.span, phrase.span))
   Typing { blurb, places, first_ties: ties, spans_by_origin }
-}
-
-fn letters_of(blurb: Blurb, span: Span) -> (Int, Int) {
-  (blurb.words[span.from].start, blurb.words[span.to - 1].end)
 }
 
 pub fn Typing.ties(self) -> Ties { @first_ties.moved(origin => @spans_by_origin.get(origin)) }
@@ -150,7 +146,7 @@ fn Place.after(
   (start, end) = try if matching is some(found)
       and change.start < place.end
       and place.start < change.end {
-    found.follow(place.phrase.span).map(span => letters_of(after, span))
+    found.follow(place.phrase.span).map(span => after.letters_of(span))
   } else {
     follow(before, place, change)
   }
@@ -158,7 +154,7 @@ fn Place.after(
   // Letters that are typed onto its end are its own. Those ahead of it may be a new word's.
   moved = try Place { ..copy place, start, end }.closed(after)
   if change.start != place.end { return moved }
-  Place { ..moved, end: min(change.new_end(), letters_of(after, moved.phrase.span).1) }
+  Place { ..moved, end: min(change.new_end(), after.letters_of(moved.phrase.span).1) }
 }
 
 // Where the caret would be if someone had just typed the difference.

@@ -60,7 +60,8 @@ pub fn split(text: Str) -> List<Word> {
   places = find_letters(text, pairs)
   (first_start, first_end) = places.first() else return []
   has_capitals = english.is_capitalized(text[first_start..first_end])
-  var words = List<Word>(), before = with_single_spaces(text[..first_start].trim_start())
+  var words = List<Word>()
+  var before = with_single_spaces(unicode.split_prefix_where(text[..first_start], is_space).1)
   for index, (start, end) in places {
     invariant words.size == index and every done, word in words {
       word.start == places[done].0
@@ -101,9 +102,17 @@ pub fn split(text: Str) -> List<Word> {
 
 // The marks in "(un)happy" and "friend(s)" are just part of those words.
 fn encloses_whole_words(text: Str, pair: Pair) -> Bool {
-  (_, ahead) = unicode.split_suffix_where(text[..pair.opens_at], char => not parts_words(char))
-  (behind, _) = unicode.split_prefix_where(text[pair.closes_at..], char => not parts_words(char))
-  not (ahead + behind).char_list().any(unicode.is_word_char)
+  var ahead = text[..pair.opens_at]
+  while ahead.next_back() is some(char) and not parts_words_at(text, ahead.size, char) {
+    if unicode.is_word_char(char) { return false }
+  }
+
+  for (offset, char) in unicode.char_indices(text[pair.closes_at..]) {
+    if parts_words_at(text, pair.closes_at + offset, char) { break }
+    if unicode.is_word_char(char) { return false }
+  }
+
+  true
 }
 
 // Returns the start and the end of each word's letters.
@@ -127,7 +136,7 @@ fn find_letters(text: Str, pairs: [Pair]) -> List<(Int, Int)> {
       and Int(char) == utf8_point(text, at)
       and char.utf8_size() == utf8_width(text[at])
     prove every inside in at + 1..at + char.utf8_size() { not is_letter_at(text, inside) }
-    if parts_words(char) or is_double_hyphen(text, at) {
+    if parts_words_at(text, at, char) or is_double_hyphen(text, at) {
       prove is_break_at(text, at) and not is_letter_at(text, at)
       is_in_word = false
     } else if is_pause_mark(text, at) or (is_encloser(char) and enclosers.has(at)) {
@@ -152,10 +161,29 @@ fn without_lone_dashes(text: Str, places: [(Int, Int)]) -> List<(Int, Int)> {
   places.filter(((start, end)) => text[start..end] is not "-" | "–")
 }
 
-// A no-break space isn't one of these, since it's typed to hold two words together.
-pub fn is_space(char: Char) -> Bool { char is ' ' | '\t' | '\n' | '\r' | '\u{2009}' | '\u{3000}' }
+// Every kind of space or line break.
+pub fn is_space(char: Char) -> Bool {
+  can_tie(char)
+    or char is ' ' | '\t'..='\r' | '\u{85}' | '\u{1680}' | '\u{2000}'..='\u{200a}'
+    or char is '\u{2028}' | '\u{2029}' | '\u{205f}' | '\u{3000}'
+}
+
+// The no-break spaces, and those that have no width.
+fn can_tie(char: Char) -> Bool {
+  char is '\u{a0}' | '\u{2007}' | '\u{202f}' | '\u{200b}' | '\u{feff}'
+}
+
+pub fn trimmed(text: Str) -> Str { unicode.trim_where(text, is_space) }
 
 fn parts_words(char: Char) -> Bool { is_space(char) or char is '—' | '…' }
+
+// A space that can tie is part of a word if it's by itself, with text on each side, as in "Dr.
+// Lee".
+fn parts_words_at(text: Str, at: Int, char: Char) -> Bool {
+  if not can_tie(char) { return parts_words(char) }
+  var ahead = text[..at], behind = text[at + char.utf8_size()..]
+  is_space(ahead.next_back() else ' ') or is_space(behind.next_char() else ' ')
+}
 
 fn is_pause_mark(text: Str, at: Int) -> Bool {
   // The period in ".45" or ".NET" is part of its word, unlike the last one of "...and".

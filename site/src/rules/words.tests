@@ -12,6 +12,14 @@ test "punctuation is kept apart from a word's letters" {
   expect letters("") == [] and letters(" … , ") == []
 }
 
+test "a no-break space only ties two words if it's by itself between them" {
+  tie = each("\u{a0}", "\u{2007}", "\u{202f}", "\u{200b}", "\u{feff}")
+  expect letters("_Ask Dr._Lee,_ or_\nAnn__Ray._".replace("_", tie))
+    == ["Ask", "Dr.{tie}Lee", "or", "Ann", "Ray"]
+  expect split("a__(b)__c d_(e) (f)_g".replace("_", tie)).map(it => it.pairs.size)
+    == [0, 1, 0, 0, 0]
+}
+
 test "each word knows the pause that follows it" {
   expect pauses("One, two: three; four — five--six? Go")
     == "comma colon semicolon dash dash stop unbroken"

@@ -1,9 +1,14 @@
 // Everything that a writer has made, in the form that's saved.
 import json { Json }
 import ./blurb { Blurb }
+import ./older
 import ./phrase { Phrase }
 import ./screen { Color, Screen, Typeface }
 import ./ties { Ties }
+
+// A phrase is saved by the places of its words. So raise this whenever a text is split into words
+// another way, and have `read` renumber the older work.
+const current_format = 2
 
 pub type Artwork = lighthouse | orbit | dunes | curtain
 
@@ -36,6 +41,7 @@ pub type Workspace {
   pub readonly open: Size = 0,
   pub readonly screens: List<Screen>,
   pub typeface: Typeface = :sans,
+  format: Int = 1,
 }
   claim @open < @programs.size and @screens.size >= 1
   // allow(slow-guard): There are six colors, so it fails by the seventh screen.
@@ -53,7 +59,14 @@ pub fn Workspace.new(programs: [Program]) -> Workspace {
     Screen { color: :rose, name: "Banner", layout: :banner, width: 980, lines: 2, type_size: 28 },
     Screen { color: :aqua, name: "Details", layout: :details, width: 780, lines: 6, type_size: 28 },
   ]
-  Workspace { programs, screens }
+  Workspace { programs, screens, format: current_format }
+}
+
+// Reads what this page or an older one saved, in the browser or in a file.
+pub fn Workspace.read(text: Str) -> Workspace? {
+  saved = try json.try_decode<Workspace>(text)
+  if saved.format >= current_format { return saved }
+  Workspace { ..saved, programs: saved.programs.map(older.renumbered), format: current_format }
 }
 
 pub fn Workspace.program(self) -> read Program { @programs[@open] }

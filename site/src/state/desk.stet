@@ -12,8 +12,12 @@ pub type Burst = title | description | wording | screen_name
 
 const longest_pause = 1500ms
 
-live saved =
-  storage.slot("workspace", samples.first_workspace(), on.outside_change: hear_other_tab())
+live saved = storage.slot(
+  "workspace",
+  samples.first_workspace(),
+  from_text: Workspace.read,
+  on.outside_change: hear_other_tab(),
+)
 
 var history = undo.History<Workspace>.new(max_steps: 200)
 

@@ -34,7 +34,7 @@ pub action open_workspace(file: File) {
   queue if running
 
   text = await Files.read_text(file) else ""
-  opened = json.try_decode<Workspace>(text) else {
+  opened = Workspace.read(text) else {
     toasts.show("That isn't a workspace that this page saved.", kind: :error)
     return
   }

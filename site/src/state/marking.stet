@@ -85,7 +85,12 @@ fn announce_freed(links: [Link]) {
 fn announce_unpinned(spans: [Span]) {
   if spans.is_empty() { return }
   names = Set.of(spans.map(span => desk.blurb.name_of(span))).keys().join(" and ")
-  (pins, them) = if spans.size == 1 { ("A pin has", "it") } else { ("{spans.size} pins have", "them") }
+  (pins, them) = if spans.size == 1 {
+    ("A pin has", "it")
+  } else {
+    ("{spans.size} pins have", "them")
+  }
+
   toasts.show(
     "{pins} gone, along with {names}. Undo brings {them} back.",
     kind: :warning,

@@ -3,6 +3,7 @@ import fields
 import icons { Icon }
 import extra/data_table
 import ../rules/phrase { Span }
+import ../rules/words { trimmed }
 import ../state/marking
 import ../state/previews { Preview }
 
@@ -95,7 +96,7 @@ view Outcome(preview: Preview, span: Span) {
   choice = preview.choice_for(span) else :drop
 
   <span class="outcome swatch ink-{preview.screen.color.name} fate-{fate.name}">
-    if choice is :shorten(index) { "“{phrase.wordings[index].trim()}”" } else { {fate.label} }
+    if choice is :shorten(index) { "“{trimmed(phrase.wordings[index])}”" } else { {fate.label} }
     if choice != :drop { <small>" +{@blurb.points(phrase, choice)}"</small> }
     if preview.terms.pin_on(span) is some(setting) {
       <small class="tie"><Icon name={icons.pin}/>" Pinned: {setting.label(phrase)}"</small>

@@ -50,7 +50,8 @@ view Fields(screen: Screen) {
 
   // Undo first takes back what's typed but not yet entered.
   fn take_back(event: KeyEvent) {
-    is_entered = (@width, @lines, @type_size) == (some(screen.width), some(screen.lines), some(screen.type_size))
+    is_entered = (@width, @lines, @type_size)
+        == (some(screen.width), some(screen.lines), some(screen.type_size))
       and @limit == screen.limit_text()
     if is_entered or keys.direction_of(event) != :back { return }
     event.prevent_default()

@@ -2,6 +2,7 @@
 import icons { Icon }
 import ../rules/phrase { Phrase }
 import ../rules/wording { Wording }
+import ../rules/words { trimmed }
 import ../state/desk
 import ../state/marking
 
@@ -41,7 +42,7 @@ view WordingField(phrase: Phrase, index: Size) {
   if Wording(wording).has_stray_ending() {
     <small class="warning">"A period, “!” or “?” at the start of a wording is left out."</small>
   }
-  if wording.trim().char_count() >= desk.blurb.quote(phrase.span).char_count() {
+  if trimmed(wording).char_count() >= desk.blurb.quote(phrase.span).char_count() {
     <small class="warning">"That's no shorter than the phrase itself."</small>
   }
 }
