@@ -97,6 +97,13 @@ test "quotations and brackets stay in pairs" {
     == "See “Jaws”, “Heat” and more."
 }
 
+test "a Spanish question or exclamation keeps its opening mark while any of it is shown" {
+  expect cut("¿[Pero] quién lo mató?") == "¿Quién lo mató?"
+  expect cut("¡[Muy] pronto!") == "¡Pronto!"
+  expect cut("¿[Pero quién|Quién] lo mató?") == "¿Quién lo mató?"
+  expect cut("Mara vuelve. ¿[Quién lo mató]? Nadie lo sabe.") == "Mara vuelve. Nadie lo sabe."
+}
+
 test "a wording's brackets are its own, whatever those beside it are like" {
   (opener, closer) = each(("“", "”"), ("\"", "\""), ("(", ")"), ("«", "»"))
   titles = ["Up", "Go!", "Jaws", "Heat", "Up 2"].map(it => opener + it + closer)
