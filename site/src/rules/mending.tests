@@ -104,6 +104,45 @@ test "a Spanish question or exclamation keeps its opening mark while any of it i
   expect cut("Mara vuelve. ¿[Quién lo mató]? Nadie lo sabe.") == "Mara vuelve. Nadie lo sabe."
 }
 
+// Each of these words is kept, dropped, shortened, or dropped in one phrase with the word before.
+type Treatment = keep | drop | shorten | drop_with_last
+
+test "whatever is cut, an opening question mark is just where an opening quotation mark would be" (
+  treatments: [Treatment; 7],
+  first: u8,
+  length: u8,
+) {
+  from = first % 7
+  to = from + length % (7 - from)
+  var marked = ""
+  for place, word in ["Hoy", "Mara", "dice", "que", "Tom", "vuelve", "solo"] {
+    treatment = treatments[place]
+    is_dropped = treatment is :drop | :drop_with_last
+    if place == from { marked.add("<") }
+    if treatment != :keep
+        and not (treatment == :drop_with_last
+          and place > 0
+          and treatments[place - 1] is :drop | :drop_with_last) {
+      marked.add("[")
+    }
+
+    marked.add(if treatment == :shorten { "{word}|ya no]" } else { word })
+    if is_dropped and treatments.get(place + 1) != :drop_with_last { marked.add("]") }
+    marked.add(if place == to { "> " } else { " " })
+  }
+
+  quoted = cut(marked.replace("<", "«").replace(">", "»"))
+  for (opener, closer) in [("¿", "?"), ("¡", "!"), ("¡¿", "?!"), ("(¿", "?)"), ("¿“", "”?")] {
+    asked = cut(marked.replace("<", opener).replace(">", closer))
+    expect without_closers(asked) == without_closers(quoted).replace("«", opener)
+  }
+}
+
+// The endings, and the capitals that follow them, are mended by other rules.
+fn without_closers(text: Str) -> Text {
+  unicode.split_where(text.lower_ascii(), char => char is '?' | '!' | ')' | '”' | '»').join("")
+}
+
 test "a wording's brackets are its own, whatever those beside it are like" {
   (opener, closer) = each(("“", "”"), ("\"", "\""), ("(", ")"), ("«", "»"))
   titles = ["Up", "Go!", "Jaws", "Heat", "Up 2"].map(it => opener + it + closer)
