@@ -86,16 +86,18 @@ pub fn Blurb.letters_of(self, span: Span) -> (Int, Int) {
   (@words[span.from].start, @words[span.to - 1].end)
 }
 
-// The bytes of a span's words, without the punctuation round them. A bracket or a quotation mark
-// is included if its partner is among the words.
+// The bytes of a span's words, without the punctuation round them. A bracket, a quotation mark, a
+// "¿" or a "¡" is included if its partner is among the words.
 pub fn Blurb.bytes_of(self, span: Span) -> (Int, Int) {
   (first, last) = (@words[span.from], @words[span.to - 1])
   previous_end = @words.get(span.from - 1)?.end else 0
   next_start = @words.get(span.to)?.start else @text.size
-  opened = first.pairs.first_where(it => previous_end <= it.opens_at and it.closes_at < last.start)
+  around = first.pairs.map(it => (it.opens_at, it.closes_at))
+    + first.questions.map(it => (it.opens_at, it.closes_at))
+  opened = around.filter(it => previous_end <= it.0 < first.start and it.1 < last.start).min()
   closed = last.pairs.first_where(it => first.start < it.opens_at and it.closes_at < next_start)
   (
-    opened?.opens_at else first.start,
+    opened?.0 else first.start,
     closed.map(it => it.closes_at + it.closer.utf8_size()) else last.end,
   )
 }

@@ -1,6 +1,6 @@
 // Turns a choice for each phrase into the words that a version shows.
 import ./blurb { Blurb }
-import ./pairs { Pair }
+import ./pairs { Pair, Question }
 import ./phrase { Choice, Phrase, Span, has_words }
 import ./wording { Mark, Wording }
 import ./words { Pause, Word }
@@ -210,10 +210,12 @@ pub fn reworded(blurb: Blurb, phrase: Phrase, wording: Size) -> List<Token> {
   (first, last) = (blurb.words[phrase.span.from], blurb.words[phrase.span.to - 1])
   around = first.pairs.filter(pair => last.pairs.has(pair))
   shorter = Wording(phrase.wordings[wording])
-  var tokens = words.split(shorter.body).map(word => Token {
+  new_words = words.split(shorter.body)
+  var tokens = new_words.map(word => Token {
     word: Word {
       ..word,
       pairs: around + word.pairs.map(it => Pair { ..it, wording_at: phrase.span.from }),
+      questions: questions_round(blurb, phrase.span, word, new_words[new_words.size - 1]),
     },
     span: phrase.span,
     is_original: false,
@@ -242,4 +244,19 @@ pub fn reworded(blurb: Blurb, phrase: Phrase, wording: Size) -> List<Token> {
   }
 
   tokens
+}
+
+// The questions that a wording's word is in, given the wording's last. If the phrase opens one and
+// the wording does too, it starts where the wording says.
+fn questions_round(blurb: Blurb, span: Span, word: Word, last: Word) -> List<Question> {
+  around = blurb.words[span.to - 1].questions.filter(question => {
+    was_open = blurb.words.get(span.from - 1) is some(previous) and previous.questions.has(question)
+    if not was_open and last.questions.any(it => it.opener == question.opener) {
+      word.questions.any(it => it.opener == question.opener)
+    } else {
+      blurb.words[span.from].questions.has(question)
+    }
+  })
+
+  around + word.questions.map(it => Question { ..it, wording_at: span.from })
 }

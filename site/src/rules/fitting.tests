@@ -244,6 +244,8 @@ const scraps: List<Text> = [
   "\"",
   "'",
   "’",
+  "¿",
+  "¡",
 ]
 
 fn scrawl(picks: [u8]) -> Text { picks.map(pick => scraps[pick % scraps.size]).join("") }

@@ -101,7 +101,7 @@ spec fn takes_period(blurb: Blurb, left: Token, right: Token?) -> Bool {
 }
 
 pub spec fn are_openers(marks: [u8]) -> Bool {
-  every byte in marks { "([“‘«\"'".bytes.has(byte) }
+  every byte in marks { "([“‘«\"'¿¡".bytes.has(byte) }
 }
 
 pub spec fn is_in_closer(byte: u8) -> Bool { ")]”’»\"'".bytes.has(byte) }

@@ -6,7 +6,7 @@ import ./english
 import ./joins {
   closes_rightly, ends_sentence, ends_with_mark, has_typed_ending, is_in_closer, opens_rightly,
 }
-import ./pairs { Pair }
+import ./pairs { Pair, Question }
 import ./pauses { mark_of_quotation, shown_pause, surviving_pause, writers_period }
 import ./wording { Mark }
 import ./words { can_end_sentence }
@@ -209,9 +209,27 @@ fn openers_before(token: Token, left: read Token?) -> Text {
 
   unopened =
     pairs_only_of(token, left).filter(pair => not token.has_ellipsis or pair.wording_at is none)
+
+  // They go in the order that they were typed, with a wording's inside the description's.
+  var marks = unopened.map(it => (it.wording_at, it.opens_at, it.opener))
+    + unopened_questions(token, left).map(it => (it.wording_at, it.opens_at, it.opener))
+  marks.sort_by(mark => (mark.0 is not none, mark.1))
   var openers = ""
-  for pair in unopened { openers.push_char(pair.opener) }
+  for (_, _, opener) in marks { openers.push_char(opener) }
   openers
+}
+
+// A wording's own "¿" or "¡" takes the place of the description's, and so does one inside a word.
+fn unopened_questions(token: Token, left: read Token?) -> List<Question> {
+  word = token.word
+  word.questions.filter(question => {
+    opener = "{question.opener}"
+    is_replaced =
+      not token.is_original and question.wording_at is none and word.before.contains(opener)
+    is_shown =
+      word.letters.contains(opener) or (token.has_ellipsis and word.before.contains(opener))
+    not (is_replaced or is_shown or (left is some(other) and other.word.questions.has(question)))
+  })
 }
 
 // A tail has closed the wording's own brackets, which leaves just the description's.
@@ -267,6 +285,8 @@ fn pairs_only_of(token: Token, neighbor: read Token?) -> List<Pair> {
 
 fn article_before(blurb: Blurb, opening: Opening, token: Token, right: read Token?) -> Bool? {
   if not blurb.mends_articles or not english.is_article(token.word.letters) { return none }
+
+  if words.has_question_opener(token.word.before) { return none }
 
   // In the middle of a sentence, "A" is a name, as in "plan A".
   pause_ahead = token.pause_ahead else blurb.words.get(token.span.from - 1)?.pause else :stop

@@ -104,6 +104,33 @@ test "a Spanish question or exclamation keeps its opening mark while any of it i
   expect cut("Mara vuelve. ¿[Quién lo mató]? Nadie lo sabe.") == "Mara vuelve. Nadie lo sabe."
 }
 
+test "a question's opening mark is shown once, whichever of a wording and the description has it" {
+  for wording in ["¿Quién", "Y ¿quién", "¿…Quién", "“¿Quién”"] {
+    expect cut("¿[Pero quién|{wording}] fue?") == "{wording} fue?"
+    expect cut("[Pero, ¿quién|{wording}] fue?") == "{wording} fue?"
+  }
+
+  expect cut("¿[Pero] [quién|¿Quién] fue?") == "¿Quién fue?"
+  expect cut("[Quién lo mató|¿Quién fue?].") == "¿Quién fue?"
+  expect cut("¿Dijo [eso|el “¿qué?” suyo] ayer?") == "¿Dijo el “¿qué?” suyo ayer?"
+  expect cut("[Oye] Tom,¿quién [lo] mató?") == "Tom,¿quién mató?"
+  expect cut("[Tom,¿quién] lo mató?") == "¿Lo mató?"
+}
+
+test "a question runs to its own closing mark, or else to the end of its sentence" {
+  expect cut("¿[Es el Sr. Gil] el asesino?") == "¿El asesino?"
+  expect cut("¿[Viste “Why?”] ayer?") == "¿Ayer?"
+  expect cut("¡¡[Muy] pronto!! ¿[Y] [Tom]? Mara, ¿[de verdad] vienes?")
+    == "¡¡Pronto!! Mara, ¿vienes?"
+  expect cut("¡[Pero] qué haces? [Hoy] Mara vuelve.") == "¡Qué haces? Mara vuelve."
+  expect cut("¡[Muy pronto]. Mara vuelve.") == "Mara vuelve."
+}
+
+test "the word after an opening question mark is never taken to go on a sentence, or for an article" {
+  expect cut("Mara vuelve [hoy]. ¿y Tom?") == "Mara vuelve. ¿Y Tom?"
+  expect cut("¿A [la bella] Italia?") == "¿A Italia?"
+}
+
 // Each of these words is kept, dropped, shortened, or dropped in one phrase with the word before.
 type Treatment = keep | drop | shorten | drop_with_last
 

@@ -1,4 +1,5 @@
-// Brings up to date a program that was saved in format 1, when most kinds of space were letters.
+// Brings up to date a program that was saved in format 1, when "¿", "¡" and most kinds of
+// space were letters.
 import ./blurb { Blurb }
 import ./phrase { Phrase, Span }
 import ./words
@@ -25,7 +26,7 @@ fn as_it_was_split(text: Str) -> Text {
   var masked = ""
   for char in text.chars {
     was_space = char is ' ' | '\t' | '\n' | '\r' | '\u{2009}' | '\u{3000}'
-    if words.is_space(char) and not was_space {
+    if (words.is_space(char) and not was_space) or char is '¿' | '¡' {
       masked.add("#".repeat(char.utf8_size()))
     } else {
       masked.push_char(char)

@@ -16,6 +16,7 @@ test "each phrase keeps its words, whether words have been parted or gone ahead 
     ("Go home.~He left a map.", 1, 2, "home.\u{2003}He"),
     ("_ Go _ _ home._ He left.", 4, 6, "home.\u{a0} He"),
     ("Ask Dr._Lee~(now) or never.", 2, 4, "or never"),
+    ("¿ Y Tom? ¡…Ya no! ¿Pero quién?", 6, 7, "Pero"),
   ] {
     expect quotes(renumbered(older_program(text, [(Size(from), Size(to))])).blurb()) == [quote]
   }

@@ -50,3 +50,29 @@ fn can_open(char: Char, before: Str, rest: Str) -> Bool {
 }
 
 fn has_word_char(text: Str) -> Bool { text.char_list().any(unicode.is_word_char) }
+
+// A Spanish question or exclamation, whose positions are counted as a pair's are. It isn't a pair,
+// since its closing mark is mended like any other "?" or "!".
+pub data Question { opener: Char, opens_at: Int, closes_at: Int, wording_at: Size? = none }
+  where opens_question(opener)
+
+pub fn opens_question(char: Char) -> Bool { char is '¿' | '¡' }
+
+// One that's never closed ends at the next mark that could end a sentence.
+pub fn find_questions(text: Str, pairs: [Pair]) -> List<Question> {
+  var questions = List<Question>(), waiting = List<Question>()
+  for (at, char) in unicode.char_indices(text) {
+    if opens_question(char) {
+      length = unicode.split_prefix_where(text[at..], it => it is not '.' | '!' | '?').0.size
+      waiting.push(Question { opener: char, opens_at: at, closes_at: at + length })
+    }
+
+    depth = waiting.find_last_where(it => (it.opener, char) is ('¿', '?') | ('¡', '!')) else continue
+
+    // A title that's quoted in the question may have a mark of its own.
+    if pairs.any(it => waiting[depth].opens_at < it.opens_at < at < it.closes_at) { continue }
+    questions.push(Question { ..waiting.remove(depth), closes_at: at })
+  }
+
+  questions + waiting
+}

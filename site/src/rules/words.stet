@@ -1,7 +1,7 @@
 // Splits a text into whole words, and sorts out the punctuation between them.
 import unicode
 import ./english
-import ./pairs { Pair, find_pairs }
+import ./pairs { Pair, Question, find_pairs, find_questions, opens_question }
 
 part proofs/letters
 
@@ -25,6 +25,7 @@ pub data Word {
   own_mark: Text = "",
   // The brackets and quotations that the word is in, from the outermost.
   pairs: List<Pair>,
+  questions: List<Question> = [],
 }
 
 // What lies between two words, divided between the first and the second.
@@ -57,9 +58,11 @@ pub fn split(text: Str) -> List<Word> {
   claim is_split(text, result)
 
   pairs = find_pairs(text).filter(pair => encloses_whole_words(text, pair))
+  questions = find_questions(text, pairs)
   places = find_letters(text, pairs)
   (first_start, first_end) = places.first() else return []
-  has_capitals = english.is_capitalized(text[first_start..first_end])
+  has_capitals =
+    english.is_capitalized(as_a_clue(text[..first_start], text[first_start..first_end]))
   var words = List<Word>()
   var before = with_single_spaces(unicode.split_prefix_where(text[..first_start], is_space).1)
   for index, (start, end) in places {
@@ -72,8 +75,8 @@ pub fn split(text: Str) -> List<Word> {
     }
 
     (next_start, next_end) = places.get(index + 1) else (text.size, text.size)
-    next = text[next_start..next_end]
-    gap = divide(text[end..next_start], is_last: next.is_empty())
+    gap = divide(text[end..next_start], is_last: next_start == next_end)
+    next = as_a_clue(gap.opening, text[next_start..next_end])
     mark = without_enclosers(gap.closing)
     var word = Word {
       letters: text[start..end],
@@ -85,6 +88,7 @@ pub fn split(text: Str) -> List<Word> {
       pause: pause_of(mark, next, has_capitals),
       mark,
       pairs: pairs.filter(pair => pair.opens_at < start and end <= pair.closes_at),
+      questions: questions.filter(it => it.opens_at < end and start < it.closes_at),
     }
 
     word.reclaim_period(next, has_capitals)
@@ -99,6 +103,13 @@ pub fn split(text: Str) -> List<Word> {
 
   words
 }
+
+// After "¿" or "¡", a word's case says nothing about where a sentence ends.
+fn as_a_clue(before: Str, letters: Str) -> Str {
+  if has_question_opener(before) { before } else { letters }
+}
+
+pub fn has_question_opener(marks: Str) -> Bool { marks.char_list().any(opens_question) }
 
 // The marks in "(un)happy" and "friend(s)" are just part of those words.
 fn encloses_whole_words(text: Str, pair: Pair) -> Bool {
@@ -139,7 +150,9 @@ fn find_letters(text: Str, pairs: [Pair]) -> List<(Int, Int)> {
     if parts_words_at(text, at, char) or is_double_hyphen(text, at) {
       prove is_break_at(text, at) and not is_letter_at(text, at)
       is_in_word = false
-    } else if is_pause_mark(text, at) or (is_encloser(char) and enclosers.has(at)) {
+    } else if is_pause_mark(text, at)
+        or (is_encloser(char) and enclosers.has(at))
+        or (opens_question(char) and not is_in_word) {
       prove not is_letter_at(text, at) and not is_break_at(text, at)
     } else {
       prove not is_break_at(text, at)
@@ -240,6 +253,7 @@ pub fn can_end_sentence(char: Char) -> Bool { char is '.' | '!' | '?' | '…' }
 
 pub fn is_encloser(char: Char) -> Bool {
   char is '(' | ')' | '[' | ']' | '“' | '”' | '‘' | '’' | '«' | '»' | '"' | '\''
+    or opens_question(char)
 }
 
 fn pause_of(mark: Str, next: Str, has_capitals: Bool) -> Pause {

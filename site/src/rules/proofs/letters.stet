@@ -41,7 +41,7 @@ spec fn is_letter_at(text: Str, at: Int) -> Bool {
   0 <= at < text.size
     and text.is_boundary(at)
     and not is_break_at(text, at)
-    and not has_at(text, at, [',', ';', ':', '.', '!', '?', '-', '–'])
+    and not has_at(text, at, [',', ';', ':', '.', '!', '?', '¡', '¿', '-', '–'])
     and not has_at(text, at, ['(', ')', '[', ']', '“', '”', '‘', '’', '«', '»', '"', '\''])
 }
 
