@@ -13,9 +13,8 @@ fn Edit.new_end(self) -> Int { @end + @growth }
 fn Edit.is_replacement(self) -> Bool { @start < @end and @start < @new_end() }
 
 // The bytes of a phrase's own letters. While a space is missing, they're only part of a word.
-// `origin` is the span that it had when the typing began.
-// It `is_open` while its words are being typed over. It then has the spaces and marks that are
-// typed too, and may have no words for a while.
+// `origin` is the span that it had when the typing began. It `is_open` while its words are being
+// typed over. It then has the spaces and marks that are typed too, and may have no words at all.
 data Place { phrase: Phrase, origin: Span, start: Int, end: Int, is_open: Bool = false }
 
 fn Place.takes(self, change: Edit) -> Bool { @is_open and @start <= change.start <= @end }
@@ -74,7 +73,13 @@ pub fn Typing.retype(
   is_pasted: Bool = false,
 ) {
   selected = edit_over(selection, @blurb.text, text, caret)
-  change = selected else find_edit(@blurb.text, text, caret)
+  var change = selected else find_edit(@blurb.text, text, caret)
+
+  // A browser's extension can put in a whole new text, with nothing selected.
+  if is_pasted and caret != change.new_end() {
+    change = Edit { ..change, start: 0, end: @blurb.text.size }
+  }
+
   var retyped = Blurb(text, mends_articles: @blurb.mends_articles)
 
   // A phone's keyboard pastes as if it were typing, but several words at once.

@@ -126,6 +126,47 @@ test "a sentence is the same if just its marks are corrected, or its ending can'
   expect_paste("[Tom lives]? Tom [lives].", "Tom [lives].")
 }
 
+test "a text that's put in with nothing selected is matched as a copy of the whole" {
+  var typing = Typing(parse("Go. [1 Her son hid]. [2 He ran]."))
+  typing.retype("Go. He ran.", 11, is_pasted: true)
+  expect typing.blurb == parse("Go. [2 He ran].")
+}
+
+const scraps: List<Text> = [
+  "an ",
+  "old ",
+  "Spy ",
+  "é",
+  " ",
+  ". ",
+  ", ",
+  "—",
+  "¿",
+  "?",
+  "\u{a0}",
+  "Go. ",
+]
+
+test "no run of pastes and keys over any selections panics, or loses a pin to a paste unsaid" (
+  edits: [(u8, u8, [u8?; 6], Bool); 8],
+) {
+  marked = "[1 Go]. Mara, [3 an [1 old] spy], returns. [2 An old Spy. [4 Go] now]."
+  pins = parse(marked).phrases.map(it => Pin { phrase: it.span, screen: :amber, setting: :kept })
+  program = program_with(marked, pins: pins)
+  var typing = Typing(program.blurb(), program.ties)
+  for (at, length, picks, is_pasted) in edits {
+    (before, pin_count) = (copy typing.blurb.text, typing.ties().pins.size)
+    start = before.first_bytes(at % (before.size + 1)).size
+    end = before.first_bytes(start + length % 40).size
+    typed = before[..start] + picks.filter_map(it => scraps[(try it) % scraps.size]).join("")
+    typing.retype(typed + before[end..], typed.size, (start, end), is_pasted)
+    expect typing.blurb.text == typed + before[end..]
+    if is_pasted {
+      expect typing.unpinned.size >= pin_count - typing.ties().pins.size
+    }
+  }
+}
+
 test "a phrase in an unchanged sentence outlasts the one round it" {
   expect after_paste(parse("[1 [5 Tom hides]. Ann seeks]."), "Tom hides.")
     == parse("[5 Tom hides].")

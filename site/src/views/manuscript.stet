@@ -34,7 +34,7 @@ pub view Manuscript() {
       on.input={marking.retype(
         value,
         event.selection?.1 else value.size,
-        is_pasted: event.input_type is "insertFromPaste" | "insertFromDrop",
+        is_pasted: event.input_type is "insertFromPaste" | "insertFromDrop" | "",
       )}
       on.blur={marking.stop_typing_over()}
       on.mount={watch_selection(element)}
