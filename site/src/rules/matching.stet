@@ -59,7 +59,7 @@ pub fn Matching.follow(self, span: Span) -> Span? {
   found = try if span.from <= @ahead and @words.size - @behind <= span.to {
     span_between(span.from, span.to + @after.size - @words.size)
   } else {
-    unchanged(@words, span) else @replacement(span)
+    @intact(span) else @replacement(span)
   }
 
   // What's left of it may be just a phrase that was nested in it.
@@ -79,6 +79,16 @@ fn unchanged(twins: Twins, span: Span) -> Span? {
   }
 
   Span { from, to: from + span.word_count() }
+}
+
+// Words that a new ending parts aren't the phrase that they were, though they're side by side.
+fn Matching.intact(self, span: Span) -> Span? {
+  found = try unchanged(@words, span)
+  for offset in 0..span.word_count() - 1 {
+    if ends_sentence(@after, found.from + offset) != ends_sentence(@before.words, span.from + offset) { return none }
+  }
+
+  found
 }
 
 // All that stands where a rewritten phrase did. It's none if that can't be told from what has

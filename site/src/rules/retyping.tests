@@ -114,6 +114,14 @@ test "a phrase goes if its replacement can't be told from its neighbors'" {
   expect_paste("[Tom has vanished]. Dogs bark.", "Tom dogs bark.")
 }
 
+test "a phrase doesn't run from the end of a new sentence into a repeated one" {
+  pasted = after_paste(
+    parse("[3 Left left left]. [3 Left left left]."),
+    "Left left left. He he left. Left left left.",
+  )
+  expect quotes(pasted).all(quote => english.is_capitalized(quote))
+}
+
 test "a sentence is the same if just its marks are corrected, or its ending can't be found" {
   expect_paste(
     "Go. [Soon] Tom [runs]. So it is.",
