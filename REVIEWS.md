@@ -1,5 +1,7 @@
 # Reviews
 
+Bugs 1, 2, 9, 10 and 11 have since been fixed, and so has the lost "¿". The others still stand.
+
 ## 2027-01-08, of a0a3668
 
 **What was tried.** The built page was driven in Chromium by mouse, touch and keys, and about 200

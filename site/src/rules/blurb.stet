@@ -96,10 +96,7 @@ pub fn Blurb.bytes_of(self, span: Span) -> (Int, Int) {
     + first.questions.map(it => (it.opens_at, it.closes_at))
   opened = around.filter(it => previous_end <= it.0 < first.start and it.1 < last.start).min()
   closed = last.pairs.first_where(it => first.start < it.opens_at and it.closes_at < next_start)
-  (
-    opened?.0 else first.start,
-    closed.map(it => it.closes_at + it.closer.utf8_size()) else last.end,
-  )
+  (opened?.0 else first.start, closed.map(it => it.closes_at + it.closer.utf8_size()) else last.end)
 }
 
 pub fn Blurb.quote(self, span: Span) -> Text {

@@ -85,7 +85,10 @@ fn unchanged(twins: Twins, span: Span) -> Span? {
 fn Matching.intact(self, span: Span) -> Span? {
   found = try unchanged(@words, span)
   for offset in 0..span.word_count() - 1 {
-    if ends_sentence(@after, found.from + offset) != ends_sentence(@before.words, span.from + offset) { return none }
+    if ends_sentence(@after, found.from + offset)
+        != ends_sentence(@before.words, span.from + offset) {
+      return none
+    }
   }
 
   found

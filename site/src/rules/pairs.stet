@@ -67,7 +67,8 @@ pub fn find_questions(text: Str, pairs: [Pair]) -> List<Question> {
       waiting.push(Question { opener: char, opens_at: at, closes_at: at + length })
     }
 
-    depth = waiting.find_last_where(it => (it.opener, char) is ('¿', '?') | ('¡', '!')) else continue
+    depth =
+      waiting.find_last_where(it => (it.opener, char) is ('¿', '?') | ('¡', '!')) else continue
 
     // A title that's quoted in the question may have a mark of its own.
     if pairs.any(it => waiting[depth].opens_at < it.opens_at < at < it.closes_at) { continue }
