@@ -750,6 +750,42 @@ test "the other limits are as README.md gives them" {
   expect cut("Mara [Voss|, a spy,] [now], returns", :present) == "Mara, a spy, returns"
 }
 
+test "the mending goes wrong where README.md says, and each way round works" {
+  expect cut("Mara runs. — [The Times]") == "Mara runs"
+  expect cut("Mara runs. — [The Times]", :period) == "Mara runs."
+
+  expect cut("A former [Jeopardy!] Masters champion") == "A former! Masters champion"
+  expect cut("A former [Jeopardy! Masters|Masters] champion") == "A former Masters champion"
+  expect cut("She joins [“Who Wins?”]") == "She joins?"
+  expect cut("She joins [“Who Wins?”].") == "She joins."
+
+  expect cut("Mara ([Ann Lee], “Heat”) returns") == "Mara, (“Heat”) returns"
+  expect cut("Mara ([Ann Lee], “Heat”) returns", :absent) == "Mara (“Heat”) returns"
+  expect cut("Go ([Part 1]. Subtitled) now") == "Go. (Subtitled) now"
+  expect cut("Go ([Part 1. Subtitled|Subtitled]) now") == "Go (Subtitled) now"
+
+  expect cut("[Set in the ‘80s], a tale of the girls’ team") == "‘A tale of the girls’ team"
+  expect cut("[Set in the ’80s], a tale of the girls’ team") == "A tale of the girls’ team"
+
+  expect cut("Mara lives [on Baker St.] She stays.") == "Mara lives She stays."
+  expect cut("Mara lives [on Baker St.] She stays.", :period) == "Mara lives. She stays."
+
+  expect cut("A “[Saturday] Night Live”-style comedy") == "A Night Live”-style comedy"
+  expect cut("A [“Saturday Night Live”-style|“Night Live”-style] comedy")
+    == "A “Night Live”-style comedy"
+
+  expect cut("Mara asks, “[But] who are you?”") == "Mara asks, “who are you?”"
+  expect cut("Mara asks, “[But who|Who] are you?”") == "Mara asks, “Who are you?”"
+
+  expect cut("One goal—[just one]—revenge") == "One goal revenge"
+  expect cut("One goal—[just one]—revenge", :present) == "One goal, revenge"
+  expect cut("One goal—[just one—revenge|revenge]") == "One goal—revenge"
+
+  list = "[Unfortunately], the regulars are smugglers, [tourists], [robots] and spies."
+  expect cut(list) == "The regulars are smugglers, and spies."
+  expect cut(list, :absent) == "The regulars are smugglers and spies."
+}
+
 test "no version of a sample has stray punctuation or a lost capital" (picks: [u8; 16]) {
   for program in samples.first_workspace().programs {
     blurb = program.blurb()
