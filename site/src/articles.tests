@@ -1,5 +1,5 @@
-import test_tabs { BrowserTab, css, open_blank_tab, open_tab, role }
-import ./helpers { EvenRuler, lines_on, select }
+import test_tabs { css, role }
+import ./helpers { EvenRuler, exported, lines_on, open_elsewhere, open_save, select }
 import ./state/ruler { Ruler }
 
 with test_tabs, Ruler = EvenRuler {}
@@ -16,15 +16,8 @@ const old_work = `{"programs":[`
   + `{"color":"rose","name":"Chip","layout":"tile","width":266,"lines":1,"type_size":28}],`
   + `"typeface":"sans"}`
 
-fn open_old_work() -> BrowserTab {
-  tab = open_blank_tab()
-  tab.store(:local, "workspace", old_work)
-  tab.visit("/")
-  tab
-}
-
 test "with the switch off, the word stays as it was typed, also after a reload" {
-  tab = open_old_work()
+  tab = open_save(old_work)
   expect lines_on(tab, "Tile") == ["Ana viaja an Italia."]
   tab.click("Mend a and an")
   expect lines_on(tab, "Tile") == ["Ana viaja a Italia."]
@@ -35,7 +28,7 @@ test "with the switch off, the word stays as it was typed, also after a reload" 
 }
 
 test "a box is fitted to the word that's shown, and the switch is a step to undo" {
-  tab = open_old_work()
+  tab = open_save(old_work)
   tab.click("Mend a and an")
   expect lines_on(tab, "Chip") == ["Ana viaja a Italia."]
   tab.click("Undo")
@@ -47,15 +40,13 @@ test "a box is fitted to the word that's shown, and the switch is a step to undo
 }
 
 test "each program has its own switch, which Copy and the spreadsheet follow" {
-  tab = open_old_work()
+  tab = open_save(old_work)
   tab.click("Mend a and an")
   tab.click("Copy the text of Tile")
   expect tab.copied() == "Ana viaja a Italia."
   tab.click(role(:tab, "Orbit"))
   expect tab.is_checked("Mend a and an")
-  tab.click("Export")
-  tab.click("Download all versions")
-  expect tab.downloads()[0].body.utf8_lossy().lines()[1..] == [
+  expect exported(tab).lines()[1..] == [
     "Viaje,Tile,336,1,28,yes,Ana viaja a Italia.,",
     "Viaje,Chip,266,1,28,yes,Ana viaja a Italia.,",
     "Orbit,Tile,336,1,28,yes,An astronaut returns.,",
@@ -64,15 +55,9 @@ test "each program has its own switch, which Copy and the spreadsheet follow" {
 }
 
 test "the switch travels in the workspace file, and is on for a new program" {
-  home = open_old_work()
+  home = open_save(old_work)
   home.click("Mend a and an")
-  home.click("Export")
-  home.click("Save the workspace")
-
-  office = open_tab("/", browser: "office")
-  office.add_file("blurbs.json", "application/json", home.downloads()[0].body)
-  office.click("Export")
-  office.type(css("input[type=file]"), "blurbs.json")
+  office = open_elsewhere(home)
   expect lines_on(office, "Tile") == ["Ana viaja a Italia."]
   office.click("New program")
   expect office.is_checked("Mend a and an")

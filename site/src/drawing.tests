@@ -39,7 +39,7 @@ fn load(tab: BrowserTab, program: Program, screens: [Screen], typeface: Typeface
     }
   }
 
-  tab.store(:local, "workspace", json.encode(work))
+  helpers.store(tab, json.encode(work))
 }
 
 fn sized(color: Color, width: Int, lines: Int, type_size: Int) -> Screen {

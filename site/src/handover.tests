@@ -1,6 +1,7 @@
-import csv
 import test_tabs { css, open_tab }
-import ./helpers { EvenRuler, Row, exported_rows, lines_on, select, start_with }
+import ./helpers {
+  EvenRuler, Row, exported_rows, lines_on, open_file, select, start_with, workspace_file,
+}
 import ./state/ruler { Ruler }
 
 with test_tabs, Ruler = EvenRuler {}
@@ -21,7 +22,15 @@ test "the spreadsheet has each program on each screen, and says which don't fit"
   rows = exported_rows(tab)
   expect rows.size == 9
   expect rows[..2] == [
-    Row { program: "The Salt Line", screen: "Tile", width: 400, lines: 3, fits: "no", text: "" },
+    Row {
+      program: "The Salt Line",
+      screen: "Tile",
+      width: 400,
+      lines: 3,
+      fits: "no",
+      text: "",
+      limit: "",
+    },
     Row {
       program: "The Salt Line",
       screen: "Banner",
@@ -29,6 +38,7 @@ test "the spreadsheet has each program on each screen, and says which don't fit"
       lines: 2,
       fits: "yes",
       text: word,
+      limit: "",
     },
   ]
   tab.click(test_tabs.role(:tab, "The Long Dry"))
@@ -64,14 +74,11 @@ test "the spreadsheet says no for a box that's left blank, and for a program wit
 test "a workspace file moves the work to another browser, where opening it can be undone" {
   home = open_tab("/")
   home.type("Title", "Salt")
-  home.click("Export")
-  home.click("Save the workspace")
+  file = workspace_file(home)
 
   office = open_tab("/", browser: "office")
   office.type("Description", "Mine.")
-  office.add_file("blurbs.json", "application/json", home.downloads()[0].body)
-  office.click("Export")
-  office.type(css("input[type=file]"), "blurbs.json")
+  open_file(office, file)
   expect office.value("Title") == "Salt" and lines_on(office, "Tile").join(" ") == tile_text
   office.click("Undo")
   expect lines_on(office, "Tile") == ["Mine."]
@@ -79,13 +86,7 @@ test "a workspace file moves the work to another browser, where opening it can b
 
 test "any other file is refused, and nothing is lost" {
   tab = open_tab("/")
-  tab.add_file(
-    "other.json",
-    "application/json",
-    each("Hello", `{"programs":[],"screens":[]}`).bytes,
-  )
-  tab.click("Export")
-  tab.type(css("input[type=file]"), "other.json")
+  open_file(tab, each("Hello", `{"programs":[],"screens":[]}`))
   expect tab.is_visible("That isn't a workspace that this page saved.") and tab.is_disabled("Undo")
 }
 
@@ -103,10 +104,6 @@ test "an awkward text is drawn, copied and exported as it was typed, but never a
     tab.paste("Description", typed)
     tab.click("Copy the text of Tile")
     expect lines_on(tab, "Tile") == [typed] and tab.copied() == typed
-    tab.click("Export")
-    tab.click("Download all versions")
-    tab.press("escape")
-    sheet = tab.downloads().last() else panic("it was just downloaded")
-    expect csv.decode<Row>(sheet.body.utf8_lossy(), ',')[0].text == exported
+    expect exported_rows(tab)[0].text == exported
   }
 }

@@ -1,9 +1,10 @@
 import csv
 import json
 import test_tabs { BrowserTab, css, open_blank_tab, open_tab }
+import ./rules/blurb { Blurb }
 import ./rules/notation
 import ./rules/phrase { Span }
-import ./rules/screen { Screen, Typeface, Width }
+import ./rules/screen { Limit, Screen, Typeface, Width }
 import ./rules/ties { Link, Pin, Ties }
 import ./rules/workspace { Program, Workspace }
 import ./state/ruler { Ruler }
@@ -43,7 +44,15 @@ pub fn select(tab: BrowserTab, part: Str) {
   for _ in part.chars { tab.press("shift+right") }
 }
 
-pub data Row { program: Text, screen: Text, width: Int, lines: Int, fits: Text, text: Text }
+pub data Row {
+  program: Text,
+  screen: Text,
+  width: Int,
+  lines: Int,
+  fits: Text,
+  text: Text,
+  limit: Text,
+}
 
 Row is csv.Csv {
   program as "Program"
@@ -52,13 +61,51 @@ Row is csv.Csv {
   lines as "Lines"
   fits as "Fits"
   text as "Text"
+  limit as "Character limit"
 }
 
-pub fn exported_rows(tab: BrowserTab) -> List<Row> {
+fn download(tab: BrowserTab, button: Str) -> Text {
   tab.click("Export")
-  tab.click("Download all versions")
-  sheet = tab.downloads().last() else panic("it was just downloaded")
-  csv.decode<Row>(sheet.body.utf8_lossy(), ',')
+  tab.click(button)
+  tab.press("escape")
+  (tab.downloads().last() else panic("it was just downloaded")).body.utf8_lossy()
+}
+
+pub fn exported(tab: BrowserTab) -> Text { download(tab, "Download all versions") }
+
+pub fn exported_rows(tab: BrowserTab) -> List<Row> { csv.decode<Row>(exported(tab), ',') }
+
+pub fn workspace_file(tab: BrowserTab) -> Text { download(tab, "Save the workspace") }
+
+pub fn open_file(tab: BrowserTab, contents: Str) {
+  tab.add_file("blurbs.json", "application/json", contents.bytes)
+  tab.click("Export")
+  tab.type(css("input[type=file]"), "blurbs.json")
+}
+
+// Takes a tab's work to another browser, in a workspace file.
+pub fn open_elsewhere(tab: BrowserTab) -> BrowserTab {
+  file = workspace_file(tab)
+  office = open_tab("/", browser: "office")
+  open_file(office, file)
+  office
+}
+
+const storage_key = "workspace"
+
+pub fn saved(tab: BrowserTab) -> Text { tab.stored(:local, storage_key) else "" }
+
+pub fn saved_ties(tab: BrowserTab) -> Ties { json.decode<Workspace>(saved(tab)).program().ties }
+
+// A page that's open takes this for another tab's change.
+pub fn store(tab: BrowserTab, save: Str) { tab.store(:local, storage_key, save) }
+
+// Opens the page in a browser that has this saved.
+pub fn open_save(save: Str) -> BrowserTab {
+  tab = open_blank_tab()
+  store(tab, save)
+  tab.visit("/")
+  tab
 }
 
 // The description that most of the cases for links and pins start from, and its three phrases.
@@ -69,6 +116,8 @@ pub const tom = Span { from: 3, to: 8 }
 pub const map = Span { from: 8, to: 12 }
 pub const cast = Span { from: 12, to: 15 }
 pub const map_needs_tom = Link { phrase: map, needed: tom }
+
+pub const brother = "Her brother Tom has vanished"
 
 pub const whole_home =
   "Mara comes home. Her brother Tom has vanished. He left a map. Starring Ann Lee."
@@ -82,18 +131,15 @@ pub fn program_with(marked: Str, links: [Link] = [], pins: [Pin] = []) -> Progra
 }
 
 // Opens the page on these programs, with one line of this width on each of the three screens.
-pub fn open_programs(programs: [Program], width: Width) -> BrowserTab {
+// Only the tile gets the limit.
+pub fn open_programs(programs: [Program], width: Width, limit: Limit? = none) -> BrowserTab {
   var work = Workspace(programs)
   for screen in copy work.screens { work.set_screen(Screen { ..screen, width, lines: 1 }) }
-  tab = open_blank_tab()
-  tab.store(:local, "workspace", json.encode(work))
-  tab.visit("/")
-  tab
+  work.set_screen(Screen { ..work.screens[0], limit })
+  open_save(json.encode(work))
 }
 
-pub fn saved_ties(tab: BrowserTab) -> Ties {
-  json.decode<Workspace>(tab.stored(:local, "workspace") else "").program().ties
-}
+pub fn quotes(blurb: Blurb) -> List<Text> { blurb.phrases.map(phrase => blurb.quote(phrase.span)) }
 
 // Opens a phrase's panel, from the table.
 pub fn inspect(tab: BrowserTab, phrase: Str) { tab.click(css(".ledger .words", text: phrase)) }

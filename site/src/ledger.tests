@@ -1,8 +1,9 @@
 // These look at how Chromium lays out the table of points.
 import json
 import test_tabs { BrowserTab, css, open_tab }
-import ./helpers { EvenRuler, cast, home, map, map_needs_tom, open_programs, program_with, tom }
-import ./rules/notation
+import ./helpers {
+  EvenRuler, cast, home, map, map_needs_tom, open_programs, program_with, store, tom,
+}
 import ./rules/screen { Color, Screen }
 import ./rules/ties { Pin }
 import ./rules/workspace { Program, Workspace }
@@ -43,8 +44,7 @@ test "each of the sample's answers can be read in full, with three screens and w
 fn awkward_program() -> Program {
   (words, word) = ("and so on ".repeat(8), "Llanfair".repeat(6))
   nest = "[1 in ".repeat(20) + "deepest" + "]".repeat(20)
-  blurb = notation.parse("[5! {words}{words}again|{words}] [5! {word} {words}|{word}] {nest}.")
-  Program { text: blurb.text, phrases: blurb.phrases }
+  program_with("[5! {words}{words}again|{words}] [5! {word} {words}|{word}] {nest}.")
 }
 
 // The first screen shows both wordings, and the second is too small for any version.
@@ -69,7 +69,7 @@ test "whatever the table holds, every cell can be read, at any width and with an
   for index, screen in awkward_screens() {
     if index > 0 { work.add_screen() }
     work.set_screen(screen)
-    tab.store(:local, "workspace", json.encode(work))
+    store(tab, json.encode(work))
     for width in [2560, 1440, 920, 700, 600, 390] {
       tab.resize(width, window_height)
       expect_readable(tab, program.phrases.size, index + 1)

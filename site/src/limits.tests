@@ -1,47 +1,17 @@
 // The cases that character limits were specified by. Every character is 14 px wide.
-import csv
-import json
-import test_tabs { BrowserTab, css, open_tab }
+import test_tabs { BrowserTab, css }
 import ./helpers {
-  EvenRuler, cast, home, lines_on, map_needs_tom, open_programs, program_with, whole_home,
+  EvenRuler, cast, exported, exported_rows, home, lines_on, map_needs_tom, open_elsewhere,
+  open_programs, program_with, whole_home,
 }
-import ./rules/screen { Limit, Screen, Width }
 import ./rules/ties { Pin }
-import ./rules/workspace { Program, Workspace }
 import ./state/ruler { Ruler }
 
 with test_tabs, Ruler = EvenRuler {}
 
-// Opens the page with a limit on the tile alone, and one line of this width on each screen.
-fn open_limited(programs: [Program], limit: Limit, width: Width = 1800) -> BrowserTab {
-  tab = open_programs(programs, width)
-  var work = json.decode<Workspace>(tab.stored(:local, "workspace") else "")
-  work.set_screen(Screen { ..work.screens[0], limit })
-  tab.store(:local, "workspace", json.encode(work))
-  tab.reload()
-  tab
-}
-
 fn count_under(tab: BrowserTab, screen: Str) -> Text? {
   tab.texts(css("article[aria-label='{screen}'] .score span")).last()
 }
-
-data Row { fits: Text, text: Text, limit: Text }
-
-Row is csv.Csv {
-  fits as "Fits"
-  text as "Text"
-  limit as "Character limit"
-}
-
-fn exported(tab: BrowserTab) -> Text {
-  tab.click("Export")
-  tab.click("Download all versions")
-  tab.press("escape")
-  (tab.downloads().last() else panic("it was just downloaded")).body.utf8_lossy()
-}
-
-fn exported_rows(tab: BrowserTab) -> List<Row> { csv.decode<Row>(exported(tab), ',') }
 
 test "a screen shows, copies and exports the best version within its limit, and no other screen does" {
   set_time_limit(120s)
@@ -51,7 +21,7 @@ test "a screen shows, copies and exports the best version within its limit, and 
     (44, "Mara comes home. Tom is gone. He left a map.", 44),
     (43, "Mara comes home. He left a map.", 31),
   )
-  tab = open_limited([program_with(home)], limit)
+  tab = open_programs([program_with(home)], 1800, limit)
   expect lines_on(tab, "Tile") == [text]
   expect count_under(tab, "Tile") == "{count} of {limit} characters"
   expect lines_on(tab, "Banner") == [whole_home] and count_under(tab, "Banner") == "79 characters"
@@ -61,13 +31,17 @@ test "a screen shows, copies and exports the best version within its limit, and 
 }
 
 test "a version has to fit its box as well as its limit" {
-  tab = open_limited([program_with(home)], 100, width: 490)
+  tab = open_programs([program_with(home)], 490, limit: 100)
   expect lines_on(tab, "Tile") == ["Mara comes home. He left a map."]
   expect count_under(tab, "Tile") == "31 of 100 characters"
 }
 
 test "the spreadsheet's last column has the limit in every program, and its ' isn't counted" {
-  tab = open_limited([program_with("Go."), program_with("@home [1 again]"), program_with(home)], 5)
+  tab = open_programs(
+    [program_with("Go."), program_with("@home [1 again]"), program_with(home)],
+    1800,
+    limit: 5,
+  )
   expect exported(tab).lines()[0].ends_with(",Fits,Text,Character limit")
   rows = exported_rows(tab)
   expect rows.map(row => row.limit) == ["5", "", "", "5", "", "", "5", "", ""]
@@ -76,7 +50,7 @@ test "the spreadsheet's last column has the limit in every program, and its ' is
 }
 
 test "a box that its limit leaves blank says so" {
-  tab = open_limited([program_with("[3 Spoiler].")], 7)
+  tab = open_programs([program_with("[3 Spoiler].")], 1800, limit: 7)
   expect tab.texts(css(".report")) == ["Nothing fits, so this is blank."]
   expect count_under(tab, "Tile") == "0 of 7 characters" and exported_rows(tab)[0].fits == "no"
 }
@@ -107,7 +81,7 @@ test "an entry that isn't a whole number from 1 to 2000 leaves the limit as it w
 
 test "emptying the field lifts the limit, Undo brings it back, and a new screen has none" {
   set_time_limit(120s)
-  tab = open_limited([program_with(home)], 44)
+  tab = open_programs([program_with(home)], 1800, limit: 44)
   tab.click("Set up Tile")
   enter_limit(tab, "")
   expect lines_on(tab, "Tile") == [whole_home] and count_under(tab, "Tile") == "79 characters"
@@ -129,13 +103,8 @@ test "a limit survives a reload and the workspace file" {
   enter_limit(tab, "44")
   tab.reload()
   expect count_under(tab, "Tile") == "44 of 44 characters"
-  tab.click("Export")
-  tab.click("Save the workspace")
 
-  office = open_tab("/", browser: "office")
-  office.add_file("blurbs.json", "application/json", tab.downloads()[0].body)
-  office.click("Export")
-  office.type(css("input[type=file]"), "blurbs.json")
+  office = open_elsewhere(tab)
   expect lines_on(office, "Tile") == [within_44]
   expect count_under(office, "Tile") == "44 of 44 characters"
   expect count_under(office, "Banner") == "79 characters"
@@ -157,10 +126,11 @@ test "the field works by keyboard in a window 390 px wide" {
 
 test "a box that its limit leaves with no version is reported, and offers the least that would do" {
   set_time_limit(120s)
-  tab = open_limited([program_with(home)], 15)
+  tab = open_programs([program_with(home)], 1800, limit: 15)
   expect tab.texts(css(".report")) == ["The required text doesn't fit its 15-character limit."]
   expect tab.is_visible("Tile (over its limit)") and tab.is_disabled("Copy the text of Tile")
-  expect exported_rows(tab)[0] == Row { fits: "no", text: "", limit: "15" }
+  row = exported_rows(tab)[0]
+  expect (row.fits, row.text, row.limit) == ("no", "", "15")
   expect tab.texts(css(".remedies button")) == ["16 characters"]
 
   tab.press_in("Allow Tile 16 characters", "enter")
@@ -173,21 +143,21 @@ test "a box that its limit leaves with no version is reported, and offers the le
 
 test "a box whose pins are over its limit offers a higher one, and to clear them" {
   pin = Pin { phrase: cast, screen: :amber, setting: :shown }
-  tab = open_limited([program_with(home, [map_needs_tom], [pin])], 33)
+  tab = open_programs([program_with(home, [map_needs_tom], [pin])], 1800, limit: 33)
   expect tab.texts(css(".remedies button")) == ["34 characters", "Clear its pins"]
   tab.click("Clear its pins: Tile")
   expect lines_on(tab, "Tile") == ["Mara comes home. Tom is gone."]
 }
 
 test "a box that's too small and has too low a limit says that it needs both raised" {
-  tab = open_limited([program_with(home)], 15, width: 223)
+  tab = open_programs([program_with(home)], 223, limit: 15)
   expect tab.texts(css(".ink-amber .remedies")) == ["It needs a larger box and a higher limit."]
   expect tab.is_visible("Tile (too small)")
 }
 
 test "a limit that comes in the middle of a drag holds at once, and after the edge is let go" {
   set_time_limit(120s)
-  tab = open_limited([program_with(home)], 44)
+  tab = open_programs([program_with(home)], 1800, limit: 44)
   tab.click("Set up Tile")
   enter_limit(tab, "")
   tab.press("escape")

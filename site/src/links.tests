@@ -1,12 +1,12 @@
 import test_tabs { BrowserTab, css, open_tab }
 import ./helpers {
-  EvenRuler, home, inspect, lines_on, map_needs_tom, open_programs, program_with, saved_ties,
+  EvenRuler, brother, home, inspect, lines_on, map_needs_tom, open_programs, program_with, saved,
+  saved_ties,
 }
 import ./state/ruler { Ruler }
 
 with test_tabs, Ruler = EvenRuler {}
 
-const brother = "Her brother Tom has vanished"
 const refusal = "A description can have at most 8 links. Remove one to add another."
 
 // Picks the first phrase that has these words, by keyboard.
@@ -80,10 +80,10 @@ test "eight links are accepted, and a ninth is refused and changes nothing" {
 
   choose(tab, "Wording 1 needs", "Voss")
   expect needs(tab).size == 8
-  saved = tab.stored(:local, "workspace")
+  with_eight = saved(tab)
   choose(tab, each("Needs", "Wording 1 needs"), "hundred")
   expect tab.is_visible(refusal)
-  expect needs(tab).size == 8 and tab.stored(:local, "workspace") == saved
+  expect needs(tab).size == 8 and saved(tab) == with_eight
   tab.press("escape")
   tab.click("Undo")
   expect needs(tab).size == 7 and not tab.is_visible(refusal)

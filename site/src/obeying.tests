@@ -1,9 +1,9 @@
 // What the screens show, copy and export once there are links and pins.
 import json
-import test_tabs { BrowserTab, css, open_blank_tab }
+import test_tabs { css }
 import ./helpers {
-  EvenRuler, cast, exported_rows, home, lines_on, map, map_needs_tom, open_programs, program_with,
-  tom, whole_home,
+  EvenRuler, cast, exported_rows, home, lines_on, map, map_needs_tom, open_programs, open_save,
+  program_with, tom, whole_home,
 }
 import ./rules/phrase { Span }
 import ./rules/ties { Pin }
@@ -41,7 +41,6 @@ test "a box whose pins conflict says so, and offers no sizes" {
   // The spreadsheet has each program's own pins, whichever is open.
   expect exported_rows(tab).map(row => (row.fits, row.text))[2..5]
     == [("yes", "Go."), ("no", ""), ("yes", whole_home)]
-  tab.press("escape")
   tab.press_in(css("[role=tab][aria-selected=true]"), "right")
   expect tab.texts(css(".report")) == ["Its pins conflict, so no size would do."]
   expect tab.is_visible("Tile (pins conflict)") and tab.is_disabled("Copy the text of Tile")
@@ -62,13 +61,6 @@ fn old_save(more: Str = "") -> Text {
     + more
     + `}],"open":0,"typeface":"sans","screens":[`
     + `{"color":"amber","name":"Tile","layout":"tile","width":112,"lines":1,"type_size":28}]}`
-}
-
-fn open_save(save: Str) -> BrowserTab {
-  tab = open_blank_tab()
-  tab.store(:local, "workspace", save)
-  tab.visit("/")
-  tab
 }
 
 fn link_between(phrase: Int, needed: Int) -> Text {

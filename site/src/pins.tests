@@ -1,14 +1,12 @@
 import test_tabs { BrowserTab, css, open_tab }
 import ./helpers {
-  EvenRuler, cast, home, inspect, lines_on, map_needs_tom, open_programs, program_with, saved_ties,
-  whole_home,
+  EvenRuler, brother, cast, home, inspect, lines_on, map_needs_tom, open_elsewhere, open_programs,
+  program_with, saved_ties, whole_home,
 }
 import ./rules/ties { Pin }
 import ./state/ruler { Ruler }
 
 with test_tabs, Ruler = EvenRuler {}
-
-const brother = "Her brother Tom has vanished"
 
 fn pin(tab: BrowserTab, phrase: Str, screen: Str, choice: Str) {
   inspect(tab, phrase)
@@ -75,14 +73,7 @@ test "a pin stays on its wording through edits, a reload, the file, and its scre
   tab.reload()
   expect lines_on(tab, "Tile") == pinned
 
-  tab.click("Export")
-  tab.click("Save the workspace")
-  tab.press("escape")
-  office = open_tab("/", browser: "office")
-  office.add_file("blurbs.json", "application/json", tab.downloads()[0].body)
-  office.click("Export")
-  office.type(css("input[type=file]"), "blurbs.json")
-  expect lines_on(office, "Tile") == pinned
+  expect lines_on(open_elsewhere(tab), "Tile") == pinned
 
   tab.click("Set up Tile")
   tab.click("Remove this screen")

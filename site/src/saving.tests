@@ -1,5 +1,5 @@
-import test_tabs { css, open_blank_tab, open_tab, role, wait }
-import ./helpers { EvenRuler, lines_on, select, start_with }
+import test_tabs { css, open_tab, role, wait }
+import ./helpers { EvenRuler, lines_on, open_file, open_save, select, start_with }
 import ./state/ruler { Ruler }
 
 with test_tabs, Ruler = EvenRuler {}
@@ -87,16 +87,9 @@ const format_1 = `{"programs":[{"text":"Mara comes home.\u2003He left a map. Sta
 
 test "older work opens with its phrases on their words, and is only renumbered once" {
   set_time_limit(120s)
-  tab = open_blank_tab()
   is_file = each(false, true)
-  if not is_file { tab.store(:local, "workspace", format_1) }
-  tab.visit("/")
-  if is_file {
-    tab.add_file("blurbs.json", "application/json", format_1.bytes)
-    tab.click("Export")
-    tab.type(css("input[type=file]"), "blurbs.json")
-  }
-
+  tab = if is_file { open_tab("/") } else { open_save(format_1) }
+  if is_file { open_file(tab, format_1) }
   for title in ["Saved", "Saved again"] {
     expect tab.texts(css(".run")) == ["Starring Ann Lee"]
     expect lines_on(tab, "Details") == ["Mara comes home. He left a map."]
@@ -106,9 +99,7 @@ test "older work opens with its phrases on their words, and is only renumbered o
 }
 
 test "a damaged save gives the samples, and says so" {
-  tab = open_blank_tab()
-  tab.store(:local, "workspace", `{"programs":[],"screens":[]}`)
-  tab.visit("/")
+  tab = open_save(`{"programs":[],"screens":[]}`)
   expect tab.is_visible("Your saved work couldn't be read, so these are the samples.")
   expect lines_on(tab, "Tile")[0] == "When her brother vanishes,"
 }

@@ -1,8 +1,8 @@
 // The keys for Undo and Redo, from wherever they're pressed.
-import test_tabs { BrowserTab, css }
+import test_tabs { css }
 import ./helpers {
-  EvenRuler, inspect, lines_on, listed_phrases, map_off_details, open_pinned, saved_ties, select,
-  whole_home, without_map,
+  EvenRuler, inspect, lines_on, listed_phrases, map_off_details, open_pinned, saved, saved_ties,
+  select, whole_home, without_map,
 }
 import ./state/ruler { Ruler }
 
@@ -32,8 +32,6 @@ test "Ctrl+Z in the title brings back a deleted sentence with its phrase and its
   expect tab.value("Description") == whole_home and saved_ties(tab).pins == [map_off_details]
   expect lines_on(tab, "Details") == [without_map]
 }
-
-fn saved(tab: BrowserTab) -> Text { tab.stored(:local, "workspace") else "" }
 
 // The browser's own Undo has the deletion to take back too, so it shows if it's let run.
 test "at every stop of the Tab key, the keys for Undo and Redo do what the buttons do" {

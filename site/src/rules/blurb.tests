@@ -1,10 +1,11 @@
+import ../helpers { quotes }
 import ./notation { parse }
 
 fn over(from: Size, to: Size) -> Phrase { Phrase { span: Span { from, to } } }
 
 test "phrases are kept in reading order, with the outer one first" {
   blurb = Blurb("one two, three four.", [over(3, 4), over(1, 2), over(1, 4), over(0, 1)])
-  expect blurb.phrases.map(it => blurb.quote(it.span)) == ["one", "two, three four", "two", "four"]
+  expect quotes(blurb) == ["one", "two, three four", "two", "four"]
 }
 
 test "a phrase can't repeat another, cross one, or run past the end" {
@@ -32,8 +33,7 @@ test "the notation gives stars, wordings and nesting" {
 
 test "a phrase is quoted with both marks of a pair, or neither" {
   blurb = parse("By [3 the makers of “[3 Night Shift]”], [3 (so far) unseen].")
-  expect blurb.phrases.map(it => blurb.quote(it.span))
-    == ["the makers of “Night Shift”", "Night Shift", "(so far) unseen"]
+  expect quotes(blurb) == ["the makers of “Night Shift”", "Night Shift", "(so far) unseen"]
 }
 
 test "phrases that have the same words are told apart by name" {

@@ -1,6 +1,5 @@
+import ../helpers { quotes }
 import ./ties { Link, Pin, Ties }
-
-fn quotes(blurb: Blurb) -> List<Text> { blurb.phrases.map(phrase => blurb.quote(phrase.span)) }
 
 // The spans count words as format 1 did. "_" is a no-break space, and "~" an em space.
 fn older_program(text: Str, spans: [(Size, Size)]) -> Program {

@@ -1,16 +1,9 @@
 // The cases that links, pins and limits were specified by, in a box whose characters are 14 px
 // wide.
+import ../helpers { cast, home, map, map_needs_tom, tom }
 import ./notation { parse }
 import ./phrase { Span }
 import ./ties { Link, Pin, Setting }
-
-const home = "Mara comes home. [2 Her brother Tom has vanished|Tom is gone]. [3 He left a map]. "
-  + "[1 Starring Ann Lee]."
-
-const tom = Span { from: 3, to: 8 }
-const map = Span { from: 8, to: 12 }
-const cast = Span { from: 12, to: 15 }
-const map_needs_tom = Link { phrase: map, needed: tom }
 
 fn pin(phrase: Span, setting: Setting) -> Pin { Pin { phrase, screen: :amber, setting } }
 

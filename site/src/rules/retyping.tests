@@ -1,10 +1,8 @@
-import ../helpers { program_with }
+import ../helpers { program_with, quotes }
 import ./english
 import ./notation { parse }
 import ./samples
 import ./ties { Pin }
-
-fn quotes(blurb: Blurb) -> List<Text> { blurb.phrases.map(phrase => blurb.quote(phrase.span)) }
 
 // Makes each edit in turn. A "^" shows where it leaves the caret.
 fn after_edits(marked: Str, edits: [Str]) -> List<Text> {

@@ -1,9 +1,7 @@
+import ../helpers { quotes }
 import ./notation { parse }
 
-fn suggested(marked: Str) -> List<Text> {
-  blurb = with_suggestions(parse(marked))
-  blurb.phrases.map(phrase => blurb.quote(phrase.span))
-}
+fn suggested(marked: Str) -> List<Text> { quotes(with_suggestions(parse(marked))) }
 
 test "introductions, asides, fillers and later sentences are suggested" {
   expect suggested("In 1962, Mara (Ann Lee), a very tired spy, quits. Tom—her boss—objects.")
