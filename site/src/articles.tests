@@ -1,23 +1,27 @@
-import test_tabs { css, role }
-import ./helpers { EvenRuler, exported, lines_on, open_elsewhere, open_save, select }
+// The switch that says whether "a" and "an" are mended.
+import json
+import test_tabs { BrowserTab, css, role }
+import ./helpers { EvenRuler, exported, lines_on, open_elsewhere, open_save, program_with, select }
+import ./rules/screen { Screen }
+import ./rules/workspace { Program, Workspace }
 import ./state/ruler { Ruler }
 
 with test_tabs, Ruler = EvenRuler {}
 
-// Work that was saved before there was a switch. The tile holds 24 characters, and the chip 19.
-const old_work = `{"programs":[`
-  + `{"title":"Viaje","artwork":"curtain","text":"Ana viaja a la bella Italia.","phrases":[`
-  + `{"span":{"from":3,"to":5},"is_optional":true,"wordings":[],"importance":"useful",`
-  + `"comma":"automatic"}]},`
-  + `{"title":"Orbit","artwork":"orbit","text":"A retired astronaut returns.","phrases":[`
-  + `{"span":{"from":1,"to":2},"is_optional":true,"wordings":[],"importance":"useful",`
-  + `"comma":"automatic"}]}],"open":0,"screens":[`
-  + `{"color":"amber","name":"Tile","layout":"tile","width":336,"lines":1,"type_size":28},`
-  + `{"color":"rose","name":"Chip","layout":"tile","width":266,"lines":1,"type_size":28}],`
-  + `"typeface":"sans"}`
+// The tile holds 24 characters, and the chip 19.
+fn open_two_programs() -> BrowserTab {
+  var work = Workspace([
+    Program { ..program_with("Ana viaja a [3 la bella] Italia."), title: "Viaje" },
+    Program { ..program_with("A [3 retired] astronaut returns."), title: "Orbit" },
+  ])
+  work.set_screen(Screen { ..work.screens[0], width: 336, lines: 1 })
+  work.set_screen(Screen { ..work.screens[0], color: :rose, name: "Chip", width: 266 })
+  work.remove_screen(:aqua)
+  open_save(json.encode(work))
+}
 
 test "with the switch off, the word stays as it was typed, also after a reload" {
-  tab = open_save(old_work)
+  tab = open_two_programs()
   expect lines_on(tab, "Tile") == ["Ana viaja an Italia."]
   tab.click("Mend a and an")
   expect lines_on(tab, "Tile") == ["Ana viaja a Italia."]
@@ -28,7 +32,7 @@ test "with the switch off, the word stays as it was typed, also after a reload" 
 }
 
 test "a box is fitted to the word that's shown, and the switch is a step to undo" {
-  tab = open_save(old_work)
+  tab = open_two_programs()
   tab.click("Mend a and an")
   expect lines_on(tab, "Chip") == ["Ana viaja a Italia."]
   tab.click("Undo")
@@ -40,7 +44,7 @@ test "a box is fitted to the word that's shown, and the switch is a step to undo
 }
 
 test "each program has its own switch, which Copy and the spreadsheet follow" {
-  tab = open_save(old_work)
+  tab = open_two_programs()
   tab.click("Mend a and an")
   tab.click("Copy the text of Tile")
   expect tab.copied() == "Ana viaja a Italia."
@@ -55,7 +59,7 @@ test "each program has its own switch, which Copy and the spreadsheet follow" {
 }
 
 test "the switch travels in the workspace file, and is on for a new program" {
-  home = open_save(old_work)
+  home = open_two_programs()
   home.click("Mend a and an")
   office = open_elsewhere(home)
   expect lines_on(office, "Tile") == ["Ana viaja a Italia."]

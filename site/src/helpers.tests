@@ -108,6 +108,16 @@ pub fn open_save(save: Str) -> BrowserTab {
   tab
 }
 
+// This is a save as the page wrote it before there were links or pins, with `more` in its program.
+pub fn old_save(more: Str = "") -> Text {
+  `{"programs":[{"title":"","artwork":"curtain","text":"Go far away.","phrases":[`
+    + `{"span":{"from":1,"to":2},"is_optional":true,"wordings":[],"importance":"minor"},`
+    + `{"span":{"from":2,"to":3},"is_optional":true,"wordings":[],"importance":"vital"}]`
+    + more
+    + `}],"open":0,"typeface":"sans","screens":[`
+    + `{"color":"amber","name":"Tile","layout":"tile","width":112,"lines":1,"type_size":28}]}`
+}
+
 // The description that most of the cases for links and pins start from, and its three phrases.
 pub const home = "Mara comes home. [2 Her brother Tom has vanished|Tom is gone]. "
   + "[3 He left a map]. [1 Starring Ann Lee]."

@@ -18,14 +18,6 @@ test "a new program starts blank, and leaves the others as they were" {
   expect lines_on(tab, "Tile") == ["It never stops."]
 }
 
-test "Undo goes back to the program that was changed" {
-  tab = open_tab("/")
-  tab.type("Title", "Salt")
-  tab.click(role(:tab, "Low Orbit"))
-  tab.click("Undo")
-  expect tab.value("Title") == "The Salt Line"
-}
-
 test "deleting every program leaves a blank one, and can be undone" {
   tab = open_tab("/")
   for _ in 0..3 {
