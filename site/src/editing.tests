@@ -1,9 +1,11 @@
 // What pasting and typing over the description do to its phrases and pins.
 import test_tabs { BrowserTab, css, wait }
 import ./helpers {
-  EvenRuler, lines_on, listed_phrases, map_off_details, open_pinned, saved_ties, select, whole_home,
-  without_map,
+  EvenRuler, brother, home, lines_on, listed_phrases, map_is_freed, map_needs_tom, map_off_details,
+  open_pinned, open_programs, program_with, saved_ties, select, tom, whole_home, without_map,
 }
+import ./rules/phrase { Span }
+import ./rules/ties { Link, Pin }
 import ./state/ruler { Ruler }
 
 with test_tabs, Ruler = EvenRuler {}
@@ -44,6 +46,49 @@ test "a paste that loses a pin says so, and one Undo brings back everything" {
   tab.click("Undo")
   expect tab.value("Description") == "{whole_home}!" and saved_ties(tab).pins == [map_off_details]
   expect lines_on(tab, "Details") == ["{without_map}!"] and listed_phrases(tab).size == 3
+}
+
+test "one notice names every pin that a paste loses" {
+  set_time_limit(120s)
+  pins = [map_off_details, Pin { phrase: helpers.cast, screen: :amber, setting: :shown }]
+  tab = open_programs([program_with(home, pins: pins)], 1800)
+  paste_over_all(tab, "A chef opens a diner.")
+  expect tab.count(css(".toast")) == 1
+    and tab.is_visible(
+      "2 pins have gone, along with “He left a map” and “Starring Ann Lee”. Undo brings them back."
+    )
+  expect tab.count(css(".score"), showing: "No phrases yet") == 3
+}
+
+const tom_off_details = Pin { phrase: tom, screen: :aqua, setting: :dropped }
+
+fn open_linked() -> BrowserTab {
+  open_programs([program_with(home, [map_needs_tom], [tom_off_details])], 1800)
+}
+
+test "a link and a pin stay with sentences that a pasted copy puts in another order" {
+  set_time_limit(120s)
+  tab = open_linked()
+  paste_over_all(tab, "Starring Ann Lee. Mara comes home. He left a map. {brother}.")
+  (moved_map, moved_tom) = (Span { from: 6, to: 10 }, Span { from: 10, to: 15 })
+  expect saved_ties(tab).links == [Link { phrase: moved_map, needed: moved_tom }]
+  expect saved_ties(tab).pins == [Pin { ..tom_off_details, phrase: moved_tom }]
+  expect lines_on(tab, "Details") == ["Starring Ann Lee. Mara comes home."]
+  expect tab.count(css(".toast")) == 0
+}
+
+test "a paste that loses a pin and frees a phrase says both, and one Undo takes it back" {
+  set_time_limit(120s)
+  tab = open_linked()
+  paste_over_all(tab, "Mara comes home. He left a map. Starring Ann Lee.")
+  expect lines_on(tab, "Details") == ["Mara comes home. He left a map. Starring Ann Lee."]
+  expect tab.is_visible("A pin has gone, along with “{brother}”. Undo brings it back.")
+  expect tab.is_visible(map_is_freed) and tab.count(css(".toast")) == 2
+
+  tab.click("Undo")
+  expect tab.value("Description") == whole_home
+  expect saved_ties(tab).links == [map_needs_tom] and saved_ties(tab).pins == [tom_off_details]
+  expect lines_on(tab, "Details") == ["Mara comes home. Starring Ann Lee."]
 }
 
 fn press_each(tab: BrowserTab, text: Str) {

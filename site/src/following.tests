@@ -1,17 +1,14 @@
 // Links and pins follow their phrases and wordings as those are edited.
 import test_tabs { css }
 import ./helpers {
-  EvenRuler, cast, home, inspect, lines_on, map, map_needs_tom, open_programs, program_with,
-  saved_ties, select, tom, whole_home,
+  EvenRuler, cast, home, inspect, lines_on, map, map_is_freed, map_needs_tom, open_programs,
+  program_with, saved_ties, select, tom, whole_home,
 }
 import ./rules/phrase { Span }
 import ./rules/ties { Link, Pin }
 import ./state/ruler { Ruler }
 
 with test_tabs, Ruler = EvenRuler {}
-
-const map_is_freed =
-  "A phrase that was needed is gone, which frees “He left a map”. Undo brings it back."
 
 test "cutting a needed sentence removes the link and says so, and Undo brings both back" {
   set_time_limit(120s)

@@ -129,6 +129,9 @@ pub const map_needs_tom = Link { phrase: map, needed: tom }
 
 pub const brother = "Her brother Tom has vanished"
 
+pub const map_is_freed =
+  "A phrase that was needed is gone, which frees “He left a map”. Undo brings it back."
+
 pub const whole_home =
   "Mara comes home. Her brother Tom has vanished. He left a map. Starring Ann Lee."
 

@@ -1,8 +1,8 @@
 // The cases that character limits were specified by. Every character is 14 px wide.
-import test_tabs { BrowserTab, css }
+import test_tabs { BrowserTab, css, open_tab }
 import ./helpers {
-  EvenRuler, cast, exported, exported_rows, home, lines_on, map_needs_tom, open_elsewhere,
-  open_programs, program_with, whole_home,
+  EvenRuler, cast, exported, exported_rows, home, lines_on, map, map_needs_tom, open_elsewhere,
+  open_programs, program_with, select, tom, whole_home,
 }
 import ./rules/ties { Pin }
 import ./state/ruler { Ruler }
@@ -28,6 +28,36 @@ test "a screen shows, copies and exports the best version within its limit, and 
   tab.click("Copy the text of Tile")
   expect tab.copied() == text
   expect exported_rows(tab).map(row => row.text) == [text, whole_home, whole_home]
+}
+
+test "README.md's example runs as it's shown" {
+  set_time_limit(120s)
+  description = "Mara, a retired detective, returns to the island."
+  tab = open_tab("/")
+  tab.click("New program")
+  tab.paste("Description", description)
+  select(tab, "a retired detective")
+  tab.click("Make optional")
+  tab.click("Add a shorter wording")
+  tab.type("Wording 1", "a cop")
+
+  tab.click("Set up Details")
+  enter_limit(tab, "40")
+  expect lines_on(tab, "Details") == ["Mara, a cop, returns to the island."]
+  expect tab.texts(css(".ink-aqua .score span")) == ["25 of 40 points", "35 of 40 characters"]
+  expect lines_on(tab, "Banner") == [description]
+  enter_limit(tab, "34")
+  expect lines_on(tab, "Details") == ["Mara returns to the island."]
+  expect lines_on(tab, "Banner") == [description]
+  enter_limit(tab, "26")
+  expect tab.texts(css(".report")) == ["The required text doesn't fit its 26-character limit."]
+  expect tab.texts(css(".remedies button")) == ["27 characters"]
+  expect lines_on(tab, "Banner") == [description]
+
+  tab.press("escape")
+  tab.click("Allow Details 27 characters")
+  tab.click("Copy the text of Details")
+  expect tab.copied() == "Mara returns to the island."
 }
 
 test "a version has to fit its box as well as its limit" {
@@ -147,6 +177,22 @@ test "a box whose pins are over its limit offers a higher one, and to clear them
   expect tab.texts(css(".remedies button")) == ["34 characters", "Clear its pins"]
   tab.click("Clear its pins: Tile")
   expect lines_on(tab, "Tile") == ["Mara comes home. Tom is gone."]
+}
+
+test "pins that conflict are reported ahead of a limit that's too low" {
+  set_time_limit(120s)
+  pins = [
+    Pin { phrase: map, screen: :amber, setting: :shown },
+    Pin { phrase: tom, screen: :amber, setting: :dropped },
+  ]
+  tab = open_programs([program_with(home, [map_needs_tom], pins)], 1800, limit: 5)
+  tab.click("Set up Details")
+  enter_limit(tab, "5")
+  expect tab.texts(css(".ink-amber .report")) == ["Its pins conflict, so no size would do."]
+  expect tab.texts(css(".ink-amber .remedies")) == ["Clear its pins"]
+  expect tab.texts(css(".ink-aqua .remedies button")) == ["16 characters"]
+  expect tab.texts(css("[aria-label='Underline colors'] li"))
+    == ["Tile (pins conflict)", "Banner", "Details (over its limit)"]
 }
 
 test "a box that's too small and has too low a limit says that it needs both raised" {

@@ -1,5 +1,7 @@
 import test_tabs { css, open_tab }
-import ./helpers { EvenRuler, lines_on, select, start_with, underlined }
+import ./helpers {
+  EvenRuler, home, inspect, lines_on, open_programs, program_with, select, start_with, underlined,
+}
 import ./state/ruler { Ruler }
 
 with test_tabs, Ruler = EvenRuler {}
@@ -94,6 +96,18 @@ test "a shorter wording is used once it has words, and only where it's needed" {
   expect tab.value("Wording 1") == "returns to her island"
   tab.click("Remove wording 1")
   expect lines_on(tab, "Tile") == []
+}
+
+test "a wording's last period counts toward its length" {
+  set_time_limit(120s)
+  tab = open_programs([program_with(home)], 1800)
+  inspect(tab, "He left a map")
+  tab.click("Add a shorter wording")
+  tab.type("Wording 1", "He hid a map.")
+  expect tab.texts(css(".worth")) == ["39 points"]
+  expect tab.texts(css(".wordings .warning")) == ["That's no shorter than the phrase itself."]
+  tab.type("Wording 1", "He hid a map")
+  expect tab.texts(css(".worth")) == ["38 points"] and tab.count(css(".wordings .warning")) == 0
 }
 
 test "a wording that begins with a period has a warning under its own field" {

@@ -1,5 +1,5 @@
 import test_tabs { BrowserTab, css, open_tab }
-import ./helpers { EvenRuler, lines_on, select, start_with }
+import ./helpers { EvenRuler, lines_on, open_programs, program_with, select, start_with }
 import ./state/ruler { Ruler }
 
 with test_tabs, Ruler = EvenRuler {}
@@ -24,6 +24,13 @@ test "a box that's too small offers the least that would do" {
 test "more lines aren't offered for a word that's too wide" {
   tab = start_with("x".repeat(30))
   expect tab.texts(css(".remedies button")) == ["420 px"]
+}
+
+test "a box that needs both more width and more lines offers neither" {
+  tab = open_programs([program_with("Unquestionably ".repeat(20))], 80)
+  expect tab.texts(css(".ink-amber .report")) == ["The required text doesn't fit."]
+  expect tab.texts(css(".ink-amber .remedies")) == ["Mark more of it as optional."]
+  expect tab.count(css(".remedies button")) == 0 and tab.is_visible("Tile (too small)")
 }
 
 test "a wording's opening mark takes room in the box" {

@@ -104,6 +104,12 @@ test "a Spanish question or exclamation keeps its opening mark while any of it i
   expect cut("Mara vuelve. ¿[Quién lo mató]? Nadie lo sabe.") == "Mara vuelve. Nadie lo sabe."
 }
 
+test "questions and brackets open in the order that they were typed" {
+  expect cut("([Ana dice] ¡[muy] pronto!)") == "(¡Pronto!)"
+  expect cut("¿([Pero] quién) lo mató?") == "¿(Quién) lo mató?"
+  expect cut("¿¡[Pero] qué dices!?") == "¿¡Qué dices!?"
+}
+
 test "a question's opening mark is shown once, whichever of a wording and the description has it" {
   for wording in ["¿Quién", "Y ¿quién", "¿…Quién", "“¿Quién”"] {
     expect cut("¿[Pero quién|{wording}] fue?") == "{wording} fue?"

@@ -1,4 +1,5 @@
 import ../helpers { cast, home, map_needs_tom, program_with }
+import ./phrase { Comma, Phrase }
 import ./ties { Pin }
 
 const on_tile = Pin { phrase: cast, screen: :amber, setting: :shown }
@@ -19,4 +20,17 @@ test "a new screen has no pins, whatever the file had" {
   var work = Workspace([program_with(home, pins: [on_tile, Pin { ..on_tile, screen: :lime }])])
   work.add_screen()
   expect work.program().ties.pins == [on_tile]
+}
+
+test "a phrase's choice for its join is saved under the names that older work has" {
+  (choice, name) = each(
+    (Comma.automatic, "automatic"),
+    (:present, "present"),
+    (:absent, "absent"),
+    (:period, "period"),
+  )
+  phrase = Phrase { span: cast, comma: choice }
+  save = `{"span":{"from":12,"to":15},"is_optional":true,"wordings":[],"importance":"useful",`
+    + `"comma":"#"}`.replace("#", name)
+  expect json.encode(phrase) == save and json.decode<Phrase>(save) == phrase
 }
