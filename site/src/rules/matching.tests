@@ -1,5 +1,6 @@
 // These go through `Typing`, which says how much of the text is to be matched.
 import ../helpers { quotes }
+import ./edits { Input, Selection }
 import ./english
 import ./notation { parse }
 import ./phrase { Phrase }
@@ -8,14 +9,15 @@ import ./samples
 
 fn after_paste(blurb: Blurb, text: Str) -> Blurb {
   var typing = Typing(blurb)
-  typing.retype(text, text.size, (0, blurb.text.size), is_pasted: true)
+  selection = Selection { start: 0, end: blurb.text.size }
+  typing.retype(Input { text, caret: text.size, selection, is_pasted: true })
   typing.blurb
 }
 
 // As a phone's keyboard does it, which doesn't say that it's pasting.
 fn after_typing_at_once(blurb: Blurb, text: Str) -> Blurb {
   var typing = Typing(blurb)
-  typing.retype(text, text.size)
+  typing.retype(Input { text, caret: text.size })
   typing.blurb
 }
 
@@ -95,7 +97,7 @@ test "a sentence is the same if just its marks are corrected, or its ending can'
 
 test "a text that's put in with nothing selected is matched as a copy of the whole" {
   var typing = Typing(parse("Go. [1 Her son hid]. [2 He ran]."))
-  typing.retype("Go. He ran.", 11, is_pasted: true)
+  typing.retype(Input { text: "Go. He ran.", caret: 11, is_pasted: true })
   expect typing.blurb == parse("Go. [2 He ran].")
 }
 
@@ -113,7 +115,8 @@ test "a paste over part of the text changes no phrase outside it, however alike 
   ] {
     var typing = Typing(parse("[1 Go]. [2 Go on up]. [3 Go]."))
     text = typing.blurb.text[..start] + pasted + typing.blurb.text[end..]
-    typing.retype(text, start + pasted.size, (start, end), is_pasted: true)
+    selection = Selection { start, end }
+    typing.retype(Input { text, caret: start + pasted.size, selection, is_pasted: true })
     expect typing.blurb == parse(shown)
   }
 }

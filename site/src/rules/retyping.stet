@@ -1,16 +1,10 @@
 // Keeps each phrase on its words while the text around it is edited.
 import ./blurb { Blurb }
+import ./edits { Edit, Input }
 import ./matching { Matching }
 import ./phrase { Phrase, Span }
 import ./screen { Color }
 import ./ties { Link, Ties }
-
-// The bytes from `start` to `end` were replaced, and the text grew by `growth`.
-data Edit { start: Int, end: Int, growth: Int }
-
-fn Edit.new_end(self) -> Int { @end + @growth }
-
-fn Edit.is_replacement(self) -> Bool { @start < @end and @start < @new_end() }
 
 // The bytes of a phrase's own letters. While a space is missing, they're only part of a word.
 // `origin` is the span that it had when the typing began. It `is_open` while its words are being
@@ -35,10 +29,6 @@ fn Place.closed(self, blurb: Blurb) -> Place? {
 // run together can be parted again, each with the phrases that it had.
 pub type Typing {
   pub readonly blurb: Blurb,
-  // The links that the last edit freed, as they were before it.
-  pub readonly freed: List<Link> = [],
-  // The phrase of each pin that the last edit lost, as it was before, if that edit was a paste.
-  pub readonly unpinned: List<Span> = [],
   places: List<Place>,
   // These go by each phrase's origin, so one that has to wait comes back with its links and pins.
   first_ties: Ties,
@@ -63,37 +53,47 @@ pub fn Typing.clear_pins(edit self, screen: Color) { @first_ties.clear_pins(scre
 // What's typed from now on isn't part of any phrase that was being typed over.
 pub fn Typing.interrupt(edit self) { @places = @places.filter_map(place => place.closed(@blurb)) }
 
-// `caret` is where the typing ended. It tells which of two like words is the new one. `selection`
-// has the bytes that were selected before, since the new text may begin or end as they did.
-pub fn Typing.retype(
-  edit self,
-  text: Str,
-  caret: Int,
-  selection: (Int, Int) = (0, 0),
-  is_pasted: Bool = false,
-) {
-  selected = edit_over(selection, @blurb.text, text, caret)
-  var change = selected else find_edit(@blurb.text, text, caret)
+// What the writer is told about an edit. The phrases are numbered as they were before it.
+pub data Losses {
+  // The links whose needed phrase has gone.
+  freed: List<Link>,
+  // The phrase of each pin that has gone. Only a paste announces those.
+  unpinned: List<Span>,
+}
 
-  // A browser's extension can put in a whole new text, with nothing selected.
-  if is_pasted and caret != change.new_end() {
-    change = Edit { ..change, start: 0, end: @blurb.text.size }
+pub fn Typing.retype(edit self, input: Input) -> ignorable Losses {
+  retyped = Blurb(input.text, mends_articles: @blurb.mends_articles)
+  change = Edit(@blurb, retyped, input)
+  @prepare_for(change)
+  next = @after(change, retyped)
+  losses = @losses_to(next, change)
+  self = next
+  losses
+}
+
+// Decides which phrases are open to what the edit brings.
+fn Typing.prepare_for(edit self, change: Edit) {
+  if change.kind == :paste { @interrupt() }
+  if not change.is_replacement() or @places.any(place => place.takes(change)) { return }
+
+  // Whoever types over a selection goes by the words that they see.
+  self = Typing(@blurb, @ties())
+  if change.kind == :key_over_selection { @open_round(change) }
+}
+
+// Opens each phrase that has all of the words that are about to be typed over.
+fn Typing.open_round(edit self, change: Edit) {
+  typed_over = @blurb.span_over(change.start, change.end) else return
+  for edit place in @places {
+    if not place.phrase.span.contains(typed_over) { continue }
+    place.start = min(place.start, change.start)
+    place.is_open = true
   }
+}
 
-  var retyped = Blurb(text, mends_articles: @blurb.mends_articles)
-
-  // A phone's keyboard pastes as if it were typing, but several words at once.
-  is_copy =
-    is_pasted or (retyped.span_over(change.start, change.new_end())?.word_count() else 0) > 1
-  matching = if is_copy { match_copy(@blurb, retyped, change) } else { none }
-
-  if is_pasted { @interrupt() }
-  if change.is_replacement() and not @places.any(place => place.takes(change)) {
-    // Whoever types over a selection goes by the words that they see.
-    self = Typing(@blurb, @ties())
-    if selected is not none and not is_copy { @open_round(change) }
-  }
-
+// Marks the phrases on the edited text, which has none yet.
+fn Typing.after(self, change: Edit, take retyped: Blurb) -> Typing {
+  matching = if change.is_copy() { match_copy(@blurb, retyped, change) } else { none }
   var places = List<Place>(), spans_by_origin = Map<Span, Span>()
   for last in @places {
     var place = last.after(change, @blurb, retyped, matching) else continue
@@ -110,32 +110,21 @@ pub fn Typing.retype(
 
   // A paste may have put the sentences in another order.
   places.sort_by(place => place.phrase.span.from)
+  Typing { blurb: retyped, places, first_ties: @first_ties, spans_by_origin }
+}
 
-  lost = @first_ties.pins.filter(pin => is_copy and not spans_by_origin.has(pin.phrase))
-  unpinned = lost.filter_map(pin => @spans_by_origin.get(pin.phrase))
-  freed_so_far = @first_ties.freed(origin => not spans_by_origin.has(origin))
-  freed = freed_so_far.moved(origin => @spans_by_origin.get(origin)).links
-  self = Typing {
-    blurb: retyped,
-    freed,
-    unpinned,
-    places,
-    first_ties: @first_ties,
-    spans_by_origin,
+// A phrase that was already waiting has no span here, so nothing about it is told twice.
+fn Typing.losses_to(self, next: Typing, change: Edit) -> Losses {
+  freed = @first_ties.freed(origin => not next.spans_by_origin.has(origin))
+  lost =
+    @first_ties.pins.filter(pin => change.is_copy() and not next.spans_by_origin.has(pin.phrase))
+  Losses {
+    freed: freed.moved(origin => @spans_by_origin.get(origin)).links,
+    unpinned: lost.filter_map(pin => @spans_by_origin.get(pin.phrase)),
   }
 }
 
-// Opens each phrase that has all of the words that are about to be typed over.
-fn Typing.open_round(edit self, change: Edit) {
-  typed_over = @blurb.span_over(change.start, change.end) else return
-  for edit place in @places {
-    if not place.phrase.span.contains(typed_over) { continue }
-    place.start = min(place.start, change.start)
-    place.is_open = true
-  }
-}
-
-// Where the phrase is once the text has been edited. There's a `matching` if that was a paste.
+// Where the phrase is once the text has been edited. There's a `matching` if the edit is a copy.
 fn Place.after(
   self,
   change: Edit,
@@ -160,30 +149,6 @@ fn Place.after(
   moved = try Place { ..copy place, start, end }.closed(after)
   if change.start != place.end { return moved }
   Place { ..moved, end: min(change.new_end(), after.letters_of(moved.phrase.span).1) }
-}
-
-// Where the caret would be if someone had just typed the difference.
-pub fn caret_after(before: Str, after: Str) -> Int {
-  find_edit(before, after, after.size).new_end()
-}
-
-// Returns none unless just the selection was replaced, by what's now ahead of the caret.
-fn edit_over(selection: (Int, Int), before: Str, after: Str, caret: Int) -> Edit? {
-  (start, end) = selection
-  change = Edit { start, end, growth: after.size - before.size }
-  is_right = start < end <= before.size
-    and start <= caret
-    and caret == change.new_end()
-    and after.bytes.starts_with(before.bytes[..start])
-    and after.bytes.ends_with(before.bytes[end..])
-  if is_right { change } else { none }
-}
-
-fn find_edit(before: Str, after: Str, caret: Int) -> Edit {
-  growth = after.size - before.size
-  start = before.common_prefix(after).first_bytes(max(caret - max(growth, 0), 0)).size
-  unchanged_end = before[start..].common_suffix(after[start..])
-  Edit { start, end: before.size - unchanged_end.size, growth }
 }
 
 // Compares the words that a paste has replaced with those that it brought.

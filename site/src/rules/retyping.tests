@@ -1,11 +1,14 @@
 import ../helpers { program_with, quotes }
+import ./edits { selection_between }
 import ./notation { parse }
 import ./ties { Pin }
 
 // Makes each edit in turn. A "^" shows where it leaves the caret.
-fn after_edits(marked: Str, edits: [Str]) -> List<Text> {
+fn after_edits(marked: Str, texts: [Str]) -> List<Text> {
   var typing = Typing(parse(marked))
-  for text in edits { typing.retype(text.replace("^", ""), text.cut('^').0.size) }
+  for text in texts {
+    typing.retype(Input { text: text.replace("^", ""), caret: text.cut('^').0.size })
+  }
 
   quotes(typing.blurb)
 }
@@ -74,10 +77,11 @@ test "no run of pastes and keys over any selections panics, or loses a pin to a 
     start = before.first_bytes(at % (before.size + 1)).size
     end = before.first_bytes(start + length % 40).size
     typed = before[..start] + picks.filter_map(it => scraps[(try it) % scraps.size]).join("")
-    typing.retype(typed + before[end..], typed.size, (start, end), is_pasted)
-    expect typing.blurb.text == typed + before[end..]
+    (text, selection) = (typed + before[end..], selection_between(start, end))
+    losses = typing.retype(Input { text, caret: typed.size, selection, is_pasted })
+    expect typing.blurb.text == text
     if is_pasted {
-      expect typing.unpinned.size >= pin_count - typing.ties().pins.size
+      expect losses.unpinned.size >= pin_count - typing.ties().pins.size
     }
   }
 }
@@ -87,7 +91,7 @@ test "any edit gives just the text that was typed" (text: Text, at: u8, length: 
   start = at % blurb.text.size
   typed = blurb.text[..start] + text + blurb.text[min(start + length % 9, blurb.text.size)..]
   var typing = Typing(blurb)
-  typing.retype(typed, caret)
+  typing.retype(Input { text: typed, caret })
   expect typing.blurb.text == typed
 }
 
@@ -95,11 +99,11 @@ test "any edit gives just the text that was typed" (text: Text, at: u8, length: 
 fn after_typing_over(marked: Str, keys: Str) -> List<Text> {
   [ahead, selected, behind] = parse(marked).text.split('^').list() else panic("it has a selection")
   var typing = Typing(parse(marked.replace("^", ""))), typed = "{ahead}"
-  var selection = (Int(ahead.size), ahead.size + selected.size)
+  var selection = selection_between(ahead.size, ahead.size + selected.size)
   for key in keys.chars {
     typed.push_char(key)
-    typing.retype(typed + behind, typed.size, selection)
-    selection = (typed.size, typed.size)
+    typing.retype(Input { text: typed + behind, caret: typed.size, selection })
+    selection = none
   }
 
   quotes(typing.blurb)
@@ -129,14 +133,15 @@ test "whatever is typed over some of a phrase, it has all of that and its other 
   if phrase[start..end].is_blank() { return }
 
   var typing = Typing(parse("[1 Mara], [3 {phrase}], [5 returns]."))
-  var selection = (ahead.size + start, ahead.size + end), typed = phrase[..start].char_list()
+  var selection = selection_between(ahead.size + start, ahead.size + end)
+  var typed = phrase[..start].char_list()
   for index, pick in picks {
     key = retyping_keys[pick % (retyping_keys.size - if index == 0 { 2 } else { 0 })]
     if key == "" { _ = typed.pop() } else { typed.extend(key.char_list()) }
     before_caret = typed.map(char => "{char}").join("")
     caret = ahead.size + before_caret.size
-    typing.retype(ahead + before_caret + phrase[end..] + behind, caret, selection)
-    selection = (caret, caret)
+    typing.retype(Input { text: ahead + before_caret + phrase[end..] + behind, caret, selection })
+    selection = none
 
     count: Int = typing.blurb.words.size
     expect typing.blurb.phrases.map(it => (it.importance.stars, Int(it.span.from), Int(it.span.to)))
@@ -195,19 +200,19 @@ const old_on_tile = Pin { phrase: old_word, screen: :amber, setting: :kept }
 test "a phrase that waits while two words are joined comes back with its links and pins" {
   program = program_with("A [3 sad] [3 old] spy.", [sad_needs_old], [old_on_tile])
   var typing = Typing(program.blurb(), program.ties)
-  typing.retype("A sadold spy.", 5)
-  expect typing.ties() == Ties() and typing.freed == [sad_needs_old]
-  typing.retype("A sadold spy.!", 14)
-  expect typing.freed == []
-  typing.retype("A sad old spy.!", 6)
-  expect typing.ties() == program.ties and typing.freed == []
+  joining = typing.retype(Input { text: "A sadold spy.", caret: 5 })
+  expect typing.ties() == Ties() and joining.freed == [sad_needs_old]
+  waiting = typing.retype(Input { text: "A sadold spy.!", caret: 14 })
+  expect waiting.freed == []
+  parting = typing.retype(Input { text: "A sad old spy.!", caret: 6 })
+  expect typing.ties() == program.ties and parting.freed == []
 }
 
 test "a link that goes with its own phrase frees nothing" {
   program = program_with("A [3 sad] [3 old] spy.", [sad_needs_old])
   var typing = Typing(program.blurb(), program.ties)
-  typing.retype(each("A old spy.", "A spy."), 2)
-  expect typing.ties() == Ties() and typing.freed == []
+  losses = typing.retype(Input { text: each("A old spy.", "A spy."), caret: 2 })
+  expect typing.ties() == Ties() and losses.freed == []
 }
 
 // Each phrase here has its own number of stars, which tells them apart wherever they go.
@@ -235,7 +240,8 @@ test "whatever is typed, links and pins are on the phrases that they were, while
     (before, links_before) = (copy typing.blurb, typing.ties().links)
     start = at % (before.text.size + 1)
     typed = before.text[..start] + ["", " ", "x", " so "][pick % 4]
-    typing.retype(typed + before.text[min(start + length % 5, before.text.size)..], typed.size)
+    text = typed + before.text[min(start + length % 5, before.text.size)..]
+    losses = typing.retype(Input { text, caret: typed.size })
 
     (blurb, ties) = (typing.blurb, typing.ties())
     left = blurb.phrases.map(phrase => phrase.importance.stars)
@@ -245,7 +251,7 @@ test "whatever is typed, links and pins are on the phrases that they were, while
       == program.ties.pins
         .map(it => (stars_at(first, it.phrase), it.screen))
         .filter(it => left.has(it.0))
-    expect linked_stars(before, typing.freed)
+    expect linked_stars(before, losses.freed)
       == linked_stars(before, links_before).filter(it => left.has(it.0) and not left.has(it.1))
   }
 }

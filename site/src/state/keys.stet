@@ -1,6 +1,6 @@
 // The page's keyboard shortcuts, and the browser's ways to ask for Undo.
 import widgets/shortcuts
-import ../rules/retyping
+import ../rules/edits
 import ./desk { Direction }
 import ./marking
 
@@ -54,6 +54,6 @@ fn travel(direction: Direction) {
   desk.travel(direction)
   after = desk.blurb.text
   if after != before and not Window.find("#description:focus", "id").is_empty() {
-    Window.place_caret("description", after[..retyping.caret_after(before, after)])
+    Window.place_caret("description", after[..edits.caret_after(before, after)])
   }
 }

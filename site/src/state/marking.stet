@@ -1,5 +1,6 @@
 // What's selected in the description, and which phrase is being worked on.
 import widgets/toasts
+import ../rules/edits { Input }
 import ../rules/phrase { Phrase, Span }
 import ../rules/retyping { Typing }
 import ../rules/screen { Color }
@@ -55,12 +56,13 @@ pub fn retype(text: Str, caret: Int, is_pasted: Bool) {
     @typing = Typing(desk.blurb, desk.ties)
   }
 
-  @typing.retype(text, caret, @selected_bytes, is_pasted)
-  announce_freed(@typing.freed)
-  announce_unpinned(@typing.unpinned)
+  (start, end) = @selected_bytes
+  losses = @typing.retype(Input { text, caret, selection: edits.selection_between(start, end), is_pasted })
+  announce_freed(losses.freed)
+  announce_unpinned(losses.unpinned)
 
   // A paste that loses a pin is a step of its own, so that Undo brings back just what was there.
-  burst = if @typing.unpinned.is_empty() { some(Burst.description) } else { none }
+  burst = if losses.unpinned.is_empty() { some(Burst.description) } else { none }
   desk.set_description(@typing.blurb, @typing.ties(), burst)
 
   // The typing has moved the caret, and the writer hasn't.

@@ -31,15 +31,17 @@ pub view Manuscript() {
       placeholder="Write the fullest version here."
       value={desk.blurb.text}
       on.beforeinput={report_replaced(event)}
-      on.input={marking.retype(
-        value,
-        event.selection?.1 else value.size,
-        is_pasted: event.input_type is "insertFromPaste" | "insertFromDrop" | "",
-      )}
+      on.input={marking.retype(value, event.selection?.1 else value.size, is_paste(event))}
       on.blur={marking.stop_typing_over()}
       on.mount={watch_selection(element)}
     ></textarea>
   </div>
+}
+
+// The browser names the type of every edit that a person makes. So one with no type is from a
+// script, such as an extension that has put in its own corrected copy of the text.
+fn is_paste(event: TextEvent) -> Bool {
+  event.input_type is "insertFromPaste" | "insertFromDrop" | ""
 }
 
 fn watch_selection(field: HTMLTextAreaElement) {
