@@ -85,7 +85,8 @@ pub fn open_program(index: Size) {
 
 pub type Direction = back | forward
 
-pub fn travel(direction: Direction) {
+// This changes only the work. The page's controls call `undoing.travel`.
+pub fn restore_step(direction: Direction) {
   var restored = copy @workspace
   has_moved = match direction {
     :back => @history.undo(edit restored)

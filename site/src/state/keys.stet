@@ -1,8 +1,8 @@
 // The page's keyboard shortcuts, and the browser's ways to ask for Undo.
 import widgets/shortcuts
-import ../rules/edits
 import ./desk { Direction }
 import ./marking
+import ./undoing
 
 type Action = make_optional | make_shortenable
 
@@ -20,7 +20,7 @@ var listener = shortcuts.Listener()
 pub fn press(event: KeyEvent) {
   if direction_of(event) is some(direction) {
     event.prevent_default()
-    return travel(direction)
+    return undoing.travel(direction)
   }
 
   match @listener.press(event, commands) {
@@ -44,16 +44,5 @@ pub fn direction_of(event: KeyEvent) -> Direction? {
 pub fn replace_browsers_undo(event: TextEvent) {
   if event.input_type is not "historyUndo" | "historyRedo" { return }
   event.prevent_default()
-  travel(if event.input_type == "historyUndo" { :back } else { :forward })
-}
-
-// In the description, the caret is left where the words changed.
-fn travel(direction: Direction) {
-  marking.stop_typing_over()
-  before = copy desk.blurb.text
-  desk.travel(direction)
-  after = desk.blurb.text
-  if after != before and not Window.find("#description:focus", "id").is_empty() {
-    Window.place_caret("description", after[..edits.caret_after(before, after)])
-  }
+  undoing.travel(if event.input_type == "historyUndo" { :back } else { :forward })
 }

@@ -1,16 +1,10 @@
-// What's selected in the description, and which phrase is being worked on.
-import widgets/toasts
-import ../rules/edits { Input }
+// Which words are selected and which phrase is being worked on, and the commands that mark them.
 import ../rules/phrase { Phrase, Span }
-import ../rules/retyping { Typing }
-import ../rules/screen { Color }
-import ../rules/ties { Link }
 import ./desk { Burst }
+import ./notices
 
 var selection: Span? = none
-var selected_bytes = (0, 0)
 var current_span: Span? = none
-var typing = Typing(desk.blurb, desk.ties)
 
 pub live current = if @current_span is some(span) { desk.blurb.phrase_at(span) } else { none }
 pub live can_mark = @selection is some(span) and desk.blurb.can_mark(span)
@@ -32,72 +26,12 @@ task leave_phrase {
   work_on(none)
 }
 
-task forget_pins {
-  restart on desk.screens
-
-  for color in Color.all {
-    if desk.screens.all(screen => screen.color != color) { @typing.clear_pins(color) }
-  }
-}
-
 // Takes the bytes that are selected, which are the same if there's only a caret.
 pub fn select(start: Int, end: Int) {
-  if @selected_bytes != (start, end) { stop_typing_over() }
-  @selected_bytes = (start, end)
   @selection = desk.blurb.span_over(start, end)
   touched = if start == end { desk.blurb.span_over(start - 1, end + 1) } else { @selection }
   @current_span =
     desk.blurb.phrases.last_where(it => touched is some(span) and it.span.contains(span))?.span
-}
-
-pub fn retype(text: Str, caret: Int, is_pasted: Bool) {
-  // Any other change to the description, such as Undo, ends a run of typing.
-  if @typing.blurb != desk.blurb or @typing.ties() != desk.ties {
-    @typing = Typing(desk.blurb, desk.ties)
-  }
-
-  (start, end) = @selected_bytes
-  losses = @typing.retype(Input { text, caret, selection: edits.selection_between(start, end), is_pasted })
-  announce_freed(losses.freed)
-  announce_unpinned(losses.unpinned)
-
-  // A paste that loses a pin is a step of its own, so that Undo brings back just what was there.
-  burst = if losses.unpinned.is_empty() { some(Burst.description) } else { none }
-  desk.set_description(@typing.blurb, @typing.ties(), burst)
-
-  // The typing has moved the caret, and the writer hasn't.
-  @selected_bytes = (caret, caret)
-  select(caret, caret)
-}
-
-pub fn stop_typing_over() { @typing.interrupt() }
-
-// This comes before the change, while the links are still about the description's phrases.
-fn announce_freed(links: [Link]) {
-  if links.is_empty() { return }
-  names = Set.of(links.map(link => link.label(desk.blurb))).keys()
-  toasts.show(
-    "A phrase that was needed is gone, which frees {names.join(" and ")}. Undo brings it back.",
-    kind: :warning,
-    duration: 10s,
-  )
-}
-
-// This comes before the change too. It takes the phrase of each pin.
-fn announce_unpinned(spans: [Span]) {
-  if spans.is_empty() { return }
-  names = Set.of(spans.map(span => desk.blurb.name_of(span))).keys().join(" and ")
-  (pins, them) = if spans.size == 1 {
-    ("A pin has", "it")
-  } else {
-    ("{spans.size} pins have", "them")
-  }
-
-  toasts.show(
-    "{pins} gone, along with {names}. Undo brings {them} back.",
-    kind: :warning,
-    duration: 10s,
-  )
 }
 
 pub fn is_in_current(span: Span) -> Bool { @current is some(phrase) and phrase.span.contains(span) }
@@ -125,7 +59,7 @@ fn mark(phrase: Phrase) {
 
 pub fn unmark() {
   phrase = @current else return
-  announce_freed(desk.ties.freed(span => span == phrase.span).links)
+  notices.announce_freed(desk.ties.freed(span => span == phrase.span).links)
   desk.change_blurb(it => it.unmark(phrase.span))
 }
 

@@ -8,6 +8,7 @@ import ../rules/runs { runs_of }
 import ../state/desk
 import ../state/marking
 import ../state/previews
+import ../state/typing
 
 pub view Manuscript() {
   <div class="manuscript" style.--screens={desk.screens.size}>
@@ -31,8 +32,8 @@ pub view Manuscript() {
       placeholder="Write the fullest version here."
       value={desk.blurb.text}
       on.beforeinput={report_replaced(event)}
-      on.input={marking.retype(value, event.selection?.1 else value.size, is_paste(event))}
-      on.blur={marking.stop_typing_over()}
+      on.input={typing.retype(value, event.selection?.1 else value.size, is_paste(event))}
+      on.blur={typing.stop_typing_over()}
       on.mount={watch_selection(element)}
     ></textarea>
   </div>
@@ -54,12 +55,12 @@ fn watch_selection(field: HTMLTextAreaElement) {
 // A quick key can come ahead of the news that the selection has changed. An input method selects
 // what it's composing, which isn't the writer's doing.
 fn report_replaced(event: TextEvent) {
-  if event.selection is some((start, end)) and not event.is_composing { marking.select(start, end) }
+  if event.selection is some((start, end)) and not event.is_composing { typing.select(start, end) }
 }
 
 fn report_selection(field: HTMLTextAreaElement) {
   text = field.value
-  marking.select(
+  typing.select(
     String.slice(text, 0, field.selection_start).size,
     String.slice(text, 0, field.selection_end).size,
   )

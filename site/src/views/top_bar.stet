@@ -3,6 +3,7 @@ import icons { Icon }
 import widgets/menus
 import ../rules/screen { Typeface }
 import ../state/desk
+import ../state/undoing
 import ./export_menu { ExportMenu }
 import ./program_tabs { ProgramTabs }
 
@@ -16,7 +17,7 @@ pub view TopBar() {
         aria-label="Undo"
         data-tip="Undo"
         disabled={not desk.can_undo}
-        on.click={desk.travel(:back)}
+        on.click={undoing.travel(:back)}
       >
         <Icon name={icons.undo_2}/>
       </button>
@@ -25,7 +26,7 @@ pub view TopBar() {
         aria-label="Redo"
         data-tip="Redo"
         disabled={not desk.can_redo}
-        on.click={desk.travel(:forward)}
+        on.click={undoing.travel(:forward)}
       >
         <Icon name={icons.redo_2}/>
       </button>
