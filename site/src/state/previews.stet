@@ -1,23 +1,15 @@
 // What each screen shows of the open program.
 import ../rules/blurb { Blurb }
-import ../rules/fitting { Galley, Version }
+import ../rules/fitting { Galley }
+import ../rules/outcome { Outcome }
 import ../rules/phrase { Choice, Span }
 import ../rules/screen { Color, Screen }
 import ../rules/ties { Terms }
 import ./desk
 import ./ruler { Ruler }
 
-// `version` is none if the screen's box can't hold one that obeys `terms`, and `has_conflict` says
-// that no box could. `is_over_limit` says that this one could, but for its limit. `spans` says
-// which phrase each of its choices is for.
-pub data Preview {
-  screen: Screen,
-  terms: Terms,
-  version: Version?,
-  has_conflict: Bool,
-  is_over_limit: Bool,
-  spans: List<Span>,
-}
+// `spans` says which phrase each of a version's choices is for.
+pub data Preview { screen: Screen, terms: Terms, outcome: Outcome, spans: List<Span> }
 
 pub var galley = measure(desk.blurb)
 
@@ -33,13 +25,8 @@ live screens =
 
 pub live all = @screens.map(screen => {
   terms = @ties.terms_for(screen.color)
-  version = @galley.fit(screen.room(), terms)
-  is_over_limit = version is none
-    and screen.limit is not none
-    and @galley.can_fit(Screen { ..screen, limit: none }.room(), terms)
-  has_conflict = version is none and @galley.has_conflict(terms)
   spans = @galley.blurb.phrases.map(phrase => phrase.span)
-  Preview { screen, terms, version, has_conflict, is_over_limit, spans }
+  Preview { screen, terms, outcome: Outcome(@galley, screen, terms), spans }
 })
 
 // A live value can't use a port, so this keeps the measurements up to date.
@@ -69,7 +56,7 @@ pub table Fate | label: Str {
 
 pub fn Preview.choice_for(self, span: Span) -> Choice? {
   index = try @spans.find(span)
-  (try @version).choices[index]
+  (try @outcome.version()).choices[index]
 }
 
 pub fn Preview.fate_of(self, span: Span) -> Fate {

@@ -1,4 +1,5 @@
 // The sheet that holds the description, with its tools and the key to its underlines.
+import ../rules/outcome { Problem }
 import ../state/previews
 import ./manuscript { Manuscript }
 import ./program_tabs { ProgramHeading }
@@ -20,12 +21,8 @@ view Key() {
         <li class="swatch ink-{preview.screen.color.name} fate-kept">
           {preview.screen.label()}
           // The screen itself may have been scrolled out of sight.
-          if preview.has_conflict {
-            <span class="danger">" (pins conflict)"</span>
-          } else if preview.is_over_limit {
-            <span class="danger">" (over its limit)"</span>
-          } else if preview.version is none {
-            <span class="danger">" (too small)"</span>
+          if preview.outcome is :reported(problem) {
+            <span class="danger">" ({in_brief(problem)})"</span>
           }
         </li>
       }
@@ -37,4 +34,12 @@ view Key() {
       <li>"Unmarked words are required"</li>
     </ul>
   </footer>
+}
+
+fn in_brief(problem: Problem) -> Str {
+  match problem {
+    :conflict => "pins conflict"
+    :over_limit(_) => "over its limit"
+    :too_small => "too small"
+  }
 }

@@ -14,35 +14,34 @@ pub view TextBox(preview: Preview) {
   <div
     id="box-{screen.color.name}"
     class="box"
-    class.too-small={preview.version is none}
+    class.too-small={preview.outcome is :reported(_)}
     style.--width={screen.width}
     style.--lines={screen.lines}
     style.--type-size={screen.type_size}
     style.line-height={line_height}
     style.font-family={desk.typeface.families}
   >
-    if preview.version is some(version) {
+    if preview.outcome.version() is some(version) {
       for number, line in version.lines key number {
         <div class="line"><Words pieces={version.pieces[line.from..line.to]}/></div>
       }
     }
     <Handles key={screen.color} screen={screen}/>
   </div>
-  if problem_of(preview) is some(problem) {
-    <p class="report" role="alert"><Icon name={icons.triangle_alert}/>{problem}</p>
+  if report_on(preview) is some(report) {
+    <p class="report" role="alert"><Icon name={icons.triangle_alert}/>{report}</p>
   }
 }
 
-fn problem_of(preview: Preview) -> Text? {
-  if preview.has_conflict { return "Its pins conflict, so no size would do." }
-  if preview.is_over_limit and preview.screen.limit is some(limit) {
-    return "The required text doesn't fit its {limit}-character limit."
+fn report_on(preview: Preview) -> Text? {
+  match preview.outcome {
+    :shown(_) => none
+    :blank(_) if preview.terms.pins.is_empty() => "Nothing fits, so this is blank."
+    :blank(_) => "Nothing that its pins allow fits, so this is blank."
+    :reported(:conflict) => "Its pins conflict, so no size would do."
+    :reported(:over_limit(limit)) => "The required text doesn't fit its {limit}-character limit."
+    :reported(:too_small) => "The required text doesn't fit."
   }
-
-  version = preview.version else return "The required text doesn't fit."
-  if not version.pieces.is_empty() or preview.spans.is_empty() { return none }
-  if preview.terms.pins.is_empty() { return "Nothing fits, so this is blank." }
-  "Nothing that its pins allow fits, so this is blank."
 }
 
 // The browser rounds up each element's width, so one for every word would overfill the box.

@@ -1,6 +1,7 @@
 // The line under a screen, which scores its version or says how to make room for one.
 import ../rules/fitting { Version }
-import ../rules/remedies
+import ../rules/outcome { Problem }
+import ../rules/remedies { Offers, Remedy }
 import ../rules/screen { Limit, Screen }
 import ../rules/ties { Terms }
 import ../state/desk
@@ -8,10 +9,10 @@ import ../state/previews { Preview }
 
 pub view Verdict(preview: Preview) {
   <footer>
-    match preview.version {
-      some(version) => <Score version={version} limit={preview.screen.limit}/>
-      none => <p class="remedies">
-        if not preview.has_conflict { <Sizes screen={preview.screen} terms={preview.terms}/> }
+    match preview.outcome {
+      :shown(version) | :blank(version) => <Score version={version} limit={preview.screen.limit}/>
+      :reported(problem) => <p class="remedies">
+        <Advice screen={preview.screen} terms={preview.terms} problem={problem}/>
         if not preview.terms.pins.is_empty() { <ClearPins screen={preview.screen}/> }
       </p>
     }
@@ -38,25 +39,25 @@ view Score(version: Version, limit: Limit?) {
   </p>
 }
 
-view Sizes(screen: Screen, terms: Terms) {
-  live lines = remedies.lines_needed(previews.galley, screen, terms)
-  live width = remedies.width_needed(previews.galley, screen, terms)
-  live limit = remedies.limit_needed(previews.galley, screen, terms)
-  live has_size = @lines is not none or @width is not none
+view Advice(screen: Screen, terms: Terms, problem: Problem) {
+  live remedy = Remedy(previews.galley, screen, terms, problem)
 
+  match @remedy {
+    :any_of(offers) => <OfferButtons screen={screen} offers={offers}/>
+    :box_and_limit => "It needs a larger box and a higher limit."
+    :fewer_required_words => "Mark more of it as optional."
+    :other_pins => {}
+  }
+}
+
+view OfferButtons(screen: Screen, offers: Offers) {
   fn raise_limit(to: Limit) {
     desk.set_screen(Screen { ..screen, limit: to })
     focus_settings(screen)
   }
 
-  if @has_size or @limit is not none {
-    "It needs"
-  } else if remedies.needs_both(previews.galley, screen, terms) {
-    "It needs a larger box and a higher limit."
-  } else {
-    "Mark more of it as optional."
-  }
-  if @lines is some(lines) {
+  "It needs"
+  if offers.lines is some(lines) {
     <button
       class="small"
       aria-label="Give {screen.label()} {lines} lines"
@@ -65,8 +66,8 @@ view Sizes(screen: Screen, terms: Terms) {
       "{lines} lines"
     </button>
   }
-  if @lines is not none and @width is not none { "or" }
-  if @width is some(width) {
+  if offers.lines is not none and offers.width is not none { "or" }
+  if offers.width is some(width) {
     <button
       class="small"
       aria-label="Widen {screen.label()} to {width} px"
@@ -75,8 +76,8 @@ view Sizes(screen: Screen, terms: Terms) {
       "{width} px"
     </button>
   }
-  if @has_size and @limit is not none { "or" }
-  if @limit is some(limit) {
+  if (offers.lines is not none or offers.width is not none) and offers.limit is not none { "or" }
+  if offers.limit is some(limit) {
     <button
       class="small"
       aria-label="Allow {screen.label()} {limit} characters"

@@ -28,8 +28,10 @@ view Monitor(preview: Preview) {
         class="icon ghost small"
         aria-label="Copy the text of {screen.label()}"
         data-tip="Copy this version"
-        disabled={preview.version is none}
-        on.click={if preview.version is some(version) { handover.copy_text(version.text()) }}
+        disabled={preview.outcome is :reported(_)}
+        on.click={
+          if preview.outcome.version() is some(version) { handover.copy_text(version.text()) }
+        }
       >
         <Icon name={icons.clipboard}/>
       </button>
