@@ -92,11 +92,14 @@ pub fn Blurb.bytes_of(self, span: Span) -> (Int, Int) {
   (first, last) = (@words[span.from], @words[span.to - 1])
   previous_end = @words.get(span.from - 1)?.end else 0
   next_start = @words.get(span.to)?.start else @text.size
-  around = first.pairs.map(it => (it.opens_at, it.closes_at))
-    + first.questions.map(it => (it.opens_at, it.closes_at))
-  opened = around.filter(it => previous_end <= it.0 < first.start and it.1 < last.start).min()
+  opened = (first.pairs + first.questions)
+    .filter(it => previous_end <= it.opens_at < first.start and it.closes_at < last.start)
+    .min_by(it => it.opens_at)
   closed = last.pairs.first_where(it => first.start < it.opens_at and it.closes_at < next_start)
-  (opened?.0 else first.start, closed.map(it => it.closes_at + it.closer.utf8_size()) else last.end)
+  (
+    opened?.opens_at else first.start,
+    closed.map(it => it.closes_at + it.closer().size) else last.end,
+  )
 }
 
 pub fn Blurb.quote(self, span: Span) -> Text {

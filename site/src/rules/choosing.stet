@@ -1,6 +1,6 @@
 // Turns a choice for each phrase into the words that a version shows.
 import ./blurb { Blurb }
-import ./pairs { Pair, Question }
+import ./pairs { Pair }
 import ./phrase { Choice, Phrase, Span, has_words }
 import ./wording { Mark, Wording }
 import ./words { Pause, Word }
@@ -248,7 +248,7 @@ pub fn reworded(blurb: Blurb, phrase: Phrase, wording: Size) -> List<Token> {
 
 // The questions that a wording's word is in, given the wording's last. If the phrase opens one and
 // the wording does too, it starts where the wording says.
-fn questions_round(blurb: Blurb, span: Span, word: Word, last: Word) -> List<Question> {
+fn questions_round(blurb: Blurb, span: Span, word: Word, last: Word) -> List<Pair> {
   around = blurb.words[span.to - 1].questions.filter(question => {
     was_open = blurb.words.get(span.from - 1) is some(previous) and previous.questions.has(question)
     if not was_open and last.questions.any(it => it.opener == question.opener) {
@@ -258,5 +258,5 @@ fn questions_round(blurb: Blurb, span: Span, word: Word, last: Word) -> List<Que
     }
   })
 
-  around + word.questions.map(it => Question { ..it, wording_at: span.from })
+  around + word.questions.map(it => Pair { ..it, wording_at: span.from })
 }

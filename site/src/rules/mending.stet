@@ -6,7 +6,7 @@ import ./english
 import ./joins {
   closes_rightly, ends_sentence, ends_with_mark, has_typed_ending, is_in_closer, opens_rightly,
 }
-import ./pairs { Pair, Question }
+import ./pairs { Pair, has_question_opener }
 import ./pauses { mark_of_quotation, shown_pause, surviving_pause, writers_period }
 import ./wording { Mark }
 import ./words { can_end_sentence }
@@ -207,20 +207,19 @@ pub fn closing_of(blurb: Blurb, opening: Opening, token: Token, right: read Toke
 fn openers_before(token: Token, left: read Token?) -> Text {
   claim joins.are_openers(result)
 
-  unopened =
+  var unopened =
     pairs_only_of(token, left).filter(pair => not token.has_ellipsis or pair.wording_at is none)
+  unopened.append(unopened_questions(token, left))
 
   // They go in the order that they were typed, with a wording's inside the description's.
-  var marks = unopened.map(it => (it.wording_at, it.opens_at, it.opener))
-    + unopened_questions(token, left).map(it => (it.wording_at, it.opens_at, it.opener))
-  marks.sort_by(mark => (mark.0 is not none, mark.1))
+  unopened.sort_by(pair => (pair.wording_at is not none, pair.opens_at))
   var openers = ""
-  for (_, _, opener) in marks { openers.push_char(opener) }
+  for pair in unopened { openers.push_char(pair.opener) }
   openers
 }
 
 // A wording's own "¿" or "¡" takes the place of the description's, and so does one inside a word.
-fn unopened_questions(token: Token, left: read Token?) -> List<Question> {
+fn unopened_questions(token: Token, left: read Token?) -> List<Pair> {
   word = token.word
   word.questions.filter(question => {
     opener = "{question.opener}"
@@ -239,7 +238,7 @@ fn closers_after(token: Token, right: read Token?) -> Text {
   still_open =
     pairs_only_of(token, right).filter(pair => token.tail == "" or pair.wording_at is none)
   var closers = ""
-  for pair in reverse still_open { closers.push_char(pair.closer) }
+  for pair in reverse still_open { closers.add(pair.closer()) }
 
   closers
 }
@@ -286,7 +285,8 @@ fn pairs_only_of(token: Token, neighbor: read Token?) -> List<Pair> {
 fn article_before(blurb: Blurb, opening: Opening, token: Token, right: read Token?) -> Bool? {
   if not blurb.mends_articles or not english.is_article(token.word.letters) { return none }
 
-  if words.has_question_opener(token.word.before) { return none }
+  // After "¿" or "¡" the word is Spanish, as in "¿A Italia?", and not an English article.
+  if has_question_opener(token.word.before) { return none }
 
   // In the middle of a sentence, "A" is a name, as in "plan A".
   pause_ahead = token.pause_ahead else blurb.words.get(token.span.from - 1)?.pause else :stop

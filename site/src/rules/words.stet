@@ -1,7 +1,7 @@
 // Splits a text into whole words, and sorts out the punctuation between them.
 import unicode
 import ./english
-import ./pairs { Pair, Question, find_pairs, find_questions, opens_question }
+import ./pairs { Pair, find_pairs, find_questions, has_question_opener, opens_question }
 
 part proofs/letters
 
@@ -25,11 +25,25 @@ pub data Word {
   own_mark: Text = "",
   // The brackets and quotations that the word is in, from the outermost.
   pairs: List<Pair>,
-  questions: List<Question> = [],
+  // The Spanish questions and exclamations that it's in.
+  questions: List<Pair> = [],
 }
 
 // What lies between two words, divided between the first and the second.
 data Gap { closing: Text = "", is_spaced: Bool = true, opening: Text = "" }
+
+// How a word begins, which helps to tell whether a sentence begins with it. After "¿" or "¡" its
+// case says nothing, since a question may start a sentence in lower case, as in "Mara vuelve. ¿y
+// Tom?". It has no letters at the end of the text.
+data Clue { letters: Str, has_telling_case: Bool }
+
+fn Clue.new(marks_ahead: Str, letters: Str) -> Clue {
+  Clue { letters, has_telling_case: not has_question_opener(marks_ahead) }
+}
+
+fn Clue.is_capitalized(self) -> Bool { @has_telling_case and english.is_capitalized(@letters) }
+
+fn Clue.is_lowercase(self) -> Bool { @has_telling_case and english.is_lowercase(@letters) }
 
 // Each word is as it was typed, and no letter is left out. They're in order, with a space, a dash
 // or an ellipsis between each two, and none inside a word.
@@ -61,8 +75,7 @@ pub fn split(text: Str) -> List<Word> {
   questions = find_questions(text, pairs)
   places = find_letters(text, pairs)
   (first_start, first_end) = places.first() else return []
-  has_capitals =
-    english.is_capitalized(as_a_clue(text[..first_start], text[first_start..first_end]))
+  has_capitals = Clue(text[..first_start], text[first_start..first_end]).is_capitalized()
   var words = List<Word>()
   var before = with_single_spaces(unicode.split_prefix_where(text[..first_start], is_space).1)
   for index, (start, end) in places {
@@ -76,7 +89,7 @@ pub fn split(text: Str) -> List<Word> {
 
     (next_start, next_end) = places.get(index + 1) else (text.size, text.size)
     gap = divide(text[end..next_start], is_last: next_start == next_end)
-    next = as_a_clue(gap.opening, text[next_start..next_end])
+    next = Clue(gap.opening, text[next_start..next_end])
     mark = without_enclosers(gap.closing)
     var word = Word {
       letters: text[start..end],
@@ -103,13 +116,6 @@ pub fn split(text: Str) -> List<Word> {
 
   words
 }
-
-// After "¿" or "¡", a word's case says nothing about where a sentence ends.
-fn as_a_clue(before: Str, letters: Str) -> Str {
-  if has_question_opener(before) { before } else { letters }
-}
-
-pub fn has_question_opener(marks: Str) -> Bool { marks.char_list().any(opens_question) }
 
 // The marks in "(un)happy" and "friend(s)" are just part of those words.
 fn encloses_whole_words(text: Str, pair: Pair) -> Bool {
@@ -256,7 +262,7 @@ pub fn is_encloser(char: Char) -> Bool {
     or opens_question(char)
 }
 
-fn pause_of(mark: Str, next: Str, has_capitals: Bool) -> Pause {
+fn pause_of(mark: Str, next: Clue, has_capitals: Bool) -> Pause {
   may_stop = mark.has('.') or mark.has('!') or mark.has('?') or mark.contains("…")
   if mark.has(';') { return :semicolon }
   if mark.has(':') { return :colon }
@@ -265,20 +271,20 @@ fn pause_of(mark: Str, next: Str, has_capitals: Bool) -> Pause {
 
   // The marks in "a Jeopardy! champion" and "Sunset Blvd. with Tom" don't end their sentences. But
   // in a text that's typed in lower case, a period does.
-  goes_on = english.is_lowercase(next) and (mark != "." or has_capitals)
+  goes_on = next.is_lowercase() and (mark != "." or has_capitals)
   if may_stop and not goes_on { :stop } else { :unbroken }
 }
 
 // Gives an abbreviation its own period, so that mending never takes it away.
-fn Word.reclaim_period(edit self, next: Str, has_capitals: Bool) {
+fn Word.reclaim_period(edit self, next: Clue, has_capitals: Bool) {
   claim @start == old @start
   claim (@letters == old @letters and @end == old @end)
     or ((old @after).get(0) == '.' and @letters == old @letters + "." and @end == old @end + 1)
 
   if not @after.starts_with(".") or @after.starts_with("..") { return }
-  is_title = english.is_title(@letters) and next != ""
+  is_title = english.is_title(@letters) and next.letters != ""
   ends_sentence = not is_title
-    and (next == "" or (english.is_capitalized(next) and english.is_function_word(next)))
+    and (next.letters == "" or (next.is_capitalized() and english.is_function_word(next.letters)))
   is_initial = english.is_initial(@letters) and not ends_sentence
   if not (is_title or is_initial or english.is_abbreviation(@letters)) { return }
 
@@ -291,7 +297,7 @@ fn Word.reclaim_period(edit self, next: Str, has_capitals: Bool) {
 }
 
 // Parts the word's own mark from its pause, so that mending can keep either without the other.
-fn Word.reclaim_mark(edit self, next: Str) {
+fn Word.reclaim_mark(edit self, next: Clue) {
   claim @start == old @start and @end == old @end and @letters == old @letters
 
   leading = unicode.split_prefix_where(@mark, char => can_end_sentence(char) or char == ' ').0
@@ -300,7 +306,7 @@ fn Word.reclaim_mark(edit self, next: Str) {
     :comma | :colon | :semicolon => leading.trim_end().size
 
     // In "She runs. — The Times", the period still ends a sentence.
-    :dash => if english.is_lowercase(next) { leading.trim_end().size } else { 0 }
+    :dash => if next.is_lowercase() { leading.trim_end().size } else { 0 }
     :stop => mark_before_stop(@after).size
   }
 
