@@ -4,7 +4,7 @@ import diff
 import unicode
 import ./blurb { Blurb }
 import ./phrase { Span }
-import ./suggestions { sentences }
+import ./sentences
 import ./words { Pause, Word }
 
 // These count words and pauses.
@@ -85,8 +85,8 @@ fn unchanged(twins: Twins, span: Span) -> Span? {
 fn Matching.intact(self, span: Span) -> Span? {
   found = try unchanged(@words, span)
   for offset in 0..span.word_count() - 1 {
-    if ends_sentence(@after, found.from + offset)
-        != ends_sentence(@before.words, span.from + offset) {
+    if sentences.ends_at(@after, found.from + offset)
+        != sentences.ends_at(@before.words, span.from + offset) {
       return none
     }
   }
@@ -101,8 +101,8 @@ fn Matching.replacement(self, span: Span) -> Span? {
   (start, end) = (@end_of_neighbor(span.from), @start_of_neighbor(span.to))
   is_enclosed = start is not none and end is not none
   if not is_enclosed and 2 * kept.size < span.word_count() { return none }
-  begins = ends_sentence(@before.words, span.from - 1)
-  ends = ends_sentence(@before.words, span.to - 1)
+  begins = sentences.begins_at(@before.words, span.from)
+  ends = sentences.ends_at(@before.words, span.to - 1)
   if kept.is_empty() and (begins or ends) and not @has_as_many_sentences_round(span) { return none }
 
   first_sentence = try @sentence_at(try (kept.min().map(it => Int(it)) else start))
@@ -137,14 +137,14 @@ fn Matching.has_as_many_sentences_round(self, span: Span) -> Bool {
       (old_ends, new_from) = (0, found)
     }
 
-    if ends_sentence(@before.words, place) { old_ends += 1 }
+    if sentences.ends_at(@before.words, place) { old_ends += 1 }
   }
 
-  old_ends == sentences(@after).count(it => new_from < it.to <= new_to)
+  old_ends == sentences.split(@after).count(it => new_from < it.to <= new_to)
 }
 
 fn Matching.sentence_at(self, place: Int) -> Span? {
-  sentences(@after).first_where(it => it.has(place))
+  sentences.split(@after).first_where(it => it.has(place))
 }
 
 // Where the word or the pause that came just ahead of `place` ends in the copy.
@@ -157,10 +157,6 @@ fn Matching.end_of_neighbor(self, place: Size) -> Int? {
 fn Matching.start_of_neighbor(self, place: Size) -> Int? {
   if @pauses[place - 1] is some(twin) { return twin + 1 }
   if place == @words.size { @after.size } else { try @words[place] }
-}
-
-fn ends_sentence(all: [Word], place: Int) -> Bool {
-  place < 0 or place == all.size - 1 or all[place].pause == :stop
 }
 
 // Pairs the words of each sentence that's once in each text, wherever it is.
@@ -182,7 +178,7 @@ fn match_sentences(before: [Word], after: [Word]) -> Twins {
 
 fn by_spelling(all: [Word], has_marks: Bool) -> Map<List<Text>, List<Span>> {
   var spans = Map<List<Text>, List<Span>>()
-  for span in sentences(all) {
+  for span in sentences.split(all) {
     spelling = all[span.from..span.to].map(it => if has_marks {
       it.before + it.letters + it.after
     } else {
@@ -206,7 +202,7 @@ fn items_of(all: [Word], origins: [Size?]) -> List<Item> {
   for place, word in all {
     key = origins[place].map(it => Key.known(it)) else Key.word(unicode.lower(word.letters))
     items.push(Item { key, place })
-    pause = if ends_sentence(all, place) { Pause.stop } else { word.pause }
+    pause = if sentences.ends_at(all, place) { Pause.stop } else { word.pause }
     if pause != :unbroken { items.push(Item { key: :pause(pause), place }) }
   }
 

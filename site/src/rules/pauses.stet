@@ -4,6 +4,7 @@ import ./choosing { Token }
 import ./english
 import ./joins { has_typed_ending, is_chosen, is_dropped_between, was_typed_at }
 import ./phrase { Comma, Phrase, Span }
+import ./sentences
 import ./words { Pause, Word }
 
 // The pause that the writer's choice of Period makes, where no sentence ended already.
@@ -160,7 +161,7 @@ fn count_of(candidates: [Word], pause: Pause) -> Int { candidates.count(it => it
 fn keeps_comma(blurb: Blurb, left: Token, right: Token, candidates: [Word]) -> Bool {
   if candidates.size == 1 { return true }
   if strands_comma(blurb, left, right) { return false }
-  before = sentence_through(blurb.words, left.span.to - 1)
+  before = blurb.words[sentences.start_of(blurb.words, left.span.to - 1)..left.span.to]
   omitted = blurb.words[left.span.to..right.span.from]
   after = [right.word] + blurb.words[right.span.to..min(right.span.to + 3, blurb.words.size)]
 
@@ -232,10 +233,4 @@ fn continues_list(omitted: [Word], after: [Word]) -> Bool {
   }
 
   false
-}
-
-// The words from the start of a sentence through the one at `place`.
-fn sentence_through(all_words: [Word], place: Int) -> [Word] {
-  last_stop = all_words[..place].find_last_where(word => word.pause == :stop)
-  all_words[(last_stop.map(stop => stop + 1) else 0)..place + 1]
 }

@@ -2,6 +2,7 @@
 import ./blurb { Blurb }
 import ./english
 import ./phrase { Importance, Phrase, Span }
+import ./sentences
 import ./words { Word }
 
 // Returns the description with the new phrases marked. Those that it had are left alone.
@@ -12,35 +13,30 @@ pub fn with_suggestions(take blurb: Blurb) -> Blurb {
 
 fn guesses(all_words: [Word]) -> List<Phrase> {
   if all_words.is_empty() { return [] }
-  all_sentences = sentences(all_words)
+  all_sentences = sentences.split(all_words)
   rated(all_sentences[1..], :useful)
     + rated(all_sentences.flat_map(sentence => asides(all_words, sentence)), :minor)
     + rated(parentheses(all_words) + fillers(all_words), :flourish)
-}
-
-pub fn sentences(all_words: [Word]) -> List<Span> {
-  if all_words.is_empty() { return [] }
-  divide(all_words, Span { from: 0, to: all_words.size }, word => word.pause == :stop)
 }
 
 fn rated(spans: [Span], importance: Importance) -> List<Phrase> {
   spans.map(span => Phrase { span, importance })
 }
 
-fn divide(all_words: [Word], whole: Span, ends_part: fn(Word) -> Bool) -> List<Span> {
-  var parts = List<Span>(), from = whole.from
-  for to in whole.from + 1..=whole.to {
-    if to == whole.to or ends_part(all_words[to - 1]) {
-      parts.push(Span { from, to })
+fn clauses(all_words: [Word], sentence: Span) -> List<Span> {
+  var spans = List<Span>(), from = sentence.from
+  for to in sentence.from + 1..=sentence.to {
+    if to == sentence.to or all_words[to - 1].pause != :unbroken {
+      spans.push(Span { from, to })
       from = to
     }
   }
 
-  parts
+  spans
 }
 
 fn asides(all_words: [Word], sentence: Span) -> List<Span> {
-  divide(all_words, sentence, word => word.pause != :unbroken).filter(clause => {
+  clauses(all_words, sentence).filter(clause => {
     first = all_words[clause.from].letters
     after = all_words[clause.to - 1].pause
     if clause.from == sentence.from { return after == :comma and english.is_preposition(first) }
