@@ -5,7 +5,7 @@ import tasks
 import unicode
 import ./highlight
 import ./notation { parse }
-import ./phrase { Comma, Importance, Phrase, Span }
+import ./phrase { Importance, JoinMark, Phrase, Span }
 import ./runs
 import ./suggestions
 
@@ -56,7 +56,7 @@ data Marking {
   is_optional: Bool,
   wording: u8?,
   importance: Importance,
-  comma: Comma,
+  join_mark: JoinMark,
 }
 
 fn generated(picks: [u8; 12], markings: [Marking; 6], mends_articles: Bool = true) -> Blurb {
@@ -65,7 +65,7 @@ fn generated(picks: [u8; 12], markings: [Marking; 6], mends_articles: Bool = tru
     is_optional: it.is_optional,
     wordings: if it.wording is some(pick) { [vocabulary[pick % vocabulary.size]] } else { [] },
     importance: it.importance,
-    comma: it.comma,
+    join_mark: it.join_mark,
   })
 
   Blurb(picks.map(pick => vocabulary[pick % vocabulary.size]).join(" "), phrases, mends_articles)
@@ -258,7 +258,7 @@ fn jumbled(picks: [u8], markings: [(Marking, [u8; 4])]) -> Blurb {
       span: Span { from, to: from + it.length % 3 + 1 },
       is_optional: it.is_optional,
       wordings: [scrawl(wording)],
-      comma: it.comma,
+      join_mark: it.join_mark,
     })
   }
 

@@ -4,7 +4,7 @@ import ./blurb { Blurb }
 import ./choosing { Token }
 import ./english
 import ./mending { Closing, Opening }
-import ./phrase { Comma, Phrase }
+import ./phrase { JoinMark, Phrase }
 import ./wording { Mark }
 import ./words { Word }
 
@@ -49,14 +49,14 @@ spec fn has_a_say(blurb: Blurb, left: Token, right: Token?, phrase: Phrase) -> B
 }
 
 // Of the phrases at the join, the last that isn't on Automatic has this choice.
-pub spec fn is_chosen(blurb: Blurb, left: Token, right: Token?, choice: Comma) -> Bool {
+pub spec fn is_chosen(blurb: Blurb, left: Token, right: Token?, choice: JoinMark) -> Bool {
   opaque
   any phrase in blurb.phrases {
     has_a_say(blurb, left, right, phrase)
-      and phrase.comma == choice
+      and phrase.join_mark == choice
       and every later in blurb.phrases {
         if has_a_say(blurb, left, right, later) and phrase.span.from < later.span.from {
-          later.comma == :automatic
+          later.join_mark == :automatic
         }
       }
   }

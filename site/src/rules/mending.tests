@@ -1,12 +1,12 @@
 import ./notation { parse }
-import ./phrase { Choice, Comma, Phrase }
+import ./phrase { Choice, JoinMark, Phrase }
 import ./samples
 import ./wording
 
-// Every join gets the same choice of comma.
-fn cut(marked: Str, comma: Comma = :automatic, mends_articles: Bool = true) -> Text {
+// Every join gets the same choice of mark.
+fn cut(marked: Str, join_mark: JoinMark = :automatic, mends_articles: Bool = true) -> Text {
   parsed = parse(marked.replace("[", "[3 "))
-  shortest(Blurb(parsed.text, parsed.phrases.map(it => Phrase { ..it, comma }), mends_articles))
+  shortest(Blurb(parsed.text, parsed.phrases.map(it => Phrase { ..it, join_mark }), mends_articles))
 }
 
 // Shortens every phrase that has a wording, and drops the rest.
@@ -16,8 +16,8 @@ fn shortest(blurb: Blurb) -> Text {
   text_of(mend(blurb, choosing.choose(blurb, choices)))
 }
 
-fn with_comma(take blurb: Blurb, phrase: Phrase, comma: Comma) -> Blurb {
-  blurb.revise(Phrase { ..phrase, comma })
+fn with_join_mark(take blurb: Blurb, phrase: Phrase, join_mark: JoinMark) -> Blurb {
+  blurb.revise(Phrase { ..phrase, join_mark })
   blurb
 }
 
@@ -338,12 +338,13 @@ test "a wording's opening mark is shown at the join ahead of it" {
 
 test "only Period overrules a wording's opening mark" {
   blurb = parse("She runs [3 far] [3 and he follows|; he follows].")
-  expect Comma.all.map(comma => shortest(with_comma(blurb, blurb.phrases[0], comma))) == [
-    "She runs; he follows.",
-    "She runs; he follows.",
-    "She runs; he follows.",
-    "She runs. He follows.",
-  ]
+  expect JoinMark.all.map(join_mark => shortest(with_join_mark(blurb, blurb.phrases[0], join_mark)))
+    == [
+      "She runs; he follows.",
+      "She runs; he follows.",
+      "She runs; he follows.",
+      "She runs. He follows.",
+    ]
 }
 
 test "a wording's opening mark doesn't begin a sentence or a bracket" {
@@ -379,9 +380,9 @@ test "any opening mark replaces any pause, and the word before keeps what's its 
     ("[a quiz|Jeopardy!—]", "Jeopardy!"),
   ] {
     for gap in [" ", ", ", "; ", ": ", "—", " – ", " [too] ", ", [too], ", " [too]: "] {
-      for comma in [Comma.automatic, :present, :absent] {
+      for join_mark in [JoinMark.automatic, :comma, :no_comma] {
         marked = parse("See {last}{gap}[who spies|{typed}a “spy”].".replace("[", "[3 "))
-        blurb = Blurb(marked.text, marked.phrases.map(it => Phrase { ..it, comma }))
+        blurb = Blurb(marked.text, marked.phrases.map(it => Phrase { ..it, join_mark }))
         expect shortest(blurb) == "See {kept}{shown}a “spy”."
       }
     }
@@ -404,11 +405,15 @@ test "where an opening mark is left out, the version is just as it would be with
     "See a ([the] #) too.",
     "See \"Ana\" '#' too.",
   ] {
-    for comma in Comma.all {
+    for join_mark in JoinMark.all {
       // Comma takes away the period that's ahead of a dash, so that no sentence starts there.
-      is_shown = comma == :present and frame == "Go [far]. — #."
-      expect cut(frame.replace("#", "[Ann Lee|{typed}elk]"), comma)
-        == if is_shown { "Go{shown}elk." } else { cut(frame.replace("#", "[Ann Lee|elk]"), comma) }
+      is_shown = join_mark == :comma and frame == "Go [far]. — #."
+      expect cut(frame.replace("#", "[Ann Lee|{typed}elk]"), join_mark)
+        == if is_shown {
+          "Go{shown}elk."
+        } else {
+          cut(frame.replace("#", "[Ann Lee|elk]"), join_mark)
+        }
     }
   }
 
@@ -480,8 +485,8 @@ test "a wording is warned about just when it loses the period, ! or ? that it be
 test "the writer can overrule the comma" {
   marked = parse("When Mara, [3 a spy], Tom and I [3 all] meet.")
   blurb = Blurb(marked.text, [
-    Phrase { ..marked.phrases[0], comma: :absent },
-    Phrase { ..marked.phrases[1], comma: :present },
+    Phrase { ..marked.phrases[0], join_mark: :no_comma },
+    Phrase { ..marked.phrases[1], join_mark: :comma },
   ])
   expect text_of(mend(blurb, choosing.choose(blurb, [:drop, :drop])))
     == "When Mara Tom and I, meet."
@@ -510,7 +515,7 @@ test "Period changes nothing where a sentence ends, or at the start" {
     "[Everything].",
   )
   blurb = parse(marked.replace("[", "[3 "))
-  expect shortest(with_comma(blurb, blurb.phrases[0], :period)) == cut(marked)
+  expect shortest(with_join_mark(blurb, blurb.phrases[0], :period)) == cut(marked)
 }
 
 test "however the page guesses, some choice at the join ends the sentence with one mark" {
@@ -538,7 +543,7 @@ test "however the page guesses, some choice at the join ends the sentence with o
     ] {
       blurb = parse("See {last} {dropped} {next} too.".replace("[", "[3 "))
       omitted = blurb.phrases[last.count("[")]
-      versions = Comma.all.map(comma => shortest(with_comma(blurb, omitted, comma)))
+      versions = JoinMark.all.map(join_mark => shortest(with_join_mark(blurb, omitted, join_mark)))
       expect versions.has("See {ended} {begun} too.")
     }
   }
@@ -573,7 +578,7 @@ test "after any such word, an omission takes its comma, unless a name or a small
     for next in ["plain", "well-known", "élite", "1950s"] {
       marked = "Meet {lead} {omission}, {next} folk."
       expect cut(marked) == "Meet {lead} {next} folk."
-      expect cut(marked, comma: :present) == "Meet {lead}, {next} folk."
+      expect cut(marked, join_mark: :comma) == "Meet {lead}, {next} folk."
       expect cut("Meet [all of the|{lead}] {omission}, [Dull|{next}] folk.") == cut(marked)
     }
 
@@ -581,7 +586,7 @@ test "after any such word, an omission takes its comma, unless a name or a small
       marked = "Meet {lead} {omission}, {next} folk."
       expect cut("Meet {lead} [calm], {next} folk.") == "Meet {lead}, {next} folk."
       expect cut(marked) == cut("Meet folks {omission}, {next} folk.").replace("folks", lead)
-      expect cut(marked, comma: :absent) == "Meet {lead} {next} folk."
+      expect cut(marked, join_mark: :no_comma) == "Meet {lead} {next} folk."
     }
   }
 }
@@ -646,9 +651,9 @@ test "a word with a mark of its own is mended just as a plain word is" {
       "We see [it|#]_[at last]_then go.",
     ] {
       text = frame.replace("_", pause)
-      for comma in [Comma.automatic, :present, :absent] {
-        expect cut(text.replace("#", marked), comma)
-          == cut(text.replace("#", plain), comma).replace(plain, marked)
+      for join_mark in [JoinMark.automatic, :comma, :no_comma] {
+        expect cut(text.replace("#", marked), join_mark)
+          == cut(text.replace("#", plain), join_mark).replace(plain, marked)
       }
     }
   }
@@ -720,14 +725,14 @@ test "a no-break space that's beside another, or at an end, hides no mark" {
 
 test "each guess has the limit that README.md gives, and can be overruled as it says" {
   expect cut("This [gripping], British drama") == "This, British drama"
-  expect cut("This [gripping], British drama", :absent) == "This British drama"
+  expect cut("This [gripping], British drama", :no_comma) == "This British drama"
   expect cut("A mother of two [boys], widowed Ann") == "A mother of two widowed Ann"
-  expect cut("A mother of two [boys], widowed Ann", :present) == "A mother of two, widowed Ann"
+  expect cut("A mother of two [boys], widowed Ann", :comma) == "A mother of two, widowed Ann"
   expect cut("Twelve [young], eager cooks") == "Twelve, eager cooks"
-  expect cut("Twelve [young], eager cooks", :absent) == "Twelve eager cooks"
+  expect cut("Twelve [young], eager cooks", :no_comma) == "Twelve eager cooks"
 
   expect cut("Mara [Voss, a spy], returns") == "Mara, returns"
-  expect cut("Mara [Voss, a spy], returns", :absent) == "Mara returns"
+  expect cut("Mara [Voss, a spy], returns", :no_comma) == "Mara returns"
 
   expect cut("an [epic] 1890s tale") == "a 1890s tale"
   expect cut("Li An [soon] returns") == "Li A returns"
@@ -753,7 +758,7 @@ test "the other limits are as README.md gives them" {
   expect cut("Say « Bonjour [Ana] » now.") == "Say « Bonjour» now."
   expect cut("Mara [Voss|—a spy—] [now]—returns") == "Mara—a spy returns"
   expect cut("Mara [Voss|, a spy,] [now], returns") == "Mara, a spy returns"
-  expect cut("Mara [Voss|, a spy,] [now], returns", :present) == "Mara, a spy, returns"
+  expect cut("Mara [Voss|, a spy,] [now], returns", :comma) == "Mara, a spy, returns"
 }
 
 test "the mending goes wrong where README.md says, and each way round works" {
@@ -766,7 +771,7 @@ test "the mending goes wrong where README.md says, and each way round works" {
   expect cut("She joins [“Who Wins?”].") == "She joins."
 
   expect cut("Mara ([Ann Lee], “Heat”) returns") == "Mara, (“Heat”) returns"
-  expect cut("Mara ([Ann Lee], “Heat”) returns", :absent) == "Mara (“Heat”) returns"
+  expect cut("Mara ([Ann Lee], “Heat”) returns", :no_comma) == "Mara (“Heat”) returns"
   expect cut("Go ([Part 1]. Subtitled) now") == "Go. (Subtitled) now"
   expect cut("Go ([Part 1. Subtitled|Subtitled]) now") == "Go (Subtitled) now"
 
@@ -784,12 +789,12 @@ test "the mending goes wrong where README.md says, and each way round works" {
   expect cut("Mara asks, “[But who|Who] are you?”") == "Mara asks, “Who are you?”"
 
   expect cut("One goal—[just one]—revenge") == "One goal revenge"
-  expect cut("One goal—[just one]—revenge", :present) == "One goal, revenge"
+  expect cut("One goal—[just one]—revenge", :comma) == "One goal, revenge"
   expect cut("One goal—[just one—revenge|revenge]") == "One goal—revenge"
 
   list = "[Unfortunately], the regulars are smugglers, [tourists], [robots] and spies."
   expect cut(list) == "The regulars are smugglers, and spies."
-  expect cut(list, :absent) == "The regulars are smugglers and spies."
+  expect cut(list, :no_comma) == "The regulars are smugglers and spies."
 }
 
 test "no version of a sample has stray punctuation or a lost capital" (picks: [u8; 16]) {

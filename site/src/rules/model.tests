@@ -6,7 +6,7 @@ import sim
 import ./blurb { Blurb }
 import ./fitting { Galley }
 import ./mending
-import ./phrase { Choice, Comma, Importance, Phrase, Span }
+import ./phrase { Choice, Importance, JoinMark, Phrase, Span }
 import ./ties { Link, Pin, Setting, Terms }
 import ./wrapping { Room }
 
@@ -28,7 +28,7 @@ data Marked {
   stars: Int,
   is_optional: Bool,
   wordings: List<TypedWording>,
-  join: Comma,
+  join: JoinMark,
 }
 
 data Description {
@@ -156,7 +156,7 @@ fn Description.say(self, choices: [Choice]) -> List<Said> {
 fn Description.mark_at_join(self, choices: [Choice], left: Said, right: Said?) -> Text {
   (next, opening) = (right?.from else @words.size, right?.opening else "")
   var typed: List<Text> = [@words[left.to - 1].mark], place = left.to
-  var join = left.wording_of?.join else Comma.automatic
+  var join = left.wording_of?.join else JoinMark.automatic
   while place < next and @cut_at(choices, place) is some((dropped, _)) {
     typed.push(@words[dropped.to - 1].mark)
     if dropped.join != :automatic { join = dropped.join }
@@ -168,7 +168,7 @@ fn Description.mark_at_join(self, choices: [Choice], left: Said, right: Said?) -
   if next == @words.size { return "" }
   if opening == "— " { return " —" }
   if opening.trim() is "," | ";" | ":" | "—" { return opening.trim() }
-  if join == :present { return "," }
+  if join == :comma { return "," }
   if typed.has(";") { return ";" }
   if left.closing != "" { return left.closing }
   if join == :automatic and typed.has(",") { "," } else { "" }
@@ -256,7 +256,7 @@ fn random_phrase(words: [TypedWord]) -> Marked {
   to = min(from + 1 + Sim.below(4), word_count)
   touches_comma = words.get(from - 1)?.mark == "," or words[to - 1].mark == ","
   is_optional = Sim.below(4) > 0
-  joins = Comma.all.filter(join => join != :automatic or not (is_optional and touches_comma))
+  joins = JoinMark.all.filter(join => join != :automatic or not (is_optional and touches_comma))
   Marked {
     from,
     to,
@@ -290,7 +290,7 @@ fn Description.galley(self) -> Galley {
     is_optional: it.is_optional,
     wordings: it.wordings.map(wording => wording.text()),
     importance: Importance.all[it.stars - 1],
-    comma: it.join,
+    join_mark: it.join,
   })
 
   blurb = Blurb(as_typed(@words), phrases.reversed(), @mends_articles)

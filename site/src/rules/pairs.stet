@@ -26,7 +26,8 @@ table closer_for(opener: Char) -> Char? {
   else => none
 }
 
-// Returns the brackets and quotations in the order that they open. A mark with no partner isn't listed.
+// Returns the brackets and quotations in the order that they open. A mark with no partner isn't
+// listed.
 pub fn find_pairs(text: Str) -> List<Pair> {
   var pairs = List<Pair>(), waiting = List<Pair>()
   for (at, char) in unicode.char_indices(text) {

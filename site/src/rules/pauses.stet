@@ -3,7 +3,7 @@ import ./blurb { Blurb }
 import ./choosing { Token }
 import ./english
 import ./joins { has_typed_ending, is_chosen, is_dropped_between, was_typed_at }
-import ./phrase { Comma, Phrase, Span }
+import ./phrase { JoinMark, Phrase, Span }
 import ./sentences
 import ./words { Pause, Word }
 
@@ -45,11 +45,11 @@ pub fn surviving_pause(blurb: Blurb, left: Token, right: read Token?) -> Word? {
 
   if candidates.first_where(word => word.pause == :stop) is some(ending) { return ending }
 
-  match (writers_comma(blurb, left, proof_only(right), dropped), right) {
+  match (writers_mark(blurb, left, proof_only(right), dropped), right) {
     (:period, _) => writers_period
     (_, none) => none
-    (:present, _) => Word { ..left.word, after: ",", mark: ",", pause: :comma }
-    (:absent, _) => strongest(candidates.filter(word => word.pause != :comma))
+    (:comma, _) => Word { ..left.word, after: ",", mark: ",", pause: :comma }
+    (:no_comma, _) => strongest(candidates.filter(word => word.pause != :comma))
     (:automatic, some(next)) => {
       word = try strongest(candidates)
       if word.pause != :comma or keeps_comma(blurb, left, next, candidates) { word } else { none }
@@ -86,19 +86,27 @@ pub fn mark_of_quotation(blurb: Blurb, left: Token, right: read Token?) -> Text 
 }
 
 // If the phrases at a join disagree, the last one decides.
-fn writers_comma(blurb: Blurb, left: Token, right: ProofOnly<Token?>, dropped: [Phrase]) -> Comma {
+fn writers_mark(
+  blurb: Blurb,
+  left: Token,
+  right: ProofOnly<Token?>,
+  dropped: [Phrase],
+) -> JoinMark {
   proved require are_dropped_between(
     blurb,
     left.span.to,
     right?.span.from else blurb.words.size,
     dropped,
   )
-  claim every choice: Comma {
+  claim every choice: JoinMark {
     if choice != :automatic { (result == choice) == is_chosen(blurb, left, right, choice) }
   }
 
-  if dropped.last_where(it => it.comma != :automatic) is some(phrase) { return phrase.comma }
-  if left.is_original { :automatic } else { blurb.phrase_at(left.span)?.comma else :automatic }
+  if dropped.last_where(it => it.join_mark != :automatic) is some(phrase) {
+    return phrase.join_mark
+  }
+
+  if left.is_original { :automatic } else { blurb.phrase_at(left.span)?.join_mark else :automatic }
 }
 
 spec fn are_dropped_between(blurb: Blurb, from: Int, to: Int, dropped: [Phrase]) -> Bool {

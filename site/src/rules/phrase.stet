@@ -28,13 +28,13 @@ pub table Importance | stars: Int | points: u8 | label: Str {
   vital              | 5          | 160        | "Vital"
 }
 
-// Whether a comma stands where the phrase has been dropped, or after its shorter wording. A period
-// can take its place.
-pub table Comma | label: Str {
-  automatic     | "Automatic"
-  present       | "Comma"
-  absent        | "No comma"
-  period        | "Period"
+// What the writer wants at the join where the phrase has been dropped, or after its shorter
+// wording.
+pub table JoinMark | label: Str {
+  automatic        | "Automatic"
+  comma            | "Comma"
+  no_comma         | "No comma"
+  period           | "Period"
 }
 
 pub data Phrase {
@@ -42,10 +42,16 @@ pub data Phrase {
   is_optional: Bool = true,
   wordings: List<Text> = [],
   importance: Importance = :useful,
-  comma: Comma = :automatic,
+  join_mark: JoinMark = :automatic,
 }
 
-pub Phrase is Json
+// Saved work has the names that these had when a comma was the only choice.
+pub Phrase is Json { join_mark as "comma" }
+
+pub JoinMark is Json {
+  comma as "present"
+  no_comma as "absent"
+}
 
 // What one version does with one phrase. `shorten` holds the index of a wording.
 pub type Choice = keep | shorten(Size) | drop

@@ -1,5 +1,5 @@
 import ../helpers { cast, home, map_needs_tom, program_with }
-import ./phrase { Comma, Phrase }
+import ./phrase { JoinMark, Phrase }
 import ./ties { Pin }
 
 const on_tile = Pin { phrase: cast, screen: :amber, setting: :shown }
@@ -24,12 +24,12 @@ test "a new screen has no pins, whatever the file had" {
 
 test "a phrase's choice for its join is saved under the names that older work has" {
   (choice, name) = each(
-    (Comma.automatic, "automatic"),
-    (:present, "present"),
-    (:absent, "absent"),
+    (JoinMark.automatic, "automatic"),
+    (:comma, "present"),
+    (:no_comma, "absent"),
     (:period, "period"),
   )
-  phrase = Phrase { span: cast, comma: choice }
+  phrase = Phrase { span: cast, join_mark: choice }
   save = `{"span":{"from":12,"to":15},"is_optional":true,"wordings":[],"importance":"useful",`
     + `"comma":"#"}`.replace("#", name)
   expect json.encode(phrase) == save and json.decode<Phrase>(save) == phrase

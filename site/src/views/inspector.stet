@@ -1,7 +1,7 @@
 // The panel in which one phrase is rated and reworded.
 import icons { Icon }
 import ../rules/excerpt { excerpt }
-import ../rules/phrase { Comma, Importance, Phrase, Span }
+import ../rules/phrase { Importance, JoinMark, Phrase, Span }
 import ../state/desk
 import ../state/marking
 import ../state/previews
@@ -99,13 +99,13 @@ view Join(phrase: Phrase) {
         if cut == :drop { "Without it" } else { "Shortened" }
       </h3>
       <div class="segmented" role="group" aria-label="Punctuation at the join">
-        for comma in Comma.all {
+        for mark in JoinMark.all {
           <button
             class="small"
-            aria-pressed={comma == phrase.comma}
-            on.click={marking.revise(it => it.comma = comma)}
+            aria-pressed={mark == phrase.join_mark}
+            on.click={marking.revise(it => it.join_mark = mark)}
           >
-            {comma.label}
+            {mark.label}
           </button>
         }
       </div>

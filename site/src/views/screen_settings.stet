@@ -35,8 +35,8 @@ view Fields(screen: Screen) {
     @limit = shown.limit_text()
   }
 
-  fn store_sizes() {
-    resized = Screen {
+  fn store_entries() {
+    entered = Screen {
       ..screen,
       width: @width else screen.width,
       lines: @lines else screen.lines,
@@ -44,8 +44,8 @@ view Fields(screen: Screen) {
       limit: screen.limit_after(@limit),
     }
 
-    desk.set_screen(resized)
-    show(resized)
+    desk.set_screen(entered)
+    show(entered)
   }
 
   // Undo first takes back what's typed but not yet entered.
@@ -67,7 +67,7 @@ view Fields(screen: Screen) {
 
   // A press outside removes the panel before its field can report a change.
   task store_on_close {
-    _exit = on_exit(() => store_sizes())
+    _exit = on_exit(() => store_entries())
     await until false
   }
 
@@ -92,12 +92,18 @@ view Fields(screen: Screen) {
         min={least_width}
         max={most_width}
         value={edit @width}
-        on.change={store_sizes()}
+        on.change={store_entries()}
       />
     </label>
     <label>
       "Lines"
-      <input type="number" min="1" max={most_lines} value={edit @lines} on.change={store_sizes()}/>
+      <input
+        type="number"
+        min="1"
+        max={most_lines}
+        value={edit @lines}
+        on.change={store_entries()}
+      />
     </label>
     <label>
       "Type (px)"
@@ -106,7 +112,7 @@ view Fields(screen: Screen) {
         min={least_type_size}
         max={most_type_size}
         value={edit @type_size}
-        on.change={store_sizes()}
+        on.change={store_entries()}
       />
     </label>
     <small>
@@ -120,7 +126,7 @@ view Fields(screen: Screen) {
         placeholder="None"
         aria-describedby="limit-hint-{screen.color.name}"
         value={edit @limit}
-        on.change={store_sizes()}
+        on.change={store_entries()}
       />
     </label>
     <small id="limit-hint-{screen.color.name}">
