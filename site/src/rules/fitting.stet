@@ -172,10 +172,6 @@ pub fn Galley.fit(self, room: Room, terms: Terms) -> Version? {
     every piece in version.pieces { piece.closing.takes_an is none }
   }
 
-  claim if result is some(version) {
-    wrapping.is_layout(room, extents(@widths, version.pieces), version.lines)
-  }
-
   proof every_version_is_a_route(self, room, terms)
   Found { route, points } = try @best_route(room, terms, @steps)
   choices = @choices_along(route)

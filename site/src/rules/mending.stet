@@ -33,18 +33,12 @@ pub fn Piece.text(self) -> Text {
 }
 
 fn Piece.letters(self) -> Text {
-  // Only a word's first letter can change, unless the word is "a" or "an".
+  // A word is as it was typed, or has its first letter in upper case, or is a mended article.
   spec typed = @token.word.letters
-  claim english.is_article(typed) or result.ends_with(typed[typed.first_chars(1).size..])
-
-  // Any word but a mended article is as it was typed, or has its first letter in upper case.
-  spec initial = typed.first_chars(1)
-  claim if @closing.takes_an is none {
-    result == typed or result == unicode.upper(initial) + typed[initial.size..]
-  }
-
-  // An article stays an article, and no word's first letter changes unless it needs a capital.
   claim is_spelling(result, typed, @closing.takes_an is not none)
+
+  // Its first letter only changes if it needs a capital, which a word in lower case then gets.
+  spec initial = typed.first_chars(1)
   claim if not @opening.needs_capital { result.starts_with(initial) }
   claim if @opening.needs_capital and english.is_lowercase(typed) and @closing.takes_an is none {
     result == unicode.upper(initial) + typed[initial.size..]
