@@ -77,8 +77,6 @@ proof fn a_route_settles_as_chosen(
     prove every index in route {
       galley.choice_on(index, phrase) is none
         or galley.choice_on(index, phrase) == choices.get(phrase)
-    } by {
-      a_step_settles_its_phrases(galley, choices, index, phrase)
     }
   }
 }

@@ -138,19 +138,6 @@ proof fn the_held_word_tells(blurb: Blurb, choices: [Choice], index: Size, outer
   choosing.nothing_reaches_across(blurb, choices, begins, begins)
 }
 
-proof fn an_edge_is_a_turn(
-  blurb: Blurb,
-  choices: [Choice],
-  whole: [Piece],
-  start: Junction,
-  edge: Edge,
-) {
-  require is_exit(blurb, start, edge.decision, edge.pieces, edge.end)
-    and start.stage <= blurb.phrases.size
-  require is_reached(blurb, choices, whole, start) and takes(blurb, choices, start, edge)
-  claim is_turn(blurb, choices, start.stage, edge.decision, edge.end.stage)
-}
-
 // A kept phrase that ends along an edge has had something said, before that edge or on it.
 proof fn an_edge_empties_no_phrase(
   blurb: Blurb,
@@ -199,7 +186,6 @@ pub proof fn an_edge_keeps_in_step(
   claim is_reached(blurb, choices, whole, edge.end)
 
   if start.stage > blurb.phrases.size { return }
-  an_edge_is_a_turn(blurb, choices, whole, start, edge)
   an_edge_has_the_next_pieces(blurb, choices, whole, start, edge)
 
   prove every kept in 0..start.stage {
